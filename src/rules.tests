@@ -1,0 +1,37 @@
+// These tests break each rule on purpose. The mutations never do, so nothing else would notice if
+// one were weakened.
+
+const a_day = time.Date { year: 2027, month: 3, day: 1 }
+
+fn card_for(account_id: Text?) -> Card { Card { name: "Someone", account_id, issued: a_day } }
+
+// Ann is a member and Sam is on the staff. Each one's card number is their name.
+fn sample_state() -> State {
+  var sample = State {}
+  for name in ["ann", "sam"] { sample.cards.insert(name, card_for(name)) }
+  sample.cards.insert("walk-in", card_for(none))
+  sample
+}
+
+fn is_allowed(user_id: Str, role: Role, make_edit: fn(edit State)) -> Bool {
+  before = sample_state()
+  var after = copy before, tx = saved_state.fake_tx(user_id, Moment.epoch(), role.rank())
+  make_edit(edit after)
+  saved_state.run_rules(before, after, edit tx)
+  tx.broken_rule is none
+}
+
+test "only staff issue a card, apart from the one that someone gets by joining" {
+  expect is_allowed("bo", :member, db => db.cards.put("new", card_for("bo")))
+  expect is_allowed("sam", :staff, db => db.cards.put("new", card_for(none)))
+  expect not is_allowed("bo", :member, db => db.cards.put("new", card_for(none)))
+}
+
+test "a card is never removed, and only other staff change it" {
+  renamed = Card { ..card_for("ann"), name: "Another" }
+  expect is_allowed("sam", :staff, db => db.cards.put("ann", renamed))
+  expect not is_allowed(each("ann", "bo"), :member, db => db.cards.put("ann", renamed))
+  expect not is_allowed("ann", :head_librarian, db => db.cards.put("ann", renamed))
+  expect not is_allowed("sam", :staff, db => db.cards.put("sam", card_for(none)))
+  expect not is_allowed("sam", :staff, db => db.cards.remove("ann"))
+}
