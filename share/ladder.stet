@@ -65,3 +65,79 @@ pub fn Ladder.rank_for(self, held: [Text]) -> Int {
 
   @levels.find_last_where(level => level.is_earned_by(held)) else 0
 }
+
+// ## What's still to bring
+
+pub fn Combination.missing_from(self, held: [Text]) -> List<Text> {
+  claim every kind: Text {
+    how_many(result, kind) == max(0, how_many(@kinds, kind) - how_many(held, kind))
+  }
+
+  var missing = List<Text>()
+  for at, wanted in @kinds {
+    invariant every kind: Text {
+      how_many(missing, kind) == max(0, how_many(@kinds[..at], kind) - how_many(held, kind))
+    }
+
+    if how_many(@kinds[..at], wanted) >= how_many(held, wanted) { missing.push(wanted) }
+  }
+
+  missing
+}
+
+// Returns the fewest extra items that would earn this level. If several choices tie, it has each.
+pub fn Level.fewest_missing(self, held: [Text]) -> List<List<Text>> {
+  claim every choice: List<Text> {
+    result.has(choice)
+      == (@combinations.any(combination => combination.missing_from(held) == choice)
+        and @combinations.all(combination => choice.size <= combination.missing_from(held).size))
+  }
+
+  claim result.is_empty() == @combinations.is_empty()
+
+  gaps = @combinations.map(combination => combination.missing_from(held))
+  shortest = gaps.min_by(gap => gap.size) else return []
+  without_repeats(gaps.filter(gap => gap.size == shortest.size))
+}
+
+pub fn without_repeats<T: Key + Copy + Owned>(values: [T]) -> List<T> {
+  claim result.all_distinct(value => value)
+  claim every value: T { result.has(value) == values.has(value) }
+
+  var kept = List<T>()
+  for value in values {
+    if not kept.has(value) { kept.push(value) }
+  }
+
+  kept
+}
+
+// `after` is what someone holds once they've brought `extra`.
+pub proof fn nothing_fewer_earns(level: Level, held: [Text], extra: [Text], after: [Text]) {
+  require level.is_earned_by(after)
+  require every kind: Text {
+    how_many(after, kind) <= how_many(held, kind) + how_many(extra, kind)
+  }
+
+  claim every choice in level.fewest_missing(held) { choice.size <= extra.size }
+
+  prove every combination in level.combinations {
+    if combination.is_met_by(after) { combination.missing_from(held).size <= extra.size }
+  } by {
+    if combination.is_met_by(after) {
+      fewer_of_each_is_fewer(combination.missing_from(held), extra)
+    }
+  }
+}
+
+proof fn fewer_of_each_is_fewer(few: [Text], many: [Text]) {
+  require every kind: Text { how_many(few, kind) <= how_many(many, kind) }
+  claim few.size <= many.size
+  decreases few.size
+
+  if few.size > 0 {
+    prove 0 < how_many(few, few[0]) <= how_many(many, few[0])
+    at = many.find(few[0]) else never
+    fewer_of_each_is_fewer(few[1..], many[..at] + many[at + 1..])
+  }
+}

@@ -36,3 +36,17 @@ test "a ladder starts with a card that asks for nothing, and each level lends mo
   expect not is_ladder([basic, level("Unreachable", 5, [])])
   expect not is_ladder([basic, community, level("Stingy", each(4, 5), [["id"]])])
 }
+
+test "what's missing is the shortest way, given what's held" {
+  [_, community, full] = sample_ladder().levels else never
+  expect full.fewest_missing([]) == [["id", "bill"]]
+  expect full.fewest_missing(["letter", "letter", "school"]) == [["letter"]]
+  expect community.fewest_missing(["school"]) == [["letter"]]
+}
+
+test "choices that tie are each offered once" {
+  community = copy sample_ladder().levels[1]
+  expect community.fewest_missing(["letter"]) == [["letter"], ["school"]]
+  twice = level("Twice", 5, [["letter", "id"], ["letter", "school"]])
+  expect twice.fewest_missing(["id", "school"]) == [["letter"]]
+}

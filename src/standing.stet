@@ -1,6 +1,8 @@
 // Works out where one person's evidence puts them on the ladder, on any day.
+part promises
+
 import time { DayNumber }
-import ../share/ladder { Ladder, how_many }
+import ../share/ladder { Ladder, how_many, Level, nothing_fewer_earns }
 
 // A kind of evidence, and who gave it. Items that have both in common count as one.
 pub data Voucher { kind: Text, source: Text }
@@ -41,67 +43,45 @@ pub fn rank_on(ladder: Ladder, items: [Item], day: Int) -> Int {
   ladder.rank_for(held_on(items, day))
 }
 
-// ## What members are promised
-
-// Whatever is added, and in whatever order the items then come.
-pub proof fn adding_evidence_never_lowers_a_card(
-  ladder: Ladder,
-  items: [Item],
-  more_items: [Item],
-  day: Int,
-) {
-  require every item in items { more_items.has(item) }
-  claim rank_on(ladder, more_items, day) >= rank_on(ladder, items, day)
-  claim ladder.levels[rank_on(ladder, more_items, day)].limit
-    >= ladder.levels[rank_on(ladder, items, day)].limit
-
-  rank_follows_vouchers(ladder, items, day, more_items, day)
-}
-
-pub proof fn a_second_item_from_one_source_adds_nothing(
-  ladder: Ladder,
-  items: [Item],
-  more_items: [Item],
-  day: Int,
-) {
-  require every item in items { more_items.has(item) }
-  require every added in more_items {
-    items.has(added)
-      or any item in items { item.is_valid_on(day) and item.voucher == added.voucher }
+// Returns the last day on which the card keeps today's level if nothing new is brought, or none if
+// it never drops. An item that expires only matters if nothing else can take its place.
+pub fn last_day_at_level(ladder: Ladder, items: [Item], today: Int) -> DayNumber? {
+  claim every day: Int {
+    if day >= today {
+      (rank_on(ladder, items, day) == rank_on(ladder, items, today))
+        == not (result is some(last_day) and last_day < day)
+    }
   }
 
-  claim rank_on(ladder, more_items, day) == rank_on(ladder, items, day)
+  rank = rank_on(ladder, items, today)
+  var earliest: DayNumber? = none
+  for at, item in items {
+    invariant if earliest is some(day) { day >= today and rank_on(ladder, items, day + 1) < rank }
+    invariant every seen in items[..at] {
+      if seen.last_day is some(day) and day >= today and rank_on(ladder, items, day + 1) < rank {
+        earliest is some(first) and first <= day
+      }
+    }
 
-  rank_follows_vouchers(ladder, items, day, more_items, day)
-  rank_follows_vouchers(ladder, more_items, day, items, day)
-}
+    day = item.last_day else continue
+    if day >= today and rank_on(ladder, items, day + 1) < rank {
+      earliest = min(day, earliest else day)
+    }
+  }
 
-// If every voucher that's valid on one side is valid on the other, that side ranks at least as
-// high.
-proof fn rank_follows_vouchers(
-  ladder: Ladder,
-  less: [Item],
-  less_day: Int,
-  more: [Item],
-  more_day: Int,
-) {
-  require every item in less {
-    if item.is_valid_on(less_day) {
-      any other in more {
-        other.is_valid_on(more_day) and other.voucher == item.voucher
+  prove every day: Int {
+    if day >= today {
+      (rank_on(ladder, items, day) == rank) == not (earliest is some(first) and first < day)
+    }
+  } by {
+    if day >= today {
+      a_drop_follows_an_expiry(ladder, items, today, day)
+      a_card_never_rises_by_itself(ladder, items, today, day)
+      if earliest is some(first) and first < day {
+        a_card_never_rises_by_itself(ladder, items, first + 1, day)
       }
     }
   }
 
-  claim rank_on(ladder, less, less_day) <= rank_on(ladder, more, more_day)
-
-  prove every kind: Text {
-    how_many(held_on(less, less_day), kind) <= how_many(held_on(more, more_day), kind)
-  } by {
-    pigeonhole(
-      vouchers_on(less, less_day).filter(it => it.kind == kind),
-      it => it,
-      vouchers_on(more, more_day).filter(it => it.kind == kind),
-    )
-  }
+  earliest
 }
