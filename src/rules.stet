@@ -8,8 +8,16 @@ pub State is saved_state.Stored {
   staff_role = Role.staff.rank()  // The lowest rank for an export that takes `Staff`.
 
   fn rules(before: State, after: State, edit tx: saved_state.Tx) {
-    State { cards } = after
+    State { kinds, cards } = after
     is_staff = tx.role >= Role.staff.rank()
+    is_head = tx.role >= Role.head_librarian.rank()
+
+    kinds_by_head = kinds.all_changes(before.kinds, (_, _, kind) => is_head and kind is not none)
+    kept_kinds = tx.keeps_rule(
+      "a kind of evidence is never removed, and only the head librarian changes it",
+      kinds_by_head,
+    )
+    proved require kept_kinds
 
     cards_by_staff = cards.all_changes(before.cards, (_, old_card, new_card) => {
       card = new_card else return false

@@ -5,11 +5,14 @@ const a_day = time.Date { year: 2027, month: 3, day: 1 }
 
 fn card_for(account_id: Text?) -> Card { Card { name: "Someone", account_id, issued: a_day } }
 
+fn letter_kind() -> Kind { Kind { name: "Letter", hint: "", max_months: none } }
+
 // Ann is a member and Sam is on the staff. Each one's card number is their name.
 fn sample_state() -> State {
   var sample = State {}
   for name in ["ann", "sam"] { sample.cards.insert(name, card_for(name)) }
   sample.cards.insert("walk-in", card_for(none))
+  sample.kinds.insert("letter", letter_kind())
   sample
 }
 
@@ -34,4 +37,12 @@ test "a card is never removed, and only other staff change it" {
   expect not is_allowed("ann", :head_librarian, db => db.cards.put("ann", renamed))
   expect not is_allowed("sam", :staff, db => db.cards.put("sam", card_for(none)))
   expect not is_allowed("sam", :staff, db => db.cards.remove("ann"))
+}
+
+test "a kind of evidence is never removed, and only the head librarian changes it" {
+  changed = Kind { ..letter_kind(), name: "Note" }
+  id = each("letter", "new")
+  expect is_allowed("hope", :head_librarian, db => db.kinds.put(id, changed))
+  expect not is_allowed("sam", each(:member, :staff), db => db.kinds.put(id, changed))
+  expect not is_allowed("hope", :head_librarian, db => db.kinds.remove("letter"))
 }

@@ -23,7 +23,17 @@ pub CardIndexes is store.Indexes<Text, Card> {
   }
 }
 
+pub type KindName = Text
+  where not it.is_blank() and it.char_count() <= 40, "Enter a name of up to 40 characters."
+
+pub type Hint = Text where it.char_count() <= 200, "Keep this to 200 characters."
+pub type Months = Int where 1 <= it <= 240, "Choose from 1 to 240 months, or leave this blank."
+
+// A kind of evidence, such as a community letter. The desk no longer accepts one that's retired.
+pub data Kind { name: KindName, hint: Hint, max_months: Months?, is_retired: Bool = false }
+
 pub type State {
+  pub kinds: store.Table<Text, Kind> = store.Table(),                               // by id
   pub cards: store.Table<Text, Card, store.InMemory, CardIndexes> = store.Table(),  // by number
 }
 

@@ -3,6 +3,7 @@ import calls { CallError }
 import site
 import ./layout { Shell }
 import ./account_screen
+import ./levels_screen
 import ./my_card_screen
 import ./people_screen
 import ./reset_screens

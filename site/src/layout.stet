@@ -34,6 +34,7 @@ pub view Shell(children: view()) in Layout {
       <a class="brand" href="/"><Icon name={icons.library_big}/>"Library cards"</a>
       <nav>
         <NavLink section="" href="/"><Icon name={icons.id_card}/>"My card"</NavLink>
+        <NavLink section="levels" href="/levels"><Icon name={icons.layers}/>"Levels"</NavLink>
         if @is_staff {
           <NavLink section="people" href="/people"><Icon name={icons.users}/>"Accounts"</NavLink>
         }
@@ -72,4 +73,11 @@ pub view Field(label: Str, hint: Str = "", ...input) {
       if not hint.is_empty() { <small>{hint}</small> }
     </label>
   </div>
+}
+
+pub view DialogButtons(accept: Str, on.cancel) {
+  <footer>
+    <button class="primary">{accept}</button>
+    <button type="button" class="ghost" on.click={on.cancel()}>"Cancel"</button>
+  </footer>
 }
