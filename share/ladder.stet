@@ -1,5 +1,6 @@
 // The card levels, and which of them some evidence earns. Here evidence is just a list of the ids
 // of its kinds, so two letters are ["letter", "letter"]. src/standing.stet decides what counts.
+import json { Json }
 
 // A form shows the message that follows each `where`.
 pub type LevelName = Text
@@ -17,6 +18,9 @@ pub data Level { key id: Text, name: LevelName, limit: Limit, combinations: List
 
 // The levels from the lowest up. A level's position is its rank, so the basic card's is 0.
 pub data Ladder { levels: List<Level> } where is_ladder(levels)
+
+// All of it is public, so it's sent as it's saved.
+pub Ladder is Json
 
 // The basic card asks for nothing, every other level can be earned, and a higher one lends more.
 pub fn is_ladder(levels: [Level]) -> Bool {
@@ -40,6 +44,11 @@ pub const basic_id = "basic"
 pub fn only_basic() -> Ladder {
   Ladder { levels: [Level { id: basic_id, name: "Basic", limit: 2, combinations: [] }] }
 }
+
+// The kinds that its combinations ask for, with repeats.
+pub fn Level.kinds(self) -> List<Text> { @combinations.flat_map(combination => combination.kinds) }
+
+pub fn Ladder.asks_for(self, kind: Str) -> Bool { @levels.any(level => level.kinds().has(kind)) }
 
 pub fn how_many(kinds: [Text], kind: Str) -> Int { kinds.count(it => it == kind) }
 

@@ -19,3 +19,10 @@
 .sign-in-again > .row { order: -1 }
 .sign-in-again::backdrop { background: var(--background) }
 fieldset[name=code] { display: contents }
+
+/* Each level has a color, by its rank. White text can be read on all of them. */
+.rank-0 { --level: #56616e }
+.rank-1 { --level: #b4441f }
+.rank-2 { --level: #17665a }
+.rank-3 { --level: #403f91 }
+.rank-4 { --level: #8a2a5c }

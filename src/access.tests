@@ -13,6 +13,7 @@ test "each route keeps users apart" with scenarios {
     :shared("/_calls/account/join"),
     :shared("/_calls/reset/*"),
     :shared("/_calls/kinds/list"),
+    :shared("/_calls/levels/scheme"),
   ])
 }
 
@@ -32,9 +33,15 @@ test "only staff can tell what a member's email address is" with scenarios {
 }
 
 // List what a lower role may use after `except`, so that a route that's added later is refused too.
+const only_for_staff = """
+  /_calls/people/* /_calls/kinds/* /_calls/levels/*
+  except /_calls/kinds/list /_calls/levels/scheme
+  """
+
 const only_for_the_head = """
-  /_calls/people/* /_calls/kinds/*
-  except /_calls/kinds/list /_calls/people/list /_calls/people/invite /_calls/people/withdraw
+  /_calls/people/* /_calls/kinds/* /_calls/levels/*
+  except /_calls/kinds/list /_calls/levels/scheme
+  /_calls/people/list /_calls/people/invite /_calls/people/withdraw
   /_calls/people/set_disabled
   """
 
@@ -48,7 +55,7 @@ fn set_up_users(name: Str) -> Customer {
   Customer {
     people: [user],
     staff: [copy admin, copy clerk],  // They may see every user's data.
-    staff_only: ["/_calls/people/* /_calls/kinds/* except /_calls/kinds/list"],
+    staff_only: [only_for_staff],
     refused: [(signed_out, "/_calls/cards/mine"), (clerk, only_for_the_head)],
     leavers: [(leaver, admin.new_call(Server.people.set_disabled(leaver_id, true)))],
   }

@@ -13,7 +13,9 @@ fn KindDetails.new(kind: Kind) -> KindDetails {
   KindDetails { name: kind.name, hint: kind.hint, max_months: kind.max_months }
 }
 
-export query list(db: State) -> List<ListedKind> by anyone {
+export query list(db: State) -> List<ListedKind> by anyone { listed(db) }
+
+pub fn listed(db: State) -> List<ListedKind> {
   db.kinds.all().map(row => {
     kind = row.value()
     ListedKind { id: row.key(), details: KindDetails(kind), is_retired: kind.is_retired }
@@ -47,6 +49,10 @@ export mutation update(
 
 export mutation set_retired(staff: Staff, edit db: State, id: Text, is_retired: Bool) {
   access.check_head_librarian(staff)
+  if is_retired and db.ladder.asks_for(id) {
+    fail calls.invalid("A level still asks for that. Take it out of every combination first.")
+  }
+
   db.kinds.put(id, Kind { ..find(db, id), is_retired })
 }
 

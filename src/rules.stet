@@ -8,9 +8,13 @@ pub State is saved_state.Stored {
   staff_role = Role.staff.rank()  // The lowest rank for an export that takes `Staff`.
 
   fn rules(before: State, after: State, edit tx: saved_state.Tx) {
-    State { kinds, cards } = after
+    State { ladder, kinds, cards } = after
     is_staff = tx.role >= Role.staff.rank()
     is_head = tx.role >= Role.head_librarian.rank()
+
+    ladder_by_head = is_head or ladder == before.ladder
+    kept_ladder = tx.keeps_rule("only the head librarian changes the levels", ladder_by_head)
+    proved require kept_ladder
 
     kinds_by_head = kinds.all_changes(before.kinds, (_, _, kind) => is_head and kind is not none)
     kept_kinds = tx.keeps_rule(
@@ -26,5 +30,19 @@ pub State is saved_state.Stored {
     })
 
     tx.guard_rule("a card is never removed, and only other staff change it", cards_by_staff)
+  }
+
+  // A start also tests these on the rows that it finds.
+  fn invariants(before: State, after: State, edit checks: saved_state.Checks) {
+    asks_for_accepted = (after.ladder == before.ladder or after.accepts_all_for(after.ladder))
+      and after.kinds.all_changes(before.kinds, (id, _, _) => {
+        after.accepts(id) or not before.accepts(id) or not after.ladder.asks_for(id)
+      })
+
+    kept_accepted = checks.keeps_rule(
+      "no level asks for evidence that the desk doesn't accept",
+      asks_for_accepted,
+    )
+    proved require kept_accepted
   }
 }

@@ -1,6 +1,8 @@
 // These tests break each rule on purpose. The mutations never do, so nothing else would notice if
 // one were weakened.
 
+import ../share/ladder { level }
+
 const a_day = time.Date { year: 2027, month: 3, day: 1 }
 
 fn card_for(account_id: Text?) -> Card { Card { name: "Someone", account_id, issued: a_day } }
@@ -9,7 +11,7 @@ fn letter_kind() -> Kind { Kind { name: "Letter", hint: "", max_months: none } }
 
 // Ann is a member and Sam is on the staff. Each one's card number is their name.
 fn sample_state() -> State {
-  var sample = State {}
+  var sample = State { ladder: ladder_asking_for("letter") }
   for name in ["ann", "sam"] { sample.cards.insert(name, card_for(name)) }
   sample.cards.insert("walk-in", card_for(none))
   sample.kinds.insert("letter", letter_kind())
@@ -45,4 +47,20 @@ test "a kind of evidence is never removed, and only the head librarian changes i
   expect is_allowed("hope", :head_librarian, db => db.kinds.put(id, changed))
   expect not is_allowed("sam", each(:member, :staff), db => db.kinds.put(id, changed))
   expect not is_allowed("hope", :head_librarian, db => db.kinds.remove("letter"))
+}
+
+fn ladder_asking_for(kind: Text) -> Ladder {
+  Ladder { levels: [level("Basic", 2, []), level("Community", 5, [[kind]])] }
+}
+
+test "only the head librarian changes the levels" {
+  expect is_allowed("hope", :head_librarian, db => { db.ladder = only_basic() })
+  expect not is_allowed("sam", each(:member, :staff), db => { db.ladder = only_basic() })
+}
+
+test "no level asks for evidence that the desk doesn't accept" {
+  retired = Kind { ..letter_kind(), is_retired: true }
+  expect not is_allowed("hope", :head_librarian, db => db.kinds.put("letter", retired))
+  expect not is_allowed("hope", :head_librarian, db => { db.ladder = ladder_asking_for("note") })
+  expect is_allowed("hope", :head_librarian, db => db.kinds.put("note", retired))
 }

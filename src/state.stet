@@ -5,6 +5,7 @@ import time
 import server/members
 import server/saved_state
 import server/store
+import ../share/ladder { Ladder, only_basic }
 import ./roles { Role }
 
 // A form shows the message that follows each `where`.
@@ -33,6 +34,7 @@ pub type Months = Int where 1 <= it <= 240, "Choose from 1 to 240 months, or lea
 pub data Kind { name: KindName, hint: Hint, max_months: Months?, is_retired: Bool = false }
 
 pub type State {
+  pub ladder: Ladder = only_basic(),
   pub kinds: store.Table<Text, Kind> = store.Table(),                               // by id
   pub cards: store.Table<Text, Card, store.InMemory, CardIndexes> = store.Table(),  // by number
 }
@@ -49,6 +51,20 @@ pub const store_options: saved_state.Options = saved_state.Options {
     // So that a head librarian who leaves can be removed by another.
     top_role: Role.head_librarian.rank(),
   },
+}
+
+pub fn State.accepts(self, kind_id: Str) -> Bool {
+  claim result == (@kinds.row(kind_id) is some(kind) and not kind.is_retired)
+
+  @kinds.get(kind_id)?.is_retired == false
+}
+
+pub fn State.accepts_all_for(self, ladder: Ladder) -> Bool {
+  claim result == every level in ladder.levels {
+    every id in level.kinds() { @accepts(id) }
+  }
+
+  ladder.levels.all(level => level.kinds().all(id => @accepts(id)))
 }
 
 const first_card_number = 100_001

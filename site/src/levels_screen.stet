@@ -1,12 +1,14 @@
 // The levels, and the evidence that counts toward them. Visitors can read this too.
 import ../../src/account
-import ../../src/kinds
+import ../../share/ladder { Level }
+import ../../src/levels { Scheme }
 import ./kinds_section { KindsSection }
 import ./layout { Shell }
+import ./level_parts { Choices, books, kind_names }
 
 view LevelsScreen() at "/levels" in Shell {
   live me = await Server.account.me()
-  live all_kinds = await Server.kinds.list()
+  live scheme = await Server.levels.scheme()
   live may_edit = @me?.role == :head_librarian
 
   <title>"Card levels"</title>
@@ -16,5 +18,44 @@ view LevelsScreen() at "/levels" in Shell {
       <p>"You get the best card that your evidence supports. Bringing more never lowers it."</p>
     </hgroup>
   </header>
-  <KindsSection all_kinds={@all_kinds} may_edit={@may_edit}/>
+  if @may_edit and @scheme.kinds.is_empty() { <Suggestion/> }
+  <ol class="levels">
+    for rank, level in @scheme.ladder.levels {
+      <LevelTile scheme={@scheme} rank={rank} level={level}/>
+    }
+  </ol>
+  <p class="muted">
+    "Two of a kind have to come from different sources. Two letters from one church count as one."
+  </p>
+  <KindsSection all_kinds={@scheme.kinds} may_edit={@may_edit}/>
+}
+
+view Suggestion() {
+  <div class="card stack">
+    <h2>"Not sure where to begin?"</h2>
+    <p>
+      "We can add two levels above the basic card, and six kinds of evidence, from community letters to utility bills. You can change all of it afterwards."
+    </p>
+    <div>
+      <button class="primary" on.click={await Server.levels.start_from_suggestion()}>
+        "Start with the suggested levels"
+      </button>
+    </div>
+  </div>
+}
+
+view LevelTile(scheme: Scheme, rank: Int, level: Level) {
+  <li class="card level-tile rank-{rank % 5}">
+    <header>
+      <hgroup><h2>{level.name}</h2><p>"Borrow {books(level.limit)} at a time"</p></hgroup>
+    </header>
+    <div class="stack">
+      if rank == 0 {
+        <p>"Everyone gets this card. You don't need to bring anything."</p>
+      } else {
+        <p class="muted">"Bring"</p>
+        <Choices choices={level.combinations.map(it => kind_names(scheme.kinds, it.kinds))}/>
+      }
+    </div>
+  </li>
 }
