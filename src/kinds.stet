@@ -16,10 +16,12 @@ fn KindDetails.new(kind: Kind) -> KindDetails {
 export query list(db: State) -> List<ListedKind> by anyone { listed(db) }
 
 pub fn listed(db: State) -> List<ListedKind> {
-  db.kinds.all().map(row => {
+  all_kinds = db.kinds.all().map(row => {
     kind = row.value()
     ListedKind { id: row.key(), details: KindDetails(kind), is_retired: kind.is_retired }
   })
+
+  all_kinds.sorted_by(kind => unicode.name_key(kind.details.name))
 }
 
 export mutation add(staff: Staff, edit db: State, edit tx: Tx, details: KindDetails) -> Text {

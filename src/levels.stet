@@ -1,7 +1,8 @@
 // The card levels. Anyone may read them, and the head librarian defines them.
-import calls
-import server/backend { Staff }
-import ../share/ladder { Ladder }
+import calls { Edit, Seen }
+import unicode
+import server/backend { Staff, Tx }
+import ../share/ladder { Combination, Ladder, Level, LevelName, Limit, basic_id, is_ladder }
 import ./access
 import ./kinds { ListedKind }
 import ./state { State }
@@ -22,6 +23,97 @@ export mutation start_from_suggestion(staff: Staff, edit db: State) {
 
   for paper in suggestion.Paper.all { db.kinds.insert(paper.name, paper.kind()) }
   replace_ladder(edit db, suggestion.ladder())
+}
+
+pub data LevelDetails { name: LevelName, limit: Limit, combinations: List<Combination> }
+
+fn LevelDetails.new(level: Level) -> LevelDetails {
+  LevelDetails { name: level.name, limit: level.limit, combinations: level.combinations }
+}
+
+// Each combination's kinds are sorted, so that two that ask for the same things are equal.
+fn LevelDetails.to_level(self, id: Str) -> Level {
+  combinations = @combinations.map(it => Combination { id: it.id, kinds: it.kinds.sorted() })
+  Level { id, name: @name, limit: @limit, combinations }
+}
+
+export query details(staff: Staff, db: State, id: Text) -> LevelDetails {
+  access.check_head_librarian(staff)
+  LevelDetails(find(db.ladder, id))
+}
+
+export mutation add(staff: Staff, edit db: State, edit tx: Tx, level: LevelDetails) {
+  access.check_head_librarian(staff)
+  replace_ladder(edit db, with_level(db.ladder, level.to_level(tx.new_id())))
+}
+
+export mutation update(
+  staff: Staff,
+  edit db: State,
+  id: Text,
+  change: Edit<LevelDetails>,
+) -> LevelDetails {
+  access.check_head_librarian(staff)
+  level = change.over(LevelDetails(find(db.ladder, id))).to_level(id)
+  replace_ladder(edit db, with_level(db.ladder, level))
+  LevelDetails(level)
+}
+
+export mutation remove(staff: Staff, edit db: State, id: Text, seen: Seen<LevelDetails>) {
+  access.check_head_librarian(staff)
+  seen.check_unchanged(LevelDetails(find(db.ladder, id)))
+  replace_ladder(edit db, without_level(db.ladder, id))
+}
+
+fn find(ladder: Ladder, id: Str) -> Level {
+  ladder.levels.first_where(level => level.id == id)
+    else fail calls.not_found("That level has been removed.")
+}
+
+// Adds or replaces a level. Its limit decides where it goes.
+pub fn with_level(ladder: Ladder, level: Level) -> Ladder {
+  var levels = ladder.levels.filter(other => other.id != level.id)
+  check_combinations(level)
+  for other in levels { check_differs(level, other) }
+  levels.push(level)
+  levels.sort_by(it => it.limit)
+  if not is_ladder(levels) {
+    fail calls.invalid("The basic card has to have the lowest limit.", field: "limit")
+  }
+
+  Ladder { levels }
+}
+
+pub fn without_level(ladder: Ladder, id: Str) -> Ladder {
+  if id == basic_id {
+    fail calls.invalid("Everyone gets the basic card, so it can't be removed.")
+  }
+
+  Ladder { levels: ladder.levels.filter(level => level.id != id) }
+}
+
+fn check_combinations(level: Level) {
+  if level.id == basic_id and not level.combinations.is_empty() {
+    fail calls.invalid("Everyone gets the basic card, so it can't ask for evidence.")
+  }
+
+  if level.id != basic_id and level.combinations.is_empty() {
+    fail calls.invalid("Add at least one combination, or nobody could earn this level.")
+  }
+
+  if Set.of(level.combinations.map(it => it.id)).size < level.combinations.size {
+    fail calls.invalid("Each combination needs an id of its own.")
+  }
+}
+
+fn check_differs(level: Level, other: Level) {
+  if unicode.name_key(other.name) == unicode.name_key(level.name) {
+    fail calls.invalid("There's already a level with that name.", field: "name")
+  }
+
+  if other.limit == level.limit {
+    fail calls.invalid("The {other.name} card already has that limit.", field: "limit")
+  }
 }
 
 fn replace_ladder(edit db: State, take ladder: Ladder) {

@@ -3,6 +3,7 @@ import calls { CallError }
 import site
 import ./layout { Shell }
 import ./account_screen
+import ./level_editor
 import ./levels_screen
 import ./my_card_screen
 import ./people_screen

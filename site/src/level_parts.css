@@ -1,5 +1,5 @@
 .choices { display: grid; gap: 0.6rem; margin: 0; padding: 0; list-style: none }
-.choices li { line-height: 2 }
+.choices li { display: flex; flex-wrap: wrap; align-items: baseline; gap: 0.35rem }
 .choices li + li { padding-top: 0.6rem; border-top: 1px dashed var(--border) }
 .joiner { color: var(--muted-foreground) }
 
@@ -7,5 +7,9 @@
   padding: 0.2rem 0.6rem;
   border-radius: 0.5rem;
   background: var(--muted);
-  white-space: nowrap;
+  overflow-wrap: anywhere;
 }
+
+.stepper { display: flex; align-items: center; gap: 0.4rem }
+.stepper b { min-width: 1.4rem; text-align: center }
+.stepper span { margin-inline-start: 0.4rem }

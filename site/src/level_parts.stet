@@ -1,4 +1,5 @@
 // How levels, and the evidence that they ask for, are drawn on every screen.
+import icons { Icon }
 import ../../share/ladder { how_many, without_repeats }
 import ../../src/kinds { ListedKind }
 
@@ -9,6 +10,26 @@ pub fn kind_names(all_kinds: [ListedKind], ids: [Text]) -> List<Text> {
     kind = all_kinds.first_where(it => it.id == id) else panic("kinds are never removed")
     Text(kind.details.name)
   })
+}
+
+// Counts how many there are of one kind of evidence.
+pub view Stepper(name: Str, count: Int, on.less, on.more) {
+  <div class="stepper" role="group" aria-label={name}>
+    <button
+      type="button"
+      class="icon small"
+      aria-label="One less {name}"
+      disabled={count == 0}
+      on.click={on.less()}
+    >
+      <Icon name={icons.minus}/>
+    </button>
+    <b>{count}</b>
+    <button type="button" class="icon small" aria-label="One more {name}" on.click={on.more()}>
+      <Icon name={icons.plus}/>
+    </button>
+    <span>{name}</span>
+  </div>
 }
 
 // Any one of the choices will do. Each has the names of all the items that it takes.

@@ -17,11 +17,12 @@ view LevelsScreen() at "/levels" in Shell {
       <h1>"Card levels"</h1>
       <p>"You get the best card that your evidence supports. Bringing more never lowers it."</p>
     </hgroup>
+    if @may_edit { <a class="button" href="/levels/new">"Add a level"</a> }
   </header>
   if @may_edit and @scheme.kinds.is_empty() { <Suggestion/> }
   <ol class="levels">
     for rank, level in @scheme.ladder.levels {
-      <LevelTile scheme={@scheme} rank={rank} level={level}/>
+      <LevelTile scheme={@scheme} rank={rank} level={level} may_edit={@may_edit}/>
     }
   </ol>
   <p class="muted">
@@ -44,10 +45,19 @@ view Suggestion() {
   </div>
 }
 
-view LevelTile(scheme: Scheme, rank: Int, level: Level) {
+view LevelTile(scheme: Scheme, rank: Int, level: Level, may_edit: Bool) {
   <li class="card level-tile rank-{rank % 5}">
     <header>
       <hgroup><h2>{level.name}</h2><p>"Borrow {books(level.limit)} at a time"</p></hgroup>
+      if may_edit {
+        <a
+          class="button small"
+          href="/levels/edit/{level.id}"
+          aria-label="Edit the {level.name} level"
+        >
+          "Edit"
+        </a>
+      }
     </header>
     <div class="stack">
       if rank == 0 {
