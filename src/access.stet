@@ -1,9 +1,10 @@
 // Who may see and do what. Queries and mutations get their rows from these functions, and don't
 // test the user themselves.
 import calls
-import server/backend { Staff, User }
+import server/backend { Staff, Tx, User }
+import server/private_rows { Reader }
 import ./roles { Role }
-import ./state { Card, State }
+import ./state { Card, Evidence, State }
 
 pub fn check_head_librarian(staff: Staff) {
   if staff.role < Role.head_librarian.rank() {
@@ -11,10 +12,57 @@ pub fn check_head_librarian(staff: Staff) {
   }
 }
 
-// What the library has on one person.
-pub data Folder { number: Text, card: Card }
+// ## Seeing a card
+// main.stet claims that no other function can look inside saved evidence.
+
+// What the library has on one person. Evidence is by its id, from the oldest.
+pub data Folder { number: Text, card: Card, evidence: Map<Int, Evidence> }
 
 pub fn own_folder(db: State, user: User) -> Folder {
+  claim before private_rows.read_as(number) { db.cards.row(number)?.account_id == user.id }
+
   (number, card) = db.card_of(user.id) else panic("every account has a card")
-  Folder { number, card }
+  read_folder(db, card, private_rows.read_as(number))
+}
+
+// Only the server can make a Staff, so a member's call can't get here.
+pub fn folder_at_desk(db: State, _staff: Staff, number: Str) -> Folder {
+  read_folder(db, find_card(db, number), private_rows.read_as(number))
+}
+
+fn read_folder(db: State, card: Card, reader: Reader) -> Folder {
+  var evidence = Map<Int, Evidence>()
+  for row in db.evidence.all().under(reader.owner) {
+    stored = row.value()
+    evidence[row.key().1] = stored.read(reader) else panic("a row is kept under its owner")
+  }
+
+  Folder { number: reader.owner, card, evidence }
+}
+
+fn find_card(db: State, number: Str) -> Card {
+  db.cards.get(number) else fail calls.not_found("There's no card with that number.")
+}
+
+// ## Changing a card
+
+// The page asks this too, so that it offers only what the server would allow.
+pub fn may_change(staff_id: Str, card: Card) -> Bool { card.account_id != staff_id }
+
+pub fn card_to_change(db: State, tx: Tx, number: Str) -> Card {
+  if tx.role < Role.staff.rank() { fail calls.forbidden("Only staff can do that.") }
+  card = find_card(db, number)
+  if not may_change(tx.user_id, card) {
+    fail calls.forbidden("That's your own card, so a colleague has to do this for you.")
+  }
+
+  card
+}
+
+pub fn evidence_to_change(db: State, tx: Tx, number: Str, id: Int) -> Evidence {
+  claim before private_rows.read_as(_) { tx.role >= Role.staff.rank() }
+
+  _ = card_to_change(db, tx, number)
+  stored = db.evidence.get((number, id)) else fail calls.not_found("There's no such evidence.")
+  stored.read(private_rows.read_as(number)) else panic("a row is kept under its owner")
 }

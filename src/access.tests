@@ -34,7 +34,7 @@ test "only staff can tell what a member's email address is" with scenarios {
 
 // List what a lower role may use after `except`, so that a route that's added later is refused too.
 const only_for_staff = """
-  /_calls/people/* /_calls/kinds/* /_calls/levels/*
+  /_calls/people/* /_calls/kinds/* /_calls/levels/* /_calls/evidence/*
   except /_calls/kinds/list /_calls/levels/scheme
   """
 

@@ -10,10 +10,20 @@ import server/compression
 import server/config
 import server/earlier_pages
 import server/http
+import server/private_rows
 import server/saved_state
+import ./access
 import ./people
 import ./routes
 import ./state { database }
+
+// Evidence can only be read by its holder, by staff, and by the rules, which show it to nobody.
+claim never uses private_rows.read_as except [
+  access.own_folder,
+  access.folder_at_desk,
+  access.evidence_to_change,
+  state.State.rules,
+]
 
 fn main() {
   system.private_file_modes()  // so that this machine's other users can't read what it saves

@@ -85,8 +85,8 @@ Invitation is backend.Change {
 // stays, and can still be used at the desk.
 export mutation withdraw(staff: Staff, edit db: State, edit tx: Tx, id: Text) {
   members.withdraw_invitation(edit tx, id, members.as_staff(staff), database)
-  (number, card) = db.card_of(id) else panic("every account has a card")
-  db.cards.put(number, Card { ..card, account_id: none })
+  (number, _) = db.card_of(id) else panic("every account has a card")
+  db.cards.put(number, Card { ..access.card_to_change(db, tx, number), account_id: none })
 }
 
 export mutation set_role(staff: Staff, edit _db: State, edit tx: Tx, id: Text, role: Role) {

@@ -8,7 +8,7 @@ pub State is saved_state.Stored {
   staff_role = Role.staff.rank()  // The lowest rank for an export that takes `Staff`.
 
   fn rules(before: State, after: State, edit tx: saved_state.Tx) {
-    State { ladder, kinds, cards } = after
+    State { ladder, kinds, cards, evidence } = after
     is_staff = tx.role >= Role.staff.rank()
     is_head = tx.role >= Role.head_librarian.rank()
 
@@ -29,7 +29,34 @@ pub State is saved_state.Stored {
       is_staff and previous.account_id != tx.user_id and card.account_id != tx.user_id
     })
 
-    tx.guard_rule("a card is never removed, and only other staff change it", cards_by_staff)
+    kept_cards =
+      tx.keeps_rule("a card is never removed, and only other staff change it", cards_by_staff)
+    proved require kept_cards
+
+    by_other_staff = evidence.all_changes(before.evidence, ((number, _), _, row) => {
+      is_staff
+        and before.is_someone_elses(number, tx.user_id)
+        and (row is none or row?.owner == number)
+    })
+
+    kept_by_other_staff =
+      tx.keeps_rule("only staff change evidence, and never on their own card", by_other_staff)
+    proved require kept_by_other_staff
+
+    is_on_record = evidence.all_changes(before.evidence, (_, old_row, new_row) => {
+      row = new_row else return false
+      reader = private_rows.read_as(row.owner)
+      item = row.read(reader) else return false
+      if old_row is some(earlier_row) {
+        earlier_row.read(reader) is some(earlier) and is_withdrawal(earlier, item, tx.user_id)
+      } else {
+        item.recorded.account_id == tx.user_id and item.withdrawal is none
+      }
+    })
+
+    kept_on_record =
+      tx.keeps_rule("evidence names who recorded it, and can only be withdrawn", is_on_record)
+    proved require kept_on_record
   }
 
   // A start also tests these on the rows that it finds.
@@ -45,4 +72,14 @@ pub State is saved_state.Stored {
     )
     proved require kept_accepted
   }
+}
+
+fn State.is_someone_elses(self, number: Str, account_id: Str) -> Bool {
+  @cards.get(number) is some(card) and card.account_id != account_id
+}
+
+// Whether all that has happened to an item is that this account has withdrawn it.
+fn is_withdrawal(earlier: Evidence, later: Evidence, account_id: Str) -> Bool {
+  later.withdrawal?.stamp.account_id == account_id
+    and earlier == Evidence { ..later, withdrawal: none }
 }

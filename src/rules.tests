@@ -9,12 +9,28 @@ fn card_for(account_id: Text?) -> Card { Card { name: "Someone", account_id, iss
 
 fn letter_kind() -> Kind { Kind { name: "Letter", hint: "", max_months: none } }
 
+fn letter_by(account_id: Str) -> Evidence {
+  recorded = Stamp { account_id, day: a_day }
+  Evidence { kind_id: "letter", source: "Church", source_key: "church", expires: none, recorded }
+}
+
+fn withdrawn_by(account_id: Str) -> Evidence {
+  withdrawal = Withdrawal { stamp: Stamp { account_id, day: a_day }, reason: "A mistake" }
+  Evidence { ..letter_by("sam"), withdrawal }
+}
+
+fn put_evidence(edit db: State, number: Str, id: Int, item: Evidence) {
+  db.evidence.put((number, id), Private(number, item))
+}
+
 // Ann is a member and Sam is on the staff. Each one's card number is their name.
 fn sample_state() -> State {
   var sample = State { ladder: ladder_asking_for("letter") }
   for name in ["ann", "sam"] { sample.cards.insert(name, card_for(name)) }
   sample.cards.insert("walk-in", card_for(none))
   sample.kinds.insert("letter", letter_kind())
+  put_evidence(edit sample, "ann", 1, letter_by("sam"))
+  put_evidence(edit sample, "ann", 2, withdrawn_by("sam"))
   sample
 }
 
@@ -63,4 +79,37 @@ test "no level asks for evidence that the desk doesn't accept" {
   expect not is_allowed("hope", :head_librarian, db => db.kinds.put("letter", retired))
   expect not is_allowed("hope", :head_librarian, db => { db.ladder = ladder_asking_for("note") })
   expect is_allowed("hope", :head_librarian, db => db.kinds.put("note", retired))
+}
+
+test "only staff change evidence, and never on their own card" {
+  expect is_allowed(
+    "sam",
+    :staff,
+    db => put_evidence(edit db, each("ann", "walk-in"), 3, letter_by("sam")),
+  )
+  expect not is_allowed("sam", :member, db => put_evidence(edit db, "ann", 3, letter_by("sam")))
+  expect not is_allowed(
+    "sam",
+    :head_librarian,
+    db => put_evidence(edit db, "sam", 1, letter_by("sam")),
+  )
+  expect not is_allowed("ann", :staff, db => put_evidence(edit db, "ann", 1, withdrawn_by("ann")))
+  expect not is_allowed("sam", :staff, db => put_evidence(edit db, "nobody", 1, letter_by("sam")))
+  expect not is_allowed(
+    "sam",
+    :staff,
+    db => db.evidence.put(("ann", 3), Private("sam", letter_by("sam"))),
+  )
+}
+
+test "evidence names who recorded it, and can only be withdrawn" {
+  expect is_allowed("tia", :staff, db => put_evidence(edit db, "ann", 1, withdrawn_by("tia")))
+  expect not is_allowed("tia", :staff, db => put_evidence(edit db, "ann", 1, withdrawn_by("sam")))
+  expect not is_allowed("tia", :staff, db => put_evidence(edit db, "ann", 3, letter_by("sam")))
+  expect not is_allowed("tia", :staff, db => put_evidence(edit db, "ann", 2, withdrawn_by("tia")))
+  expect not is_allowed("sam", :staff, db => put_evidence(edit db, "ann", 2, letter_by("sam")))
+  expect not is_allowed("sam", :staff, db => db.evidence.remove(("ann", 1)))
+
+  edited = Evidence { ..each(letter_by("sam"), withdrawn_by("sam")), source_key: "clinic" }
+  expect not is_allowed("sam", :staff, db => put_evidence(edit db, "ann", 1, edited))
 }

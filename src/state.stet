@@ -3,6 +3,7 @@ part rules
 
 import time
 import server/members
+import server/private_rows { Private }
 import server/saved_state
 import server/store
 import ../share/ladder { Ladder, only_basic }
@@ -33,10 +34,34 @@ pub type Months = Int where 1 <= it <= 240, "Choose from 1 to 240 months, or lea
 // A kind of evidence, such as a community letter. The desk no longer accepts one that's retired.
 pub data Kind { name: KindName, hint: Hint, max_months: Months?, is_retired: Bool = false }
 
+pub type SourceName = Text
+  where not it.is_blank() and it.char_count() <= 100, "Say who it's from, in up to 100 characters."
+
+pub type Reason = Text
+  where not it.is_blank() and it.char_count() <= 200, "Give a reason, in up to 200 characters."
+
+// Who on the staff did something, and when.
+pub data Stamp { account_id: Text, day: time.Date }
+
+pub data Withdrawal { stamp: Stamp, reason: Reason }
+
+// Something that a person brought to the desk. It counts through the day that it `expires`.
+pub data Evidence {
+  kind_id: Text,
+  source: SourceName,
+  source_key: Text,  // This is the same however the source was spelled.
+  expires: time.Date?,
+  recorded: Stamp,
+  withdrawal: Withdrawal? = none,
+}
+
 pub type State {
   pub ladder: Ladder = only_basic(),
   pub kinds: store.Table<Text, Kind> = store.Table(),                               // by id
   pub cards: store.Table<Text, Card, store.InMemory, CardIndexes> = store.Table(),  // by number
+
+  // By the card's number, which is also the row's owner, and then 1, 2, 3 and so on.
+  pub evidence: store.Table<(Text, Int), Private<Evidence>> = store.Table(),
 }
 
 pub State is store.Tables

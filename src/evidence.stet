@@ -1,0 +1,67 @@
+// Recording what someone brings to the desk, and withdrawing a mistake.
+import calls
+import time
+import unicode
+import server/backend { Staff, Tx }
+import server/private_rows { Private }
+import ./access
+import ./calendar
+import ./kinds
+import ./sources
+import ./state { Evidence, Kind, Reason, SourceName, Stamp, State, Withdrawal }
+
+pub data NewEvidence { kind_id: Text, source: SourceName, expires: time.Date? }
+
+export mutation record(_: Staff, edit db: State, edit tx: Tx, number: Text, brought: NewEvidence) {
+  _ = access.card_to_change(db, tx, number)
+  item = checked(db, brought, stamp(tx))
+  db.evidence.insert((number, db.evidence.count_under(number) + 1), Private(number, item))
+}
+
+// Evidence is never edited, so its id is enough to say what the person was looking at.
+export mutation withdraw(
+  _: Staff,
+  edit db: State,
+  edit tx: Tx,
+  number: Text,
+  id: Int,
+  reason: Reason,
+) {
+  var item = access.evidence_to_change(db, tx, number, id)
+  if item.withdrawal is not none { fail calls.invalid("That has already been withdrawn.") }
+  item.withdrawal = Withdrawal { stamp: stamp(tx), reason }
+  db.evidence.put((number, id), Private(number, item))
+}
+
+fn stamp(tx: Tx) -> Stamp {
+  Stamp { account_id: tx.user_id, day: calendar.today(tx.now) }
+}
+
+fn checked(db: State, brought: NewEvidence, recorded: Stamp) -> Evidence {
+  NewEvidence { kind_id, source, expires } = brought
+  kind = kinds.find(db, kind_id)
+  if kind.is_retired {
+    fail calls.invalid("The library no longer accepts that kind of evidence.", field: "kind_id")
+  }
+
+  source_key = sources.key_for(source)
+  if source_key.is_empty() {
+    fail calls.invalid("Enter the source's name.", field: "source")
+  }
+
+  check_expiry(kind, expires, recorded.day)
+  Evidence { kind_id, source: unicode.trim(source), source_key, expires, recorded }
+}
+
+fn check_expiry(kind: Kind, expires: time.Date?, today: time.Date) {
+  if expires is some(day) and day < today {
+    fail calls.invalid("That date has passed, so this wouldn't count.", field: "expires")
+  }
+
+  months = kind.max_months else return
+  latest = today.plus_months(months) else return
+  if not (expires is some(day) and day <= latest) {
+    limit = months.with_noun("month", "months")
+    fail calls.invalid("Enter a date within {limit}. It can't count for longer.", field: "expires")
+  }
+}
