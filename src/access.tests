@@ -1,15 +1,20 @@
+import calls { Edit, Seen }
 import server/access_test { Customer }
-import server/scenarios { anonymous }
+import server/scenarios { TestClient, anonymous }
 import server/two_worlds
 import ./account { joined, signed_in }
+import ./evidence { brought, number_of, record_all }
+import ./kinds { KindDetails }
+import ./levels { details_for, head_with_levels }
 import ./main { play }
 import ./people { invited }
+import ./reset
 
 // This fails if a user can see or change what's another's, or use what's only for staff. It finds
 // each export by itself. What's meant for everyone is listed here.
 test "each route keeps users apart" with scenarios {
   set_time_limit(5m)
-  access_test.run(play, set_up_users, [
+  access_test.run(play_with_levels, set_up_users, [
     :shared("/_calls/account/join"),
     :shared("/_calls/reset/*"),
     :shared("/_calls/kinds/list"),
@@ -29,6 +34,19 @@ test "only staff can tell what a member's email address is" with scenarios {
       () => admin.post_call(Server.people.invite("Ann", "ann@example.com", :member)),
       () => admin.post_call(Server.people.invite("Ann", "amy@example.com", :member)),
     )
+    expect bo.send(Server.levels.start_from_suggestion()) fails e and e.kind is :forbidden
+  })
+}
+
+test "a member can't tell what evidence another has, or whether they have any" with scenarios {
+  set_time_limit(5m)
+  two_worlds.run(play, worlds => {
+    (head, ann, bo) = (head_with_levels(), joined("ann"), joined("bo"))
+    recording = Server.evidence.record(number_of(ann), brought("school", "Luhlaza High"))
+    _ = worlds.secretly(owner: ann, outsiders: [bo, anonymous()], () => head.post_call(recording))
+    record_all(head, bo, [brought("school", "luhlaza high")])
+    expect bo.send(Server.reset.set_password("a-guess", "a-password")) fails _
+    expect bo.send(Server.levels.start_from_suggestion()) fails e and e.kind is :forbidden
   })
 }
 
@@ -45,6 +63,13 @@ const only_for_the_head = """
   /_calls/people/set_disabled
   """
 
+fn play_with_levels(scene: fn()) {
+  play(() => {
+    _ = head_with_levels()
+    scene()
+  })
+}
+
 // This is called for each of two users, on one server. If the test can't make an export work, it
 // prints a line to add here, and a release waits for that.
 fn set_up_users(name: Str) -> Customer {
@@ -52,6 +77,9 @@ fn set_up_users(name: Str) -> Customer {
   expect signed_out.post("/_calls/sign_out", "").status() == 204
   ((clerk, _), (leaver, leaver_id)) =
     (invited("clerk-{name}", :staff), invited("left-{name}", :staff))
+  record_all(clerk, user, [brought("letter", "{name}'s church")])
+  record_all(clerk, leaver, [brought("letter", "left-{name}'s church")])
+  change_the_scheme(admin, number_of(user))
   Customer {
     people: [user],
     staff: [copy admin, copy clerk],  // They may see every user's data.
@@ -59,4 +87,17 @@ fn set_up_users(name: Str) -> Customer {
     refused: [(signed_out, "/_calls/cards/mine"), (clerk, only_for_the_head)],
     leavers: [(leaver, admin.new_call(Server.people.set_disabled(leaver_id, true)))],
   }
+}
+
+// The test can't make up these requests. What they save is public, so it has no user's name in it.
+fn change_the_scheme(head: TestClient, label: Str) {
+  kind = KindDetails { name: "Kind {label}" }
+  kind_id = head.send(Server.kinds.add(kind))
+  edited = KindDetails { ..kind, hint: "Ask at the desk.", max_months: 6 }
+  _ = head.send(Server.kinds.update(kind_id, Edit.of(kind, edited)))
+
+  top = details_for("Top", 99, [["letter"]])
+  head.send(Server.levels.add(top))
+  top_id = copy head.send(Server.levels.scheme()).ladder.levels[3].id
+  head.send(Server.levels.remove(top_id, Seen.of(top)))
 }

@@ -1,12 +1,140 @@
-// A card as its holder sees it.
+// A card as its holder sees it: its level, when that would drop, what to bring next, and why.
 import time
-import server/backend { User }
-import ./access
-import ./state { State }
+import server/backend { Now, User }
+import ../share/ladder { Ladder, Level }
+import ./access { Folder }
+import ./calendar
+import ./kinds
+import ./standing { Item, Voucher }
+import ./state { Evidence, Stamp, State }
 
-pub data CardReport { number: Text, name: Text, issued: time.Date }
+pub data LevelLabel { rank: Int, name: Text, limit: Int }
 
-export query mine(user: User, db: State) -> CardReport {
-  folder = access.own_folder(db, user)
-  CardReport { number: folder.number, name: folder.card.name, issued: folder.card.issued }
+// Any one of the `choices` is enough. Each has the names of the items to bring, and all are the
+// same size.
+pub data Goal { level: LevelLabel, choices: List<List<Text>> }
+
+pub data Drop { last_day: time.Date, to: LevelLabel, to_keep: Goal }
+
+pub type Status = counts | repeat | not_asked_for | expired | withdrawn
+pub data Signature { name: Text, day: time.Date }
+
+pub data ShownEvidence {
+  key id: Int,
+  kind: Text,
+  source: Text,
+  expires: time.Date?,
+  status: Status,
+  recorded: Signature,
+  withdrawn: Signature?,
+  reason: Text?,
 }
+
+pub data CardReport {
+  number: Text,
+  name: Text,
+  today: time.Date,
+  level: LevelLabel,
+  drop: Drop?,
+  next: Goal?,
+  shortcut: Goal?,  // A level above the next one, that would take no more items.
+  evidence: List<ShownEvidence>,
+}
+
+export query mine(user: User, db: State, now: Now) -> CardReport {
+  report(db, access.own_folder(db, user), calendar.today(now))
+}
+
+pub fn report(db: State, folder: Folder, today: time.Date) -> CardReport {
+  items = items_in(folder)
+  held = standing.held_on(items, today.day_number())
+  rank = db.ladder.rank_for(held)
+  var goals = List<Goal>()
+  for higher in rank + 1..db.ladder.levels.size { goals.push(goal(db, higher, held)) }
+
+  CardReport {
+    number: folder.number,
+    name: folder.card.name,
+    today,
+    level: label(db.ladder, rank),
+    drop: drop(db, items, today),
+    next: goals.first(),
+    shortcut: shortcut(goals),
+    evidence: folder.evidence.map((id, _) => shown(db, folder, id, today)).reversed(),
+  }
+}
+
+// All that hasn't been withdrawn, including what has expired.
+pub fn items_in(folder: Folder) -> List<Item> {
+  folder.evidence.values().filter(it => it.withdrawal is none).map(it => item_for(it))
+}
+
+fn item_for(evidence: Evidence) -> Item {
+  voucher = Voucher { kind: evidence.kind_id, source: evidence.source_key }
+  Item { voucher, last_day: evidence.expires?.day_number() }
+}
+
+pub fn label(ladder: Ladder, rank: Int) -> LevelLabel {
+  level = ladder.levels[rank]
+  LevelLabel { rank, name: level.name, limit: level.limit }
+}
+
+fn goal(db: State, rank: Int, held: [Text]) -> Goal {
+  choices = db.ladder.levels[rank].fewest_missing(held)
+  Goal {
+    level: label(db.ladder, rank),
+    choices: choices.map(choice => choice.map(id => Text(kinds.find(db, id).name))),
+  }
+}
+
+fn shortcut(goals: [Goal]) -> Goal? {
+  next = try goals.first()
+  goals[1..].last_where(higher => higher.choices[0].size <= next.choices[0].size)
+}
+
+fn drop(db: State, items: [Item], today: time.Date) -> Drop? {
+  last_day = try standing.last_day_at_level(db.ladder, items, today.day_number())
+  left = standing.held_on(items, last_day + 1)
+  Drop {
+    last_day: time.Date.from_day_number(last_day),
+    to: label(db.ladder, db.ladder.rank_for(left)),
+    to_keep: goal(db, standing.rank_on(db.ladder, items, last_day), left),
+  }
+}
+
+fn shown(db: State, folder: Folder, id: Int, today: time.Date) -> ShownEvidence {
+  evidence = folder.evidence[id]
+  ShownEvidence {
+    id,
+    kind: kinds.find(db, evidence.kind_id).name,
+    source: evidence.source,
+    expires: evidence.expires,
+    status: status(db, folder, id, today),
+    recorded: signature(db, evidence.recorded),
+    withdrawn: evidence.withdrawal.map(it => signature(db, it.stamp)),
+    reason: evidence.withdrawal?.reason,
+  }
+}
+
+fn signature(db: State, stamp: Stamp) -> Signature {
+  Signature { name: db.name_of(stamp.account_id), day: stamp.day }
+}
+
+// Of several items that count as one, the one that lasts longest is shown as counting.
+fn status(db: State, folder: Folder, id: Int, today: time.Date) -> Status {
+  evidence = folder.evidence[id]
+  item = item_for(evidence)
+  if evidence.withdrawal is not none { return :withdrawn }
+  if not item.is_valid_on(today.day_number()) { return :expired }
+  if not db.ladder.asks_for(evidence.kind_id) { return :not_asked_for }
+
+  is_outlasted = folder.evidence.any((other_id, other) => {
+    other.withdrawal is none
+      and item_for(other).voucher == item.voucher
+      and (lasts_until(other), -other_id) > (lasts_until(evidence), -id)
+  })
+
+  if is_outlasted { :repeat } else { :counts }
+}
+
+fn lasts_until(evidence: Evidence) -> Int { evidence.expires?.day_number() else Int.max_value() }

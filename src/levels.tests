@@ -46,7 +46,7 @@ test "a kind can't be retired while a level asks for it" with scenarios {
   })
 }
 
-fn details_for(name: LevelName, limit: Limit, ways: [List<Text>]) -> LevelDetails {
+pub fn details_for(name: LevelName, limit: Limit, ways: [List<Text>]) -> LevelDetails {
   LevelDetails(level(name, limit, ways))
 }
 
