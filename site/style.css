@@ -10,6 +10,7 @@
   --font-heading: "Iowan Old Style", Charter, "Noto Serif", Georgia, serif;
 }
 
+.list small { display: block; white-space: normal }
 .short-form { max-width: 28rem }
 
 .sign-in { width: 100%; max-width: 24rem; margin-inline: auto }

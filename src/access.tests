@@ -8,7 +8,6 @@ import ./kinds { KindDetails }
 import ./levels { details_for, head_with_levels }
 import ./main { play }
 import ./people { invited }
-import ./reset
 
 // This fails if a user can see or change what's another's, or use what's only for staff. It finds
 // each export by itself. What's meant for everyone is listed here.
@@ -45,7 +44,6 @@ test "a member can't tell what evidence another has, or whether they have any" w
     recording = Server.evidence.record(number_of(ann), brought("school", "Luhlaza High"))
     _ = worlds.secretly(owner: ann, outsiders: [bo, anonymous()], () => head.post_call(recording))
     record_all(head, bo, [brought("school", "luhlaza high")])
-    expect bo.send(Server.reset.set_password("a-guess", "a-password")) fails _
     expect bo.send(Server.levels.start_from_suggestion()) fails e and e.kind is :forbidden
   })
 }

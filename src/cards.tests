@@ -1,5 +1,5 @@
-import test_tabs { open_tab }
-import server/scenarios { TestClient, wait }
+import test_tabs { css, open_tab }
+import server/scenarios { TestClient, becomes_true, wait }
 import ./account { join_by_form, joined }
 import ./evidence { brought, number_of, record_all }
 import ./kinds { KindDetails }
@@ -7,14 +7,19 @@ import ./levels { head_with_levels }
 import ./main { play }
 import ./suggestion { Paper }
 
-test "whoever joins gets a card of their own" with scenarios, test_tabs {
+test "whoever joins gets a basic card of their own" with scenarios, test_tabs {
   play(() => {
-    _ = joined("ann")
+    _ = (head_with_levels(), joined("ann"))
     tab = open_tab("/")
     join_by_form(tab, "bo")
-    expect tab.is_visible("bo, card 100003")
+    expect tab.texts(css(".face .level")) == ["Basic"]
+      and tab.is_visible("Borrow 2 books at a time")
+    expect tab.is_visible("No. 100003") and tab.is_visible("Nothing has been recorded yet.")
+    expect tab.is_visible("Everyone qualifies for the Basic card, with no evidence at all.")
+    expect tab.texts(css(".goal h2")) == ["Next: Community"]
+    expect tab.texts(css(".goal li")) == ["1 × School reference"]
     tab.click("Sign out")
-    expect tab.is_visible("Sign in") and not tab.is_visible("bo, card 100003")
+    expect tab.is_visible("Sign in") and not tab.is_visible("No. 100003")
   })
 }
 
@@ -91,5 +96,101 @@ test "whatever is recorded, a card never goes down or drops sooner" (
         expect before.drop is some(earlier) and earlier.last_day <= later.last_day
       }
     }
+  })
+}
+
+// ## Through the page
+
+test "a member sees their level, when it drops, and the fewest items for the next"
+    with scenarios, test_tabs {
+  play(() => {
+    (head, ann) = (head_with_levels(), joined("ann"))
+    record_all(head, ann, [
+      brought("letter", "St Mary's", "2027-12-31"),
+      brought("letter", "st marys", "2027-04-15"),
+      brought("affidavit", "Harare police", "2027-03-10"),
+      brought("clinic", "Site B clinic", "2027-03-21"),
+      brought("identity", "Home Affairs", ""),
+    ])
+
+    tab = ann.open_tab("/")
+    expect tab.texts(css(".face .level")) == ["Community"]
+    expect tab.is_visible("Borrow 5 books at a time")
+
+    // The affidavit expires first, but the clinic card takes its place.
+    expect tab.texts(css(".lasting.soon h2")) == ["Community until 21 March 2027"]
+    expect tab.is_visible(
+      "That's in 20 days. After that it drops to Basic, with 2 books at a time."
+    )
+    expect tab.texts(css(".lasting li")) == [
+      "1 × Community letter",
+      "or 1 × Clinic card",
+      "or 1 × Affidavit",
+      "or 1 × School reference",
+    ]
+
+    expect tab.texts(css(".lasting small"))
+      == ["Another Community letter from St Mary's won't help."]
+
+    expect tab.is_visible("Next: Full")
+      and tab.is_visible("1 more item, to borrow 10 books at a time")
+    expect tab.texts(css(".goal li")) == ["1 × Community letter", "or 1 × Utility bill"]
+    expect tab.texts(css(".goal small")) == ["Another Community letter from St Mary's won't help."]
+
+    expect tab.texts(css(".evidence .what")) == [
+      "ID or permit from Home Affairs",
+      "Clinic card from Site B clinic",
+      "Affidavit from Harare police",
+      "Community letter from St Mary's",
+      "Community letter from st marys",
+    ]
+    expect tab.texts(css(".evidence .expiry")) == [
+      "Doesn't expire",
+      "Until 21 March 2027",
+      "Until 10 March 2027",
+      "Until 31 December 2027",
+      "Until 15 April 2027",
+    ]
+    expect tab.texts(css(".evidence .badge"))
+      == ["Counts", "Counts", "Counts", "Counts", "Same source, counted once"]
+  })
+}
+
+test "a member is told when a higher card is just as close" with scenarios, test_tabs {
+  play(() => {
+    (head, ann) = (head_with_levels(), joined("ann"))
+    record_all(head, ann, [brought("identity", "Home Affairs", "")])
+    tab = ann.open_tab("/")
+    expect tab.texts(css(".goal h2")) == ["Next: Community", "Or go straight to: Full"]
+    expect tab.texts(css(".goal li")) == ["1 × School reference", "1 × Utility bill"]
+  })
+}
+
+test "a card that drops falls to the best level that's left" with scenarios, test_tabs {
+  play(() => {
+    (head, ann) = (head_with_levels(), joined("ann"))
+    record_all(head, ann, [
+      brought("identity", "Home Affairs", ""),
+      brought("bill", "The City", "2027-04-01"),
+      brought("school", "Luhlaza"),
+    ])
+
+    tab = ann.open_tab("/")
+    expect tab.is_visible("This is the highest level") and tab.count(css(".soon")) == 0
+    expect tab.is_visible("Full until 1 April 2027")
+    expect tab.is_visible("After that it drops to Community, with 5 books at a time.")
+    expect tab.texts(css(".lasting li")) == ["1 × Utility bill"]
+  })
+}
+
+test "an open screen follows the desk, and the calendar" with scenarios, test_tabs {
+  play(() => {
+    (head, ann) = (head_with_levels(), joined("ann"))
+    wait(12h + 55m)
+    tab = ann.open_tab("/")
+    record_all(head, ann, [brought("school", "Luhlaza", "2027-03-01")])
+    expect becomes_true(5s, () => tab.has_text(css(".lasting"), "That's today."))
+    wait(6m)
+    expect tab.texts(css(".face .level")) == ["Basic"] and tab.is_visible("Expired")
   })
 }

@@ -34,7 +34,7 @@ pub view Stepper(name: Str, count: Int, on.less, on.more) {
 
 // Any one of the choices will do. Each has the names of all the items that it takes.
 pub view Choices(choices: [List<Text>]) {
-  <ul class="choices">
+  <ul class="choices" class.short={choices.all(names => names.size == 1)}>
     for at, names in choices key at {
       <li>
         if at > 0 { <span class="joiner">"or "</span> }

@@ -1,5 +1,7 @@
 // The first screen, where anyone who is signed in sees their own card.
 import ../../src/cards
+import ./card_summary { CardSummary }
+import ./evidence_list { EvidenceList }
 import ./layout { Shell }
 
 view MyCardScreen() at "/" in Shell {
@@ -7,6 +9,14 @@ view MyCardScreen() at "/" in Shell {
 
   <title>"My card"</title>
   <header>
-    <hgroup><h1>"My card"</h1><p>"{@report.name}, card {@report.number}"</p></hgroup>
+    <hgroup>
+      <h1>"My card"</h1>
+      <p>"Bring new evidence to the desk, and it counts straight away."</p>
+    </hgroup>
   </header>
+  <CardSummary report={@report}/>
+  <section>
+    <hgroup><h2>"My evidence"</h2><p>"Only you and the library's staff can see this."</p></hgroup>
+    <EvidenceList report={@report}/>
+  </section>
 }
