@@ -4,6 +4,7 @@ import server/http
 import ./account
 import ./account_mail
 import ./cards
+import ./desk
 import ./evidence
 import ./kinds
 import ./levels
@@ -22,6 +23,7 @@ pub fn config() -> http.Config {
 pub fn add(edit router: backend.Router) {
   account.add_routes(edit router)
   cards.add_routes(edit router)
+  desk.add_routes(edit router)
   evidence.add_routes(edit router)
   kinds.add_routes(edit router)
   levels.add_routes(edit router)

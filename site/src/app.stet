@@ -3,6 +3,8 @@ import calls { CallError }
 import site
 import ./layout { Shell }
 import ./account_screen
+import ./desk_screen
+import ./holder_screen
 import ./level_editor
 import ./levels_screen
 import ./my_card_screen

@@ -34,6 +34,9 @@ pub view Shell(children: view()) in Layout {
       <a class="brand" href="/"><Icon name={icons.library_big}/>"Library cards"</a>
       <nav>
         <NavLink section="" href="/"><Icon name={icons.id_card}/>"My card"</NavLink>
+        if @is_staff {
+          <NavLink section="desk" href="/desk"><Icon name={icons.concierge_bell}/>"Desk"</NavLink>
+        }
         <NavLink section="levels" href="/levels"><Icon name={icons.layers}/>"Levels"</NavLink>
         if @is_staff {
           <NavLink section="people" href="/people"><Icon name={icons.users}/>"Accounts"</NavLink>

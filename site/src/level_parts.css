@@ -18,3 +18,5 @@
 .stepper { display: flex; align-items: center; gap: 0.4rem }
 .stepper b { min-width: 1.4rem; text-align: center }
 .stepper span { margin-inline-start: 0.4rem }
+
+.level-badge { background: var(--level); color: white }

@@ -1,6 +1,7 @@
 // How levels, and the evidence that they ask for, are drawn on every screen.
 import icons { Icon }
 import ../../share/ladder { how_many, without_repeats }
+import ../../src/cards { LevelLabel }
 import ../../src/kinds { ListedKind }
 
 pub fn books(limit: Int) -> Text { limit.with_noun("book", "books") }
@@ -10,6 +11,10 @@ pub fn kind_names(all_kinds: [ListedKind], ids: [Text]) -> List<Text> {
     kind = all_kinds.first_where(it => it.id == id) else panic("kinds are never removed")
     Text(kind.details.name)
   })
+}
+
+pub view LevelBadge(level: LevelLabel) {
+  <span class="badge level-badge rank-{level.rank % 5}">{level.name}</span>
 }
 
 // Counts how many there are of one kind of evidence.

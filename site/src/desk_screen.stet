@@ -1,0 +1,137 @@
+// The desk's first screen, for finding someone's card or issuing a new one.
+import icons { Icon }
+import router
+import extra/data_table { FilterOption, Query }
+import widgets/dialog
+import ../../share/dates
+import ../../src/desk { Holder, Roll }
+import ./layout { DialogButtons, Field, Shell }
+import ./level_parts { LevelBadge, books }
+
+view DeskScreen(
+  edit search: Text = "",
+  edit filter: Text = "",
+  edit sort: Text = "",
+  edit page: Int = 1,
+  edit page_size: Int = 25,
+) at "/desk" in Shell {
+  live query = Query {
+    search: @search,
+    filter: @filter,
+    sort: @sort,
+    page: @page,
+    page_size: @page_size,
+  }
+
+  live roll = await Server.desk.roll(Query {
+    search: @search,
+    filter: @filter,
+    sort: @sort,
+    page: @page,
+    page_size: @page_size,
+  })
+
+  live columns = columns_for(@roll)
+  live table = data_table.table(
+    @roll.page.rows,
+    holder => holder.number,
+    @columns,
+    @query,
+    default_sort: "name",
+    server_total: @roll.page.total,
+    is_loading: @roll.page.query != @query,
+    own_filters: ["soon"],
+    on.query: (@search, @filter, @sort, @page, @page_size) = value.parts(),
+  )
+  live only_soon = not @query.filter_value("soon").is_empty()
+  var is_issuing = false
+
+  <title>"Desk"</title>
+  <header>
+    <hgroup><h1>"Desk"</h1><p>"Find someone's card to record what they've brought."</p></hgroup>
+    <button class="primary" on.click={@is_issuing = true}>
+      <Icon name={icons.plus}/>"New card"
+    </button>
+  </header>
+  <Totals roll={@roll}/>
+  <div class="stack">
+    <div class="row">
+      <data_table.Search table={@table} label="Name or card number"/>
+      <data_table.Filter table={@table} field="level"/>
+      <label>
+        <input
+          type="checkbox"
+          checked={@only_soon}
+          on.change={@table.show(
+            @query.with_filter_value("soon", if checked { "yes" } else { "" })
+          )}
+        />
+        "Only those dropping soon"
+      </label>
+    </div>
+    <data_table.Table table={@table} label="Cards" cell={HolderCell}/>
+    <data_table.Footer table={@table}/>
+  </div>
+  if @is_issuing { <NewCardDialog on.close={@is_issuing = false}/> }
+}
+
+fn columns_for(roll: Roll) -> List<data_table.Column> {
+  levels = roll.totals.map(it => FilterOption { value: "{it.level.rank}", label: it.level.name })
+  [
+    data_table.column("name", "Name", cell_class: "wrap"),
+    data_table.column("number", "Card"),
+    data_table.column("level", "Level", options: levels),
+    data_table.column("limit", "May borrow"),
+    data_table.column("last_day", "Level lasts until"),
+  ]
+}
+
+view Totals(roll: Roll) {
+  <dl class="stats">
+    for total in roll.totals key total.level.rank {
+      <div><dt>"{total.level.name} cards"</dt><dd>{total.cards.with_commas()}</dd></div>
+    }
+    <div>
+      <dt>"Dropping within {dates.warning_days} days"</dt>
+      <dd class.warning={roll.dropping_soon > 0}>{roll.dropping_soon.with_commas()}</dd>
+    </div>
+  </dl>
+}
+
+view HolderCell(holder: Holder, field: Text) {
+  match field {
+    "name" => <a class="row-link" href="/desk/{holder.number}">{holder.name}</a>
+    "number" => <span class="number">{holder.number}</span>
+    "level" => <LevelBadge level={holder.level}/>
+    "limit" => "{books(holder.level.limit)}"
+    else => {
+      if holder.last_day is some(day) {
+        <span class.warning={holder.drops_soon}>{dates.written(day)}</span>
+      } else {
+        <span class="muted">"No end"</span>
+      }
+    }
+  }
+}
+
+view NewCardDialog(on.close) {
+  <dialog.Dialog aria-label="A new card" on.close={on.close()}>
+    <h2>"A new card"</h2>
+    <form
+      on.submit={
+        number = await Server.desk.issue(form)
+        router.push("/desk/{number}")
+      }
+    >
+      <Field
+        label="Name"
+        hint="That's all that the basic card takes."
+        name="name"
+        required
+        autofocus
+        autocomplete="off"
+      />
+      <DialogButtons accept="Issue the card" on.cancel={on.close()}/>
+    </form>
+  </dialog.Dialog>
+}

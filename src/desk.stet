@@ -1,0 +1,87 @@
+// The desk's list of every card, and issuing a card to someone who walks in.
+import fields
+import text_search
+import time
+import extra/data_table { Query, ServerPage }
+import extra/text_order
+import server/backend { Now, Staff, Tx }
+import ../share/dates
+import ./access
+import ./calendar
+import ./cards { CardReport, LevelLabel }
+import ./standing
+import ./state { Card, PersonName, State }
+
+// `last_day` is none if the level doesn't run out.
+pub data Holder {
+  number: Text,
+  name: Text,
+  level: LevelLabel,
+  last_day: time.Date?,
+  drops_soon: Bool,
+}
+
+pub Holder is fields.Fields
+
+pub data LevelTotal { level: LevelLabel, cards: Int }
+
+// The totals are of every card, whatever was searched for.
+pub data Roll { page: ServerPage<Holder>, totals: List<LevelTotal>, dropping_soon: Int }
+
+export query roll(staff: Staff, db: State, now: Now, query: Query) -> Roll {
+  today = calendar.today(now)
+  everyone = db.cards.all().keys().map(number => holder(db, staff, number, today))
+  var found = everyone.filter(it => matches(it, query))
+  sort(edit found, query.order("name"))
+  Roll {
+    page: query.page_of(found),
+    totals: List.filled_by(db.ladder.levels.size, rank => LevelTotal {
+      level: cards.label(db.ladder, rank),
+      cards: everyone.count(it => it.level.rank == rank),
+    }),
+    dropping_soon: everyone.count(it => it.drops_soon),
+  }
+}
+
+export query card(staff: Staff, db: State, now: Now, number: Text) -> CardReport {
+  cards.report(db, access.folder_at_desk(db, staff, number), calendar.today(now))
+}
+
+// Returns the new card's number. It takes nothing but a name.
+export mutation issue(_: Staff, edit db: State, edit tx: Tx, name: PersonName) -> Text {
+  db.issue_card(Card { name, account_id: none, issued: calendar.today(tx.now) })
+}
+
+fn holder(db: State, staff: Staff, number: Str, today: time.Date) -> Holder {
+  folder = access.folder_at_desk(db, staff, number)
+  items = cards.items_in(folder)
+  last_day = standing.last_day_at_level(db.ladder, items, today.day_number())
+    .map(day => time.Date.from_day_number(day))
+  Holder {
+    number,
+    name: folder.card.name,
+    level: cards.label(db.ladder, standing.rank_on(db.ladder, items, today.day_number())),
+    last_day,
+    drops_soon: last_day is some(day) and dates.is_soon(day, today),
+  }
+}
+
+fn matches(holder: Holder, query: Query) -> Bool {
+  ranks = query.filter_values("level")
+  (ranks.is_empty() or ranks.has("{holder.level.rank}"))
+    and (holder.drops_soon or query.filter_value("soon").is_empty())
+    and query.search_words().all(word => {
+      text_search.contains(holder.name, word) or holder.number.contains(word)
+    })
+}
+
+fn sort(edit holders: List<Holder>, order: data_table.Sort) {
+  match order.field {
+    "number" => holders.sort_by(it => it.number[..])
+    "level" | "limit" => holders.sort_by(it => it.level.rank)
+    "last_day" => holders.sort_by(it => it.last_day?.day_number() else Int.max_value())
+    else => text_order.sort_by(edit holders, it => it.name)
+  }
+
+  if order.is_descending { holders.reverse() }
+}

@@ -1,0 +1,90 @@
+import test_tabs { BrowserTab, css }
+import server/scenarios { TestClient, wait }
+import ./account { joined }
+import ./evidence { NewEvidence, brought }
+import ./levels { head_with_levels }
+import ./main { play }
+import ./people { invited }
+
+// Issues a card with this evidence on it, and returns its number.
+pub fn walk_in(staff: TestClient, name: PersonName, items: [NewEvidence]) -> Text {
+  number = staff.send(Server.desk.issue(name))
+  for item in items { staff.send(Server.evidence.record(number, item)) }
+  number
+}
+
+// With the head librarian's own, there are five cards.
+fn busy_desk() -> TestClient {
+  head = head_with_levels()
+  _ = walk_in(head, "Zola Dube", [brought("school", "Luhlaza", "2027-03-31")])
+  _ = walk_in(head, "André Fortuin", [brought("school", "Luhlaza", "2027-04-01")])
+  _ = walk_in(head, "bongi Dube", [brought("identity", "State", ""), brought("bill", "The City")])
+  _ = walk_in(head, "Lindiwe Sithole", [brought("letter", "St Mary's")])
+  head
+}
+
+fn names(tab: BrowserTab) -> List<Text> {
+  wait(1s)
+  tab.texts(css("a.row-link"))
+}
+
+test "the desk lists every card with its level, and counts them" with scenarios, test_tabs {
+  play(() => {
+    tab = busy_desk().open_tab("/desk")
+    expect names(tab)
+      == ["André Fortuin", "bongi Dube", "Head librarian", "Lindiwe Sithole", "Zola Dube"]
+    expect tab.texts(css("tbody .level-badge"))
+      == ["Community", "Full", "Basic", "Basic", "Community"]
+    expect tab.texts(css("tbody tr:first-child td"))
+      == ["André Fortuin", "100003", "Community", "5 books", "1 April 2027"]
+    expect tab.texts(css(".stats dt"))
+      == ["Basic cards", "Community cards", "Full cards", "Dropping within 30 days"]
+    expect tab.texts(css(".stats dd")) == ["2", "2", "1", "1"]
+  })
+}
+
+test "the desk finds a card by name, number, level or when it drops" with scenarios, test_tabs {
+  play(() => {
+    tab = busy_desk().open_tab("/desk")
+    tab.type("Name or card number", "dube")
+    expect names(tab) == ["bongi Dube", "Zola Dube"]
+    tab.type("Name or card number", "andre")
+    expect names(tab) == ["André Fortuin"]
+    tab.type("Name or card number", "100005")
+    expect names(tab) == ["Lindiwe Sithole"] and tab.texts(css(".stats dd")) == ["2", "2", "1", "1"]
+
+    tab.visit("/desk?filter=level:1")
+    expect names(tab) == ["André Fortuin", "Zola Dube"]
+    tab.click("Only those dropping soon")
+    expect names(tab) == ["Zola Dube"]
+    tab.visit("/desk?sort=last_day")
+    expect names(tab)[..3] == ["Zola Dube", "André Fortuin", "bongi Dube"]
+    tab.visit("/desk?sort=-level")
+    expect names(tab)[0] == "bongi Dube"
+  })
+}
+
+test "someone with no email address and no papers gets a card at the desk"
+    with scenarios, test_tabs {
+  play(() => {
+    tab = invited("sam", :staff).0.open_tab("/")
+    tab.click("Desk")
+    tab.click("New card")
+    tab.type(css("dialog input"), "Gogo Mahlangu")
+    tab.click("Issue the card")
+    expect tab.address() == "/desk/100003" and tab.texts(css("h1")) == ["Gogo Mahlangu"]
+    expect tab.texts(css(".face .level")) == ["Basic"]
+  })
+}
+
+test "a member can't list cards, open another's or issue one" with scenarios, test_tabs {
+  play(() => {
+    (_, ann) = (busy_desk(), joined("ann"))
+    expect ann.send(Server.desk.roll(Query {})) fails e and e.kind is :forbidden
+    expect ann.send(Server.desk.card("100002")) fails e and e.kind is :forbidden
+    expect ann.send(Server.desk.issue("A friend")) fails e and e.kind is :forbidden
+    tab = ann.open_tab("/desk/100002")
+    expect not tab.screen().contains("Zola") and not tab.is_visible("Desk")
+    expect tab.texts(css("h1")) == ["You don't have permission to do that."]
+  })
+}
