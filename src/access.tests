@@ -44,6 +44,8 @@ test "a member can't tell what evidence another has, or whether they have any" w
     recording = Server.evidence.record(number_of(ann), brought("school", "Luhlaza High"))
     _ = worlds.secretly(owner: ann, outsiders: [bo, anonymous()], () => head.post_call(recording))
     record_all(head, bo, [brought("school", "luhlaza high")])
+    probing = Server.evidence.preview(number_of(ann), brought("school", "Luhlaza High"))
+    expect bo.send(probing) fails e and e.kind is :forbidden
     expect bo.send(Server.levels.start_from_suggestion()) fails e and e.kind is :forbidden
   })
 }

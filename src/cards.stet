@@ -10,9 +10,8 @@ import ./state { Evidence, Stamp, State }
 
 pub data LevelLabel { rank: Int, name: Text, limit: Int }
 
-// Any one of the `choices` is enough. Each has the names of the items to bring, and all are the
-// same size.
-pub data Goal { level: LevelLabel, choices: List<List<Text>> }
+// Any one of the `choices` is enough. Each has the names of the `fewest` items to bring.
+pub data Goal { level: LevelLabel, fewest: Int, choices: List<List<Text>> }
 
 pub data Drop { last_day: time.Date, to: LevelLabel, to_keep: Goal }
 
@@ -83,13 +82,14 @@ fn goal(db: State, rank: Int, held: [Text]) -> Goal {
   choices = db.ladder.levels[rank].fewest_missing(held)
   Goal {
     level: label(db.ladder, rank),
+    fewest: choices[0].size,
     choices: choices.map(choice => choice.map(id => Text(kinds.find(db, id).name))),
   }
 }
 
 fn shortcut(goals: [Goal]) -> Goal? {
   next = try goals.first()
-  goals[1..].last_where(higher => higher.choices[0].size <= next.choices[0].size)
+  goals[1..].last_where(higher => higher.fewest <= next.fewest)
 }
 
 fn drop(db: State, items: [Item], today: time.Date) -> Drop? {

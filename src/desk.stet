@@ -43,8 +43,14 @@ export query roll(staff: Staff, db: State, now: Now, query: Query) -> Roll {
   }
 }
 
-export query card(staff: Staff, db: State, now: Now, number: Text) -> CardReport {
-  cards.report(db, access.folder_at_desk(db, staff, number), calendar.today(now))
+pub data DeskCard { report: CardReport, may_change: Bool }
+
+export query card(staff: Staff, db: State, now: Now, number: Text) -> DeskCard {
+  folder = access.folder_at_desk(db, staff, number)
+  DeskCard {
+    report: cards.report(db, folder, calendar.today(now)),
+    may_change: access.may_change(staff.id, folder.card),
+  }
 }
 
 // Returns the new card's number. It takes nothing but a name.

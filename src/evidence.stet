@@ -2,11 +2,12 @@
 import calls
 import time
 import unicode
-import server/backend { Staff, Tx }
+import server/backend { Now, Staff, Tx }
 import server/private_rows { Private }
 import ./access
 import ./calendar
 import ./kinds
+import ./preview { Effect, effect_of }
 import ./sources
 import ./state { Evidence, Kind, Reason, SourceName, Stamp, State, Withdrawal }
 
@@ -16,6 +17,20 @@ export mutation record(_: Staff, edit db: State, edit tx: Tx, number: Text, brou
   _ = access.card_to_change(db, tx, number)
   item = checked(db, brought, stamp(tx))
   db.evidence.insert((number, db.evidence.count_under(number) + 1), Private(number, item))
+}
+
+// Gives none if `record` would refuse it, and leaves that to say why.
+export query preview(
+  staff: Staff,
+  db: State,
+  now: Now,
+  number: Text,
+  brought: NewEvidence,
+) -> Effect? {
+  today = calendar.today(now)
+  folder = access.folder_at_desk(db, staff, number)
+  item = checked(db, brought, Stamp { account_id: staff.id, day: today }) catch _ { return none }
+  effect_of(db, folder, item, today)
 }
 
 // Evidence is never edited, so its id is enough to say what the person was looking at.

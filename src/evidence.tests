@@ -1,6 +1,9 @@
-import server/scenarios { TestClient, anonymous, wait }
+import tasks
+import test_tabs { BrowserTab, css }
+import server/scenarios { TestClient, anonymous, becomes_true, kill, start, wait }
 import ./account { joined }
 import ./cards
+import ./desk { walk_in }
 import ./kinds { KindDetails }
 import ./levels { head_with_levels }
 import ./main { play }
@@ -86,5 +89,144 @@ test "evidence needs a card, a kind that's accepted and a source with a name" wi
     ] {
       expect record_all(head, ann, [wrong]) fails e and e.message == reason
     }
+  })
+}
+
+// ## Through the page
+
+fn fill_in(tab: BrowserTab, kind_id: Str, source: Str) {
+  tab.click("Record evidence")
+  tab.type("Kind", kind_id)
+  tab.type("Source", source)
+}
+
+fn preview_text(tab: BrowserTab) -> List<Text> { tab.texts(css("dialog .alert")) }
+
+test "the desk is told what each item will do, records it, and sees the card rise"
+    with scenarios, test_tabs {
+  play(() => {
+    number = walk_in(head_with_levels(), "Gogo", [])
+    tab = invited("sam", :staff).0.open_tab("/desk/{number}")
+    fill_in(tab, "affidavit", "Harare police")
+    expect tab.value("Expiry date") == "2027-09-01"
+    expect preview_text(tab) == ["This doesn't change the card today, but it may help later."]
+    tab.click("Record")
+
+    fill_in(tab, "letter", "St Mary's")
+    expect tab.value("Expiry date") == "2028-03-01"
+    expect preview_text(tab) == ["This earns the Community card, with 5 books at a time."]
+    tab.click("Record")
+    expect tab.is_visible("Community until 1 September 2027")
+    expect tab.texts(css(".evidence small"))[0] == "Recorded by sam on 1 March 2027"
+
+    fill_in(tab, "letter", "st marys")
+    expect preview_text(tab)
+      == ["There's already one of these from that source, so the two count as one."]
+    tab.type("Source", "Street committee")
+    expect preview_text(tab) == ["This keeps the card's level until 1 March 2028."]
+    tab.type("Kind", "identity")
+    expect tab.value("Expiry date") == ""
+    expect preview_text(tab) == ["After this, the Full card takes 1 more item."]
+  })
+}
+
+test "a date that has passed is explained, and what was typed stays" with scenarios, test_tabs {
+  play(() => {
+    head = head_with_levels()
+    tab = head.open_tab("/desk/{walk_in(head, "Gogo", [])}")
+    fill_in(tab, "school", "Luhlaza")
+    tab.type("Expiry date", "2027-02-28")
+    expect preview_text(tab).is_empty()
+    tab.click("Record")
+    expect tab.is_visible("That date has passed, so this wouldn't count.")
+    expect tab.value("Source") == "Luhlaza"
+  })
+}
+
+test "a mistake is withdrawn, and its holder sees why" with scenarios, test_tabs {
+  play(() => {
+    (head, ann) = (head_with_levels(), joined("ann"))
+    record_all(head, ann, [brought("school", "Luhlaza"), brought("letter", "St Mary's")])
+    tab = head.open_tab("/desk/{number_of(ann)}")
+    tab.click("Withdraw School reference from Luhlaza")
+    tab.type("Reason", "It was her brother's")
+    tab.click("Withdraw it")
+    expect tab.texts(css(".face .level")) == ["Basic"] and tab.count(css("dialog")) == 0
+    expect tab.texts(css(".evidence .badge")) == ["Counts", "Withdrawn"]
+    expect ann.open_tab("/", browser: "phone")
+      .is_visible("Withdrawn by Head librarian on 1 March 2027: It was her brother's")
+  })
+}
+
+test "staff aren't offered the forms on their own card" with scenarios, test_tabs {
+  play(() => {
+    (head, (sam, _)) = (head_with_levels(), invited("sam", :staff))
+    record_all(head, sam, [brought("school", "Luhlaza")])
+    tab = sam.open_tab("/desk/{number_of(sam)}")
+    expect tab.is_visible("This is your own card, so a colleague has to record your evidence.")
+    expect not tab.is_visible("Record evidence") and tab.count(css(".evidence button")) == 0
+  })
+}
+
+// ## When things go wrong
+
+test "an item is recorded once, whatever the network does" with scenarios, test_tabs {
+  play(() => {
+    (head, ann) = (head_with_levels(), joined("ann"))
+    tab = head.open_tab("/desk/{number_of(ann)}")
+    fill_in(tab, "school", "Luhlaza")
+    tab.set_network(each(:lost_request(1), :lost_reply(1), :repeat(5s)))
+    tab.click("Record")
+    wait(45s)
+    expect ann.send(Server.cards.mine()).evidence.size == 1 and tab.count(css("dialog")) == 0
+  })
+}
+
+test "an item is recorded once, even if the server crashes or its disk fails" with scenarios {
+  play(() => {
+    (head, ann) = (head_with_levels(), joined("ann"))
+    recording = Server.evidence.record(number_of(ann), brought("school", "Luhlaza"))
+    same_call = head.with_header("idempotency-key", "first")
+    _ = simulate(() => same_call.post_call(recording))
+    same_call.send(recording)
+    kill()
+    start([])
+    report = ann.send(Server.cards.mine())
+    expect report.evidence.size == 1 and report.level.name == "Community"
+  })
+}
+
+test "three clerks record one letter at once and it counts once, and only one can withdraw it"
+    with scenarios {
+  play(() => {
+    simulate(only: [], () => {
+      (_, ann) = (head_with_levels(), joined("ann"))
+      (clerks, number) =
+        (["sam", "tia", "uma"].map(name => invited(name, :staff).0), number_of(ann))
+      recording = Server.evidence.record(number, brought("letter", "St Mary's"))
+      _ = tasks.map_index(clerks.size, i => clerks[i].post_call(recording))
+      report = ann.send(Server.cards.mine())
+      expect report.level.name == "Basic"
+      expect report.evidence.map(it => it.status) == [:repeat, :repeat, :counts]
+
+      withdrawing = Server.evidence.withdraw(number, 1, "A repeat")
+      replies = tasks.map_index(clerks.size, i => clerks[i].post_call(withdrawing))
+      expect replies.count(reply => reply.status() == 200) == 1
+    })
+  })
+}
+
+test "a clerk who loses their role can't finish a form that's still open"
+    with scenarios, test_tabs {
+  play(() => {
+    (head, ann, (sam, sam_id)) = (head_with_levels(), joined("ann"), invited("sam", :staff))
+    tab = sam.open_tab("/desk/{number_of(ann)}")
+    fill_in(tab, "school", "Luhlaza")
+    tab.set_network(:late_request(2s))
+    tab.click("Record")
+    head.send(Server.people.set_role(sam_id, :member))
+    wait(10s)
+    expect tab.screen().contains("You don't have permission to do that.")
+    expect ann.send(Server.cards.mine()).evidence.is_empty()
   })
 }

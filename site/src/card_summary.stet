@@ -91,7 +91,7 @@ view NextStep(report: CardReport) {
 }
 
 view GoalAdvice(lead: Str, goal: Goal, report: CardReport) {
-  live fewest = (goal.choices.first()?.size else 0).with_noun("more item", "more items")
+  live fewest = goal.fewest.with_noun("more item", "more items")
 
   <div class="stack goal rank-{goal.level.rank % 5}">
     <hgroup>

@@ -1,19 +1,45 @@
 // One person's card, at the desk.
+import icons { Icon }
 import ../../src/desk
+import ../../src/kinds
 import ./card_summary { CardSummary }
+import ./evidence_forms { RecordDialog, WithdrawButton }
 import ./evidence_list { EvidenceList }
 import ./layout { Shell }
 
 view HolderScreen(number: Text) at "/desk/{number}" in Shell {
-  live report = await Server.desk.card(number)
+  live card = await Server.desk.card(number)
+  live all_kinds = await Server.kinds.list()
+  live is_any_accepted = @all_kinds.any(kind => not kind.is_retired)
+  var is_recording = false
 
   <title>"Card {number}"</title>
   <header>
-    <hgroup><h1>{@report.name}</h1><p>"Card {number}"</p></hgroup>
+    <hgroup><h1>{@card.report.name}</h1><p>"Card {number}"</p></hgroup>
+    if @card.may_change and @is_any_accepted {
+      <button class="primary" on.click={@is_recording = true}>
+        <Icon name={icons.file_plus}/>
+        "Record evidence"
+      </button>
+    }
   </header>
-  <CardSummary report={@report}/>
+  if not @card.may_change {
+    <p class="alert">"This is your own card, so a colleague has to record your evidence."</p>
+  } else if not @is_any_accepted {
+    <p class="alert">"Evidence can be recorded once the head librarian has listed its kinds."</p>
+  }
+  <CardSummary report={@card.report}/>
   <section>
     <h2>"Evidence"</h2>
-    <EvidenceList report={@report}/>
+    <EvidenceList report={@card.report}>
+      view buttons(item) {
+        if @card.may_change and item.status is not :withdrawn {
+          <WithdrawButton number={number} item={item}/>
+        }
+      }
+    </EvidenceList>
   </section>
+  if @is_recording {
+    <RecordDialog report={@card.report} all_kinds={@all_kinds} on.close={@is_recording = false}/>
+  }
 }
