@@ -30,6 +30,10 @@ pub fn folder_at_desk(db: State, _staff: Staff, number: Str) -> Folder {
   read_folder(db, find_card(db, number), private_rows.read_as(number))
 }
 
+pub fn every_folder(db: State, staff: Staff) -> List<Folder> {
+  db.cards.all().keys().map(number => folder_at_desk(db, staff, number))
+}
+
 fn read_folder(db: State, card: Card, reader: Reader) -> Folder {
   var evidence = Map<Int, Evidence>()
   for row in db.evidence.all().under(reader.owner) {

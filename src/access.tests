@@ -8,6 +8,7 @@ import ./kinds { KindDetails }
 import ./levels { details_for, head_with_levels }
 import ./main { play }
 import ./people { invited }
+import ./sources
 
 // This fails if a user can see or change what's another's, or use what's only for staff. It finds
 // each export by itself. What's meant for everyone is listed here.
@@ -53,12 +54,13 @@ test "a member can't tell what evidence another has, or whether they have any" w
 // List what a lower role may use after `except`, so that a route that's added later is refused too.
 const only_for_staff = """
   /_calls/people/* /_calls/kinds/* /_calls/levels/* /_calls/evidence/* /_calls/desk/*
+  /_calls/sources/*
   except /_calls/kinds/list /_calls/levels/scheme
   """
 
 const only_for_the_head = """
-  /_calls/people/* /_calls/kinds/* /_calls/levels/*
-  except /_calls/kinds/list /_calls/levels/scheme
+  /_calls/people/* /_calls/kinds/* /_calls/levels/* /_calls/sources/*
+  except /_calls/kinds/list /_calls/levels/scheme /_calls/sources/list
   /_calls/people/list /_calls/people/invite /_calls/people/withdraw
   /_calls/people/set_disabled
   """
@@ -79,6 +81,7 @@ fn set_up_users(name: Str) -> Customer {
     (invited("clerk-{name}", :staff), invited("left-{name}", :staff))
   record_all(clerk, user, [brought("letter", "{name}'s church")])
   record_all(clerk, leaver, [brought("letter", "left-{name}'s church")])
+  admin.send(Server.sources.merge("left{name}schurch", "{name}schurch"))
   change_the_scheme(admin, number_of(user))
   Customer {
     people: [user],

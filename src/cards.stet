@@ -45,7 +45,7 @@ export query mine(user: User, db: State, now: Now) -> CardReport {
 }
 
 pub fn report(db: State, folder: Folder, today: time.Date) -> CardReport {
-  items = items_in(folder)
+  items = items_in(db, folder)
   held = standing.held_on(items, today.day_number())
   rank = db.ladder.rank_for(held)
   var goals = List<Goal>()
@@ -64,12 +64,12 @@ pub fn report(db: State, folder: Folder, today: time.Date) -> CardReport {
 }
 
 // All that hasn't been withdrawn, including what has expired.
-pub fn items_in(folder: Folder) -> List<Item> {
-  folder.evidence.values().filter(it => it.withdrawal is none).map(it => item_for(it))
+pub fn items_in(db: State, folder: Folder) -> List<Item> {
+  folder.evidence.values().filter(it => it.withdrawal is none).map(it => item_for(db, it))
 }
 
-fn item_for(evidence: Evidence) -> Item {
-  voucher = Voucher { kind: evidence.kind_id, source: evidence.source_key }
+fn item_for(db: State, evidence: Evidence) -> Item {
+  voucher = Voucher { kind: evidence.kind_id, source: db.main_source(evidence.source_key) }
   Item { voucher, last_day: evidence.expires?.day_number() }
 }
 
@@ -123,14 +123,14 @@ fn signature(db: State, stamp: Stamp) -> Signature {
 // Of several items that count as one, the one that lasts longest is shown as counting.
 fn status(db: State, folder: Folder, id: Int, today: time.Date) -> Status {
   evidence = folder.evidence[id]
-  item = item_for(evidence)
+  item = item_for(db, evidence)
   if evidence.withdrawal is not none { return :withdrawn }
   if not item.is_valid_on(today.day_number()) { return :expired }
   if not db.ladder.asks_for(evidence.kind_id) { return :not_asked_for }
 
   is_outlasted = folder.evidence.any((other_id, other) => {
     other.withdrawal is none
-      and item_for(other).voucher == item.voucher
+      and item_for(db, other).voucher == item.voucher
       and (lasts_until(other), -other_id) > (lasts_until(evidence), -id)
   })
 

@@ -6,7 +6,7 @@ import extra/data_table { Query, ServerPage }
 import extra/text_order
 import server/backend { Now, Staff, Tx }
 import ../share/dates
-import ./access
+import ./access { Folder }
 import ./calendar
 import ./cards { CardReport, LevelLabel }
 import ./standing
@@ -30,7 +30,7 @@ pub data Roll { page: ServerPage<Holder>, totals: List<LevelTotal>, dropping_soo
 
 export query roll(staff: Staff, db: State, now: Now, query: Query) -> Roll {
   today = calendar.today(now)
-  everyone = db.cards.all().keys().map(number => holder(db, staff, number, today))
+  everyone = access.every_folder(db, staff).map(folder => holder(db, folder, today))
   var found = everyone.filter(it => matches(it, query))
   sort(edit found, query.order("name"))
   Roll {
@@ -58,13 +58,12 @@ export mutation issue(_: Staff, edit db: State, edit tx: Tx, name: PersonName) -
   db.issue_card(Card { name, account_id: none, issued: calendar.today(tx.now) })
 }
 
-fn holder(db: State, staff: Staff, number: Str, today: time.Date) -> Holder {
-  folder = access.folder_at_desk(db, staff, number)
-  items = cards.items_in(folder)
+fn holder(db: State, folder: Folder, today: time.Date) -> Holder {
+  items = cards.items_in(db, folder)
   last_day = standing.last_day_at_level(db.ladder, items, today.day_number())
     .map(day => time.Date.from_day_number(day))
   Holder {
-    number,
+    number: folder.number,
     name: folder.card.name,
     level: cards.label(db.ladder, standing.rank_on(db.ladder, items, today.day_number())),
     last_day,

@@ -9,7 +9,9 @@ import ./calendar
 import ./kinds
 import ./preview { Effect, effect_of }
 import ./sources
-import ./state { Evidence, Kind, Reason, SourceName, Stamp, State, Withdrawal }
+import ./state { Evidence, Kind, Reason, Stamp, State, Withdrawal }
+
+pub type SourceName = state.SourceName
 
 pub data NewEvidence { kind_id: Text, source: SourceName, expires: time.Date? }
 

@@ -10,6 +10,7 @@ import ./kinds
 import ./levels
 import ./people
 import ./reset
+import ./sources
 import ./state { database }
 
 // To keep one user from filling the server, add `calls_per_tenant` (`stet doc OVERLOAD`).
@@ -29,6 +30,7 @@ pub fn add(edit router: backend.Router) {
   levels.add_routes(edit router)
   people.add_routes(edit router)
   reset.add_routes(edit router)
+  sources.add_routes(edit router)
   backend.add_sign_out(edit router, database)
   router.background(() => account_mail.send_codes(database))
   router.background(() => account_mail.send_links(database))

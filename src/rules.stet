@@ -8,7 +8,7 @@ pub State is saved_state.Stored {
   staff_role = Role.staff.rank()  // The lowest rank for an export that takes `Staff`.
 
   fn rules(before: State, after: State, edit tx: saved_state.Tx) {
-    State { ladder, kinds, cards, evidence } = after
+    State { ladder, kinds, cards, evidence, merged_sources } = after
     is_staff = tx.role >= Role.staff.rank()
     is_head = tx.role >= Role.head_librarian.rank()
 
@@ -22,6 +22,11 @@ pub State is saved_state.Stored {
       kinds_by_head,
     )
     proved require kept_kinds
+
+    merges_by_head = merged_sources.all_changes(before.merged_sources, (_, _, _) => is_head)
+    kept_merges =
+      tx.keeps_rule("only the head librarian says which sources are one", merges_by_head)
+    proved require kept_merges
 
     cards_by_staff = cards.all_changes(before.cards, (_, old_card, new_card) => {
       card = new_card else return false
@@ -71,6 +76,14 @@ pub State is saved_state.Stored {
       asks_for_accepted,
     )
     proved require kept_accepted
+
+    // Otherwise two names for one source could be counted under different keys.
+    is_one_step = after.merged_sources.all_changes(before.merged_sources, (key, _, merged) => {
+      main = merged else return true
+      not after.merged_sources.has(main) and not after.merged_sources.all().values().has(key)
+    })
+
+    checks.guard_rule("a source is only merged into one that stands by itself", is_one_step)
   }
 }
 

@@ -31,6 +31,7 @@ fn sample_state() -> State {
   sample.kinds.insert("letter", letter_kind())
   put_evidence(edit sample, "ann", 1, letter_by("sam"))
   put_evidence(edit sample, "ann", 2, withdrawn_by("sam"))
+  sample.merged_sources.insert("chapel", "church")
   sample
 }
 
@@ -112,4 +113,16 @@ test "evidence names who recorded it, and can only be withdrawn" {
 
   edited = Evidence { ..each(letter_by("sam"), withdrawn_by("sam")), source_key: "clinic" }
   expect not is_allowed("sam", :staff, db => put_evidence(edit db, "ann", 1, edited))
+}
+
+test "only the head librarian says which sources are one" {
+  expect is_allowed("hope", :head_librarian, db => db.merged_sources.remove("chapel"))
+  expect not is_allowed("sam", :staff, db => db.merged_sources.remove("chapel"))
+  expect not is_allowed("sam", :staff, db => db.merged_sources.put("parish", "church"))
+}
+
+test "a source is only merged into one that stands by itself" {
+  expect is_allowed("hope", :head_librarian, db => db.merged_sources.put("parish", "church"))
+  expect not is_allowed("hope", :head_librarian, db => db.merged_sources.put("parish", "chapel"))
+  expect not is_allowed("hope", :head_librarian, db => db.merged_sources.put("church", "parish"))
 }

@@ -1,6 +1,11 @@
 // Who evidence is from. Two letters from one source count as one, however its name was typed.
+import calls
+import fields
 import text_search
 import unicode
+import server/backend { Staff }
+import ./access
+import ./state { State }
 
 // Keeps only a name's letters and digits, without their case or accents.
 pub fn key_for(name: Str) -> Text {
@@ -16,3 +21,54 @@ expect key_for("St. Mary’s  Church ") == key_for("st marys church")
 expect key_for("Môreson Kliniek") == key_for("MORESON-KLINIEK")
 expect key_for("Ward 18") != key_for("Ward 19")
 expect key_for("?! …") == ""
+
+// `cards` is how many have evidence from it that hasn't been withdrawn. `same_as` names the source
+// that it's been merged into.
+pub data Source { key: Text, name: Text, cards: Int = 0, same_as: Text? = none }
+
+pub Source is fields.Fields
+
+// This is worked out from the evidence, so that no copy of it is kept outside its private rows.
+export query list(staff: Staff, db: State) -> List<Source> {
+  known = by_key(db, staff)
+  known.map((key, source) => Source {
+    ..source,
+    same_as: db.merged_sources.get(key).map(main => known[main].name),
+  })
+}
+
+// Evidence from either then counts as being from one source, on every card.
+export mutation merge(staff: Staff, edit db: State, key: Text, into: Text) {
+  access.check_head_librarian(staff)
+  known = by_key(db, staff)
+  if not known.has(key) or not known.has(into) { fail calls.not_found("There's no such source.") }
+  (given_up, main) = (db.main_source(key), db.main_source(into))
+  if given_up == main {
+    fail calls.invalid("Those already count as one source.", field: "into")
+  }
+
+  for other in db.merged_sources.all().keys() {
+    if db.main_source(other) == given_up { db.merged_sources.put(other, main) }
+  }
+
+  db.merged_sources.put(given_up, main)
+}
+
+export mutation separate(staff: Staff, edit db: State, key: Text) {
+  access.check_head_librarian(staff)
+  db.merged_sources.remove(key)
+}
+
+fn by_key(db: State, staff: Staff) -> Map<Text, Source> {
+  var known = Map<Text, Source>()
+  for folder in access.every_folder(db, staff) {
+    var on_this_card = Set<Text>()
+    for _, item in folder.evidence {
+      key = item.source_key
+      edit source = known.get_or_insert(key, Source { key, name: item.source })
+      if item.withdrawal is none and on_this_card.add(key) { source.cards += 1 }
+    }
+  }
+
+  known
+}

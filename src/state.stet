@@ -62,6 +62,9 @@ pub type State {
 
   // By the card's number, which is also the row's owner, and then 1, 2, 3 and so on.
   pub evidence: store.Table<(Text, Int), Private<Evidence>> = store.Table(),
+
+  // From a source's key to that of the source that it's another name for.
+  pub merged_sources: store.Table<Text, Text> = store.Table(),
 }
 
 pub State is store.Tables
@@ -110,3 +113,6 @@ pub fn State.name_of(self, account_id: Str) -> Text {
   (_, card) = @card_of(account_id) else panic("every account has a card")
   card.name
 }
+
+// Returns the key that a source is counted under.
+pub fn State.main_source(self, key: Str) -> Text { @merged_sources.get(key) else key }

@@ -10,6 +10,7 @@ import ./levels_screen
 import ./my_card_screen
 import ./people_screen
 import ./reset_screens
+import ./sources_screen
 import ./welcome { Welcome }
 
 const config = site.Config {}

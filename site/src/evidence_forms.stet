@@ -1,12 +1,15 @@
 // The desk's forms for recording evidence and withdrawing it.
 import editing { Draft }
+import text_search
+import widgets/combobox
 import widgets/dialog
 import widgets/toasts
 import ../../share/dates
 import ../../src/cards { CardReport, ShownEvidence }
-import ../../src/evidence { NewEvidence }
+import ../../src/evidence { NewEvidence, SourceName }
 import ../../src/kinds { ListedKind }
 import ../../src/preview { Effect }
+import ../../src/sources { Source }
 import ./layout { DialogButtons, Field }
 import ./level_parts { books }
 
@@ -44,13 +47,7 @@ pub view RecordDialog(report: CardReport, all_kinds: [ListedKind], on.close) {
           </select>
         </label>
       </div>
-      <Field
-        label="Source"
-        hint="The church, school, clinic or office that it's from, and not who signed it."
-        value={edit @draft.source}
-        required
-        autocomplete="off"
-      />
+      <SourceField source={edit @draft.source}/>
       <Field label="Expiry date" hint={expiry_hint(@kind)} type="date" value={edit @draft.expires}/>
       <div role="status">
         if @draft.value() is some(brought) { <Preview number={report.number} brought={brought}/> }
@@ -58,6 +55,39 @@ pub view RecordDialog(report: CardReport, all_kinds: [ListedKind], on.close) {
       <DialogButtons accept="Record" on.cancel={on.close()}/>
     </form>
   </dialog.Dialog>
+}
+
+// Offering the sources that are known keeps one from being recorded under several names.
+view SourceField(edit source: Draft<SourceName>) {
+  live known = Server.sources.list()
+  live offered = suggestions(@known else [], @source.text())
+
+  <div class="source">
+    <label for="source">"Source"</label>
+    <combobox.Combobox
+      id="source"
+      text={@source.text()}
+      options={@offered}
+      no_options=""
+      form-part={edit @source}
+      required
+      on.input={editing.enter(edit @source, value)}
+      on.pick={editing.enter(edit @source, value)}
+    >
+      view row(name) { {name} }
+    </combobox.Combobox>
+    <small class="muted">
+      "The church, school, clinic or office, and not the person who signed."
+    </small>
+  </div>
+}
+
+// The most used come first.
+fn suggestions(known: [Source], typed: Str) -> List<Text> {
+  var found = known.filter(source => source.cards > 0 and source.same_as is none)
+  found.retain(source => typed.words().list().all(word => text_search.contains(source.name, word)))
+  found.sort_by(source => -source.cards)
+  found.first_items(8).map(source => source.name)
 }
 
 fn expiry_hint(kind: ListedKind?) -> Text {

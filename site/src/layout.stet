@@ -39,6 +39,9 @@ pub view Shell(children: view()) in Layout {
         }
         <NavLink section="levels" href="/levels"><Icon name={icons.layers}/>"Levels"</NavLink>
         if @is_staff {
+          <NavLink section="sources" href="/sources">
+            <Icon name={icons.signature}/>"Sources"
+          </NavLink>
           <NavLink section="people" href="/people"><Icon name={icons.users}/>"Accounts"</NavLink>
         }
       </nav>

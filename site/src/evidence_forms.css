@@ -1,0 +1,1 @@
+.source { display: grid; gap: 0.375rem }

@@ -1,0 +1,81 @@
+import test_tabs { css }
+import server/scenarios { TestClient }
+import ./account { joined }
+import ./desk { walk_in }
+import ./evidence { brought }
+import ./levels { head_with_levels }
+import ./main { play }
+import ./people { invited }
+
+fn level_of(staff: TestClient, number: Str) -> Text {
+  staff.send(Server.desk.card(number)).report.level.name
+}
+
+fn with_letters_from(staff: TestClient, names: [Text]) -> Text {
+  walk_in(staff, "Someone", names.map(name => brought("letter", name)))
+}
+
+test "the head librarian merges two names for a source, and separates them again"
+    with scenarios, test_tabs {
+  play(() => {
+    head = head_with_levels()
+    both = with_letters_from(head, ["St Mary's", "Father Peter", "st marys"])
+    unrelated = with_letters_from(head, ["St Mary's", "Ward 18"])
+    tab = head.open_tab("/sources")
+    expect tab.texts(css("tbody td:first-child")) == ["Father Peter", "St Mary's", "Ward 18"]
+    expect tab.texts(css("tbody td:nth-child(3)")) == ["1", "2", "1"]
+
+    tab.click("Merge Father Peter")
+    tab.type("Father Peter is the same as", "mary")
+    tab.click(css("[role=option]", text: "St Mary's"))
+    tab.click("Merge them")
+    expect tab.texts(css("tbody td:nth-child(2)")) == ["St Mary's", "", ""]
+    expect level_of(head, both) == "Basic" and level_of(head, unrelated) == "Community"
+
+    tab.click("Separate Father Peter")
+    expect level_of(head, both) == "Community"
+  })
+}
+
+test "merges carry through, in either direction" with scenarios {
+  play(() => {
+    head = head_with_levels()
+    number = with_letters_from(head, ["a", "b", "c"])
+    head.send(Server.sources.merge("a", "b"))
+    (key, into) = each(("b", "c"), ("a", "c"), ("c", "a"), ("c", "b"))
+    head.send(Server.sources.merge(key, into))
+    expect level_of(head, number) == "Basic"
+    expect head.send(Server.sources.merge("c", "a")) fails e
+      and e.message == "Those already count as one source."
+    expect head.send(Server.sources.merge("a", "d")) fails e and e.kind is :not_found
+  })
+}
+
+test "the desk is offered the sources that are in use, with the most used first"
+    with scenarios, test_tabs {
+  play(() => {
+    head = head_with_levels()
+    _ = with_letters_from(head, ["Site B mosque", "Site C church", "Ward 18"])
+    number = with_letters_from(head, ["Site typo", "Site C church"])
+    head.send(Server.evidence.withdraw(number, 1, "A typo"))
+    tab = head.open_tab("/desk/{number}")
+    tab.click("Record evidence")
+    tab.type("Source", "site")
+    expect tab.texts(css("[role=option]")) == ["Site C church", "Site B mosque"]
+    tab.click(css("[role=option]", text: "Site B mosque"))
+    expect tab.value("Source") == "Site B mosque"
+  })
+}
+
+test "desk staff can see the sources but not merge them, and members can do neither"
+    with scenarios, test_tabs {
+  play(() => {
+    (head, (sam, _)) = (head_with_levels(), invited("sam", :staff))
+    _ = with_letters_from(head, ["a", "b"])
+    tab = sam.open_tab("/sources")
+    expect tab.count(css("tbody tr")) == 2 and not tab.is_visible("Merge a")
+    expect sam.send(Server.sources.merge("a", "b")) fails e and e.kind is :forbidden
+    expect sam.send(Server.sources.separate("a")) fails e and e.kind is :forbidden
+    expect joined("ann").send(Server.sources.list()) fails e and e.kind is :forbidden
+  })
+}
