@@ -27,3 +27,8 @@ fieldset[name=code] { display: contents }
 .rank-2 { --level: #17665a }
 .rank-3 { --level: #403f91 }
 .rank-4 { --level: #8a2a5c }
+
+/* A printed card goes home with its holder, so it leaves out the desk's controls. */
+@media print {
+  .shell > header, button, .more, .toasts { display: none }
+}

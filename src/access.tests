@@ -54,7 +54,7 @@ test "a member can't tell what evidence another has, or whether they have any" w
 // List what a lower role may use after `except`, so that a route that's added later is refused too.
 const only_for_staff = """
   /_calls/people/* /_calls/kinds/* /_calls/levels/* /_calls/evidence/* /_calls/desk/*
-  /_calls/sources/*
+  /_calls/sources/* /_calls/holders/*
   except /_calls/kinds/list /_calls/levels/scheme
   """
 

@@ -6,7 +6,7 @@ import ./access { Folder }
 import ./calendar
 import ./kinds
 import ./standing { Item, Voucher }
-import ./state { Evidence, Stamp, State }
+import ./state { Evidence, PersonName, Stamp, State }
 
 pub data LevelLabel { rank: Int, name: Text, limit: Int }
 
@@ -31,7 +31,7 @@ pub data ShownEvidence {
 
 pub data CardReport {
   number: Text,
-  name: Text,
+  name: PersonName,
   today: time.Date,
   level: LevelLabel,
   drop: Drop?,

@@ -6,6 +6,7 @@ import ./account_mail
 import ./cards
 import ./desk
 import ./evidence
+import ./holders
 import ./kinds
 import ./levels
 import ./people
@@ -26,6 +27,7 @@ pub fn add(edit router: backend.Router) {
   cards.add_routes(edit router)
   desk.add_routes(edit router)
   evidence.add_routes(edit router)
+  holders.add_routes(edit router)
   kinds.add_routes(edit router)
   levels.add_routes(edit router)
   people.add_routes(edit router)

@@ -38,6 +38,17 @@ pub State is saved_state.Stored {
       tx.keeps_rule("a card is never removed, and only other staff change it", cards_by_staff)
     proved require kept_cards
 
+    keeps_account = cards.all_changes(before.cards, (_, old_card, new_card) => {
+      (some(previous), some(card)) = (old_card, new_card) else return true
+      match (previous.account_id, card.account_id) {
+        (none, some(id)) => tx.members.get(id)?.invited == true
+        (some(id), none) => tx.members.get(id) is none
+        (old_id, new_id) => old_id == new_id
+      }
+    })
+
+    tx.guard_rule("a card never moves to or from an account that's in use", keeps_account)
+
     by_other_staff = evidence.all_changes(before.evidence, ((number, _), _, row) => {
       is_staff
         and before.is_someone_elses(number, tx.user_id)

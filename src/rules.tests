@@ -126,3 +126,7 @@ test "a source is only merged into one that stands by itself" {
   expect not is_allowed("hope", :head_librarian, db => db.merged_sources.put("parish", "chapel"))
   expect not is_allowed("hope", :head_librarian, db => db.merged_sources.put("church", "parish"))
 }
+
+test "a card never moves to an account that's in use" {
+  expect not is_allowed("sam", :staff, db => db.cards.put(each("ann", "walk-in"), card_for("tia")))
+}

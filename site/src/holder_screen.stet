@@ -1,27 +1,33 @@
 // One person's card, at the desk.
 import icons { Icon }
+import ../../share/dates
 import ../../src/desk
 import ../../src/kinds
 import ./card_summary { CardSummary }
 import ./evidence_forms { RecordDialog, WithdrawButton }
 import ./evidence_list { EvidenceList }
+import ./holder_menu { HolderMenu }
 import ./layout { Shell }
 
 view HolderScreen(number: Text) at "/desk/{number}" in Shell {
   live card = await Server.desk.card(number)
   live all_kinds = await Server.kinds.list()
   live is_any_accepted = @all_kinds.any(kind => not kind.is_retired)
+  live access = if @card.has_account { "with an online account" } else { "used only at the desk" }
   var is_recording = false
 
   <title>"Card {number}"</title>
   <header>
-    <hgroup><h1>{@card.report.name}</h1><p>"Card {number}"</p></hgroup>
-    if @card.may_change and @is_any_accepted {
-      <button class="primary" on.click={@is_recording = true}>
-        <Icon name={icons.file_plus}/>
-        "Record evidence"
-      </button>
-    }
+    <hgroup><h1>{@card.report.name}</h1><p>"Card {number}, {@access}"</p></hgroup>
+    <div class="row">
+      <HolderMenu card={@card}/>
+      if @card.may_change and @is_any_accepted {
+        <button class="primary" on.click={@is_recording = true}>
+          <Icon name={icons.file_plus}/>
+          "Record evidence"
+        </button>
+      }
+    </div>
   </header>
   if not @card.may_change {
     <p class="alert">"This is your own card, so a colleague has to record your evidence."</p>
@@ -30,7 +36,7 @@ view HolderScreen(number: Text) at "/desk/{number}" in Shell {
   }
   <CardSummary report={@card.report}/>
   <section>
-    <h2>"Evidence"</h2>
+    <hgroup><h2>"Evidence"</h2><p>"As of {dates.written(@card.report.today)}"</p></hgroup>
     <EvidenceList report={@card.report}>
       view buttons(item) {
         if @card.may_change and item.status is not :withdrawn {

@@ -73,6 +73,9 @@ view JoinForm() {
       }
     </fieldset>
     <button class="primary">"Join"</button>
+    <p class="muted">
+      "Already have a card from the desk? Ask them to put it online, so that you keep your evidence."
+    </p>
   </form>
 }
 

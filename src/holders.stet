@@ -1,0 +1,47 @@
+// What the desk can change about a card, apart from its evidence.
+import calls { Edit }
+import server/backend { After, Staff, Tx }
+import server/members
+import server/password_reset
+import ./access
+import ./account { PersonName }
+import ./account_mail
+import ./state { Card, database, State }
+
+export mutation rename(
+  _: Staff,
+  edit db: State,
+  edit tx: Tx,
+  number: Text,
+  name: Edit<PersonName>,
+) -> PersonName {
+  var card = access.card_to_change(db, tx, number)
+  card.name = name.over(card.name)
+  db.cards.put(number, card)
+  card.name
+}
+
+// Gives a card that was issued at the desk a new account, and mails its holder a link to that.
+// Checking the mail settings needs a port, so the transaction is OnlineAccess's `save`.
+export mutation invite(_: Staff, number: Text, email: Text) -> After<OnlineAccess, ()> {
+  account_mail.check_can_send()
+  After(OnlineAccess { number, email })
+}
+
+data OnlineAccess { number: Text, email: Text }
+
+OnlineAccess is backend.Change {
+  fn save(self, staff: Staff, edit db: State, edit tx: Tx) {
+    card = access.card_to_change(db, tx, @number)
+    if card.account_id is not none { fail calls.invalid("This card already has an account.") }
+
+    // Even an account that's only been invited has a card.
+    if tx.members.by_name(@email) is not none {
+      fail calls.invalid("That address already belongs to another card.", field: "email")
+    }
+
+    member = password_reset.invite(edit tx, @email, members.as_staff(staff), database)
+    if member.id == tx.user_id { panic("the account is new") }
+    db.cards.put(@number, Card { ..card, account_id: member.id })
+  }
+}
