@@ -4,6 +4,7 @@ import server/scenarios { TestClient, anonymous }
 import server/two_worlds
 import ./account { joined, signed_in }
 import ./evidence { brought, number_of, record_all }
+import ./impact
 import ./kinds { KindDetails }
 import ./levels { details_for, head_with_levels }
 import ./main { play }
@@ -54,12 +55,12 @@ test "a member can't tell what evidence another has, or whether they have any" w
 // List what a lower role may use after `except`, so that a route that's added later is refused too.
 const only_for_staff = """
   /_calls/people/* /_calls/kinds/* /_calls/levels/* /_calls/evidence/* /_calls/desk/*
-  /_calls/sources/* /_calls/holders/*
+  /_calls/sources/* /_calls/holders/* /_calls/impact/*
   except /_calls/kinds/list /_calls/levels/scheme
   """
 
 const only_for_the_head = """
-  /_calls/people/* /_calls/kinds/* /_calls/levels/* /_calls/sources/*
+  /_calls/people/* /_calls/kinds/* /_calls/levels/* /_calls/sources/* /_calls/impact/*
   except /_calls/kinds/list /_calls/levels/scheme /_calls/sources/list
   /_calls/people/list /_calls/people/invite /_calls/people/withdraw
   /_calls/people/set_disabled
@@ -100,6 +101,7 @@ fn change_the_scheme(head: TestClient, label: Str) {
   _ = head.send(Server.kinds.update(kind_id, Edit.of(kind, edited)))
 
   top = details_for("Top", 99, [["letter"]])
+  _ = head.send(Server.impact.of_saving(none, top))
   head.send(Server.levels.add(top))
   top_id = copy head.send(Server.levels.scheme()).ladder.levels[3].id
   head.send(Server.levels.remove(top_id, Seen.of(top)))

@@ -32,7 +32,7 @@ fn LevelDetails.new(level: Level) -> LevelDetails {
 }
 
 // Each combination's kinds are sorted, so that two that ask for the same things are equal.
-fn LevelDetails.to_level(self, id: Str) -> Level {
+pub fn LevelDetails.to_level(self, id: Str) -> Level {
   combinations = @combinations.map(it => Combination { id: it.id, kinds: it.kinds.sorted() })
   Level { id, name: @name, limit: @limit, combinations }
 }

@@ -7,6 +7,7 @@ import ./cards
 import ./desk
 import ./evidence
 import ./holders
+import ./impact
 import ./kinds
 import ./levels
 import ./people
@@ -28,6 +29,7 @@ pub fn add(edit router: backend.Router) {
   desk.add_routes(edit router)
   evidence.add_routes(edit router)
   holders.add_routes(edit router)
+  impact.add_routes(edit router)
   kinds.add_routes(edit router)
   levels.add_routes(edit router)
   people.add_routes(edit router)

@@ -4,6 +4,7 @@ import editing { Draft }
 import router
 import widgets/dialog
 import ../../share/ladder { Combination, basic_id, how_many, without_repeats }
+import ../../src/impact { Impact }
 import ../../src/kinds { ListedKind }
 import ../../src/levels { LevelDetails }
 import ./layout { Field, Shell }
@@ -30,7 +31,7 @@ view NewLevelScreen() at "/levels/new" in Shell {
       router.push("/levels")
     }
   >
-    <LevelFields level={edit @draft} all_kinds={@all_kinds} is_basic={false}/>
+    <LevelFields level={edit @draft} all_kinds={@all_kinds} id={none}/>
   </form>
 }
 
@@ -53,7 +54,7 @@ view EditLevelScreen(id: Text) at "/levels/edit/{id}" in Shell {
       router.push("/levels")
     }
   >
-    <LevelFields level={edit @draft} all_kinds={@all_kinds} is_basic={id == basic_id}/>
+    <LevelFields level={edit @draft} all_kinds={@all_kinds} id={some(id)}/>
   </form>
 }
 
@@ -63,7 +64,7 @@ view RemoveButton(id: Str, level: LevelDetails) {
   <button
     class="ghost danger"
     on.click={
-      detail = "Whoever has it gets the best other card that their evidence supports."
+      detail = describe(await Server.impact.of_removing(id))
       if await dialog.confirm(
         "Remove the {level.name} level?",
         detail,
@@ -79,12 +80,12 @@ view RemoveButton(id: Str, level: LevelDetails) {
   </button>
 }
 
-view LevelFields(edit level: Draft<LevelDetails>, all_kinds: [ListedKind], is_basic: Bool) {
+view LevelFields(edit level: Draft<LevelDetails>, all_kinds: [ListedKind], id: Text?) {
   <div class="columns">
     <Field label="Name" value={edit @level.name} required/>
     <Field label="Books at a time" inputmode="numeric" value={edit @level.limit} required/>
   </div>
-  if is_basic {
+  if id == basic_id {
     <p class="muted">"Everyone gets this card, so it can't ask for evidence."</p>
   } else {
     <hgroup>
@@ -105,10 +106,32 @@ view LevelFields(edit level: Draft<LevelDetails>, all_kinds: [ListedKind], is_ba
       </button>
     </div>
   }
+  <div role="status">
+    if @level.value() is some(details) { <ImpactNotice id={id} level={details}/> }
+  </div>
   <footer>
     <button class="primary">"Save"</button>
     <button type="button" class="ghost" on.click={router.push("/levels")}>"Cancel"</button>
   </footer>
+}
+
+view ImpactNotice(id: Text?, level: LevelDetails) {
+  live latest = Server.impact.of_saving(id, level)
+
+  if @latest is some(some(found)) {
+    <p class="alert impact" class.warning={found.lose > 0}>{describe(found)}</p>
+  }
+}
+
+fn describe(found: Impact) -> Text {
+  (gainers, losers) =
+    (found.gain.with_noun("person", "people"), found.lose.with_noun("person", "people"))
+  match (found.gain, found.lose) {
+    (0, 0) => "Nobody's limit would change today."
+    (_, 0) => "{gainers} could borrow more than they can today."
+    (0, _) => "{losers} could borrow less than they can today."
+    else => "{gainers} could borrow more than they can today, and {losers} less."
+  }
 }
 
 view CombinationFields(

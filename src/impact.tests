@@ -1,0 +1,51 @@
+import test_tabs { css }
+import server/scenarios { TestClient }
+import ./desk { walk_in }
+import ./evidence { brought }
+import ./levels { details_for, head_with_levels }
+import ./main { play }
+import ./people { invited }
+
+// Two people have Community by a school reference, one by letters, and one has only a letter.
+fn head_with_members() -> TestClient {
+  head = head_with_levels()
+  for name in ["Ann", "Bo"] { _ = walk_in(head, name, [brought("school", "Luhlaza")]) }
+  _ = walk_in(head, "Cy", [brought("letter", "St Mary's"), brought("letter", "Ward 18")])
+  _ = walk_in(head, "Di", [brought("letter", "St Mary's")])
+  head
+}
+
+test "the head librarian sees who a change would affect, before saving it"
+    with scenarios, test_tabs {
+  play(() => {
+    head = head_with_members()
+    tab = head.open_tab("/levels/edit/community")
+    expect tab.texts(css(".impact")) == ["Nobody's limit would change today."]
+    tab.click("Remove combination 4")
+    expect tab.texts(css(".impact")) == ["2 people could borrow less than they can today."]
+    tab.click(css("[aria-label='Combination 1'] [aria-label='One less Community letter']"))
+    expect tab.texts(css(".impact"))
+      == ["1 person could borrow more than they can today, and 2 people less."]
+    expect head.send(Server.desk.card("100002")).report.level.name == "Community"
+
+    tab.click("Save")
+    expect head.send(Server.desk.card("100002")).report.level.name == "Basic"
+    expect head.send(Server.desk.card("100005")).report.level.name == "Community"
+  })
+}
+
+test "removing a level says how many would lose by it" with scenarios, test_tabs {
+  play(() => {
+    tab = head_with_members().open_tab("/levels/edit/community")
+    tab.click("Remove this level")
+    expect tab.has_text(css("dialog"), "3 people could borrow less than they can today.")
+  })
+}
+
+test "a new level is compared too, and only for the head librarian" with scenarios {
+  play(() => {
+    asking = Server.impact.of_saving(none, details_for("Learner", 7, [["school"]]))
+    expect head_with_members().send(asking) == Impact { gain: 2 }
+    expect invited("sam", :staff).0.send(asking) fails e and e.kind is :forbidden
+  })
+}
