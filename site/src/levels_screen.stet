@@ -5,6 +5,7 @@ import ../../src/levels { Scheme }
 import ./kinds_section { KindsSection }
 import ./layout { Shell }
 import ./level_parts { Choices, books, kind_names }
+import ./try_it { TryIt }
 
 view LevelsScreen() at "/levels" in Shell {
   live me = await Server.account.me()
@@ -28,6 +29,7 @@ view LevelsScreen() at "/levels" in Shell {
   <p class="muted">
     "Two of a kind have to come from different sources. Two letters from one church count as one."
   </p>
+  if @scheme.ladder.levels.size > 1 { <TryIt scheme={@scheme}/> }
   <KindsSection all_kinds={@scheme.kinds} may_edit={@may_edit}/>
 }
 

@@ -9,6 +9,7 @@ pub view Welcome() {
       <p class="lead">
         "Everyone starts with a card. To borrow more, bring what you have. Community letters and school references count here, as well as official documents."
       </p>
+      <p><a href="/levels">"See what card you could get"</a></p>
       <p class="muted">"No email address? Come to the desk, and we'll give you a card there."</p>
     </div>
     <SignInForm/>
