@@ -2,6 +2,7 @@
 // test the user themselves.
 import calls
 import server/backend { Staff, Tx, User }
+import server/members { Member }
 import server/private_rows { Reader }
 import ./roles { Role }
 import ./state { Card, Evidence, State }
@@ -10,6 +11,12 @@ pub fn check_head_librarian(staff: Staff) {
   if staff.role < Role.head_librarian.rank() {
     fail calls.forbidden("Only the head librarian can do that.")
   }
+}
+
+// The accounts library holds to this by itself. The page asks so that it offers only what would
+// work.
+pub fn may_change_account(staff: Staff, member: Member) -> Bool {
+  member.role < staff.role or (staff.role >= Role.head_librarian.rank() and member.id != staff.id)
 }
 
 // ## Seeing a card

@@ -4,6 +4,7 @@
 //
 // Nothing here sets a password or an address, since whoever can do that can sign in as anyone, and
 // read what's private to them. People choose their own passwords, by a link that's mailed to them.
+import fields
 import server/backend { After, Staff, Tx }
 import server/members
 import server/password_reset
@@ -33,6 +34,7 @@ pub fn add_first_head_librarian() {
 pub data Person {
   key id: Text,
   name: Text,
+  card_number: Text,
   email: Text,
   role: Role,
   is_invited: Bool,
@@ -40,18 +42,21 @@ pub data Person {
   may_change: Bool,
 }
 
+pub Person is fields.Fields
+
 export query list(staff: Staff) -> List<Person> {
-  database.members().list().items.map(member => Person {
-    id: member.id,
-    name: database.state().name_of(member.id),
-    email: member.name,
-    role: roles.with_rank(member.role),
-    is_invited: member.invited,
-    is_disabled: member.disabled,
-    may_change: member.role < staff.role
-      or (member.role == staff.role
-        and staff.role >= Role.head_librarian.rank()
-        and member.id != staff.id),
+  database.members().list().items.map(member => {
+    (card_number, card) = database.state().card_of(member.id) else panic("every account has a card")
+    Person {
+      id: member.id,
+      name: card.name,
+      card_number,
+      email: member.name,
+      role: roles.with_rank(member.role),
+      is_invited: member.invited,
+      is_disabled: member.disabled,
+      may_change: access.may_change_account(staff, member),
+    }
   })
 }
 

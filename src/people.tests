@@ -1,12 +1,12 @@
-import test_tabs { open_tab }
-import server/scenarios { TestClient, anonymous, checkpoint }
+import test_tabs { css }
+import server/scenarios { TestClient, anonymous, becomes_true, checkpoint, wait }
 import ./account { mailed_code, signed_in }
 import ./main { play }
 import ./people
 import ./reset
 import ./roles { Role }
 
-// Returns someone whom the admin has invited, and their account's id.
+// Returns someone whom the head librarian has invited, and their account's id.
 pub fn invited(name: Str, role: Role = :member) -> (TestClient, Text) {
   (admin, since) = (signed_in("admin"), checkpoint())
   admin.send(Server.people.invite(name, "{name}@example.com", role))
@@ -19,11 +19,12 @@ pub fn id_of(staff: TestClient, name: Str) -> Text {
   copy (everyone.first_where(it => it.email == "{name}@example.com") else panic("not listed")).id
 }
 
-test "an admin invites someone as staff, demotes them, and disables them"
+test "the head librarian invites someone as staff, demotes them, and disables them"
     with scenarios, test_tabs {
   play(() => {
     (office, since) = (signed_in("admin").open_tab("/"), checkpoint())
     office.click("Accounts")
+    office.click("Invite someone")
     office.type("Their name", "ann")
     office.type("Their email", "ann@example.com")
     office.type("Their role", "staff")
@@ -32,14 +33,21 @@ test "an admin invites someone as staff, demotes them, and disables them"
 
     ann = signed_in("ann")
     expect ann.send(Server.people.list()).size == 2
-    office.click("Make ann@example.com member")
+    expect becomes_true(
+      5s,
+      () => office.texts(css("tbody td:nth-child(3)")) == ["Head librarian", "Desk staff"],
+    )
+    wait(1s)
+    office.click("Change ann@example.com")
+    office.click("Make member")
     expect ann.send(Server.people.list()) fails e and e.kind is :forbidden
-    office.click("Disable ann@example.com")
+    office.click("Change ann@example.com")
+    office.click("Disable")
     expect ann.send(Server.people.list()) fails e and e.kind is :signed_out
   })
 }
 
-test "staff can't give a role, or change their equals or an admin" with scenarios {
+test "staff can't give a role, or change their equals or a head librarian" with scenarios {
   play(() => {
     ((ann, _), _) = (invited("ann", :staff), invited("bo", :staff))
     inviting = Server.people.invite("cy", "cy@example.com", :staff)
@@ -50,7 +58,7 @@ test "staff can't give a role, or change their equals or an admin" with scenario
   })
 }
 
-test "an admin can disable another, even the first, but not themselves" with scenarios {
+test "a head librarian can disable another, even the first, but not themselves" with scenarios {
   play(() => {
     ((ann, ann_id), first) = (invited("ann", :head_librarian), signed_in("admin"))
     ann.send(Server.people.set_disabled(id_of(ann, "admin"), true))
