@@ -43,12 +43,13 @@ export query roll(staff: Staff, db: State, now: Now, query: Query) -> Roll {
   }
 }
 
-pub data DeskCard { report: CardReport, has_account: Bool, may_change: Bool }
+pub data DeskCard { report: CardReport, issued: time.Date, has_account: Bool, may_change: Bool }
 
 export query card(staff: Staff, db: State, now: Now, number: Text) -> DeskCard {
   folder = access.folder_at_desk(db, staff, number)
   DeskCard {
     report: cards.report(db, folder, calendar.today(now)),
+    issued: folder.card.issued,
     has_account: folder.card.account_id is not none,
     may_change: access.may_change(staff.id, folder.card),
   }

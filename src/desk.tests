@@ -38,8 +38,8 @@ test "the desk lists every card with its level, and counts them" with scenarios,
     expect tab.texts(css("tbody tr:first-child td"))
       == ["André Fortuin", "100003", "Community", "5 books", "1 April 2027"]
     expect tab.texts(css(".stats dt"))
-      == ["Basic cards", "Community cards", "Full cards", "Dropping within 30 days"]
-    expect tab.texts(css(".stats dd")) == ["2", "2", "1", "1"]
+      == ["Basic cards", "Community cards", "Full cards", "Dropping soon"]
+    expect tab.texts(css(".stats dt + dd")) == ["2", "2", "1", "1"]
   })
 }
 
@@ -51,7 +51,8 @@ test "the desk finds a card by name, number, level or when it drops" with scenar
     tab.type("Name or card number", "andre")
     expect names(tab) == ["André Fortuin"]
     tab.type("Name or card number", "100005")
-    expect names(tab) == ["Lindiwe Sithole"] and tab.texts(css(".stats dd")) == ["2", "2", "1", "1"]
+    expect names(tab) == ["Lindiwe Sithole"]
+      and tab.texts(css(".stats dt + dd")) == ["2", "2", "1", "1"]
 
     tab.visit("/desk?filter=level:1")
     expect names(tab) == ["André Fortuin", "Zola Dube"]
@@ -74,6 +75,18 @@ test "someone with no email address and no papers gets a card at the desk"
     tab.click("Issue the card")
     expect tab.address() == "/desk/100003" and tab.texts(css("h1")) == ["Gogo Mahlangu"]
     expect tab.texts(css(".face .level")) == ["Basic"]
+  })
+}
+
+test "the desk is shown cards with the same name before it issues another"
+    with scenarios, test_tabs {
+  play(() => {
+    tab = busy_desk().open_tab("/desk")
+    tab.click("New card")
+    tab.type(css("dialog input"), "dube zola")
+    expect tab.texts(css(".namesakes li")) == ["Zola Dube, card 100002"]
+    tab.type(css("dialog input"), "Zola Khumalo")
+    expect tab.count(css(".namesakes")) == 0
   })
 }
 

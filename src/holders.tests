@@ -15,12 +15,12 @@ test "someone who walked in is invited, and then sees the same card online"
     head = head_with_levels()
     number = walk_in(head, "Gogo", [brought("school", "Luhlaza")])
     (tab, since) = (head.open_tab("/desk/{number}"), checkpoint())
-    expect tab.is_visible("Card {number}, used only at the desk")
+    expect tab.is_visible("Issued on 1 March 2027, used only at the desk")
     tab.click("More")
     tab.click("Let them see it online")
     tab.type("Their email", "gogo@example.com")
     tab.click("Send a link")
-    expect tab.is_visible("Card {number}, with an online account")
+    expect tab.is_visible("Issued on 1 March 2027, with an online account")
 
     anonymous().send(Server.reset.set_password(mailed_code("gogo", since), "a-password"))
     report = signed_in("gogo").send(Server.cards.mine())

@@ -154,14 +154,14 @@ test "a visitor works out what card they'd get" with scenarios, test_tabs {
     _ = head_with_levels()
     tab = open_tab("/", browser: "phone")
     tab.click("See what card you could get")
-    expect tab.is_visible("You'd get Basic, with 2 books at a time")
+    expect tab.is_visible("You'd get Basic with 2 books at a time")
     for _ in 0..2 { tab.click("One more Community letter") }
-    expect tab.is_visible("You'd get Community, with 5 books at a time")
+    expect tab.is_visible("You'd get Community with 5 books at a time")
     expect tab.texts(css(".outcome li")) == ["1 × School reference", "or 1 × ID or permit"]
     tab.click("One more ID or permit")
-    expect tab.is_visible("You'd get Full, with 10 books at a time")
+    expect tab.is_visible("You'd get Full with 10 books at a time")
     expect tab.is_visible("That's the highest level.")
     tab.click("One less Community letter")
-    expect tab.is_visible("You'd get Basic, with 2 books at a time")
+    expect tab.is_visible("You'd get Basic with 2 books at a time")
   })
 }

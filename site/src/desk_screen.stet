@@ -1,4 +1,5 @@
 // The desk's first screen, for finding someone's card or issuing a new one.
+import calls
 import icons { Icon }
 import router
 import extra/data_table { FilterOption, Query }
@@ -92,8 +93,9 @@ view Totals(roll: Roll) {
       <div><dt>"{total.level.name} cards"</dt><dd>{total.cards.with_commas()}</dd></div>
     }
     <div>
-      <dt>"Dropping within {dates.warning_days} days"</dt>
+      <dt>"Dropping soon"</dt>
       <dd class.warning={roll.dropping_soon > 0}>{roll.dropping_soon.with_commas()}</dd>
+      <dd>"Within {dates.warning_days} days"</dd>
     </div>
   </dl>
 }
@@ -115,9 +117,12 @@ view HolderCell(holder: Holder, field: Text) {
 }
 
 view NewCardDialog(on.close) {
+  var typed = ""
+
   <dialog.Dialog aria-label="A new card" on.close={on.close()}>
     <h2>"A new card"</h2>
     <form
+      data-never-store=""
       on.submit={
         number = await Server.desk.issue(form)
         router.push("/desk/{number}")
@@ -130,8 +135,25 @@ view NewCardDialog(on.close) {
         required
         autofocus
         autocomplete="off"
+        on.input={@typed = value}
       />
+      if not @typed.is_blank() { <Namesakes name={@typed}/> }
       <DialogButtons accept="Issue the card" on.cancel={on.close()}/>
     </form>
   </dialog.Dialog>
+}
+
+// A second card would split someone's evidence in two.
+view Namesakes(name: Text) {
+  live latest = Server.desk.roll(Query { search: name })
+  live roll = calls.keep_previous<Roll>(@latest)
+
+  if @roll.value is some(found) and not found.page.rows.is_empty() {
+    <p class="muted">"Do they already have one of these?"</p>
+    <ul class="list namesakes">
+      for holder in found.page.rows.first_items(4) key holder.number {
+        <li><a href="/desk/{holder.number}">"{holder.name}, card {holder.number}"</a></li>
+      }
+    </ul>
+  }
 }

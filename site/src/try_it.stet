@@ -33,7 +33,7 @@ pub view TryIt(scheme: Scheme) {
         <h3>
           "You'd get "
           <LevelBadge level={LevelLabel { rank: @rank, name: @level.name, limit: @level.limit }}/>
-          ", with {books(@level.limit)} at a time"
+          " with {books(@level.limit)} at a time"
         </h3>
         if scheme.ladder.levels.get(@rank + 1) is some(next) {
           <p class="muted">"For {next.name}, also bring"</p>

@@ -1,0 +1,2 @@
+.stats { margin-bottom: 1.75rem }
+.row { --gap: 0.75rem }
