@@ -1,0 +1,84 @@
+#!/usr/bin/env python3
+# Fills the built server with a large branch's cards, and checks that the desk's list, which works
+# out every card afresh, is still right and still quick.
+import datetime, http.client, json, os, subprocess, time, uuid
+from concurrent.futures import ThreadPoolExecutor
+
+CARDS = 6000
+CLERKS = 16
+PORT = int(os.environ["PORT"])
+LOGIN = {"email": "head@example.com", "password": "a-long-enough-password"}
+
+# Every third card has each of these, which earn Basic, Community and Full.
+EVIDENCE = [
+    [("letter", "St Mary's"), ("letter", "st marys"), ("identity", "Home Affairs")],
+    [("letter", "St Mary's"), ("letter", "Ward 18"), ("clinic", "Site B")],
+    [("letter", "St Mary's"), ("letter", "Ward 18"), ("school", "Luhlaza")],
+]
+
+
+class Clerk:
+    def __init__(self, cookie=""):
+        self.connection = http.client.HTTPConnection("127.0.0.1", PORT, timeout=60)
+        self.cookie = cookie
+
+    def call(self, export, **arguments):
+        headers = {
+            "content-type": "application/json",
+            "origin": f"http://127.0.0.1:{PORT}",
+            "idempotency-key": str(uuid.uuid4()),
+            "cookie": self.cookie,
+        }
+        self.connection.request("POST", f"/_calls/{export}", json.dumps(arguments), headers)
+        reply = self.connection.getresponse()
+        body = reply.read()
+        assert reply.status < 300, (export, reply.status, body)
+        self.cookie = reply.getheader("set-cookie", self.cookie).split(";")[0]
+        return json.loads(body or "null")
+
+
+def sign_in():
+    for _ in range(300):
+        try:
+            head = Clerk()
+            head.call("account/sign_in", **LOGIN)
+            return head
+        except ConnectionRefusedError:
+            time.sleep(0.1)
+    raise SystemExit("the server didn't start")
+
+
+def issue_cards(cookie, first):
+    clerk = Clerk(cookie)
+    expires = str(datetime.date.today() + datetime.timedelta(days=90))
+    for n in range(first, CARDS, CLERKS):
+        number = clerk.call("desk/issue", name=f"Member {n}")
+        for kind, source in EVIDENCE[n % 3]:
+            brought = {"kind_id": kind, "source": source, "expires": expires}
+            clerk.call("evidence/record", number=number, brought=brought)
+
+
+def check_the_desk(cookie):
+    started = time.monotonic()
+    roll = Clerk(cookie).call("desk/roll", query={})
+    seconds = time.monotonic() - started
+    print(f"listed {CARDS} cards in {seconds:.2f} s")
+
+    # The head librarian has a basic card too.
+    assert [total["cards"] for total in roll["totals"]] == [CARDS // 3 + 1, CARDS // 3, CARDS // 3]
+    assert len(roll["page"]["rows"]) == 25
+    assert seconds < 2, "an open desk screen asks again every two seconds"
+
+
+settings = {"ADMIN_EMAIL": LOGIN["email"], "ADMIN_PASSWORD": LOGIN["password"]}
+with open("server.log", "w") as log:
+    server = subprocess.Popen([os.environ["PROGRAM"]], env=os.environ | settings, stdout=log, stderr=log)
+    try:
+        head = sign_in()
+        head.call("levels/start_from_suggestion")
+        with ThreadPoolExecutor(CLERKS) as clerks:
+            list(clerks.map(lambda first: issue_cards(head.cookie, first), range(CLERKS)))
+        check_the_desk(head.cookie)
+    finally:
+        server.terminate()
+        server.wait()
