@@ -36,7 +36,7 @@ pub data CardReport {
   level: LevelLabel,
   drop: Drop?,
   next: Goal?,
-  shortcut: Goal?,  // A level above the next one, that would take no more items.
+  shortcut: Goal?,  // The closest level, if that's above the next one. A tie goes to the higher.
   evidence: List<ShownEvidence>,
 }
 
@@ -89,7 +89,8 @@ fn goal(db: State, rank: Int, held: [Text]) -> Goal {
 
 fn shortcut(goals: [Goal]) -> Goal? {
   next = try goals.first()
-  goals[1..].last_where(higher => higher.fewest <= next.fewest)
+  closest = try goals.min_by(it => (it.fewest, -it.level.rank))
+  if closest.level != next.level { closest } else { none }
 }
 
 fn drop(db: State, items: [Item], today: time.Date) -> Drop? {

@@ -3,7 +3,7 @@ import server/scenarios { TestClient, becomes_true, wait }
 import ./account { join_by_form, joined }
 import ./evidence { brought, number_of, record_all }
 import ./kinds { KindDetails }
-import ./levels { head_with_levels }
+import ./levels { details_for, head_with_levels }
 import ./main { play }
 import ./suggestion { Paper }
 
@@ -163,6 +163,10 @@ test "a member is told when a higher card is just as close" with scenarios, test
     tab = ann.open_tab("/")
     expect tab.texts(css(".goal h2")) == ["Next: Community", "Or go straight to: Full"]
     expect tab.texts(css(".goal li")) == ["1 × School reference", "1 × Utility bill"]
+
+    // This level is higher still, but it's further off.
+    head.send(Server.levels.add(details_for("Scholar", 20, [["school", "school"]])))
+    expect ann.send(Server.cards.mine()).shortcut?.level.name == "Full"
   })
 }
 

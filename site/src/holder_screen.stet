@@ -18,7 +18,9 @@ view HolderScreen(number: Text) at "/desk/{number}" in Shell {
 
   <title>"Card {number}"</title>
   <header>
-    <hgroup><h1>{@card.report.name}</h1><p>"Issued on {dates.written(@card.issued)}, {@access}"</p></hgroup>
+    <hgroup>
+      <h1>{@card.report.name}</h1><p>"Issued on {dates.written(@card.issued)}, {@access}"</p>
+    </hgroup>
     <div class="row">
       <HolderMenu card={@card}/>
       if @card.may_change and @is_any_accepted {

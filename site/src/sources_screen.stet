@@ -78,6 +78,7 @@ view MergeDialog(source: Source, known: [Source], on.close) {
 
   <dialog.Dialog aria-label="Merge two sources" on.close={on.close()}>
     <h2>"Merge two sources"</h2>
+    // allow(unchecked-edit): The field starts blank, and only offers the other sources.
     <form
       on.submit={
         await Server.sources.merge(source.key, form)
