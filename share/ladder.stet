@@ -46,9 +46,19 @@ pub fn only_basic() -> Ladder {
 }
 
 // The kinds that its combinations ask for, with repeats.
-pub fn Level.kinds(self) -> List<Text> { @combinations.flat_map(combination => combination.kinds) }
+pub fn Level.kinds(self) -> List<Text> {
+  claim every kind: Text {
+    result.has(kind) == @combinations.any(it => it.kinds.has(kind))
+  }
 
-pub fn Ladder.asks_for(self, kind: Str) -> Bool { @levels.any(level => level.kinds().has(kind)) }
+  @combinations.flat_map(combination => combination.kinds)
+}
+
+pub fn Ladder.asks_for(self, kind: Str) -> Bool {
+  claim result == any level in @levels { level.kinds().has(kind) }
+
+  @levels.any(level => level.kinds().has(kind))
+}
 
 pub fn how_many(kinds: [Text], kind: Str) -> Int { kinds.count(it => it == kind) }
 

@@ -17,6 +17,24 @@ pub proof fn adding_evidence_never_lowers_a_card(
   rank_follows_vouchers(ladder, items, day, more_items, day)
 }
 
+pub proof fn adding_evidence_never_brings_a_drop_forward(
+  ladder: Ladder,
+  items: [Item],
+  more_items: [Item],
+  today: Int,
+) {
+  require every item in items { more_items.has(item) }
+  require rank_on(ladder, more_items, today) == rank_on(ladder, items, today)
+  claim if last_day_at_level(ladder, more_items, today) is some(now_last) {
+    last_day_at_level(ladder, items, today) is some(was_last) and was_last <= now_last
+  }
+
+  if last_day_at_level(ladder, more_items, today) is some(last_day) {
+    adding_evidence_never_lowers_a_card(ladder, items, more_items, last_day + 1)
+    a_card_never_rises_by_itself(ladder, more_items, today, last_day + 1)
+  }
+}
+
 pub proof fn a_second_item_from_one_source_adds_nothing(
   ladder: Ladder,
   items: [Item],

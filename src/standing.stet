@@ -46,6 +46,7 @@ pub fn rank_on(ladder: Ladder, items: [Item], day: Int) -> Int {
 // Returns the last day on which the card keeps today's level if nothing new is brought, or none if
 // it never drops. An item that expires only matters if nothing else can take its place.
 pub fn last_day_at_level(ladder: Ladder, items: [Item], today: Int) -> DayNumber? {
+  claim if result is some(last_day) { last_day >= today }
   claim every day: Int {
     if day >= today {
       (rank_on(ladder, items, day) == rank_on(ladder, items, today))
