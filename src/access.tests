@@ -1,5 +1,6 @@
 import calls { Edit, Seen }
 import server/access_test { Customer }
+import server/request_search
 import server/scenarios { TestClient, anonymous }
 import server/two_worlds
 import ./account { joined, signed_in }
@@ -8,8 +9,10 @@ import ./impact
 import ./kinds { KindDetails }
 import ./levels { details_for, head_with_levels }
 import ./main { play }
-import ./people { invited }
+import ./people { id_of, invited }
 import ./sources
+import ./desk
+import ./holders
 
 // This fails if a user can see or change what's another's, or use what's only for staff. It finds
 // each export by itself. What's meant for everyone is listed here.
@@ -83,6 +86,10 @@ fn set_up_users(name: Str) -> Customer {
   record_all(clerk, user, [brought("letter", "{name}'s church")])
   record_all(clerk, leaver, [brought("letter", "left-{name}'s church")])
   admin.send(Server.sources.merge("left{name}schurch", "{name}schurch"))
+  walk_in = clerk.send(Server.desk.issue("walk-in-{name}"))
+  clerk.send(Server.holders.invite(walk_in, "typo-{name}@example.com"))
+  clerk.send(Server.people.withdraw(id_of(clerk, "typo-{name}")))
+  admin.send(Server.people.set_role(id_of(admin, "old-{name}"), :staff))
   change_the_scheme(admin, number_of(user))
   Customer {
     people: [user],
@@ -105,4 +112,10 @@ fn change_the_scheme(head: TestClient, label: Str) {
   head.send(Server.levels.add(top))
   top_id = copy head.send(Server.levels.scheme()).ladder.levels[3].id
   head.send(Server.levels.remove(top_id, Seen.of(top)))
+}
+
+// This sends generated requests as each kind of person, and fails if one breaks a rule or panics.
+test "no request breaks a rule" (seed: request_search.Seed) with scenarios {
+  set_time_limit(5m)
+  request_search.run(play_with_levels, seed, set_up_users)
 }
