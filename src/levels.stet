@@ -22,7 +22,7 @@ export mutation start_from_suggestion(staff: Staff, edit db: State) {
   }
 
   for paper in suggestion.Paper.all { db.kinds.insert(paper.name, paper.kind()) }
-  replace_ladder(edit db, suggestion.ladder())
+  for level in suggestion.levels() { replace_ladder(edit db, with_level(db.ladder, level)) }
 }
 
 pub data LevelDetails { name: LevelName, limit: Limit, combinations: List<Combination> }

@@ -39,6 +39,15 @@ test "the suggested levels can't replace the library's own" with scenarios {
   })
 }
 
+test "the suggested levels keep a basic card that has been changed" with scenarios {
+  play(() => {
+    head = signed_in("admin")
+    change = Edit.of(details_for("Basic", 2, []), details_for("Reader", 3, []))
+    _ = head.send(Server.levels.update("basic", change))
+    expect level_names(head_with_levels()) == ["Reader", "Community", "Full"]
+  })
+}
+
 test "a kind can't be retired while a level asks for it" with scenarios {
   play(() => {
     expect head_with_levels().send(Server.kinds.set_retired("letter", true)) fails e

@@ -1,5 +1,5 @@
 // Levels for a new library to start from. Each can be earned with no official document.
-import ../share/ladder { Combination, Ladder, Level, LevelName, Limit, only_basic }
+import ../share/ladder { Combination, Level, LevelName, Limit }
 import ./state { Kind }
 
 // A case's name is its kind's id.
@@ -14,20 +14,21 @@ pub table Paper | title: Str         | max_months: Int? | hint: Str {
 
 pub fn Paper.kind(self) -> Kind { Kind { name: @title, hint: @hint, max_months: @max_months } }
 
-pub fn ladder() -> Ladder {
-  var levels = only_basic().levels
-  levels.push(level("community", "Community", 5, [
+pub fn levels() -> List<Level> {
+  community = level("community", "Community", 5, [
     [:letter, :letter],
     [:letter, :clinic],
     [:letter, :affidavit],
     [:school],
-  ]))
-  levels.push(level("full", "Full", 10, [
+  ])
+
+  full = level("full", "Full", 10, [
     [:letter, :letter, :school],
     [:letter, :letter, :identity],
     [:identity, :bill],
-  ]))
-  Ladder { levels }
+  ])
+
+  [community, full]
 }
 
 fn level(id: Str, name: LevelName, limit: Limit, ways: [List<Paper>]) -> Level {
