@@ -94,6 +94,7 @@ pub fn Combination.missing_from(self, held: [Text]) -> List<Text> {
 
   var missing = List<Text>()
   for at, wanted in @kinds {
+    // What's held covers the first of each kind, and the rest are missing.
     invariant every kind: Text {
       how_many(missing, kind) == max(0, how_many(@kinds[..at], kind) - how_many(held, kind))
     }
