@@ -27,3 +27,19 @@ Evidence:
 - Only staff record or withdraw evidence, and never on their own card. That goes for the head librarian too.
 - Evidence says who recorded it, and is never edited or deleted. A mistake is withdrawn, with a reason, and stays withdrawn.
 - Nobody can take over my card, or swap theirs for another.
+
+## Other rules that people will notice
+- Evidence counts through its expiry date, until midnight in Cape Town. Evidence that has already expired can't be recorded.
+- A kind can have a longest life, such as 12 months. Its evidence then needs an expiry date within that time from today. Changing it doesn't affect what's already recorded.
+- Sources are the same if their names have the same letters and digits, whatever their capitals, accents, spaces and punctuation.
+- The head librarian can merge two sources, and separate them again. A name that's separated stands alone, and any others stay merged.
+- Withdrawing evidence, merging sources or changing a level can lower a card, and does so at once.
+- Levels are in the order of their limits, so no two share a limit, and the basic card has the lowest. It can be renamed and its limit changed, but it can't be removed or ask for evidence.
+- A level can be earned without those below it.
+- A kind of evidence is retired and not deleted, and only once no level asks for it. No two kinds, and no two levels, share a name.
+- The suggested levels can only be loaded while the library has no kinds of evidence. They keep the basic card as it is, and are refused if its name or limit clashes with them.
+- A card that drops within 30 days is flagged, for its holder and at the desk.
+- A member sees who recorded each of their items, and why any was withdrawn.
+- A card from the desk has no account. Staff can give it one, for an address that has no card yet. Two cards can't be joined into one.
+- Withdrawing an invitation leaves the card and its evidence, for use at the desk. So does disabling an account.
+- Only staff correct the name on a card, and not on their own.
