@@ -156,6 +156,18 @@ test "a member sees their level, when it drops, and the fewest items for the nex
   })
 }
 
+test "a member who needs two letters is told that they need two sources" with scenarios, test_tabs {
+  play(() => {
+    (head, ann) = (head_with_levels(), joined("ann"))
+    record_all(head, ann, [brought("school", "Luhlaza")])
+    tab = ann.open_tab("/")
+    expect tab.is_visible("2 more items, to borrow 10 books at a time")
+    expect tab.texts(css(".goal li"))
+      == ["2 × Community letter", "or 1 × ID or permit + 1 × Utility bill"]
+    expect tab.texts(css(".goal small")) == ["Two of a kind have to come from different sources."]
+  })
+}
+
 test "a member is told when a higher card is just as close" with scenarios, test_tabs {
   play(() => {
     (head, ann) = (head_with_levels(), joined("ann"))

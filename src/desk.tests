@@ -60,8 +60,21 @@ test "the desk finds a card by name, number, level or when it drops" with scenar
     expect names(tab) == ["Zola Dube"]
     tab.visit("/desk?sort=last_day")
     expect names(tab)[..3] == ["Zola Dube", "André Fortuin", "bongi Dube"]
+    tab.visit("/desk?sort=number")
+    expect names(tab)[..3] == ["Head librarian", "Zola Dube", "André Fortuin"]
     tab.visit("/desk?sort=-level")
     expect names(tab)[0] == "bongi Dube"
+  })
+}
+
+test "the second page starts where the first one ends" with scenarios, test_tabs {
+  play(() => {
+    head = head_with_levels()
+    for n in 1..=26 { _ = walk_in(head, "Member {n}", []) }
+    tab = head.open_tab("/desk")
+    expect names(tab).size == 25 and names(tab)[24] == "Member 24"
+    tab.visit("/desk?page=2")
+    expect names(tab) == ["Member 25", "Member 26"]
   })
 }
 

@@ -55,7 +55,8 @@ test "the desk is offered the sources that are in use, with the most used first"
     with scenarios, test_tabs {
   play(() => {
     head = head_with_levels()
-    _ = with_letters_from(head, ["Site B mosque", "Site C church", "Ward 18"])
+    _ = with_letters_from(head, ["Site B mosque", "Site C church", "Ward 18", "Site C parish"])
+    head.send(Server.sources.merge("sitecparish", "sitecchurch"))
     number = with_letters_from(head, ["Site typo", "Site C church"])
     head.send(Server.evidence.withdraw(number, 1, "A typo"))
     tab = head.open_tab("/desk/{number}")
