@@ -13,6 +13,11 @@
 .list small { display: block; white-space: normal }
 .short-form { max-width: 28rem }
 
+/* A label, a combobox and its hint. A combobox can't go inside its label, as other fields do. */
+.field-group { display: grid; gap: 0.25rem }
+.field-group input { width: 100% }
+.field-group small { margin: 0 }
+
 .sign-in { width: 100%; max-width: 24rem; margin-inline: auto }
 .signed-out { visibility: hidden }
 .sign-in-again { width: 26rem; border: 0; background: none; box-shadow: none }

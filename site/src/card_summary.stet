@@ -82,9 +82,12 @@ view NextStep(report: CardReport) {
         <hr/>
         <GoalAdvice lead="Or go straight to" goal={shortcut} report={report}/>
       }
+    } else if report.level.rank == 0 {
+      <h2><Icon name={icons.layers}/>"This is the only level so far"</h2>
+      <p class="muted">"The head librarian can add more, on the Levels screen."</p>
     } else {
       <h2><Icon name={icons.award}/>"This is the highest level"</h2>
-      <p class="muted">"There's nothing more to bring."</p>
+      <p class="muted">"No card lets you borrow more."</p>
     }
     <p class="more"><a href="/levels">"See every level, and where to get evidence"</a></p>
   </div>

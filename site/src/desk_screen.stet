@@ -149,11 +149,13 @@ view Namesakes(name: Text) {
   live roll = calls.keep_previous<Roll>(@latest)
 
   if @roll.value is some(found) and not found.page.rows.is_empty() {
-    <p class="muted">"Do they already have one of these?"</p>
-    <ul class="list namesakes">
-      for holder in found.page.rows.first_items(4) key holder.number {
-        <li><a href="/desk/{holder.number}">"{holder.name}, card {holder.number}"</a></li>
-      }
-    </ul>
+    <div class="namesakes">
+      <p>"Do they already have one of these?"</p>
+      <ul>
+        for holder in found.page.rows.first_items(4) key holder.number {
+          <li><a href="/desk/{holder.number}">"{holder.name}, card {holder.number}"</a></li>
+        }
+      </ul>
+    </div>
   }
 }

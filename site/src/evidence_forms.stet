@@ -62,7 +62,7 @@ view SourceField(edit source: Draft<SourceName>) {
   live known = Server.sources.list()
   live offered = suggestions(@known else [], @source.text())
 
-  <div class="source">
+  <div class="field-group">
     <label for="source">"Source"</label>
     <combobox.Combobox
       id="source"

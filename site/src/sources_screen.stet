@@ -88,12 +88,13 @@ view MergeDialog(source: Source, known: [Source], on.close) {
       <p>
         "Anyone who has a letter from each will then have one that counts, which may lower their card. You can separate them again."
       </p>
-      <div class="stack">
+      <div class="field-group">
         <label for="into">"{source.name} is the same as"</label>
         <combobox.SearchableSelect
           id="into"
           name="into"
           options={@options}
+          placeholder="Type the other name"
           required
           on.search={@typed = value}
         />
