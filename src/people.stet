@@ -45,9 +45,9 @@ pub data Person {
 pub Person is fields.Fields
 
 export query list(staff: Staff) -> List<Person> {
-  database.members().list().items.map(member => {
+  database.members().list().items.filter_map(member => {
     (card_number, card) = database.state().card_of(member.id) else panic("every account has a card")
-    Person {
+    some(Person {
       id: member.id,
       name: card.name,
       card_number,
@@ -56,7 +56,7 @@ export query list(staff: Staff) -> List<Person> {
       is_invited: member.invited,
       is_disabled: member.disabled,
       may_change: access.may_change_account(staff, member),
-    }
+    })
   })
 }
 
