@@ -16,7 +16,7 @@ Who may do what:
 Cards:
 - Everyone qualifies for the basic card.
 - I get the best card that my evidence supports today.
-- Bringing more evidence never lowers my level or my borrowing limit, and never makes my card drop sooner.
+- Bringing more evidence never lowers my level or my borrowing limit, today or on any later day.
 - Two letters from the same source count as one.
 - The date that I'm shown is the last day that my card keeps its level, if I bring nothing new.
 - What I'm told to bring is enough for the next card, and nothing fewer would do.

@@ -20,7 +20,7 @@ Head librarians give out roles, and can demote or disable each other. Staff can 
 
 `stet prove` proves these for any levels, any evidence and any day (share/ladder.stet, src/standing.stet and src/promises.stet):
 - Everyone gets at least the basic card, and gets the best level that their unexpired evidence earns.
-- More evidence never lowers a level or a borrowing limit, and never makes a level run out sooner.
+- More evidence never lowers a level or a borrowing limit, on that day or any other. If it leaves the level as it is, that lasts at least as long.
 - A second item of one kind from one source adds nothing while the first is valid.
 - The last day at a level is exact.
 - The items that are advised for a level are enough, if they're from sources that don't count yet, and no fewer would earn that level.

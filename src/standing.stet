@@ -40,6 +40,8 @@ pub fn held_on(items: [Item], day: Int) -> List<Text> {
 }
 
 pub fn rank_on(ladder: Ladder, items: [Item], day: Int) -> Int {
+  claim result == ladder.rank_for(held_on(items, day))
+
   ladder.rank_for(held_on(items, day))
 }
 
