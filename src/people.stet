@@ -46,7 +46,8 @@ pub Person is fields.Fields
 
 export query list(staff: Staff) -> List<Person> {
   database.members().list().items.filter_map(member => {
-    (card_number, card) = database.state().card_of(member.id) else panic("every account has a card")
+    // There's none only if their invitation has been withdrawn since the list was read.
+    (card_number, card) = try database.state().card_of(member.id)
     some(Person {
       id: member.id,
       name: card.name,
