@@ -40,7 +40,11 @@ pub fn held_on(items: [Item], day: Int) -> List<Text> {
 }
 
 pub fn rank_on(ladder: Ladder, items: [Item], day: Int) -> Int {
-  claim result == ladder.rank_for(held_on(items, day))
+  claim 0 <= result < ladder.levels.size
+  claim result == 0 or ladder.levels[result].is_earned_by(held_on(items, day))
+  claim every higher in result + 1..ladder.levels.size {
+    not ladder.levels[higher].is_earned_by(held_on(items, day))
+  }
 
   ladder.rank_for(held_on(items, day))
 }
