@@ -1,9 +1,11 @@
 import tasks
 import test_tabs { BrowserTab, css }
+import extra/data_table { Query }
 import server/scenarios { TestClient, anonymous, becomes_true, kill, start, wait }
 import ./account { joined }
 import ./cards
 import ./desk { walk_in }
+import ./impact
 import ./kinds { KindDetails }
 import ./levels { head_with_levels }
 import ./main { play }
@@ -72,6 +74,30 @@ test "an expiry date runs from today to its kind's limit" with scenarios {
       expect record_all(head, ann, [brought("letter", "St Mary's", expires)]) fails e
         and e.message == "Enter a date within 12 months. It can't count for longer."
     }
+  })
+}
+
+test "the desk's day starts at midnight in Cape Town, two hours before UTC's" with scenarios {
+  play(() => {
+    head = head_with_levels()
+    lapsed = walk_in(head, "Zola", [brought("school", "Luhlaza", "2027-03-01")])
+    wait(13h + 30m)  // It's now about 00:30 on 2 March there.
+    (today, number) = (time.Date.parse("2027-03-02"), walk_in(head, "Gogo", []))
+
+    yesterdays = brought("school", "Luhlaza", "2027-03-01")
+    expect head.send(Server.evidence.preview(number, yesterdays)) is none
+    expect head.send(Server.evidence.record(number, yesterdays)) fails e
+      and e.message == "That date has passed, so this wouldn't count."
+    head.send(Server.evidence.record(number, brought("school", "Luhlaza", "2028-03-02")))
+    head.send(Server.evidence.withdraw(number, 1, "A mistake"))
+    card = head.send(Server.desk.card(number))
+    expect card.issued == today and card.report.today == today
+    expect card.report.evidence[0].recorded.day == today
+    expect card.report.evidence[0].withdrawn?.day == today
+
+    expect head.send(Server.desk.card(lapsed)).report.level.name == "Basic"
+    expect head.send(Server.desk.roll(Query {})).totals.map(it => it.cards) == [3, 0, 0]
+    expect head.send(Server.impact.of_removing("community")).lose == 0
   })
 }
 

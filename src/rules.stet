@@ -11,6 +11,7 @@ pub State is saved_state.Stored {
     State { ladder, kinds, cards, evidence, merged_sources } = after
     is_staff = tx.role >= Role.staff.rank()
     is_head = tx.role >= Role.head_librarian.rank()
+    today = calendar.today(tx.now)
 
     ladder_by_head = is_head or ladder == before.ladder
     kept_ladder = tx.keeps_rule("only the head librarian changes the levels", ladder_by_head)
@@ -38,6 +39,13 @@ pub State is saved_state.Stored {
       tx.keeps_rule("a card is never removed, and only other staff change it", cards_by_staff)
     proved require kept_cards
 
+    is_dated = cards.all_changes(before.cards, (_, old_card, new_card) => {
+      new_card is none or new_card?.issued == (old_card?.issued else today)
+    })
+
+    kept_dated = tx.keeps_rule("a card has the day that it was issued in Cape Town", is_dated)
+    proved require kept_dated
+
     keeps_account = cards.all_changes(before.cards, (_, old_card, new_card) => {
       (some(previous), some(card)) = (old_card, new_card) else return true
       match (previous.account_id, card.account_id) {
@@ -59,19 +67,22 @@ pub State is saved_state.Stored {
       tx.keeps_rule("only staff change evidence, and never on their own card", by_other_staff)
     proved require kept_by_other_staff
 
+    stamp = Stamp { account_id: tx.user_id, day: today }
     is_on_record = evidence.all_changes(before.evidence, (_, old_row, new_row) => {
       row = new_row else return false
       reader = private_rows.read_as(row.owner)
       item = row.read(reader) else return false
       if old_row is some(earlier_row) {
-        earlier_row.read(reader) is some(earlier) and is_withdrawal(earlier, item, tx.user_id)
+        earlier_row.read(reader) is some(earlier) and is_withdrawal(earlier, item, stamp)
       } else {
-        item.recorded.account_id == tx.user_id and item.withdrawal is none
+        item.recorded == stamp and item.withdrawal is none
       }
     })
 
-    kept_on_record =
-      tx.keeps_rule("evidence names who recorded it, and can only be withdrawn", is_on_record)
+    kept_on_record = tx.keeps_rule(
+      "evidence says who recorded it and when, and can only be withdrawn",
+      is_on_record,
+    )
     proved require kept_on_record
   }
 
@@ -102,8 +113,7 @@ fn State.is_someone_elses(self, number: Str, account_id: Str) -> Bool {
   @cards.get(number) is some(card) and card.account_id != account_id
 }
 
-// Whether all that has happened to an item is that this account has withdrawn it.
-fn is_withdrawal(earlier: Evidence, later: Evidence, account_id: Str) -> Bool {
-  later.withdrawal?.stamp.account_id == account_id
-    and earlier == Evidence { ..later, withdrawal: none }
+// Whether all that has happened to an item is that it's been withdrawn with this stamp.
+fn is_withdrawal(earlier: Evidence, later: Evidence, stamp: Stamp) -> Bool {
+  later.withdrawal?.stamp == stamp and earlier == Evidence { ..later, withdrawal: none }
 }

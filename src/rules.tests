@@ -5,6 +5,11 @@ import ../share/ladder { level }
 
 const a_day = time.Date { year: 2027, month: 3, day: 1 }
 
+// It's 00:30 on that day in Cape Town, and still February in UTC.
+fn after_midnight() -> Moment { a_day.start_of_day() - 90m }
+
+const day_before = time.Date { year: 2027, month: 2, day: 28 }
+
 fn card_for(account_id: Text?) -> Card { Card { name: "Someone", account_id, issued: a_day } }
 
 fn letter_kind() -> Kind { Kind { name: "Letter", hint: "", max_months: none } }
@@ -37,7 +42,7 @@ fn sample_state() -> State {
 
 fn is_allowed(user_id: Str, role: Role, make_edit: fn(edit State)) -> Bool {
   before = sample_state()
-  var after = copy before, tx = saved_state.fake_tx(user_id, Moment.epoch(), role.rank())
+  var after = copy before, tx = saved_state.fake_tx(user_id, after_midnight(), role.rank())
   make_edit(edit after)
   saved_state.run_rules(before, after, edit tx)
   tx.broken_rule is none
@@ -56,6 +61,11 @@ test "a card is never removed, and only other staff change it" {
   expect not is_allowed("ann", :head_librarian, db => db.cards.put("ann", renamed))
   expect not is_allowed("sam", :staff, db => db.cards.put("sam", card_for(none)))
   expect not is_allowed("sam", :staff, db => db.cards.remove("ann"))
+}
+
+test "a card has the day that it was issued in Cape Town" {
+  backdated = Card { ..card_for(none), issued: day_before }
+  expect not is_allowed("sam", :staff, db => db.cards.put(each("new", "walk-in"), backdated))
 }
 
 test "a kind of evidence is never removed, and only the head librarian changes it" {
@@ -113,6 +123,14 @@ test "evidence names who recorded it, and can only be withdrawn" {
 
   edited = Evidence { ..each(letter_by("sam"), withdrawn_by("sam")), source_key: "clinic" }
   expect not is_allowed("sam", :staff, db => put_evidence(edit db, "ann", 1, edited))
+}
+
+test "evidence is recorded and withdrawn on the day that it is in Cape Town" {
+  stamp = Stamp { account_id: "sam", day: day_before }
+  recorded = Evidence { ..letter_by("sam"), recorded: stamp }
+  expect not is_allowed("sam", :staff, db => put_evidence(edit db, "ann", 3, recorded))
+  withdrawn = Evidence { ..letter_by("sam"), withdrawal: Withdrawal { stamp, reason: "A mistake" } }
+  expect not is_allowed("sam", :staff, db => put_evidence(edit db, "ann", 1, withdrawn))
 }
 
 test "only the head librarian says which sources are one" {

@@ -7,6 +7,7 @@ import server/private_rows { Private }
 import server/saved_state
 import server/store
 import ../share/ladder { Ladder, only_basic }
+import ./calendar
 import ./roles { Role }
 
 // A form shows the message that follows each `where`.
