@@ -55,7 +55,7 @@ fn stamp(tx: Tx) -> Stamp {
 }
 
 fn checked(db: State, brought: NewEvidence, recorded: Stamp) -> Evidence {
-  NewEvidence { kind_id, source, expires } = brought
+  (kind_id, source, expires) = (brought.kind_id, unicode.trim(brought.source), brought.expires)
   kind = kinds.find(db, kind_id)
   if kind.is_retired {
     fail calls.invalid("The library no longer accepts that kind of evidence.", field: "kind_id")
@@ -67,7 +67,7 @@ fn checked(db: State, brought: NewEvidence, recorded: Stamp) -> Evidence {
   }
 
   check_expiry(kind, expires, recorded.day)
-  Evidence { kind_id, source: unicode.trim(source), source_key, expires, recorded }
+  Evidence { kind_id, source, source_key, expires, recorded }
 }
 
 fn check_expiry(kind: Kind, expires: time.Date?, today: time.Date) {
@@ -76,7 +76,7 @@ fn check_expiry(kind: Kind, expires: time.Date?, today: time.Date) {
   }
 
   months = kind.max_months else return
-  latest = today.plus_months(months) else return
+  latest = today.plus_months(months) else time.Date { year: 9999, month: 12, day: 31 }
   if not (expires is some(day) and day <= latest) {
     limit = months.with_noun("month", "months")
     fail calls.invalid("Enter a date within {limit}. It can't count for longer.", field: "expires")

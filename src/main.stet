@@ -23,6 +23,7 @@ claim never uses private_rows.read_as except [
   access.folder_at_desk,
   access.evidence_to_change,
   state.State.rules,
+  state.State.invariants,
 ]
 
 fn main() {

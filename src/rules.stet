@@ -84,6 +84,20 @@ pub State is saved_state.Stored {
       is_on_record,
     )
     proved require kept_on_record
+
+    is_acceptable = evidence.all_changes(before.evidence, (_, old_row, new_row) => {
+      (none, some(row)) = (old_row, new_row) else return true
+      row.read(private_rows.read_as(row.owner)) is some(item)
+        and kinds.get(item.kind_id) is some(kind)
+        and not kind.is_retired
+        and expires_within_limits(item, kind, today)
+    })
+
+    kept_acceptable = tx.keeps_rule(
+      "new evidence is of a kind that's accepted, and within its expiry limits",
+      is_acceptable,
+    )
+    proved require kept_acceptable
   }
 
   // A start also tests these on the rows that it finds.
@@ -98,6 +112,20 @@ pub State is saved_state.Stored {
       asks_for_accepted,
     )
     proved require kept_accepted
+
+    // Otherwise one source could count twice. A build that works keys out in another way won't
+    // start until the saved ones have been upgraded.
+    has_own_key = after.evidence.all_changes(before.evidence, (_, old_row, new_row) => {
+      row = new_row else return true
+      item = row.read(private_rows.read_as(row.owner)) else return false
+      (item.source_key == sources.key_for(item.source) and not item.source_key.is_empty())
+        or (old_row?.read(private_rows.read_as(row.owner)) is some(earlier)
+          and earlier.source == item.source
+          and earlier.source_key == item.source_key)
+    })
+
+    kept_own_key = checks.keeps_rule("evidence is counted under its own source's key", has_own_key)
+    proved require kept_own_key
 
     // Otherwise two names for one source could be counted under different keys.
     is_one_step = after.merged_sources.all_changes(before.merged_sources, (key, _, merged) => {
@@ -116,4 +144,13 @@ fn State.is_someone_elses(self, number: Str, account_id: Str) -> Bool {
 // Whether all that has happened to an item is that it's been withdrawn with this stamp.
 fn is_withdrawal(earlier: Evidence, later: Evidence, stamp: Stamp) -> Bool {
   later.withdrawal?.stamp == stamp and earlier == Evidence { ..later, withdrawal: none }
+}
+
+// This counts the months by itself, so that it doesn't share a mistake with the desk's own check.
+fn expires_within_limits(item: Evidence, kind: Kind, today: time.Date) -> Bool {
+  if item.expires is some(day) and day < today { return false }
+  most = kind.max_months else return true
+  last = item.expires else return false
+  months = (last.year - today.year) * 12 + last.month - today.month
+  months < most or (months == most and last.day <= today.day)
 }

@@ -34,6 +34,8 @@ fn sample_state() -> State {
   for name in ["ann", "sam"] { sample.cards.insert(name, card_for(name)) }
   sample.cards.insert("walk-in", card_for(none))
   sample.kinds.insert("letter", letter_kind())
+  sample.kinds.insert("affidavit", Kind { name: "Affidavit", hint: "", max_months: 6 })
+  sample.kinds.insert("payslip", Kind { ..letter_kind(), name: "Payslip", is_retired: true })
   put_evidence(edit sample, "ann", 1, letter_by("sam"))
   put_evidence(edit sample, "ann", 2, withdrawn_by("sam"))
   sample.merged_sources.insert("chapel", "church")
@@ -131,6 +133,36 @@ test "evidence is recorded and withdrawn on the day that it is in Cape Town" {
   expect not is_allowed("sam", :staff, db => put_evidence(edit db, "ann", 3, recorded))
   withdrawn = Evidence { ..letter_by("sam"), withdrawal: Withdrawal { stamp, reason: "A mistake" } }
   expect not is_allowed("sam", :staff, db => put_evidence(edit db, "ann", 1, withdrawn))
+}
+
+test "new evidence is of a kind that's accepted" {
+  item = Evidence { ..letter_by("sam"), kind_id: each("payslip", "horoscope") }
+  expect not is_allowed("sam", :staff, db => put_evidence(edit db, "ann", 3, item))
+}
+
+fn may_record(kind_id: Text, expires: Str) -> Bool {
+  item = Evidence { ..letter_by("sam"), kind_id, expires: time.Date.parse(expires) }
+  is_allowed("sam", :staff, db => put_evidence(edit db, "ann", 3, item))
+}
+
+test may_record {
+  "letter", "2027-02-28"    => false
+  "letter", "2027-03-01"    => true
+  "letter", "9999-12-31"    => true
+  "letter", ""              => true
+  "affidavit", "2027-02-28" => false
+  "affidavit", "2027-08-31" => true
+  "affidavit", "2027-09-01" => true
+  "affidavit", "2027-09-02" => false
+  "affidavit", "2027-10-01" => false
+  "affidavit", "2028-03-01" => false
+  "affidavit", ""           => false
+}
+
+test "evidence is counted under its own source's key" {
+  (source, source_key) = each(("Church", "Church"), ("Church", "clinic"), ("?", ""))
+  item = Evidence { ..letter_by("sam"), source, source_key }
+  expect not is_allowed("sam", :staff, db => put_evidence(edit db, "ann", 3, item))
 }
 
 test "only the head librarian says which sources are one" {

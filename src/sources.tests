@@ -15,6 +15,26 @@ fn with_letters_from(staff: TestClient, names: [Text]) -> Text {
   walk_in(staff, "Someone", names.map(name => brought("letter", name)))
 }
 
+// Earlier builds took the key from the name as it was typed, and saved the name trimmed.
+test "what's trimmed from a name makes no difference to its key" (name: Text) {
+  for blank in ["", " ", "\t", "\u{a0}", "\u{2003}", "\u{3000}", "\u{feff}"] {
+    expect key_for("{blank}{name}{blank}") == key_for(unicode.trim(name))
+  }
+}
+
+test "one source has one key, however it's typed" {
+  typed = each(
+    "Ward 18",
+    "WARD-18",
+    "ward18.",
+    "Wárd 18",
+    "Wa\u{301}rd 18",
+    "Ｗａｒｄ １８",
+    "Ward\u{200b} 18",
+  )
+  expect key_for(typed) == "ward18"
+}
+
 test "the head librarian merges two names for a source, and separates them again"
     with scenarios, test_tabs {
   play(() => {

@@ -9,6 +9,7 @@ import server/store
 import ../share/ladder { Ladder, only_basic }
 import ./calendar
 import ./roles { Role }
+import ./sources
 
 // A form shows the message that follows each `where`.
 pub type PersonName = Text
