@@ -3,7 +3,7 @@
 import calls
 import server/backend { Staff, Tx, User }
 import server/members { Member }
-import server/private_rows { Reader }
+import server/private_rows { Private, Reader }
 import ./roles { Role }
 import ./state { Card, Evidence, State }
 
@@ -49,6 +49,12 @@ fn read_folder(db: State, card: Card, reader: Reader) -> Folder {
   }
 
   Folder { number: reader.owner, card, evidence }
+}
+
+// What's inside a row, for claims. Code can't call this.
+pub spec fn contents_of(stored: Private<Evidence>?) -> Evidence? {
+  row = try stored
+  row.read(private_rows.read_as(row.owner))
 }
 
 fn find_card(db: State, number: Str) -> Card {

@@ -8,6 +8,7 @@ import ./access
 import ./calendar
 import ./kinds
 import ./preview { Effect, effect_of }
+import ./roles { Role }
 import ./sources
 import ./state { Evidence, Kind, Reason, Stamp, State, Withdrawal }
 
@@ -16,6 +17,18 @@ pub type SourceName = state.SourceName
 pub data NewEvidence { kind_id: Text, source: SourceName, expires: time.Date? }
 
 export mutation record(_: Staff, edit db: State, edit tx: Tx, number: Text, brought: NewEvidence) {
+  // The rules would be kept by a desk that refused everything, or that saved something else.
+  claim succeeds
+    == (may_change_evidence(old db, old tx, number)
+      and is_acceptable(old db, brought, calendar.today(tx.now)))
+  spec key = (number, (old db).evidence.count_under(number) + 1)
+  claim if succeeds {
+    (old db).evidence.row(key) is none
+      and db.evidence.row(key) == Private(number, as_saved(brought, stamp(tx)))
+  }
+
+  claim db.evidence.differs_only_at((old db).evidence, key)
+
   _ = access.card_to_change(db, tx, number)
   item = checked(db, brought, stamp(tx))
   db.evidence.insert((number, db.evidence.count_under(number) + 1), Private(number, item))
@@ -44,6 +57,18 @@ export mutation withdraw(
   id: Int,
   reason: Reason,
 ) {
+  spec earlier = access.contents_of((old db).evidence.row((number, id)))
+  claim succeeds
+    == (may_change_evidence(old db, old tx, number)
+      and earlier is some(item)
+      and item.withdrawal is none)
+  claim if succeeds and earlier is some(item) {
+    db.evidence.row((number, id))
+      == Private(number, Evidence { ..item, withdrawal: Withdrawal { stamp: stamp(tx), reason } })
+  }
+
+  claim db.evidence.differs_only_at((old db).evidence, (number, id))
+
   var item = access.evidence_to_change(db, tx, number, id)
   if item.withdrawal is not none { fail calls.invalid("That has already been withdrawn.") }
   item.withdrawal = Withdrawal { stamp: stamp(tx), reason }
@@ -80,5 +105,31 @@ fn check_expiry(kind: Kind, expires: time.Date?, today: time.Date) {
   if not (expires is some(day) and day <= latest) {
     limit = months.with_noun("month", "months")
     fail calls.invalid("Enter a date within {limit}. It can't count for longer.", field: "expires")
+  }
+}
+
+// ## What the claims above mean
+
+spec fn may_change_evidence(db: State, tx: Tx, number: Str) -> Bool {
+  tx.role >= Role.staff.rank()
+    and db.cards.row(number) is some(card)
+    and card.account_id != tx.user_id
+}
+
+spec fn is_acceptable(db: State, brought: NewEvidence, today: time.Date) -> Bool {
+  db.kinds.row(brought.kind_id) is some(kind)
+    and not kind.is_retired
+    and not sources.key_for(unicode.trim(brought.source)).is_empty()
+    and state.expires_within_limits(brought.expires, kind, today)
+}
+
+spec fn as_saved(brought: NewEvidence, recorded: Stamp) -> Evidence {
+  source = unicode.trim(brought.source)
+  Evidence {
+    kind_id: brought.kind_id,
+    source,
+    source_key: sources.key_for(source),
+    expires: brought.expires,
+    recorded,
   }
 }

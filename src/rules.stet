@@ -90,7 +90,7 @@ pub State is saved_state.Stored {
       row.read(private_rows.read_as(row.owner)) is some(item)
         and kinds.get(item.kind_id) is some(kind)
         and not kind.is_retired
-        and expires_within_limits(item, kind, today)
+        and expires_within_limits(item.expires, kind, today)
     })
 
     kept_acceptable = tx.keeps_rule(
@@ -147,10 +147,10 @@ fn is_withdrawal(earlier: Evidence, later: Evidence, stamp: Stamp) -> Bool {
 }
 
 // This counts the months by itself, so that it doesn't share a mistake with the desk's own check.
-fn expires_within_limits(item: Evidence, kind: Kind, today: time.Date) -> Bool {
-  if item.expires is some(day) and day < today { return false }
+pub fn expires_within_limits(expires: time.Date?, kind: Kind, today: time.Date) -> Bool {
+  if expires is some(day) and day < today { return false }
   most = kind.max_months else return true
-  last = item.expires else return false
+  last = expires else return false
   months = (last.year - today.year) * 12 + last.month - today.month
   months < most or (months == most and last.day <= today.day)
 }
