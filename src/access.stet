@@ -25,7 +25,15 @@ pub fn may_change_account(staff: Staff, member: Member) -> Bool {
 // What the library has on one person. Evidence is by its id, from the oldest.
 pub data Folder { number: Text, card: Card, evidence: Map<Int, Evidence> }
 
+// Whether the folder has all that's saved under its number, and nothing else.
+pub spec fn Folder.is_as_saved_in(self, db: State) -> Bool {
+  db.cards.row(@number) == @card and every id: Int {
+    @evidence.get(id) == contents_of(db.evidence.row((@number, id)))
+  }
+}
+
 pub fn own_folder(db: State, user: User) -> Folder {
+  claim result.card.account_id == user.id and result.is_as_saved_in(db)
   claim before private_rows.read_as(number) { db.cards.row(number)?.account_id == user.id }
 
   (number, card) = db.card_of(user.id) else panic("every account has a card")
@@ -34,6 +42,9 @@ pub fn own_folder(db: State, user: User) -> Folder {
 
 // Only the server can make a Staff, so a member's call can't get here.
 pub fn folder_at_desk(db: State, _staff: Staff, number: Str) -> Folder {
+  claim succeeds == (db.cards.row(number) is not none)
+  claim if succeeds { result.number == number and result.is_as_saved_in(db) }
+
   read_folder(db, find_card(db, number), private_rows.read_as(number))
 }
 
@@ -42,8 +53,22 @@ pub fn every_folder(db: State, staff: Staff) -> List<Folder> {
 }
 
 fn read_folder(db: State, card: Card, reader: Reader) -> Folder {
+  claim result.number == reader.owner and result.card == card
+  claim every id: Int {
+    result.evidence.get(id) == contents_of(db.evidence.row((reader.owner, id)))
+  }
+
   var evidence = Map<Int, Evidence>()
   for row in db.evidence.all().under(reader.owner) {
+    invariant every id: Int {
+      evidence.get(id)
+        == if _rest.rows_left().has((reader.owner, id)) {
+          none
+        } else {
+          contents_of(db.evidence.row((reader.owner, id)))
+        }
+    }
+
     stored = row.value()
     evidence[row.key().1] = stored.read(reader) else panic("a row is kept under its owner")
   }

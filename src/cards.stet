@@ -1,4 +1,6 @@
 // A card as its holder sees it: its level, when that would drop, what to bring next, and why.
+part card_promises
+
 import time
 import server/backend { Now, User }
 import ../share/ladder { Ladder, Level }
@@ -65,6 +67,12 @@ pub fn report(db: State, folder: Folder, today: time.Date) -> CardReport {
 
 // All that hasn't been withdrawn, including what has expired.
 pub fn items_in(db: State, folder: Folder) -> List<Item> {
+  claim every item: Item {
+    result.has(item) == any _, evidence in folder.evidence {
+      evidence.withdrawal is none and stands_for(db, evidence, item)
+    }
+  }
+
   folder.evidence.values().filter(it => it.withdrawal is none).map(it => item_for(db, it))
 }
 
