@@ -2,6 +2,72 @@
 // saved. None of this runs.
 part of cards
 
+// ## What a report says
+
+spec fn CardReport.is_true_of(self, db: State, folder: Folder, today: time.Date) -> Bool {
+  items = items_in(db, folder)
+  held = standing.held_on(items, today.day_number())
+  rank = standing.rank_on(db.ladder, items, today.day_number())
+  @number == folder.number
+    and @name == folder.card.name
+    and @today == today
+    and @level.is_for(db.ladder, rank)
+    and is_drop_for(@drop, db, items, today.day_number())
+    and (@next is none) == (rank == db.ladder.levels.size - 1)
+    and (if @next is some(next) { next.is_advice_for(db, rank + 1, held) })
+    and (if @shortcut is some(closest) {
+      closest.level.rank > rank + 1 and closest.is_advice_for(db, closest.level.rank, held)
+    })
+    and (if (@shortcut else @next) is some(closest) {
+      closest.is_closest_above(db.ladder, rank, held)
+    })
+}
+
+spec fn LevelLabel.is_for(self, ladder: Ladder, rank: Int) -> Bool {
+  0 <= rank < ladder.levels.size
+    and @rank == rank
+    and @name == ladder.levels[rank].name
+    and @limit == ladder.levels[rank].limit
+}
+
+// Whether it names each choice of `fewest_missing`, which is proved to be enough and the fewest.
+spec fn Goal.is_advice_for(self, db: State, rank: Int, held: [Text]) -> Bool {
+  if not @level.is_for(db.ladder, rank) { return false }
+  wanted = db.ladder.levels[rank].fewest_missing(held)
+  @choices.size == wanted.size > 0 and every at in 0..wanted.size {
+    wanted[at].size == @fewest and are_names_of(@choices[at], db, wanted[at])
+  }
+}
+
+spec fn are_names_of(names: [Text], db: State, kind_ids: [Text]) -> Bool {
+  names.size == kind_ids.size
+    and every at in 0..names.size { db.kinds.row(kind_ids[at])?.name == names[at] }
+}
+
+// No level above `rank` takes fewer items, and none above this goal takes as few.
+spec fn Goal.is_closest_above(self, ladder: Ladder, rank: Int, held: [Text]) -> Bool {
+  every other in rank + 1..ladder.levels.size {
+    every choice in ladder.levels[other].fewest_missing(held) {
+      choice.size > @fewest or (choice.size == @fewest and other <= @level.rank)
+    }
+  }
+}
+
+// The advice is for keeping today's level, with what's left on the day after its last.
+spec fn is_drop_for(shown_drop: Drop?, db: State, items: [Item], today: Int) -> Bool {
+  last_day = standing.last_day_at_level(db.ladder, items, today) else return shown_drop is none
+  shown_drop is some(it)
+    and it.last_day.day_number() == last_day
+    and it.to.is_for(db.ladder, standing.rank_on(db.ladder, items, last_day + 1))
+    and it.to_keep.is_advice_for(
+      db,
+      standing.rank_on(db.ladder, items, today),
+      standing.held_on(items, last_day + 1),
+    )
+}
+
+// ## From saved evidence to items
+
 spec fn stands_for(db: State, evidence: Evidence, item: Item) -> Bool {
   item.voucher.kind == evidence.kind_id
     and item.voucher.source == counted_under(db, evidence)

@@ -43,15 +43,26 @@ pub data CardReport {
 }
 
 export query mine(user: User, db: State, now: Now) -> CardReport {
+  claim if succeeds {
+    result.is_true_of(db, access.own_folder(db, user), calendar.today(now))
+  }
+
   report(db, access.own_folder(db, user), calendar.today(now))
 }
 
 pub fn report(db: State, folder: Folder, today: time.Date) -> CardReport {
+  claim if succeeds { result.is_true_of(db, folder, today) }
+
   items = items_in(db, folder)
   held = standing.held_on(items, today.day_number())
   rank = db.ladder.rank_for(held)
   var goals = List<Goal>()
-  for higher in rank + 1..db.ladder.levels.size { goals.push(goal(db, higher, held)) }
+  for higher in rank + 1..db.ladder.levels.size {
+    invariant goals.size == higher - rank - 1
+    invariant every at in 0..goals.size { goals[at].is_advice_for(db, rank + 1 + at, held) }
+
+    goals.push(goal(db, higher, held))
+  }
 
   CardReport {
     number: folder.number,
@@ -87,6 +98,8 @@ pub fn label(ladder: Ladder, rank: Int) -> LevelLabel {
 }
 
 fn goal(db: State, rank: Int, held: [Text]) -> Goal {
+  claim if succeeds { result.is_advice_for(db, rank, held) }
+
   choices = db.ladder.levels[rank].fewest_missing(held)
   Goal {
     level: label(db.ladder, rank),
@@ -102,7 +115,10 @@ fn shortcut(goals: [Goal]) -> Goal? {
 }
 
 fn drop(db: State, items: [Item], today: time.Date) -> Drop? {
+  claim if succeeds { is_drop_for(result, db, items, today.day_number()) }
+
   last_day = try standing.last_day_at_level(db.ladder, items, today.day_number())
+  proof time.date_round_trip_from_day(last_day)
   left = standing.held_on(items, last_day + 1)
   Drop {
     last_day: time.Date.from_day_number(last_day),

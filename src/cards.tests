@@ -78,6 +78,26 @@ test "evidence that no level asks for is kept, and says so" with scenarios {
   })
 }
 
+test "a card that's three items short is told to bring three" with scenarios {
+  play(() => {
+    (head, ann) = (head_with_levels(), joined("ann"))
+    head.send(Server.levels.add(details_for("Learner", 3, [["bill", "clinic", "clinic"]])))
+    next = ann.send(Server.cards.mine()).next else panic("there's a higher level")
+    expect next.level.name == "Learner" and next.fewest == 3
+    expect next.choices == [["Utility bill", "Clinic card", "Clinic card"]]
+  })
+}
+
+test "a Full card that drops straight to Basic is told how to stay Full" with scenarios {
+  play(() => {
+    (head, ann) = (head_with_levels(), joined("ann"))
+    record_all(head, ann, [brought("identity", "Home Affairs", ""), brought("bill", "The City")])
+    ending = ann.send(Server.cards.mine()).drop else panic("the bill expires")
+    expect ending.to.name == "Basic" and ending.to_keep.level.name == "Full"
+    expect ending.to_keep.choices == [["Utility bill"]]
+  })
+}
+
 type Small = Int where 0 <= it <= 2
 
 // The proofs are about plain items. This covers the way there from the desk, and back to the
