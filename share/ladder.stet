@@ -150,6 +150,18 @@ pub proof fn nothing_fewer_earns(level: Level, held: [Text], extra: [Text], afte
   }
 }
 
+pub proof fn only_what_is_asked_for_is_missing(
+  level: Level,
+  held: [Text],
+  choice: List<Text>,
+  kind: Text,
+) {
+  require level.fewest_missing(held).has(choice) and choice.has(kind)
+  claim any combination in level.combinations { combination.kinds.has(kind) }
+
+  prove how_many(choice, kind) > 0
+}
+
 proof fn fewer_of_each_is_fewer(few: [Text], many: [Text]) {
   require every kind: Text { how_many(few, kind) <= how_many(many, kind) }
   claim few.size <= many.size

@@ -66,6 +66,97 @@ spec fn is_drop_for(shown_drop: Drop?, db: State, items: [Item], today: Int) -> 
     )
 }
 
+// ## What a report must never do
+
+pub proof fn a_drop_is_never_in_the_past_or_to_a_better_card(
+  card: CardReport,
+  db: State,
+  folder: Folder,
+  today: time.Date,
+) {
+  require card.is_true_of(db, folder, today)
+  claim if card.drop is some(it) {
+    it.last_day >= today and it.to.limit < card.level.limit and it.to_keep.level == card.level
+  }
+
+  if card.drop is some(it) {
+    time.epoch_day_is_monotonic(it.last_day, today)
+    standing.a_card_never_rises_by_itself(
+      db.ladder,
+      items_in(db, folder),
+      today.day_number(),
+      it.last_day.day_number() + 1,
+    )
+  }
+}
+
+pub proof fn nobody_is_told_to_bring_nothing(
+  card: CardReport,
+  db: State,
+  folder: Folder,
+  today: time.Date,
+) {
+  require card.is_true_of(db, folder, today)
+  claim if card.next is some(it) { it.fewest > 0 }
+  claim if card.shortcut is some(it) { it.fewest > 0 }
+  claim if card.drop is some(it) { it.to_keep.fewest > 0 }
+
+  items = items_in(db, folder)
+  if card.next is some(it) {
+    a_higher_level_takes_something(it, db, items, today.day_number())
+  }
+
+  if card.shortcut is some(it) {
+    a_higher_level_takes_something(it, db, items, today.day_number())
+  }
+
+  if card.drop is some(it) {
+    standing.a_card_never_rises_by_itself(
+      db.ladder,
+      items,
+      today.day_number(),
+      it.last_day.day_number() + 1,
+    )
+    a_higher_level_takes_something(it.to_keep, db, items, it.last_day.day_number() + 1)
+  }
+}
+
+proof fn a_higher_level_takes_something(advice: Goal, db: State, items: [Item], day: Int) {
+  require advice.is_advice_for(db, advice.level.rank, standing.held_on(items, day))
+  require advice.level.rank > standing.rank_on(db.ladder, items, day)
+  claim advice.fewest > 0
+
+  held = standing.held_on(items, day)
+  level = db.ladder.levels[advice.level.rank]
+  prove level.fewest_missing(held).has(level.fewest_missing(held)[0])
+}
+
+pub proof fn nobody_is_told_to_bring_what_the_desk_refuses(
+  advice: Goal,
+  db: State,
+  rank: Int,
+  held: [Text],
+) {
+  require db.is_valid() and advice.is_advice_for(db, rank, held)
+  claim every choice in advice.choices {
+    every name in choice { is_name_of_accepted_kind(db, name) }
+  }
+
+  wanted = db.ladder.levels[rank].fewest_missing(held)
+  prove every at in 0..wanted.size {
+    every i in 0..wanted[at].size { is_name_of_accepted_kind(db, advice.choices[at][i]) }
+  } by {
+    only_what_is_asked_for_is_missing(db.ladder.levels[rank], held, wanted[at], wanted[at][i])
+    prove db.kinds.row(wanted[at][i])?.is_retired == false
+  }
+}
+
+spec fn is_name_of_accepted_kind(db: State, name: Text) -> Bool {
+  any id: Text {
+    db.kinds.row(id) is some(kind) and kind.name == name and not kind.is_retired
+  }
+}
+
 // ## From saved evidence to items
 
 spec fn stands_for(db: State, evidence: Evidence, item: Item) -> Bool {

@@ -3,7 +3,7 @@ part card_promises
 
 import time
 import server/backend { Now, User }
-import ../share/ladder { Ladder, Level }
+import ../share/ladder { Ladder, Level, only_what_is_asked_for_is_missing }
 import ./access { Folder }
 import ./calendar
 import ./kinds

@@ -134,8 +134,22 @@ pub State is saved_state.Stored {
     })
 
     checks.guard_rule("a source is only merged into one that stands by itself", is_one_step)
+    prove if before.is_valid() and asks_for_accepted { after.is_valid() }
+    proved require if before.is_valid() and checks.have_passed() { after.is_valid() }
   }
 }
+
+// What the invariants add up to. It's true of a new library, and of every state that's saved or
+// started from, so other proofs can rely on it.
+pub spec fn State.is_valid(self) -> Bool {
+  every level in @ladder.levels {
+    every combination in level.combinations {
+      every id in combination.kinds { @kinds.row(id) is some(kind) and not kind.is_retired }
+    }
+  }
+}
+
+pub proof fn a_new_library_is_valid() { claim State {}.is_valid() }
 
 fn State.is_someone_elses(self, number: Str, account_id: Str) -> Bool {
   @cards.get(number) is some(card) and card.account_id != account_id
