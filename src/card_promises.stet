@@ -11,6 +11,7 @@ spec fn CardReport.is_true_of(self, db: State, folder: Folder, today: time.Date)
   @number == folder.number
     and @name == folder.card.name
     and @today == today
+    and lists_all_of(@evidence, db, folder, today)
     and @level.is_for(db.ladder, rank)
     and is_drop_for(@drop, db, items, today.day_number())
     and (@next is none) == (rank == db.ladder.levels.size - 1)
@@ -66,6 +67,49 @@ spec fn is_drop_for(shown_drop: Drop?, db: State, items: [Item], today: Int) -> 
     )
 }
 
+spec fn has_known_kinds(folder: Folder, db: State) -> Bool {
+  every _, saved in folder.evidence { db.kinds.row(saved.kind_id) is not none }
+}
+
+spec fn lists_all_of(listed: [ShownEvidence], db: State, folder: Folder, today: time.Date) -> Bool {
+  listed.map(it => it.id) == folder.evidence.keys().reversed()
+    and every it in listed { it.is_true_of(db, folder, today) }
+}
+
+spec fn ShownEvidence.is_true_of(self, db: State, folder: Folder, today: time.Date) -> Bool {
+  folder.evidence.get(@id) is some(saved)
+    and db.kinds.row(saved.kind_id)?.name == @kind
+    and @source == saved.source
+    and @expires == saved.expires
+    and @reason == saved.withdrawal?.reason
+    and @recorded.day == saved.recorded.day
+    and @withdrawn?.day == saved.withdrawal?.stamp.day
+    and is_status_of(@status, db, folder, @id, today.day_number())
+}
+
+spec fn is_status_of(given: Status, db: State, folder: Folder, id: Int, today: Int) -> Bool {
+  saved = folder.evidence.get(id) else return false
+  if saved.withdrawal is not none { return given is :withdrawn }
+  if saved.expires is some(day) and day.day_number() < today { return given is :expired }
+  if not db.ladder.asks_for(saved.kind_id) { return given is :not_asked_for }
+  is_repeat = any other_id, other in folder.evidence {
+    other.withdrawal is none
+      and are_one(db, other, saved)
+      and (outlasts(other, saved) or (not outlasts(saved, other) and other_id < id))
+  }
+
+  given == if is_repeat { Status.repeat } else { :counts }
+}
+
+spec fn are_one(db: State, a: Evidence, b: Evidence) -> Bool {
+  a.kind_id == b.kind_id and counted_under(db, a) == counted_under(db, b)
+}
+
+spec fn outlasts(a: Evidence, b: Evidence) -> Bool {
+  b.expires is some(sooner)
+    and not (a.expires is some(day) and day.day_number() <= sooner.day_number())
+}
+
 // ## What a report must never do
 
 pub proof fn a_drop_is_never_in_the_past_or_to_a_better_card(
@@ -87,6 +131,20 @@ pub proof fn a_drop_is_never_in_the_past_or_to_a_better_card(
       today.day_number(),
       it.last_day.day_number() + 1,
     )
+  }
+}
+
+pub proof fn one_source_is_never_shown_as_counting_twice(
+  card: CardReport,
+  db: State,
+  folder: Folder,
+  today: time.Date,
+) {
+  require card.is_true_of(db, folder, today)
+  claim every a in card.evidence.filter(it => it.status is :counts) {
+    every b in card.evidence.filter(it => it.status is :counts) {
+      a.id == b.id or not are_one(db, folder.evidence[a.id], folder.evidence[b.id])
+    }
   }
 }
 
@@ -232,8 +290,7 @@ pub proof fn two_letters_from_one_source_count_as_one(
 
   require first.withdrawal is none and not (first.expires is some(day) and day < today)
   require every id, added in larger.evidence {
-    folder.evidence.has(id)
-      or (added.kind_id == first.kind_id and counted_under(db, added) == counted_under(db, first))
+    folder.evidence.has(id) or are_one(db, added, first)
   }
 
   claim rank_of(db, larger, today.day_number()) == rank_of(db, folder, today.day_number())

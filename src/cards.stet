@@ -52,6 +52,7 @@ export query mine(user: User, db: State, now: Now) -> CardReport {
 
 pub fn report(db: State, folder: Folder, today: time.Date) -> CardReport {
   claim if succeeds { result.is_true_of(db, folder, today) }
+  claim if db.is_valid() and has_known_kinds(folder, db) { succeeds }
 
   items = items_in(db, folder)
   held = standing.held_on(items, today.day_number())
@@ -72,7 +73,7 @@ pub fn report(db: State, folder: Folder, today: time.Date) -> CardReport {
     drop: drop(db, items, today),
     next: goals.first(),
     shortcut: shortcut(goals),
-    evidence: folder.evidence.map((id, _) => shown(db, folder, id, today)).reversed(),
+    evidence: newest_first(db, folder, today),
   }
 }
 
@@ -99,8 +100,17 @@ pub fn label(ladder: Ladder, rank: Int) -> LevelLabel {
 
 fn goal(db: State, rank: Int, held: [Text]) -> Goal {
   claim if succeeds { result.is_advice_for(db, rank, held) }
+  claim if db.is_valid() { succeeds }
 
   choices = db.ladder.levels[rank].fewest_missing(held)
+  prove every choice in choices {
+    every id in choice {
+      any it in db.ladder.levels[rank].combinations { it.kinds.has(id) }
+    }
+  } by {
+    only_what_is_asked_for_is_missing(db.ladder.levels[rank], held, choice, id)
+  }
+
   Goal {
     level: label(db.ladder, rank),
     fewest: choices[0].size,
@@ -116,6 +126,7 @@ fn shortcut(goals: [Goal]) -> Goal? {
 
 fn drop(db: State, items: [Item], today: time.Date) -> Drop? {
   claim if succeeds { is_drop_for(result, db, items, today.day_number()) }
+  claim if db.is_valid() { succeeds }
 
   last_day = try standing.last_day_at_level(db.ladder, items, today.day_number())
   proof time.date_round_trip_from_day(last_day)
@@ -127,7 +138,17 @@ fn drop(db: State, items: [Item], today: time.Date) -> Drop? {
   }
 }
 
+fn newest_first(db: State, folder: Folder, today: time.Date) -> List<ShownEvidence> {
+  claim if succeeds { lists_all_of(result, db, folder, today) }
+  claim if has_known_kinds(folder, db) { succeeds }
+
+  folder.evidence.keys().reversed().map(id => shown(db, folder, id, today))
+}
+
 fn shown(db: State, folder: Folder, id: Int, today: time.Date) -> ShownEvidence {
+  claim if succeeds { result.id == id and result.is_true_of(db, folder, today) }
+  claim if has_known_kinds(folder, db) { succeeds }
+
   evidence = folder.evidence[id]
   ShownEvidence {
     id,
@@ -147,6 +168,8 @@ fn signature(db: State, stamp: Stamp) -> Signature {
 
 // Of several items that count as one, the one that lasts longest is shown as counting.
 fn status(db: State, folder: Folder, id: Int, today: time.Date) -> Status {
+  claim is_status_of(result, db, folder, id, today.day_number())
+
   evidence = folder.evidence[id]
   item = item_for(db, evidence)
   if evidence.withdrawal is not none { return :withdrawn }
