@@ -42,8 +42,11 @@ OnlineAccess is backend.Change {
 
     member = password_reset.invite(edit tx, @email, members.as_staff(staff), database)
 
-    // The proof that staff never change their own card can't see that this is a new account.
-    if member.id == tx.user_id { panic("the account is new") }
+    // The proofs of the rules can't see what the accounts library has done.
+    if member.id == tx.user_id or tx.members.get(member.id)?.invited != true {
+      panic("the account is new")
+    }
+
     db.cards.put(@number, Card { ..card, account_id: member.id })
   }
 }

@@ -91,6 +91,9 @@ Invitation is backend.Change {
 // stays, and can still be used at the desk.
 export mutation withdraw(staff: Staff, edit db: State, edit tx: Tx, id: Text) {
   members.withdraw_invitation(edit tx, id, members.as_staff(staff), database)
+
+  // The proofs of the rules can't see what the accounts library has done.
+  if tx.members.get(id) is not none { panic("the account has been removed") }
   (number, _) = db.card_of(id) else panic("every account has a card")
   db.cards.put(number, Card { ..access.card_to_change(db, tx, number), account_id: none })
 }

@@ -55,7 +55,9 @@ pub State is saved_state.Stored {
       }
     })
 
-    tx.guard_rule("a card never moves to or from an account that's in use", keeps_account)
+    kept_account =
+      tx.keeps_rule("a card never moves to or from an account that's in use", keeps_account)
+    proved require kept_account
 
     by_other_staff = evidence.all_changes(before.evidence, ((number, _), _, row) => {
       is_staff

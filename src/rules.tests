@@ -1,6 +1,8 @@
 // These tests break each rule on purpose. The mutations never do, so nothing else would notice if
 // one were weakened.
 
+import system
+import server/password_reset
 import ../share/ladder { level }
 
 const a_day = time.Date { year: 2027, month: 3, day: 1 }
@@ -42,9 +44,13 @@ fn sample_state() -> State {
   sample
 }
 
+fn tx_for(user_id: Str, role: Role) -> saved_state.Tx {
+  saved_state.fake_tx(user_id, after_midnight(), role.rank())
+}
+
 fn is_allowed(user_id: Str, role: Role, make_edit: fn(edit State)) -> Bool {
   before = sample_state()
-  var after = copy before, tx = saved_state.fake_tx(user_id, after_midnight(), role.rank())
+  var after = copy before, tx = tx_for(user_id, role)
   make_edit(edit after)
   saved_state.run_rules(before, after, edit tx)
   tx.broken_rule is none
@@ -179,4 +185,43 @@ test "a source is only merged into one that stands by itself" {
 
 test "a card never moves to an account that's in use" {
   expect not is_allowed("sam", :staff, db => db.cards.put(each("ann", "walk-in"), card_for("tia")))
+}
+
+// Who a card belongs to. `removed` is an account that's no longer there.
+type Owner = nobody | in_use | disabled | invited | removed
+
+fn account_for(edit tx: saved_state.Tx, owner: Owner, email: Str) -> Text? {
+  permission = members.allowed_by_app()
+  match owner {
+    :nobody => none
+    :removed => "removed {email}"
+    :invited => password_reset.invite(edit tx, email, permission, database).id
+    :in_use | :disabled => {
+      password = members.hash_password("a-password", database)
+      member = members.add_account(edit tx, email, password, database)
+      if owner is :disabled { members.disable(edit tx, member.id, permission, database) }
+      member.id
+    }
+  }
+}
+
+fn may_move_card(from: Owner, to: Owner) -> Bool {
+  var before = sample_state(), tx = tx_for("sam", :head_librarian)
+  before.cards.insert("moved", card_for(account_for(edit tx, from, "from@example.com")))
+  var after = copy before
+  after.cards.put("moved", card_for(account_for(edit tx, to, "to@example.com")))
+  saved_state.run_rules(before, after, edit tx)
+  tx.broken_rule is none
+}
+
+test "a card only moves to a new invitation from the desk, or back once that's withdrawn"
+    with Fs, Disk, FileInfo, FileControl = system.FakeDisk.new() {
+  // Hashing a password needs a store, though nothing is saved in it.
+  with saved_state.Store = database.open(store_options) {
+    allowed = Owner.all.flat_map(from => {
+      Owner.all.filter(to => may_move_card(from, to)).map(to => (from, to))
+    })
+
+    expect allowed == [(:nobody, :nobody), (:nobody, :invited), (:removed, :nobody)]
+  }
 }
