@@ -3,6 +3,7 @@ import calls { Edit }
 import server/backend { After, Staff, Tx }
 import server/members
 import server/password_reset
+import server/saved_state { Database }
 import ./access
 import ./account { PersonName }
 import ./account_mail
@@ -32,6 +33,12 @@ data OnlineAccess { number: Text, email: Text }
 
 OnlineAccess is backend.Change {
   fn save(self, staff: Staff, edit db: State, edit tx: Tx) {
+    claim if succeeds {
+      every password_reset.invite<Database<State>>(_, _, _, _) returned member {
+        db.has_card_for(member.id)
+      }
+    }
+
     card = access.card_to_change(db, tx, @number)
     if card.account_id is not none { fail calls.invalid("This card already has an account.") }
 

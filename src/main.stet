@@ -10,9 +10,12 @@ import server/compression
 import server/config
 import server/earlier_pages
 import server/http
+import server/members
+import server/password_reset
 import server/private_rows
 import server/saved_state
 import ./access
+import ./holders
 import ./people
 import ./routes
 import ./state { database }
@@ -25,6 +28,11 @@ claim never uses private_rows.read_as except [
   state.State.rules,
   state.State.invariants,
 ]
+
+// Every account has a card. A rule covers one that's made by its own holder, and these are the only
+// functions that make one for someone else. Each claims that it comes with a card.
+claim never uses members.add_account except [password_reset.invite]
+claim never uses password_reset.invite except [people.Invitation.save, holders.OnlineAccess.save]
 
 fn main() {
   system.private_file_modes()  // so that this machine's other users can't read what it saves

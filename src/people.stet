@@ -8,6 +8,7 @@ import fields
 import server/backend { After, Staff, Tx }
 import server/members
 import server/password_reset
+import server/saved_state { Database }
 import ./access
 import ./account { PersonName }
 import ./account_mail
@@ -78,6 +79,12 @@ data Invitation { name: PersonName, email: Text, role: Role }
 
 Invitation is backend.Change {
   fn save(self, staff: Staff, edit db: State, edit tx: Tx) {
+    claim if succeeds {
+      every password_reset.invite<Database<State>>(_, _, _, _) returned member {
+        db.has_card_for(member.id)
+      }
+    }
+
     if @role is not :member { access.check_head_librarian(staff) }
     member = password_reset.invite(edit tx, @email, members.as_staff(staff), database)
     members.set_role(edit tx, member.id, @role.rank(), members.as_staff(staff), database)

@@ -1,6 +1,11 @@
+import tasks
 import test_tabs { css }
-import server/scenarios { TestClient, anonymous, becomes_true, checkpoint, wait }
-import ./account { mailed_code, signed_in }
+import extra/data_table { Query }
+import server/scenarios { TestClient, anonymous, becomes_true, checkpoint, kill, start, wait }
+import ./account { joined, mailed_code, signed_in }
+import ./cards
+import ./desk
+import ./holders
 import ./main { play }
 import ./people
 import ./reset
@@ -64,5 +69,59 @@ test "a head librarian can disable another, even the first, but not themselves" 
     ann.send(Server.people.set_disabled(id_of(ann, "admin"), true))
     expect first.send(Server.people.list()) fails e and e.kind is :signed_out
     expect ann.send(Server.people.set_disabled(ann_id, true)) fails e and e.kind is :forbidden
+  })
+}
+
+test "every account has one card, however it was made" with scenarios {
+  play(() => {
+    (head, _, _) = (signed_in("admin"), joined("ann"), invited("bo"))
+    head.send(Server.holders.invite(head.send(Server.desk.issue("Gogo")), "gogo@example.com"))
+    for address in ["cy@example.com", "CY@example.com", "gogo@example.com"] {
+      head.send(Server.people.invite("Invited", address, :member))
+    }
+
+    expect head.send(Server.people.invite("Ann again", "ann@example.com", :member)) fails _
+    kill()
+    start([])
+    expect head.send(Server.people.list()).map(it => (it.card_number, it.name)) == [
+      ("100001", "Head librarian"), ("100002", "ann"), ("100003", "bo"), ("100004", "Gogo"),
+      ("100005", "Invited"),
+    ]
+    expect head.send(Server.desk.roll(Query {})).totals[0].cards == 5
+  })
+}
+
+test "a card stays with someone who has accepted their invitation, or been disabled"
+    with scenarios {
+  play(() => {
+    (head, (ann, ann_id)) = (signed_in("admin"), invited("ann"))
+    number = ann.send(Server.cards.mine()).number
+    head.send(Server.people.set_disabled(ann_id, each(false, true)))
+    expect head.send(Server.people.withdraw(ann_id)) fails e and e.code == "in_use"
+    expect head.send(Server.holders.invite(number, "thief@example.com")) fails e
+      and e.message == "This card already has an account."
+    head.send(Server.people.set_disabled(ann_id, false))
+    expect signed_in("ann").send(Server.cards.mine()).number == number
+  })
+}
+
+test "an invitation that's accepted and withdrawn at once ends up as one or the other"
+    with scenarios {
+  play(() => {
+    simulate(only: [], () => {
+      (head, since) = (signed_in("admin"), checkpoint())
+      head.send(Server.people.invite("Ann", "ann@example.com", :member))
+      clients = [anonymous(), copy head]
+      racing = [
+        Server.reset.set_password(mailed_code("ann", since), "a-password"),
+        Server.people.withdraw(id_of(head, "ann")),
+      ]
+      worked = tasks.map_index(2, i => clients[i].post_call(racing[i]).status() == 200)
+      expect worked[0] != worked[1]
+      expect head.send(Server.desk.card("100002")).has_account == worked[0]
+      if worked[0] {
+        expect signed_in("ann").send(Server.cards.mine()).number == "100002"
+      }
+    })
   })
 }

@@ -59,6 +59,10 @@ pub State is saved_state.Stored {
       tx.keeps_rule("a card never moves to or from an account that's in use", keeps_account)
     proved require kept_account
 
+    // This covers an account that's being made by its own holder. main.stet covers an invitation.
+    has_card = tx.members.get(tx.user_id) is none or after.card_of(tx.user_id) is not none
+    tx.guard_rule("whoever makes a change has a card", has_card)
+
     by_other_staff = evidence.all_changes(before.evidence, ((number, _), _, row) => {
       is_staff
         and before.is_someone_elses(number, tx.user_id)

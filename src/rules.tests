@@ -187,6 +187,16 @@ test "a card never moves to an account that's in use" {
   expect not is_allowed("sam", :staff, db => db.cards.put(each("ann", "walk-in"), card_for("tia")))
 }
 
+test "whoever joins has to get a card" {
+  (has_card, before) = (each(true, false), sample_state())
+  var after = copy before, tx = tx_for("", :member)
+  member = members.add_account(edit tx, "bo", members.no_password(), database)
+  saved_state.act_as(edit tx, member.id)
+  if has_card { _ = after.issue_card(card_for(member.id)) }
+  saved_state.run_rules(before, after, edit tx)
+  expect (tx.broken_rule is none) == has_card
+}
+
 // Who a card belongs to. `removed` is an account that's no longer there.
 type Owner = nobody | in_use | disabled | invited | removed
 
