@@ -17,3 +17,7 @@ pub table Role.rank(self) -> Int {
 pub fn with_rank(rank: Int) -> Role {
   Role.all.filter(role => role.rank() <= rank).max_by(role => role.rank()) else :member
 }
+
+// The rules compare ranks, so a slip in the table would change who they let in.
+claim 0 == Role.member.rank() < Role.staff.rank() < Role.head_librarian.rank()
+claim every role: Role { with_rank(role.rank()) == role }

@@ -29,6 +29,9 @@ pub State is saved_state.Stored {
       tx.keeps_rule("only the head librarian says which sources are one", merges_by_head)
     proved require kept_merges
 
+    roles_by_head = is_head or tx.members.new_roles().all(it => it.role < Role.staff.rank())
+    tx.guard_rule("only the head librarian gives out roles", roles_by_head)
+
     cards_by_staff = cards.all_changes(before.cards, (_, old_card, new_card) => {
       card = new_card else return false
       previous = old_card else return is_staff or card.account_id == tx.user_id
@@ -124,10 +127,9 @@ pub State is saved_state.Stored {
     has_own_key = after.evidence.all_changes(before.evidence, (_, old_row, new_row) => {
       row = new_row else return true
       item = row.read(private_rows.read_as(row.owner)) else return false
-      (item.source_key == sources.key_for(item.source) and not item.source_key.is_empty())
-        or (old_row?.read(private_rows.read_as(row.owner)) is some(earlier)
-          and earlier.source == item.source
-          and earlier.source_key == item.source_key)
+      earlier = old_row?.read(private_rows.read_as(row.owner))
+      if earlier?.source == item.source and earlier?.source_key == item.source_key { return true }
+      item.source_key == sources.key_for(item.source) and not item.source_key.is_empty()
     })
 
     kept_own_key = checks.keeps_rule("evidence is counted under its own source's key", has_own_key)

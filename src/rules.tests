@@ -187,6 +187,16 @@ test "a card never moves to an account that's in use" {
   expect not is_allowed("sam", :staff, db => db.cards.put(each("ann", "walk-in"), card_for("tia")))
 }
 
+test "only the head librarian gives out roles" {
+  (giver, given) =
+    (each(Role.member, :staff, :head_librarian), each(Role.member, :staff, :head_librarian))
+  var tx = tx_for("sam", giver)
+  member = members.add_account(edit tx, "bo", members.no_password(), database)
+  members.set_role(edit tx, member.id, given.rank(), members.allowed_by_app(), database)
+  saved_state.run_rules(sample_state(), sample_state(), edit tx)
+  expect (tx.broken_rule is none) == (giver is :head_librarian or given is :member)
+}
+
 test "whoever joins has to get a card" {
   (has_card, before) = (each(true, false), sample_state())
   var after = copy before, tx = tx_for("", :member)
