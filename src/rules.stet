@@ -136,20 +136,21 @@ pub State is saved_state.Stored {
     proved require kept_own_key
 
     // Otherwise two names for one source could be counted under different keys.
-    is_one_step = after.merged_sources.all_changes(before.merged_sources, (key, _, merged) => {
-      main = merged else return true
-      not after.merged_sources.has(main) and not after.merged_sources.all().values().has(key)
-    })
-
+    no_new_merge =
+      after.merged_sources.all_changes(before.merged_sources, (_, _, main) => main is none)
+    is_one_step = no_new_merge or after.has_no_chain_of_merges()
     checks.guard_rule("a source is only merged into one that stands by itself", is_one_step)
-    prove if before.is_valid() and asks_for_accepted { after.is_valid() }
+    prove if before.is_valid() and asks_for_accepted { after.asks_only_for_accepted() }
+    prove if before.is_valid() and checks.have_passed() { after.merges_are_one_step() }
     proved require if before.is_valid() and checks.have_passed() { after.is_valid() }
   }
 }
 
 // What the invariants add up to. It's true of a new library, and of every state that's saved or
 // started from, so other proofs can rely on it.
-pub spec fn State.is_valid(self) -> Bool {
+pub spec fn State.is_valid(self) -> Bool { @asks_only_for_accepted() and @merges_are_one_step() }
+
+spec fn State.asks_only_for_accepted(self) -> Bool {
   every level in @ladder.levels {
     every combination in level.combinations {
       every id in combination.kinds { @kinds.row(id) is some(kind) and not kind.is_retired }
@@ -157,7 +158,19 @@ pub spec fn State.is_valid(self) -> Bool {
   }
 }
 
+pub spec fn State.merges_are_one_step(self) -> Bool {
+  every key: Text {
+    if @merged_sources.row(key) is some(main) { @merged_sources.row(main) is none }
+  }
+}
+
 pub proof fn a_new_library_is_valid() { claim State {}.is_valid() }
+
+fn State.has_no_chain_of_merges(self) -> Bool {
+  claim if result { @merges_are_one_step() }
+
+  @merged_sources.all().to_list().all(((_, main)) => not @merged_sources.has(main))
+}
 
 fn State.is_someone_elses(self, number: Str, account_id: Str) -> Bool {
   @cards.get(number) is some(card) and card.account_id != account_id

@@ -39,6 +39,16 @@ export query list(staff: Staff, db: State) -> List<Source> {
 
 // Evidence from either then counts as being from one source, on every card.
 export mutation merge(staff: Staff, edit db: State, key: Text, into: Text) {
+  // Every name for the one source now counts under the other, and no other name is affected.
+  claim if succeeds and (old db).merges_are_one_step() { db.merges_are_one_step() }
+  claim if succeeds and (old db).merges_are_one_step() {
+    every any_key: Text {
+      was = (old db).main_source(any_key)
+      db.main_source(any_key)
+        == if was == (old db).main_source(key) { (old db).main_source(into) } else { was }
+    }
+  }
+
   access.check_head_librarian(staff)
   known = by_key(db, staff)
   if not known.has(key) or not known.has(into) { fail calls.not_found("There's no such source.") }
@@ -47,7 +57,17 @@ export mutation merge(staff: Staff, edit db: State, key: Text, into: Text) {
     fail calls.invalid("Those already count as one source.", field: "into")
   }
 
-  for other in db.merged_sources.all().keys() {
+  others = db.merged_sources.all().keys()
+  for done, other in others {
+    invariant every name: Text {
+      db.merged_sources.row(name)
+        == if others[..done].has(name) and (old db).merged_sources.row(name) == given_up {
+          some(main)
+        } else {
+          (old db).merged_sources.row(name)
+        }
+    }
+
     if db.main_source(other) == given_up { db.merged_sources.put(other, main) }
   }
 
@@ -55,6 +75,10 @@ export mutation merge(staff: Staff, edit db: State, key: Text, into: Text) {
 }
 
 export mutation separate(staff: Staff, edit db: State, key: Text) {
+  // That name stands alone, and any others stay merged.
+  claim if succeeds { db.main_source(key) == key }
+  claim db.merged_sources.differs_only_at((old db).merged_sources, key)
+
   access.check_head_librarian(staff)
   db.merged_sources.remove(key)
 }
