@@ -4,7 +4,7 @@ part of cards
 
 // ## What a report says
 
-spec fn CardReport.is_true_of(self, db: State, folder: Folder, today: time.Date) -> Bool {
+pub spec fn CardReport.is_true_of(self, db: State, folder: Folder, today: time.Date) -> Bool {
   items = items_in(db, folder)
   held = standing.held_on(items, today.day_number())
   rank = standing.rank_on(db.ladder, items, today.day_number())

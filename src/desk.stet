@@ -46,6 +46,10 @@ export query roll(staff: Staff, db: State, now: Now, query: Query) -> Roll {
 pub data DeskCard { report: CardReport, issued: time.Date, has_account: Bool, may_change: Bool }
 
 export query card(staff: Staff, db: State, now: Now, number: Text) -> DeskCard {
+  claim if succeeds {
+    result.report.is_true_of(db, access.folder_at_desk(db, staff, number), calendar.today(now))
+  }
+
   folder = access.folder_at_desk(db, staff, number)
   DeskCard {
     report: cards.report(db, folder, calendar.today(now)),
@@ -61,6 +65,13 @@ export mutation issue(_: Staff, edit db: State, edit tx: Tx, name: PersonName) -
 }
 
 fn holder(db: State, folder: Folder, today: time.Date) -> Holder {
+  // The desk's list never disagrees with what the card's holder is shown.
+  claim if cards.report(db, folder, today) returns shown {
+    result.number == shown.number
+      and result.level == shown.level
+      and result.last_day == shown.drop?.last_day
+  }
+
   items = cards.items_in(db, folder)
   last_day = standing.last_day_at_level(db.ladder, items, today.day_number())
     .map(day => time.Date.from_day_number(day))
