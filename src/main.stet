@@ -17,6 +17,7 @@ import server/saved_state
 import ./access
 import ./holders
 import ./people
+import ./privacy
 import ./routes
 import ./state { database }
 
