@@ -1,9 +1,9 @@
 import calls { Edit, Seen }
 import server/access_test { Customer }
 import server/request_search
-import server/scenarios { TestClient, anonymous }
+import server/scenarios { TestClient, anonymous, checkpoint }
 import server/two_worlds
-import ./account { joined, signed_in }
+import ./account { joined, mailed_code, signed_in }
 import ./evidence { brought, number_of, record_all }
 import ./impact
 import ./kinds { KindDetails }
@@ -13,6 +13,7 @@ import ./people { id_of, invited }
 import ./sources
 import ./desk
 import ./holders
+import ./reset
 
 // This fails if a user can see or change what's another's, or use what's only for staff. It finds
 // each export by itself. What's meant for everyone is listed here.
@@ -38,7 +39,8 @@ test "only staff can tell what a member's email address is" with scenarios {
       () => admin.post_call(Server.people.invite("Ann", "ann@example.com", :member)),
       () => admin.post_call(Server.people.invite("Ann", "amy@example.com", :member)),
     )
-    expect bo.send(Server.levels.start_from_suggestion()) fails e and e.kind is :forbidden
+    probe_as(bo, number_of(admin), 403)
+    probe_as(anonymous(), number_of(admin), 401)
   })
 }
 
@@ -46,13 +48,25 @@ test "a member can't tell what evidence another has, or whether they have any" w
   set_time_limit(5m)
   two_worlds.run(play, worlds => {
     (head, ann, bo) = (head_with_levels(), joined("ann"), joined("bo"))
+    (cy, _) = invited("cy")  // This shows two_worlds how a mailed link is used.
     recording = Server.evidence.record(number_of(ann), brought("school", "Luhlaza High"))
-    _ = worlds.secretly(owner: ann, outsiders: [bo, anonymous()], () => head.post_call(recording))
+    _ = worlds.secretly(
+      owner: ann,
+      outsiders: [bo, cy, anonymous()],
+      () => head.post_call(recording),
+    )
     record_all(head, bo, [brought("school", "luhlaza high")])
-    probing = Server.evidence.preview(number_of(ann), brought("school", "Luhlaza High"))
-    expect bo.send(probing) fails e and e.kind is :forbidden
-    expect bo.send(Server.levels.start_from_suggestion()) fails e and e.kind is :forbidden
+    probe_as(bo, number_of(ann), 403)
+    probe_as(cy, number_of(ann), 403)
+    probe_as(anonymous(), number_of(ann), 401)
   })
+}
+
+// two_worlds can't make up these requests, so each outsider sends them in the scene.
+fn probe_as(outsider: TestClient, number: Str, status: Int) {
+  previewing = Server.evidence.preview(number, brought("school", "Luhlaza High"))
+  expect outsider.post_call(previewing).status() == status
+  expect outsider.post_call(Server.levels.start_from_suggestion()).status() == status
 }
 
 // List what a lower role may use after `except`, so that a route that's added later is refused too.
@@ -85,11 +99,13 @@ fn set_up_users(name: Str) -> Customer {
     (invited("clerk-{name}", :staff), invited("left-{name}", :staff))
   record_all(clerk, user, [brought("letter", "{name}'s church")])
   record_all(clerk, leaver, [brought("letter", "left-{name}'s church")])
-  admin.send(Server.sources.merge("left{name}schurch", "{name}schurch"))
   walk_in = clerk.send(Server.desk.issue("walk-in-{name}"))
   clerk.send(Server.holders.invite(walk_in, "typo-{name}@example.com"))
-  clerk.send(Server.people.withdraw(id_of(clerk, "typo-{name}")))
   admin.send(Server.people.set_role(id_of(admin, "old-{name}"), :staff))
+
+  // These only work once, so they come after the roles are given, for everyone to try first.
+  admin.send(Server.people.withdraw(id_of(admin, "typo-{name}")))
+  admin.send(Server.sources.merge("left{name}schurch", "{name}schurch"))
   change_the_scheme(admin, number_of(user))
   Customer {
     people: [user],
@@ -117,5 +133,27 @@ fn change_the_scheme(head: TestClient, label: Str) {
 // This sends generated requests as each kind of person, and fails if one breaks a rule or panics.
 test "no request breaks a rule" (seed: request_search.Seed) with scenarios {
   set_time_limit(5m)
-  request_search.run(play_with_levels, seed, set_up_users)
+  left_to_the_next = ["POST /_calls/levels/start_from_suggestion", "POST /_calls/people/withdraw"]
+  request_search.run(play_with_levels, seed, set_up_users, except: left_to_the_next)
+}
+
+// The search above never sees a library with no levels, and seldom finds an invitation to withdraw.
+test "no request breaks a rule in a new library" (seed: request_search.Seed) with scenarios {
+  set_time_limit(5m)
+  left_to_the_last = [
+    "evidence/record", "evidence/withdraw", "holders/invite", "holders/rename", "kinds/update",
+    "levels/add", "levels/remove", "people/set_role", "reset/set_password", "sources/merge",
+    "sources/separate",
+  ]
+  except = left_to_the_last.map(route => Text("POST /_calls/{route}"))
+  request_search.run(play, seed, set_up_new_library, except: except, requests: 150)
+}
+
+fn set_up_new_library(name: Str) -> Customer {
+  (admin, since) = (signed_in("admin"), checkpoint())
+  admin.send(Server.people.invite(name, "{name}@example.com", :member))
+  admin.send(Server.people.invite("typo-{name}", "typo-{name}@example.com", :member))
+  admin.send(Server.people.withdraw(id_of(admin, "typo-{name}")))
+  admin.send(Server.reset.set_password(mailed_code(name, since), "a-password"))
+  Customer { people: [admin] }
 }
