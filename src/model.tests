@@ -1,0 +1,184 @@
+// Runs generated days at the desk against a plain model that's written from SPEC.md and NOTES.md.
+// It shares no code with the server, and covers what the proofs leave out: spellings, previews and
+// totals.
+import time
+import extra/data_table { Query }
+import server/scenarios { TestClient, kill, start, wait }
+import ./account { joined }
+import ./cards
+import ./desk
+import ./evidence { NewEvidence, number_of }
+import ./impact
+import ./levels { head_with_levels }
+import ./main { play }
+import ./sources
+
+type Who = ann | bo
+type Paper = letter | school | identity | bill
+type Small = Int where 0 <= it <= 2
+
+// Each row is one source.
+const spellings: [[Str; 3]; 3] = [
+  ["St Mary's", " st marys", "ST. MARY’S"],
+  ["Ward 18", "ward-18", "WARD18"],
+  ["Môreson", "Moreson", "môre son "],
+]
+
+const keys: [Str; 3] = ["stmarys", "ward18", "moreson"]
+
+data Brought { who: Who, paper: Paper, source: Small, spelling: Small, days: Small }
+
+type Step =
+  | record(Brought)
+  | withdraw(Who, Small)
+  | merge(Small, Small)
+  | separate(Small)
+  | next_day
+  | restart
+
+type Steps = List<Step> where it.size <= 16
+
+// Days are counted from the scene's first.
+data Entry { who: Who, paper: Paper, source: Int, last_day: Int, is_withdrawn: Bool = false }
+
+// `groups` gives each source a number, which is the same for those that count as one.
+data Model { entries: List<Entry> = [], groups: List<Int> = [0, 1, 2], today: Int = 0 }
+
+fn date_of(day: Int) -> time.Date { time.Date { year: 2027, month: 3, day: day + 1 } }
+
+fn Model.count(self, who: Who, paper: Paper, day: Int) -> Int {
+  valid = @entries.filter(
+    it => it.who == who and it.paper == paper and not it.is_withdrawn and it.last_day >= day
+  )
+  Set.of(valid.map(it => @groups[it.source])).size
+}
+
+// The suggested levels, written out by hand for these four kinds.
+fn Model.short_of(self, who: Who, rank: Int, day: Int) -> Int {
+  letters = max(0, 2 - @count(who, :letter, day))
+  school = max(0, 1 - @count(who, :school, day))
+  identity = max(0, 1 - @count(who, :identity, day))
+  bill = max(0, 1 - @count(who, :bill, day))
+  if rank == 1 {
+    min(letters, school)
+  } else {
+    min(letters + min(school, identity), identity + bill)
+  }
+}
+
+fn Model.rank(self, who: Who, day: Int) -> Int {
+  [2, 1].first_where(rank => @short_of(who, rank, day) == 0) else 0
+}
+
+fn Model.last_day(self, who: Who) -> time.Date? {
+  for day in @today..=@today + 2 {
+    if @rank(who, day + 1) < @rank(who, @today) { return date_of(day) }
+  }
+
+  none
+}
+
+fn record(edit model: Model, head: TestClient, number: Str, brought: Brought) {
+  Brought { who, paper, source, spelling, days } = brought
+  (before, today) = (copy model, model.today)
+  item = NewEvidence {
+    kind_id: paper.name,
+    source: spellings[source][spelling],
+    expires: date_of(today + days),
+  }
+
+  effect = head.send(Server.evidence.preview(number, item)) else panic("it's acceptable")
+  head.send(Server.evidence.record(number, item))
+  model.entries.push(Entry { who, paper, source, last_day: today + days })
+
+  rank = model.rank(who, today)
+  if rank > before.rank(who, today) {
+    expect effect is :rises(level) and level.rank == rank
+  } else if model.last_day(who) != before.last_day(who) {
+    expect effect == :lasts_longer(model.last_day(who))
+  } else if model.count(who, paper, today) == before.count(who, paper, today) {
+    expect effect is :repeats
+  } else if rank < 2
+      and model.short_of(who, rank + 1, today) < before.short_of(who, rank + 1, today) {
+    expect effect is :gets_closer(_, needed) and needed == model.short_of(who, rank + 1, today)
+  } else {
+    expect effect is :no_change
+  }
+}
+
+fn take_step(edit model: Model, head: TestClient, numbers: [Text], step: Step) {
+  match step {
+    :record(brought) => record(edit model, head, numbers[Int(brought.who)], brought)
+    :withdraw(who, at) => {
+      withdrawing = Server.evidence.withdraw(numbers[Int(who)], at + 1, "A mistake")
+      var seen = 0, may = false
+      for edit entry in model.entries {
+        if entry.who != who { continue }
+        if seen == at { may = not replace(edit entry.is_withdrawn, true) }
+        seen += 1
+      }
+
+      expect (head.post_call(withdrawing).status() == 200) == may
+    }
+    :merge(source, into) => {
+      (given_up, main) = (model.groups[source], model.groups[into])
+      may = given_up != main and [source, into].all(it => model.entries.any(e => e.source == it))
+      expect (head.post_call(Server.sources.merge(keys[source], keys[into])).status() == 200) == may
+      if may {
+        model.groups = model.groups.map(it => if it == given_up { main } else { it })
+      }
+    }
+    :separate(source) => {
+      head.send(Server.sources.separate(keys[source]))
+      model.groups[source] = source
+    }
+    :next_day => {
+      wait(24h)
+      model.today += 1
+    }
+    :restart => {
+      kill()
+      start([])
+    }
+  }
+}
+
+fn compare(model: Model, head: TestClient, holders: [TestClient]) {
+  today = model.today
+  for who in Who.all {
+    (card, rank) = (holders[Int(who)].send(Server.cards.mine()), model.rank(who, today))
+    expect card.level.rank == rank and card.drop?.last_day == model.last_day(who)
+    expect card.next?.fewest
+      == if rank < 2 { some(model.short_of(who, rank + 1, today)) } else { none }
+    expect card.evidence.size == model.entries.count(it => it.who == who)
+    expect card.evidence.count(it => it.status is :counts)
+      == Paper.all.sum(paper => model.count(who, paper, today))
+  }
+
+  // The head librarian has a basic card too.
+  ranks = [0] + Who.all.map(who => model.rank(who, today))
+  roll = head.send(Server.desk.roll(Query {}))
+  expect roll.totals.map(it => it.cards) == [0, 1, 2].map(rank => ranks.count(it => it == rank))
+  expect roll.dropping_soon == Who.all.count(who => model.last_day(who) is not none)
+  expect head.send(Server.impact.of_removing("full")).lose == ranks.count(it => it == 2)
+  for source in head.send(Server.sources.list()) {
+    expect source.cards == Who.all.count(who => {
+      model.entries.any(
+        it => it.who == who and keys[it.source] == source.key and not it.is_withdrawn
+      )
+    })
+  }
+}
+
+test "the desk agrees with a plain model" (first: [Brought; 6], steps: Steps) with scenarios {
+  set_time_limit(2m)
+  play(() => {
+    (head, holders) = (head_with_levels(), [joined("ann"), joined("bo")])
+    numbers = holders.map(holder => number_of(holder))
+    var model = Model {}
+    for step in first.map(it => Step.record(it)) + steps {
+      take_step(edit model, head, numbers, step)
+      compare(model, head, holders)
+    }
+  })
+}
