@@ -49,6 +49,12 @@ pub fn folder_at_desk(db: State, _staff: Staff, number: Str) -> Folder {
 }
 
 pub fn every_folder(db: State, staff: Staff) -> List<Folder> {
+  claim if succeeds {
+    every number: Text {
+      (db.cards.row(number) is not none) == result.any(it => it.number == number)
+    }
+  }
+
   db.cards.all().keys().map(number => folder_at_desk(db, staff, number))
 }
 

@@ -82,9 +82,14 @@ spec fn ShownEvidence.is_true_of(self, db: State, folder: Folder, today: time.Da
     and @source == saved.source
     and @expires == saved.expires
     and @reason == saved.withdrawal?.reason
-    and @recorded.day == saved.recorded.day
-    and @withdrawn?.day == saved.withdrawal?.stamp.day
+    and @recorded.is_for(db, saved.recorded)
+    and (@withdrawn is none) == (saved.withdrawal is none)
+    and (if @withdrawn is some(by) and saved.withdrawal is some(it) { by.is_for(db, it.stamp) })
     and is_status_of(@status, db, folder, @id, today.day_number())
+}
+
+spec fn Signature.is_for(self, db: State, stamp: Stamp) -> Bool {
+  @day == stamp.day and db.card_of(stamp.account_id) is some((_, card)) and card.name == @name
 }
 
 spec fn is_status_of(given: Status, db: State, folder: Folder, id: Int, today: Int) -> Bool {
