@@ -67,6 +67,16 @@ test "the desk finds a card by name, number, level or when it drops" with scenar
   })
 }
 
+test "a card is flagged through its last day, and not after" with scenarios {
+  play(() => {
+    head = head_with_levels()
+    _ = walk_in(head, "Zola Dube", [brought("school", "Luhlaza", "2027-03-01")])
+    expect head.send(Server.desk.roll(Query {})).dropping_soon == 1
+    wait(24h)
+    expect head.send(Server.desk.roll(Query {})).dropping_soon == 0
+  })
+}
+
 test "the second page starts where the first one ends" with scenarios, test_tabs {
   play(() => {
     head = head_with_levels()

@@ -49,3 +49,13 @@ test "a new level is compared too, and only for the head librarian" with scenari
     expect invited("sam", :staff).0.send(asking) fails e and e.kind is :forbidden
   })
 }
+
+test "a new limit counts as a change, and a level that nobody has earned doesn't" with scenarios {
+  play(() => {
+    head = head_with_members()
+    smaller = LevelDetails { ..head.send(Server.levels.details("community")), limit: 4 }
+    expect head.send(Server.impact.of_saving("community", smaller)) == Impact { lose: 3 }
+    expect head.send(Server.impact.of_saving(none, details_for("Payer", 3, [["bill"]])))
+      == Impact {}
+  })
+}

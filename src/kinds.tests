@@ -39,6 +39,23 @@ test "two kinds can't share a name" with scenarios {
   })
 }
 
+test "editing a kind can't take another's name, bring it back or undo a later edit" with scenarios {
+  play(() => {
+    (head, note) = (signed_in("admin"), KindDetails { name: "Note" })
+    _ = head.send(Server.kinds.add(KindDetails { name: "Letter" }))
+    id = head.send(Server.kinds.add(note))
+    head.send(Server.kinds.set_retired(id, true))
+    expect head.send(Server.kinds.update(id, Edit.of(note, KindDetails { name: "letter" }))) fails e
+      and e.message == "There's already a kind of evidence with that name."
+
+    edited = KindDetails { ..note, max_months: 3 }
+    _ = head.send(Server.kinds.update(id, Edit.of(note, edited)))
+    late = Edit.of(note, KindDetails { ..note, hint: "Ask anyone." })
+    expect head.send(Server.kinds.update(id, late)) fails e and e.code == "changed_elsewhere"
+    expect head.send(Server.kinds.list())[1] == ListedKind { id, details: edited, is_retired: true }
+  })
+}
+
 test "desk staff can't define evidence" with scenarios {
   play(() => {
     (letter, (sam, _)) = (KindDetails { name: "Letter" }, invited("sam", :staff))

@@ -48,6 +48,19 @@ test "the suggested levels keep a basic card that has been changed" with scenari
   })
 }
 
+test "the suggested levels are refused, and leave nothing, if they clash with the basic card"
+    with scenarios {
+  play(() => {
+    (head, clashing) = (
+      signed_in("admin"),
+      each(details_for("full", 2, []), details_for("Basic", 5, []), details_for("Basic", 7, [])),
+    )
+    _ = head.send(Server.levels.update("basic", Edit.of(details_for("Basic", 2, []), clashing)))
+    expect head.send(Server.levels.start_from_suggestion()) fails e and e.kind is :invalid
+    expect level_names(head).size == 1 and head.send(Server.kinds.list()).is_empty()
+  })
+}
+
 test "a kind can't be retired while a level asks for it" with scenarios {
   play(() => {
     expect head_with_levels().send(Server.kinds.set_retired("letter", true)) fails e
@@ -122,7 +135,9 @@ test "the basic card can be renamed, but always stays the lowest and asks for no
 test "a level that makes no sense is refused, with the reason" with scenarios {
   play(() => {
     head = head_with_levels()
+    twins = [Combination { id: 0, kinds: ["letter"] }, Combination { id: 0, kinds: ["bill"] }]
     for (wrong, reason) in [
+      (LevelDetails { name: "New", limit: 7, combinations: twins }, "an id of its own"),
       (details_for("New", 7, []), "Add at least one combination"),
       (details_for("full", 7, [["letter"]]), "already a level with that name"),
       (details_for("New", 5, [["letter"]]), "The Community card already has that limit."),

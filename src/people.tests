@@ -58,6 +58,7 @@ test "staff can't give a role, or change their equals or a head librarian" with 
     inviting = Server.people.invite("cy", "cy@example.com", :staff)
     expect ann.send(inviting) fails e and e.kind is :forbidden
     for person in ann.send(Server.people.list()) {
+      expect not person.may_change
       expect ann.send(Server.people.set_disabled(person.id, true)) fails e and e.kind is :forbidden
     }
   })

@@ -60,6 +60,7 @@ test "only staff issue a card, apart from the one that someone gets by joining" 
   expect is_allowed("bo", :member, db => db.cards.put("new", card_for("bo")))
   expect is_allowed("sam", :staff, db => db.cards.put("new", card_for(none)))
   expect not is_allowed("bo", :member, db => db.cards.put("new", card_for(none)))
+  expect not is_allowed("bo", :member, db => db.cards.put("new", card_for("cy")))
 }
 
 test "a card is never removed, and only other staff change it" {

@@ -35,6 +35,11 @@ test "one source has one key, however it's typed" {
   expect key_for(typed) == "ward18"
 }
 
+test "names in other scripts are different sources, and not blank ones" {
+  keys = ["مسجد النور", "مسجد السلام", "ቤተ ክርስቲያን", "教会"].map(name => key_for(name))
+  expect Set.of(keys).size == 4 and not keys.has("")
+}
+
 test "the head librarian merges two names for a source, and separates them again"
     with scenarios, test_tabs {
   play(() => {
