@@ -26,6 +26,7 @@ test "one source has one key, however it's typed" {
   typed = each(
     "Ward 18",
     "WARD-18",
+    "𝐖𝐚𝐫𝐝 ⑱",
     "ward18.",
     "Wárd 18",
     "Wa\u{301}rd 18",
