@@ -129,7 +129,6 @@ pub proof fn a_drop_is_never_in_the_past_or_to_a_better_card(
   }
 
   if card.drop is some(it) {
-    time.epoch_day_is_monotonic(it.last_day, today)
     standing.a_card_never_rises_by_itself(
       db.ladder,
       items_in(db, folder),
@@ -210,7 +209,6 @@ pub proof fn nobody_is_told_to_bring_what_the_desk_refuses(
     every i in 0..wanted[at].size { is_name_of_accepted_kind(db, advice.choices[at][i]) }
   } by {
     only_what_is_asked_for_is_missing(db.ladder.levels[rank], held, wanted[at], wanted[at][i])
-    prove db.kinds.row(wanted[at][i])?.is_retired == false
   }
 }
 

@@ -129,7 +129,6 @@ fn drop(db: State, items: [Item], today: time.Date) -> Drop? {
   claim if db.is_valid() { succeeds }
 
   last_day = try standing.last_day_at_level(db.ladder, items, today.day_number())
-  proof time.date_round_trip_from_day(last_day)
   left = standing.held_on(items, last_day + 1)
   Drop {
     last_day: time.Date.from_day_number(last_day),
