@@ -14,10 +14,12 @@ Who may do what:
 - **The head librarian** also defines the levels and the kinds of evidence, says which sources are really one, and gives out roles.
 
 Cards:
+- Every account has one card.
 - Everyone qualifies for the basic card.
 - I get the best card that my evidence supports today.
 - Bringing more evidence never lowers my level or my borrowing limit, today or on any later day.
 - Two letters from the same source count as one.
+- Evidence that has expired or been withdrawn doesn't count.
 - The date that I'm shown is the last day that my card keeps its level, if I bring nothing new.
 - What I'm told to bring is enough for the next card, and nothing fewer would do.
 - I'm never told to bring something that the desk doesn't accept.
@@ -25,7 +27,7 @@ Cards:
 Evidence:
 - Only I and the staff can see my evidence.
 - Only staff record or withdraw evidence, and never on their own card. That goes for the head librarian too.
-- Evidence says who recorded it, and is never edited or deleted. A mistake is withdrawn, with a reason, and stays withdrawn.
+- Evidence says who recorded it and when, and is never edited or deleted. A mistake is withdrawn, with a reason, and stays withdrawn.
 - Nobody can take over my card, or swap theirs for another.
 
 ## Other rules that people will notice

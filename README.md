@@ -18,25 +18,44 @@ Head librarians give out roles, and can demote or disable each other. Staff can 
 
 ## What's proved, and what's only tested
 
-`stet prove` proves these for any levels, any evidence and any day (share/ladder.stet, src/standing.stet and src/promises.stet):
-- Everyone gets at least the basic card, and gets the best level that their unexpired evidence earns.
+The proofs take the word of Stet's store, and don't rule out a panic. They stop at the server's reply, so everything on the page is only tested, and so is signing in.
+
+### Cards
+These are proved for any levels, any evidence and any day (share/ladder.stet, src/promises.stet and src/card_promises.stet):
+- Everyone gets at least the basic card, and gets the best level that their saved evidence earns. What has expired or been withdrawn counts for nothing.
 - More evidence never lowers a level or a borrowing limit, on that day or any other. If it leaves the level as it is, that lasts at least as long.
-- A second item of one kind from one source adds nothing while the first is valid.
+- A second item of one kind from one source adds nothing while the first is valid, and two such items are never both shown as counting. A merge makes just those two sources one.
 - The last day at a level is exact.
-- The items that are advised for a level are enough, if they're from sources that don't count yet, and no fewer would earn that level.
+- The items that are advised for a level are enough, if they're from sources that don't count yet, and no fewer would earn that level. Advice is never empty, and never names a kind that the desk doesn't accept.
+- A member's report has that level, that last day, the level after it, and the advice for keeping today's level, for the next one and for the closest one. It lists all of their items as they're saved, each with the right status. The desk gets the same report, and each row of its list has the same level and last day.
+- The day changes at midnight in Cape Town, for any date from 1970 to 9998.
 
-Those proofs start from a plain list of items. Making that list from the saved evidence, telling that two spellings are one source, finding today's date and putting the answers on a screen are only tested.
+A source goes by a key that's made from its name. That two spellings get one key is only tested. So are the desk's search, order and totals, and the previews of an item and of a change to the levels.
 
-It proves that no mutation can break these (src/rules.stet):
+### Changes
+It's proved that no mutation can break these (src/rules.stet):
 - Only staff record or withdraw evidence, and never on the card of the account that they're signed in with.
-- Evidence names who recorded it, and is never edited or deleted. It can be withdrawn once.
+- Evidence says who recorded it and on what day in Cape Town, and is never edited or deleted. It can be withdrawn once.
+- New evidence is of a kind that's accepted, hasn't expired, doesn't outlast its kind's longest life, and has its own source's key.
 - Only the head librarian changes the levels, the kinds of evidence, or which sources are one.
 - No level asks for a kind that the desk doesn't accept.
-- A card is never removed, and only staff other than its holder change it.
+- A card is never removed, keeps the day that it was issued, and is only changed by staff other than its holder.
 
-Saved evidence can only be opened by the rules and by three functions in src/access.stet. The one that a member can reach is proved to open only their own, and the others need a member of staff. That no reply gives away anything more, such as a count or a merged source's name, is only tested.
+It's also proved that the desk doesn't refuse to record or withdraw evidence when it may, and saves just what it was given (src/evidence.stet).
 
-That a card never moves to or from an account that's in use is checked on every save. The limits on expiry dates, the desk's totals, the previews, signing in and everything on the page are only tested. So are lost replies, crashes and clerks who act at once. test/large_library.py tries the desk's list with 6,000 cards.
+These are checked on every save, and a change that breaks one saves nothing:
+- A card never moves to or from an account that's in use. The two mutations that move one check what the accounts library did, and it's proved that no other breaks this.
+- Whoever makes a change has a card, which covers joining. That an invited account has one too is proved.
+- Only the head librarian gives out the roles of staff and head librarian.
+- A source is only merged into one that stands by itself.
+
+That names aren't shared, and which accounts staff may disable or withdraw, are only tested.
+
+### Privacy
+Saved evidence can only be opened by the rules and by three functions in src/access.stet. The one that a member can reach is proved to open only their own, and the others need a member of staff. It's proved that nobody else's evidence makes any difference to a member's report, or to whether it's refused (src/privacy.stet). That leaves out the order of their own items, and how long the reply takes. A merge isn't hidden, since it can change their level. That no other reply gives anything away is only tested.
+
+### Tests
+src/model.tests compares the server with a plain model, on generated days at the desk. src/access.tests has outsiders try every route, and searches for a request that breaks a rule. The search can't follow a mailed link, so choosing a password by one is left to scenes. Scenes also cover lost replies, crashes and people who act at once. test/large_library.py tries the desk's list with 6,000 cards.
 
 ## The code
 
@@ -53,3 +72,5 @@ For a hosting service, run `stet release --verify --target x86_64-linux-gnu` and
 - DATA is the folder that it saves in, which has to be on a disk that lasts. After the first start, set DATA_THERE=1, so that it won't start empty if that disk is missing. Back it up with `out/backup --from FOLDER --to NEW_FOLDER`, and never with cp.
 - ADMIN_EMAIL and ADMIN_PASSWORD add a head librarian. Use an address that's yours, since its mail can reset the password. If no head librarian can sign in, a new address adds another.
 - SMTP is the mail relay's HOST:PORT, and SMTP_LOGIN is user:password@HOST if it needs a login. MAIL_FROM is the sender's address, and SITE_URL is where a mail's links lead. Without these, the desk still works, but nobody can join, be invited or reset a password.
+
+A new build tests the saved rows before it serves. If it makes sources' keys in another way, as it might after Stet is upgraded, it won't start until the saved keys are upgraded too, since one source could then count twice. `stet doc STORE-RULES.invariants` has a way round that in an emergency.

@@ -140,6 +140,8 @@ pub State is saved_state.Stored {
       after.merged_sources.all_changes(before.merged_sources, (_, _, main) => main is none)
     is_one_step = no_new_merge or after.has_no_chain_of_merges()
     checks.guard_rule("a source is only merged into one that stands by itself", is_one_step)
+
+    // Each half of `is_valid` follows from one of the rules above.
     prove if before.is_valid() and asks_for_accepted { after.asks_only_for_accepted() }
     prove if before.is_valid() and checks.have_passed() { after.merges_are_one_step() }
     proved require if before.is_valid() and checks.have_passed() { after.is_valid() }
