@@ -92,6 +92,22 @@ test "every account has one card, however it was made" with scenarios {
   })
 }
 
+test "an invitation for a new card is refused if its address is waiting on another's"
+    with scenarios {
+  play(() => {
+    head = signed_in("admin")
+    head.send(Server.holders.invite(head.send(Server.desk.issue("Gogo")), "family@example.com"))
+    head.send(Server.people.invite("Sam", "sam@example.com", :staff))
+    before = head.send(Server.people.list())
+    for address in ["family@example.com", "Family@example.com", "sam@example.com"] {
+      expect head.send(Server.people.invite("Cy", address, each(:member, :staff))) fails e
+        and e.message.starts_with("That address already belongs to another card.")
+    }
+
+    expect head.send(Server.people.list()) == before
+  })
+}
+
 test "a card stays with someone who has accepted their invitation, or been disabled"
     with scenarios {
   play(() => {
