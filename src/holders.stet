@@ -33,9 +33,10 @@ data OnlineAccess { number: Text, email: Text }
 
 OnlineAccess is backend.Change {
   fn save(self, staff: Staff, edit db: State, edit tx: Tx) {
+    // The link opens the card that the desk chose.
     claim if succeeds {
       every password_reset.invite<Database<State>>(_, _, _, _) returned member {
-        db.has_card_for(member.id)
+        db.cards.row(@number)?.account_id == member.id
       }
     }
 

@@ -79,9 +79,15 @@ data Invitation { name: PersonName, email: Text, role: Role }
 
 Invitation is backend.Change {
   fn save(self, staff: Staff, edit db: State, edit tx: Tx) {
+    // The link opens a new card in their name, and never one that has someone else's evidence.
     claim if succeeds {
       every password_reset.invite<Database<State>>(_, _, _, _) returned member {
-        db.has_card_for(member.id)
+        any number: Text {
+          (old db).cards.row(number) is none
+            and db.cards.row(number) is some(card)
+            and card.account_id == member.id
+            and card.name == @name
+        }
       }
     }
 

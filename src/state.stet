@@ -111,10 +111,6 @@ pub fn State.card_of(self, account_id: Str) -> (Text, Card)? {
   @cards.find(it => it.account, account_id)
 }
 
-pub spec fn State.has_card_for(self, account_id: Text) -> Bool {
-  any number: Text { @cards.row(number)?.account_id == account_id }
-}
-
 pub fn State.name_of(self, account_id: Str) -> Text {
   (_, card) = @card_of(account_id) else panic("every account has a card")
   card.name
