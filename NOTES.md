@@ -43,5 +43,6 @@ Evidence:
 - A card that drops within 30 days is flagged, for its holder and at the desk.
 - A member sees who recorded each of their items, and why any was withdrawn.
 - A card from the desk has no account. Staff can give it one, for an address that has no card yet. Two cards can't be joined into one.
+- An address that has been invited can't be invited for another card. Its invitation can be sent again from Accounts, which ends the old link and keeps its card and role.
 - Withdrawing an invitation leaves the card and its evidence, for use at the desk. So does disabling an account.
 - Only staff correct the name on a card, and not on their own.

@@ -45,7 +45,7 @@ It's also proved that the desk doesn't refuse to record or withdraw evidence whe
 
 These are checked on every save, and a change that breaks one saves nothing:
 - A card never moves to or from an account that's in use. The two mutations that move one check what the accounts library did, and it's proved that no other breaks this.
-- Whoever makes a change has a card, which covers joining. That an invited account has one too is proved.
+- Whoever makes a change has a card, which covers joining. It's proved that an invitation is for a new card in that person's name, or for the card that the desk chose. That sending one again makes no new account is checked on every call.
 - Only the head librarian gives out the roles of staff and head librarian.
 - A source is only merged into one that stands by itself.
 

@@ -79,8 +79,8 @@ const only_for_staff = """
 const only_for_the_head = """
   /_calls/people/* /_calls/kinds/* /_calls/levels/* /_calls/sources/* /_calls/impact/*
   except /_calls/kinds/list /_calls/levels/scheme /_calls/sources/list
-  /_calls/people/list /_calls/people/invite /_calls/people/withdraw
-  /_calls/people/set_disabled
+  /_calls/people/list /_calls/people/invite /_calls/people/invite_again
+  /_calls/people/withdraw /_calls/people/set_disabled
   """
 
 fn play_with_levels(scene: fn()) {
@@ -101,10 +101,12 @@ fn set_up_users(name: Str) -> Customer {
   record_all(clerk, leaver, [brought("letter", "left-{name}'s church")])
   walk_in = clerk.send(Server.desk.issue("walk-in-{name}"))
   clerk.send(Server.holders.invite(walk_in, "typo-{name}@example.com"))
+  clerk.send(Server.people.invite("slow-{name}", "slow-{name}@example.com", :member))
   admin.send(Server.people.set_role(id_of(admin, "old-{name}"), :staff))
 
   // These only work once, so they come after the roles are given, for everyone to try first.
   admin.send(Server.people.withdraw(id_of(admin, "typo-{name}")))
+  admin.send(Server.people.invite_again(id_of(admin, "slow-{name}")))
   admin.send(Server.sources.merge("left{name}schurch", "{name}schurch"))
   change_the_scheme(admin, number_of(user))
   Customer {
@@ -142,8 +144,8 @@ test "no request breaks a rule in a new library" (seed: request_search.Seed) wit
   set_time_limit(5m)
   left_to_the_last = [
     "evidence/record", "evidence/withdraw", "holders/invite", "holders/rename", "kinds/update",
-    "levels/add", "levels/remove", "people/set_role", "reset/set_password", "sources/merge",
-    "sources/separate",
+    "levels/add", "levels/remove", "people/invite_again", "people/set_role", "reset/set_password",
+    "sources/merge", "sources/separate",
   ]
   except = left_to_the_last.map(route => Text("POST /_calls/{route}"))
   request_search.run(play, seed, set_up_new_library, except: except, requests: 150)

@@ -7,6 +7,7 @@ import server/saved_state { Database }
 import ./access
 import ./account { PersonName }
 import ./account_mail
+import ./people
 import ./state { Card, database, State }
 
 export mutation rename(
@@ -42,12 +43,7 @@ OnlineAccess is backend.Change {
 
     card = access.card_to_change(db, tx, @number)
     if card.account_id is not none { fail calls.invalid("This card already has an account.") }
-
-    // Even an account that's only been invited has a card.
-    if tx.members.by_name(@email) is not none {
-      fail calls.invalid("That address already belongs to another card.", field: "email")
-    }
-
+    people.check_address_is_free(tx, @email)
     member = password_reset.invite(edit tx, @email, members.as_staff(staff), database)
 
     // The proofs of the rules can't see what the accounts library has done.

@@ -31,9 +31,13 @@ claim never uses private_rows.read_as except [
 ]
 
 // Every account has a card. A rule covers one that's made by its own holder, and these are the only
-// functions that make one for someone else. Each claims that it comes with a card.
+// functions that invite someone else. Each claims which card or account its link opens.
 claim never uses members.add_account except [password_reset.invite]
-claim never uses password_reset.invite except [people.Invitation.save, holders.OnlineAccess.save]
+claim never uses password_reset.invite except [
+  people.Invitation.save,
+  people.NewLink.save,
+  holders.OnlineAccess.save,
+]
 
 fn main() {
   system.private_file_modes()  // so that this machine's other users can't read what it saves

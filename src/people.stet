@@ -4,6 +4,7 @@
 //
 // Nothing here sets a password or an address, since whoever can do that can sign in as anyone, and
 // read what's private to them. People choose their own passwords, by a link that's mailed to them.
+import calls
 import fields
 import server/backend { After, Staff, Tx }
 import server/members
@@ -62,7 +63,7 @@ export query list(staff: Staff) -> List<Person> {
   })
 }
 
-// Adds a member, and mails them a link. Until they've used it, inviting them again sends a new one.
+// Adds a member with a new card, and mails them a link.
 // Checking the mail settings needs a port, which a transaction can't use. So this returns `After`,
 // and Invitation's `save` is the transaction.
 export mutation invite(
@@ -92,11 +93,44 @@ Invitation is backend.Change {
     }
 
     if @role is not :member { access.check_head_librarian(staff) }
+    check_address_is_free(tx, @email)
     member = password_reset.invite(edit tx, @email, members.as_staff(staff), database)
     members.set_role(edit tx, member.id, @role.rank(), members.as_staff(staff), database)
-    if db.card_of(member.id) is none {
-      _ = db.issue_card(Card { name: @name, account_id: member.id, issued: calendar.today(tx.now) })
+    _ = db.issue_card(Card { name: @name, account_id: member.id, issued: calendar.today(tx.now) })
+  }
+}
+
+// Even an account that's only been invited has a card, which the accounts library would hand to
+// whoever is invited at that address next.
+pub fn check_address_is_free(tx: Tx, email: Str) {
+  if tx.members.by_name(email) is not none {
+    fail calls.invalid("That address already belongs to another card.", field: "email")
+  }
+}
+
+// Mails a new link to someone who hasn't accepted, and ends their old one.
+export mutation invite_again(_: Staff, id: Text) -> After<NewLink, ()> {
+  account_mail.check_can_send()
+  After(NewLink { id })
+}
+
+data NewLink { id: Text }
+
+NewLink is backend.Change {
+  fn save(self, staff: Staff, edit _db: State, edit tx: Tx) {
+    claim if succeeds {
+      every password_reset.invite<Database<State>>(_, _, _, _) returned member { member.id == @id }
     }
+
+    waiting = tx.members.get(@id) else fail calls.not_found("That invitation has been withdrawn.")
+    if not waiting.invited {
+      fail calls.invalid("They've already accepted their invitation.")
+    }
+
+    member = password_reset.invite(edit tx, waiting.name, members.as_staff(staff), database)
+
+    // The proofs can't see what the accounts library has done.
+    if member.id != @id { panic("the account is the same one") }
   }
 }
 

@@ -2,7 +2,7 @@ import tasks
 import test_tabs { css }
 import extra/data_table { Query }
 import server/scenarios { TestClient, anonymous, becomes_true, checkpoint, kill, start, wait }
-import ./account { joined, mailed_code, signed_in }
+import ./account { Me, joined, mailed_code, signed_in }
 import ./cards
 import ./desk
 import ./holders
@@ -77,11 +77,12 @@ test "every account has one card, however it was made" with scenarios {
   play(() => {
     (head, _, _) = (signed_in("admin"), joined("ann"), invited("bo"))
     head.send(Server.holders.invite(head.send(Server.desk.issue("Gogo")), "gogo@example.com"))
-    for address in ["cy@example.com", "CY@example.com", "gogo@example.com"] {
-      head.send(Server.people.invite("Invited", address, :member))
+    head.send(Server.people.invite("Invited", "cy@example.com", :member))
+    for name in ["cy", "gogo"] { head.send(Server.people.invite_again(id_of(head, name))) }
+    for address in ["CY@example.com", "gogo@example.com", "ann@example.com"] {
+      expect head.send(Server.people.invite("Again", address, :member)) fails _
     }
 
-    expect head.send(Server.people.invite("Ann again", "ann@example.com", :member)) fails _
     kill()
     start([])
     expect head.send(Server.people.list()).map(it => (it.card_number, it.name)) == [
@@ -101,10 +102,42 @@ test "an invitation for a new card is refused if its address is waiting on anoth
     before = head.send(Server.people.list())
     for address in ["family@example.com", "Family@example.com", "sam@example.com"] {
       expect head.send(Server.people.invite("Cy", address, each(:member, :staff))) fails e
-        and e.message.starts_with("That address already belongs to another card.")
+        and e.message == "That address already belongs to another card."
     }
 
     expect head.send(Server.people.list()) == before
+  })
+}
+
+test "an invitation is sent again, for the same card and role, and ends the old link"
+    with scenarios, test_tabs {
+  play(() => {
+    (head, at_first) = (signed_in("admin"), checkpoint())
+    head.send(Server.people.invite("Sam", "sam@example.com", :staff))
+    old_code = mailed_code("sam", at_first)
+    wait(each(1m, 200h))  // A link lasts a week.
+    (tab, since) = (head.open_tab("/people"), checkpoint())
+    tab.click("Change sam@example.com")
+    tab.click("Send the invitation again")
+    code = mailed_code("sam", since)
+    expect anonymous().send(Server.reset.set_password(old_code, "a-password")) fails _
+    anonymous().send(Server.reset.set_password(code, "a-password"))
+    expect signed_in("sam").send(Server.account.me()) == Me { name: "Sam", role: :staff }
+  })
+}
+
+test "an invitation is only sent again while it's waiting, and by someone who outranks them"
+    with scenarios {
+  play(() => {
+    (head, (sam, sam_id)) = (signed_in("admin"), invited("sam", :staff))
+    expect head.send(Server.people.invite_again(sam_id)) fails e
+      and e.message == "They've already accepted their invitation."
+
+    head.send(Server.people.invite("Tia", "tia@example.com", :staff))
+    tia_id = id_of(head, "tia")
+    expect sam.send(Server.people.invite_again(tia_id)) fails e and e.kind is :forbidden
+    head.send(Server.people.withdraw(tia_id))
+    expect head.send(Server.people.invite_again(tia_id)) fails e and e.kind is :not_found
   })
 }
 

@@ -65,6 +65,16 @@ view PersonMenu(person: Person, is_head: Bool) {
     <menus.MenuItem on.click={await Server.people.set_disabled(person.id, not person.is_disabled)}>
       if person.is_disabled { "Enable" } else { "Disable" }
     </menus.MenuItem>
+    if person.is_invited and not person.is_disabled {
+      <menus.MenuItem
+        on.click={
+          await Server.people.invite_again(person.id)
+          toasts.show("A new link is on its way.", kind: :success)
+        }
+      >
+        "Send the invitation again"
+      </menus.MenuItem>
+    }
     if person.is_invited {
       <menus.MenuItem on.click={await Server.people.withdraw(person.id)}>
         "Withdraw the invitation"
