@@ -77,6 +77,22 @@ test "merges carry through, in either direction" with scenarios {
   })
 }
 
+test "a mistaken merge that's separated leaves every card as it was" with scenarios {
+  play(() => {
+    head = head_with_levels()
+    one_source = with_letters_from(head, ["St Mary's", "Father Peter"])
+    two_sources = with_letters_from(head, ["Ward 18", "Father Peter"])
+    head.send(Server.sources.merge("fatherpeter", "stmarys"))
+
+    (key, into) = each(("ward18", "stmarys"), ("stmarys", "ward18"), ("fatherpeter", "ward18"))
+    if head.post_call(Server.sources.merge(key, into)).status() == 200 {
+      head.send(Server.sources.separate(key))
+    }
+
+    expect level_of(head, one_source) == "Basic" and level_of(head, two_sources) == "Community"
+  })
+}
+
 test "the desk is offered the sources that are in use, with the most used first"
     with scenarios, test_tabs {
   play(() => {
