@@ -83,6 +83,16 @@ export mutation separate(staff: Staff, edit db: State, key: Text) {
   db.merged_sources.remove(key)
 }
 
+// The page promises this, so that a slip costs nobody their level. Nothing calls it.
+pub fn separating_undoes_a_merge(staff: Staff, edit db: State, key: Text, into: Text) {
+  claim if succeeds {
+    every name: Text { db.main_source(name) == (old db).main_source(name) }
+  }
+
+  merge(staff, edit db, key, into)
+  separate(staff, edit db, key)
+}
+
 fn by_key(db: State, staff: Staff) -> Map<Text, Source> {
   var known = Map<Text, Source>()
   for folder in access.every_folder(db, staff) {
