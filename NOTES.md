@@ -34,7 +34,7 @@ Evidence:
 - Evidence counts through its expiry date, until midnight in Cape Town. Evidence that has already expired can't be recorded.
 - A kind can have a longest life, such as 12 months. Its evidence then needs an expiry date within that time from today. Changing it doesn't affect what's already recorded.
 - Sources are the same if their names have the same letters and digits, whatever their capitals, accents, spaces and punctuation.
-- The head librarian can merge two sources, and separate them again. A name that's separated stands alone, and any others stay merged.
+- The head librarian can merge a name into another source, and separating it again undoes just that. So only a name that stands alone can be merged, and two sources that each have several names are joined a name at a time.
 - Withdrawing evidence, merging sources or changing a level can lower a card, and does so at once.
 - Levels are in the order of their limits, so no two share a limit, and the basic card has the lowest. It can be renamed and its limit changed, but it can't be removed or ask for evidence.
 - A level can be earned without those below it.

@@ -121,12 +121,11 @@ fn take_step(edit model: Model, head: TestClient, numbers: [Text], step: Step) {
       expect (head.post_call(withdrawing).status() == 200) == may
     }
     :merge(source, into) => {
-      (given_up, main) = (model.groups[source], model.groups[into])
-      may = given_up != main and [source, into].all(it => model.entries.any(e => e.source == it))
+      may = source != into
+        and model.groups.count(it => it == model.groups[source]) == 1
+        and [source, into].all(it => model.entries.any(e => e.source == it))
       expect (head.post_call(Server.sources.merge(keys[source], keys[into])).status() == 200) == may
-      if may {
-        model.groups = model.groups.map(it => if it == given_up { main } else { it })
-      }
+      if may { model.groups[source] = model.groups[into] }
     }
     :separate(source) => {
       head.send(Server.sources.separate(keys[source]))

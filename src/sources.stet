@@ -39,39 +39,34 @@ export query list(staff: Staff, db: State) -> List<Source> {
 
 // Evidence from either then counts as being from one source, on every card.
 export mutation merge(staff: Staff, edit db: State, key: Text, into: Text) {
-  // Every name for the one source now counts under the other, and no other name is affected.
-  claim if succeeds and (old db).merges_are_one_step() { db.merges_are_one_step() }
-  claim if succeeds and (old db).merges_are_one_step() {
-    every any_key: Text {
-      was = (old db).main_source(any_key)
-      db.main_source(any_key)
-        == if was == (old db).main_source(key) { (old db).main_source(into) } else { was }
-    }
+  // That name now counts under the other source, and no other name is affected.
+  claim if succeeds {
+    (old db).merged_sources.row(key) is none and db.main_source(key) == (old db).main_source(into)
   }
+
+  claim db.merged_sources.differs_only_at((old db).merged_sources, key)
+  claim if succeeds and (old db).merges_are_one_step() { db.merges_are_one_step() }
 
   access.check_head_librarian(staff)
   known = by_key(db, staff)
   if not known.has(key) or not known.has(into) { fail calls.not_found("There's no such source.") }
-  (given_up, main) = (db.main_source(key), db.main_source(into))
-  if given_up == main {
+  main = db.main_source(into)
+  if db.main_source(key) == main {
     fail calls.invalid("Those already count as one source.", field: "into")
   }
 
-  others = db.merged_sources.all().keys()
-  for done, other in others {
-    invariant every name: Text {
-      db.merged_sources.row(name)
-        == if others[..done].has(name) and (old db).merged_sources.row(name) == given_up {
-          some(main)
-        } else {
-          (old db).merged_sources.row(name)
-        }
-    }
-
-    if db.main_source(other) == given_up { db.merged_sources.put(other, main) }
+  // Moving several names at once couldn't be undone by separating one.
+  if db.merged_sources.has(key) {
+    fail calls.invalid("This has already been merged into another source. Separate it first.")
   }
 
-  db.merged_sources.put(given_up, main)
+  if db.merged_sources.all().to_list().any(((_, other_main)) => other_main == key) {
+    fail calls.invalid(
+      "Other names are merged into this one. Separate those first, or merge the other way round."
+    )
+  }
+
+  db.merged_sources.put(key, main)
 }
 
 export mutation separate(staff: Staff, edit db: State, key: Text) {

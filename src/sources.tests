@@ -63,13 +63,18 @@ test "the head librarian merges two names for a source, and separates them again
   })
 }
 
-test "merges carry through, in either direction" with scenarios {
+test "a name is merged into a source by either of that source's names" with scenarios {
   play(() => {
     head = head_with_levels()
     number = with_letters_from(head, ["a", "b", "c"])
     head.send(Server.sources.merge("a", "b"))
-    (key, into) = each(("b", "c"), ("a", "c"), ("c", "a"), ("c", "b"))
-    head.send(Server.sources.merge(key, into))
+    expect head.send(Server.sources.merge("b", "c")) fails e
+      and e.message.starts_with("Other names are merged into this one.")
+    expect head.send(Server.sources.merge("a", "c")) fails e
+      and e.message.starts_with("This has already been merged into another source.")
+    expect level_of(head, number) == "Community"
+
+    head.send(Server.sources.merge("c", each("a", "b")))
     expect level_of(head, number) == "Basic"
     expect head.send(Server.sources.merge("c", "a")) fails e
       and e.message == "Those already count as one source."
@@ -85,10 +90,9 @@ test "a mistaken merge that's separated leaves every card as it was" with scenar
     head.send(Server.sources.merge("fatherpeter", "stmarys"))
 
     (key, into) = each(("ward18", "stmarys"), ("stmarys", "ward18"), ("fatherpeter", "ward18"))
-    if head.post_call(Server.sources.merge(key, into)).status() == 200 {
-      head.send(Server.sources.separate(key))
-    }
-
+    is_merged = head.post_call(Server.sources.merge(key, into)).status() == 200
+    expect is_merged == (key == "ward18")
+    if is_merged { head.send(Server.sources.separate(key)) }
     expect level_of(head, one_source) == "Basic" and level_of(head, two_sources) == "Community"
   })
 }
