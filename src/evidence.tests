@@ -169,6 +169,18 @@ test "a date that has passed is explained, and what was typed stays" with scenar
   })
 }
 
+test "a permit keeps the date that was typed when its kind is corrected" with scenarios, test_tabs {
+  play(() => {
+    head = head_with_levels()
+    tab = head.open_tab("/desk/{walk_in(head, "Gogo", [])}")
+    fill_in(tab, "letter", "Home Affairs")
+    tab.type("Expiry date", "2027-05-01")
+    tab.type("Kind", "identity")
+    tab.click("Record")
+    expect tab.texts(css(".evidence .expiry")) == ["Until 1 May 2027"]
+  })
+}
+
 test "a mistake is withdrawn, and its holder sees why" with scenarios, test_tabs {
   play(() => {
     (head, ann) = (head_with_levels(), joined("ann"))
