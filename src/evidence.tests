@@ -10,6 +10,7 @@ import ./kinds { KindDetails }
 import ./levels { head_with_levels }
 import ./main { play }
 import ./people { invited }
+import ./suggestion { Paper }
 
 // A scene starts on 1 March 2027. An empty `expires` is for an item that never does.
 pub fn brought(kind_id: Str, source: SourceName, expires: Str = "2027-12-31") -> NewEvidence {
@@ -179,6 +180,43 @@ test "a permit keeps the date that was typed when its kind is corrected" with sc
     tab.click("Record")
     expect tab.texts(css(".evidence .expiry")) == ["Until 1 May 2027"]
   })
+}
+
+type Typing = kind(Paper) | source | expiry(Day)
+type Day = Int where 1 <= it <= 28
+
+test "in whatever order the form is filled in, a date is only suggested until one is typed" (
+  steps: [Typing; 5],
+) with scenarios, test_tabs {
+  play(() => {
+    head = head_with_levels()
+    tab = head.open_tab("/desk/{walk_in(head, "Gogo", [])}")
+    tab.click("Record evidence")
+    var typed: Text? = none, suggested = ""
+    for step in steps {
+      match step {
+        :kind(paper) => {
+          tab.type("Kind", paper.name)
+          suggested = longest_life_ends(paper)
+        }
+        :source => tab.type("Source", "Luhlaza")
+        :expiry(day) => {
+          date: Text = "2027-04-{day.zero_pad(2)}"
+          tab.type("Expiry date", date)
+          typed = date
+        }
+      }
+
+      expect tab.value("Expiry date") == (typed else suggested)
+    }
+  })
+}
+
+table longest_life_ends(paper: Paper) -> Str {
+  :affidavit => "2027-09-01"
+  :clinic    => "2029-03-01"
+  :identity  => ""
+  else       => "2028-03-01"
 }
 
 test "a mistake is withdrawn, and its holder sees why" with scenarios, test_tabs {
