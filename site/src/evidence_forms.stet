@@ -15,10 +15,13 @@ import ./level_parts { books }
 
 pub view RecordDialog(report: CardReport, all_kinds: [ListedKind], on.close) {
   var draft = Draft<NewEvidence>.blank()
+  var is_expiry_typed = false
   live kind = all_kinds.first_where(it => it.id == @draft.kind_id.text())
 
-  // Most evidence counts for as long as its kind allows, so that date is filled in.
+  // Most evidence counts for as long as its kind allows, so that date is filled in. One that
+  // was copied from the paper stays.
   fn suggest_expiry() {
+    if @is_expiry_typed { return }
     months = @kind?.details.max_months else return @draft.expires.set(none)
     @draft.expires.set(report.today.plus_months(months))
   }
@@ -48,7 +51,7 @@ pub view RecordDialog(report: CardReport, all_kinds: [ListedKind], on.close) {
         </label>
       </div>
       <SourceField source={edit @draft.source}/>
-      <Field label="Expiry date" hint={expiry_hint(@kind)} type="date" value={edit @draft.expires}/>
+      <Field label="Expiry date" hint={expiry_hint(@kind)} type="date" value={edit @draft.expires} on.input={@is_expiry_typed = true}/>
       <div role="status">
         if @draft.value() is some(brought) { <Preview number={report.number} brought={brought}/> }
       </div>
