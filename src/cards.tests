@@ -176,6 +176,28 @@ test "a member sees their level, when it drops, and the fewest items for the nex
   })
 }
 
+test "a member is told how long an item has to count, for it to keep their level"
+    with scenarios, test_tabs {
+  play(() => {
+    (head, ann) = (head_with_levels(), joined("ann"))
+    record_all(head, ann, [
+      brought("school", "Luhlaza", "2027-08-31"),
+      brought("letter", "St Mary's"),
+    ])
+
+    tab = ann.open_tab("/")
+    expect tab.texts(css(".lasting li")).has("or 1 × Affidavit")
+    expect tab.is_visible("To keep it for longer, bring what will still count after 31 August 2027")
+    expect tab.is_visible("Some kinds only count for a few months, so come nearer the time.")
+
+    // Whichever of the advised kinds they bring, it helps just if it meets that condition.
+    expires = each("2027-08-31", "2027-09-01")
+    kind = each("letter", "clinic", "affidavit", "school")
+    record_all(head, ann, [brought(kind, "Another", expires)])
+    expect ann.send(Server.cards.mine()).drop?.last_day == time.Date.parse(expires)
+  })
+}
+
 test "a member who needs two letters is told that they need two sources" with scenarios, test_tabs {
   play(() => {
     (head, ann) = (head_with_levels(), joined("ann"))
