@@ -26,7 +26,7 @@ These are proved for any levels, any evidence and any day (share/ladder.stet, sr
 - More evidence never lowers a level or a borrowing limit, on that day or any other. If it leaves the level as it is, that lasts at least as long.
 - A second item of one kind from one source adds nothing while the first is valid, and two such items are never both shown as counting. A merge makes just those two sources one, and separating straight afterwards undoes it.
 - The last day at a level is exact.
-- The items that are advised for a level are enough, if they're from sources that don't count yet, and no fewer would earn that level. Advice is never empty, and never names a kind that the desk doesn't accept.
+- The items that are advised for a level are enough, if they're from sources that don't count yet, and no fewer would earn that level. To keep a level, they also have to count beyond its last day. Advice is never empty, and never names a kind that the desk doesn't accept.
 - A member's report has that level, that last day, the level after it, and the advice for keeping today's level, for the next one and for the closest one. It lists all of their items as they're saved, each with the right status. The desk gets the same report, and the row that's made for its list has the same level and last day.
 - The day changes at midnight in Cape Town, for any date from 1970 to 9998.
 

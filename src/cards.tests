@@ -181,7 +181,7 @@ test "a member is told how long an item has to count, for it to keep their level
   play(() => {
     (head, ann) = (head_with_levels(), joined("ann"))
     record_all(head, ann, [
-      brought("school", "Luhlaza", "2027-08-31"),
+      brought("clinic", "Site B", "2027-08-31"),
       brought("letter", "St Mary's"),
     ])
 

@@ -56,8 +56,13 @@ view DropNotice(drop: Drop, report: CardReport) {
       }
       "After that it drops to {drop.to.name}, with {books(drop.to.limit)} at a time."
     </p>
-    <p class="muted">"To keep it for longer, bring"</p>
+    <p class="muted">
+      "To keep it for longer, bring what will still count after {dates.written(drop.last_day)}"
+    </p>
     <WhatToBring goal={drop.to_keep} counted={@still_counted}/>
+    if not @is_soon {
+      <small>"Some kinds only count for a few months, so come nearer the time."</small>
+    }
   </div>
 }
 
