@@ -1,11 +1,12 @@
 #!/usr/bin/env python3
 # Fills the built server with a large branch's cards, and checks that the desk's list, which works
-# out every card afresh, is still right and still quick.
+# out every card afresh, is still right and still quick. It has to stay so if one card is very thick.
 import datetime, http.client, json, os, subprocess, time, uuid
 from concurrent.futures import ThreadPoolExecutor
 
 CARDS = 6000
 CLERKS = 16
+THICK = 2000  # Nothing limits the items on one card.
 PORT = int(os.environ["PORT"])
 LOGIN = {"email": "head@example.com", "password": "a-long-enough-password"}
 
@@ -58,14 +59,22 @@ def issue_cards(cookie, first):
             clerk.call("evidence/record", number=number, brought=brought)
 
 
+def thicken(cookie, number, first):
+    clerk = Clerk(cookie)
+    for n in range(first, THICK, CLERKS):
+        expires = str(datetime.date.today() + datetime.timedelta(days=2 + n))
+        brought = {"kind_id": "identity", "source": f"Office {n}", "expires": expires}
+        clerk.call("evidence/record", number=number, brought=brought)
+
+
 def check_the_desk(cookie):
     started = time.monotonic()
     roll = Clerk(cookie).call("desk/roll", query={})
     seconds = time.monotonic() - started
     print(f"listed {CARDS} cards in {seconds:.2f} s")
 
-    # The head librarian has a basic card too.
-    assert [total["cards"] for total in roll["totals"]] == [CARDS // 3 + 1, CARDS // 3, CARDS // 3]
+    # The head librarian's card and the thick one are basic too.
+    assert [total["cards"] for total in roll["totals"]] == [CARDS // 3 + 2, CARDS // 3, CARDS // 3]
     assert len(roll["page"]["rows"]) == 25
     assert seconds < 2, "an open desk screen asks again every two seconds"
 
@@ -76,9 +85,12 @@ with open("server.log", "w") as log:
     try:
         head = sign_in()
         head.call("levels/start_from_suggestion")
+        thick = head.call("desk/issue", name="Thick")
         with ThreadPoolExecutor(CLERKS) as clerks:
             list(clerks.map(lambda first: issue_cards(head.cookie, first), range(CLERKS)))
-        check_the_desk(head.cookie)
+            check_the_desk(head.cookie)
+            list(clerks.map(lambda first: thicken(head.cookie, thick, first), range(CLERKS)))
+            check_the_desk(head.cookie)
     finally:
         server.terminate()
         server.wait()
