@@ -67,16 +67,26 @@ def thicken(cookie, number, first):
         clerk.call("evidence/record", number=number, brought=brought)
 
 
-def check_the_desk(cookie):
+def call_quickly(cookie, export, **arguments):
     started = time.monotonic()
-    roll = Clerk(cookie).call("desk/roll", query={})
+    reply = Clerk(cookie).call(export, **arguments)
     seconds = time.monotonic() - started
-    print(f"listed {CARDS} cards in {seconds:.2f} s")
+    print(f"{export} took {seconds:.2f} s")
+    assert seconds < 2, "an open screen asks again every two seconds"
+    return reply
+
+
+# These are the queries that read every card.
+def check_the_desk(cookie):
+    call_quickly(cookie, "sources/list")
+    assert call_quickly(cookie, "impact/of_removing", id="full")["lose"] == CARDS // 3
+    level = {"name": "Top", "limit": 20, "combinations": [{"id": 0, "kinds": ["school"]}]}
+    assert call_quickly(cookie, "impact/of_saving", id=None, level=level)["gain"] == CARDS // 3
+    roll = call_quickly(cookie, "desk/roll", query={})
 
     # The head librarian's card and the thick one are basic too.
     assert [total["cards"] for total in roll["totals"]] == [CARDS // 3 + 2, CARDS // 3, CARDS // 3]
     assert len(roll["page"]["rows"]) == 25
-    assert seconds < 2, "an open desk screen asks again every two seconds"
 
 
 settings = {"ADMIN_EMAIL": LOGIN["email"], "ADMIN_PASSWORD": LOGIN["password"]}
@@ -91,6 +101,9 @@ with open("server.log", "w") as log:
             check_the_desk(head.cookie)
             list(clerks.map(lambda first: thicken(head.cookie, thick, first), range(CLERKS)))
             check_the_desk(head.cookie)
+
+        # It has to open too, or nobody could withdraw what's on it.
+        assert len(head.call("desk/card", number=thick)["report"]["evidence"]) == THICK
     finally:
         server.terminate()
         server.wait()
