@@ -60,20 +60,18 @@ pub fn last_day_at_level(ladder: Ladder, items: [Item], today: Int) -> DayNumber
     }
   }
 
+  // A card never rises by itself, so a binary search finds the first expiry that lowers it.
   rank = rank_on(ladder, items, today)
-  var earliest: DayNumber? = none
-  for at, item in items {
-    invariant if earliest is some(day) { day >= today and rank_on(ladder, items, day + 1) < rank }
-    invariant every seen in items[..at] {
-      if seen.last_day is some(day) and day >= today and rank_on(ladder, items, day + 1) < rank {
-        earliest is some(first) and first <= day
-      }
-    }
+  days = items.filter_map(item => item.last_day).filter(day => day >= today).sorted()
+  outlived = days.partition_point(day => rank_on(ladder, items, day + 1) >= rank)
+  earliest = days.get(outlived)
 
-    day = item.last_day else continue
-    if day >= today and rank_on(ladder, items, day + 1) < rank {
-      earliest = min(day, earliest else day)
-    }
+  prove every at in 0..outlived { rank_on(ladder, items, days[at] + 1) >= rank } by {
+    a_card_never_rises_by_itself(ladder, items, days[at] + 1, days[outlived - 1] + 1)
+  }
+
+  prove every item in items {
+    if item.last_day is some(day) and day >= today { days.has(day) }
   }
 
   prove every day: Int {
