@@ -49,6 +49,8 @@ These are checked on every save, and a change that breaks one saves nothing:
 - Only the head librarian gives out the roles of staff and head librarian.
 - A source is only merged into one that stands by itself.
 
+The compiler checks that no route sets someone's password other than by a mailed link, changes their address, or removes an account that has been used (src/main.stet).
+
 That names aren't shared, and which accounts staff may disable or withdraw, are only tested.
 
 ### Privacy

@@ -39,6 +39,12 @@ claim never uses password_reset.invite except [
   holders.OnlineAccess.save,
 ]
 
+// Nobody takes over a card by way of its account, which the rules can't see. Staff can't set a
+// password or an address, or remove an account that has been used.
+claim never uses members.set_password except [password_reset.finish]
+claim never uses members.set_name
+claim never uses members.remove_account except [members.withdraw_invitation]
+
 fn main() {
   system.private_file_modes()  // so that this machine's other users can't read what it saves
   host = settings.host("HOST") else "127.0.0.1"
