@@ -1,10 +1,14 @@
 # Notes
 
 ## Open questions for the owner
-- **Does one source count once overall, or once for each kind of evidence?** We count it once for each kind. Two letters from one church count as one, but a letter and a reference from one school count as two, and so do an ID and a permit from Home Affairs.
+The first two get round a rule in SPEC.md, so please settle them before the library relies on it.
+- **Is it enough that staff can't record evidence on their own account's card?** We ask for no ID, so we can't tell that two cards or two addresses are one person's. A clerk can issue a second card, record evidence on it and put it online at another address. A head librarian can invite their own second address as staff, and record on their real card. Each item shows who recorded it, but by the name on that person's card, which a colleague can change. The alternative is that a second person approves evidence and new staff, which would stop a clerk from serving people alone.
+- **What should happen when the wrong person accepts a desk card's invitation?** Any clerk can send one to any address, by a slip or to themselves. Whoever accepts sees that card's evidence until they're disabled, and its holder can then never have it online. The alternative is to let the head librarian take a card back from a disabled account, which would also let them take anyone's.
+- **Does one source count once overall, or once for each kind of evidence?** We count it once for each kind. Two letters from one church count as one, but a letter and a reference from one school count as two, so one school can give two of the three items for the suggested Full card. If there were two kinds of letter, one church could give both.
 - **Is the "next" card the one just above?** We take it to be. If a higher card would take no more items than that one, the member is told so too.
 - **Should evidence ever be erased?** We keep it, even once it has expired or been withdrawn, so that a card can always be explained. The library may need a limit under POPIA.
-- **Can the library tell that two cards are one person's?** We can't, as we ask for no ID. So a member of staff could record evidence on a second card in their own name. Every item shows who recorded it.
+- **Does a longest life run from the day that evidence was written?** We count it from the day that it's recorded, and save no other date. So the same old letter can be recorded again each year.
+- **Are letters and digits enough to tell sources apart?** "Block 1/23" and "Block 12/3" count as one, as do names in Devanagari that differ only in their vowel signs, and the desk has to add a word to one. A look-alike or invisible letter makes two, until they're merged. Changing this means upgrading the saved keys.
 
 ## Rules that must always hold
 Who may do what:
@@ -28,9 +32,11 @@ Evidence:
 - Only I and the staff can see my evidence.
 - Only staff record or withdraw evidence, and never on their own card. That goes for the head librarian too.
 - Evidence says who recorded it and when, and is never edited or deleted. A mistake is withdrawn, with a reason, and stays withdrawn.
-- Nobody can take over my card, or swap theirs for another.
+- Once I've signed in to my card, nobody can take it over, and nobody can swap their account's card for another.
+- An invitation to a new card never opens someone else's.
 
 ## Other rules that people will notice
+- The desk's form suggests the latest expiry date that a kind allows, and never replaces one that was typed.
 - Evidence counts through its expiry date, until midnight in Cape Town. Evidence that has already expired can't be recorded.
 - A kind can have a longest life, such as 12 months. Its evidence then needs an expiry date within that time from today. Changing it doesn't affect what's already recorded.
 - Sources are the same if their names have the same letters and digits, whatever their capitals, accents, spaces and punctuation.

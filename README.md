@@ -34,7 +34,7 @@ A source goes by a key that's made from its name. That two spellings get one key
 
 ### Changes
 It's proved that no mutation can break these (src/rules.stet):
-- Only staff record or withdraw evidence, and never on the card of the account that they're signed in with.
+- Only staff record or withdraw evidence, and never on the card of the account that they're signed in with. That doesn't stop someone who has a second card or account (see NOTES.md).
 - Evidence says who recorded it and on what day in Cape Town, and is never edited or deleted. It can be withdrawn once.
 - New evidence is of a kind that's accepted, hasn't expired, doesn't outlast its kind's longest life, and has its own source's key.
 - Only the head librarian changes the levels, the kinds of evidence, or which sources are one.
@@ -57,7 +57,7 @@ That names aren't shared, and which accounts staff may disable or withdraw, are 
 Saved evidence can only be opened by the rules and by three functions in src/access.stet. The one that a member can reach is proved to open only their own, and the others need a member of staff. It's proved that nobody else's evidence makes any difference to a member's report, or to whether it's refused (src/privacy.stet). That leaves out the order of their own items, and how long the reply takes. A merge isn't hidden, since it can change their level. That no other reply gives anything away is only tested.
 
 ### Tests
-src/model.tests compares the server with a plain model, on generated days at the desk. src/access.tests has outsiders try every route, and searches for a request that breaks a rule. The search can't follow a mailed link, so choosing a password by one is left to scenes. Scenes also cover lost replies, crashes and people who act at once. test/large_library.py tries the desk's list with 6,000 cards.
+src/model.tests compares the server with a plain model, on generated days at the desk. src/access.tests has outsiders try every route, and searches for a request that breaks a rule. The search can't follow a mailed link, so choosing a password by one is left to scenes. Scenes also cover lost replies, crashes and people who act at once. test/large_library.py times the queries that read every card, with 6,000 cards and one that has 2,000 items. Nothing limits the items on a card, and the time grows with their square: at 20,000, the desk's list takes about 3 seconds and that card doesn't open.
 
 ## The code
 

@@ -34,7 +34,7 @@ export mutation record(_: Staff, edit db: State, edit tx: Tx, number: Text, brou
   db.evidence.insert((number, db.evidence.count_under(number) + 1), Private(number, item))
 }
 
-// Gives none if `record` would refuse it, and leaves that to say why.
+// Gives none if the item isn't acceptable, and leaves `record` to say why.
 export query preview(
   staff: Staff,
   db: State,

@@ -12,7 +12,7 @@ import ./state { State }
 // How many people could then borrow more, and how many less.
 pub data Impact { gain: Int = 0, lose: Int = 0 }
 
-// `id` is none for a new level. This gives none if saving would be refused.
+// `id` is none for a new level. This gives none if the level doesn't fit among the others.
 export query of_saving(
   staff: Staff,
   db: State,

@@ -33,6 +33,7 @@ claim never uses private_rows.read_as except [
 // Every account has a card. A rule covers one that's made by its own holder, and these are the only
 // functions that invite someone else. Each claims which card or account its link opens.
 claim never uses members.add_account except [password_reset.invite]
+
 claim never uses password_reset.invite except [
   people.Invitation.save,
   people.NewLink.save,

@@ -51,7 +51,13 @@ pub view RecordDialog(report: CardReport, all_kinds: [ListedKind], on.close) {
         </label>
       </div>
       <SourceField source={edit @draft.source}/>
-      <Field label="Expiry date" hint={expiry_hint(@kind)} type="date" value={edit @draft.expires} on.input={@is_expiry_typed = true}/>
+      <Field
+        label="Expiry date"
+        hint={expiry_hint(@kind)}
+        type="date"
+        value={edit @draft.expires}
+        on.input={@is_expiry_typed = true}
+      />
       <div role="status">
         if @draft.value() is some(brought) { <Preview number={report.number} brought={brought}/> }
       </div>
