@@ -86,3 +86,69 @@ test "a card that went to a stranger is taken back, and its holder then gets it 
     expect not phone.received_text().contains("typo@example.com")
   })
 }
+
+// ## Whatever has happened to the account
+
+type Mistake = send | accept | disable | enable | make_staff | undo | restart
+type Mistakes = List<Mistake> where it.size <= 8
+
+// Where a card has got to, going by what the desk has done. `sent` counts its wrong addresses.
+data Trail { account: Stage = :no_account, sent: Int = 0, take_backs: Int = 0 }
+type Stage = no_account | waiting(code: Text) | accepted
+
+fn Trail.follow(edit self, head: TestClient, number: Str, mistake: Mistake) {
+  name: Text = "typo-{@sent}"
+  match (mistake, copy @account) {
+    (:restart, _) => {
+      kill()
+      start([])
+    }
+    (:send, :no_account) => {
+      since = checkpoint()
+      @sent += 1
+      head.send(Server.holders.invite(number, "typo-{@sent}@example.com"))
+      @account = :waiting(mailed_code("typo-{@sent}", since))
+    }
+    (_, :no_account) | (:send, _) | (:accept, :accepted) => {}
+    (:accept, :waiting(code)) => {
+      // Disabling someone ends their link.
+      accepting = anonymous().post_call(Server.reset.set_password(code, "a-password"))
+      if accepting.status() == 200 { @account = :accepted }
+    }
+    (:disable | :enable, _) =>
+      head.send(Server.people.set_disabled(id_of(head, name), mistake is :disable))
+    (:make_staff, _) => head.send(Server.people.set_role(id_of(head, name), :staff))
+    (:undo, :waiting(_)) => {
+      head.send(Server.people.withdraw(id_of(head, name)))
+      @account = :no_account
+    }
+    (:undo, :accepted) => {
+      head.send(Server.people.set_role(id_of(head, name), :member))
+      send_the_form(open_the_form(head, number), "Wrong address")
+      @take_backs += 1
+      @account = :no_account
+    }
+  }
+}
+
+test "no run of mistakes keeps a card from its holder, or costs it anything" (
+  is_accepted: Bool,
+  mistakes: Mistakes,
+) with scenarios, test_tabs {
+  set_time_limit(2m)
+  play(() => {
+    head = head_with_levels()
+    number = walk_in(head, "Gogo", [brought("school", "Luhlaza"), brought("letter", "Ward 18")])
+    before = head.send(Server.desk.card(number)).report
+    first: List<Mistake> = if is_accepted { [:send, :accept] } else { [:send] }
+    var trail = Trail {}
+    for mistake in first + mistakes + [Mistake.undo] { trail.follow(head, number, mistake) }
+
+    gogo = put_online(head, number, "gogo")
+    after = gogo.send(Server.cards.mine())
+    expect (after.number, after.name, after.level, after.drop, after.evidence)
+      == (before.number, before.name, before.level, before.drop, before.evidence)
+    expect gogo.open_tab("/", browser: "phone").count(css(".take-backs li")) == trail.take_backs
+    for n in 1..=trail.sent { expect not can_sign_in("typo-{n}") }
+  })
+}
