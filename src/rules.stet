@@ -12,6 +12,7 @@ pub State is saved_state.Stored {
     is_staff = tx.role >= Role.staff.rank()
     is_head = tx.role >= Role.head_librarian.rank()
     today = calendar.today(tx.now)
+    stamp = Stamp { account_id: tx.user_id, day: today }
 
     ladder_by_head = is_head or ladder == before.ladder
     kept_ladder = tx.keeps_rule("only the head librarian changes the levels", ladder_by_head)
@@ -62,6 +63,19 @@ pub State is saved_state.Stored {
       tx.keeps_rule("a card never moves to or from an account that's in use", keeps_account)
     proved require kept_account
 
+    // A rule can't see whether a removed account had been used. main.stet covers that.
+    lists_take_backs = cards.all_changes(before.cards, (_, old_card, new_card) => {
+      card = new_card else return true
+      previous = old_card else return card.take_backs.is_empty()
+      card.take_backs == previous.take_backs or (is_head and is_take_back(previous, card, stamp))
+    })
+
+    kept_take_backs = tx.keeps_rule(
+      "a take-back says which head librarian made it and when, and is never edited",
+      lists_take_backs,
+    )
+    proved require kept_take_backs
+
     // This covers an account that's being made by its own holder. main.stet covers an invitation.
     has_card = tx.members.get(tx.user_id) is none or after.card_of(tx.user_id) is not none
     tx.guard_rule("whoever makes a change has a card", has_card)
@@ -76,7 +90,6 @@ pub State is saved_state.Stored {
       tx.keeps_rule("only staff change evidence, and never on their own card", by_other_staff)
     proved require kept_by_other_staff
 
-    stamp = Stamp { account_id: tx.user_id, day: today }
     is_on_record = evidence.all_changes(before.evidence, (_, old_row, new_row) => {
       row = new_row else return false
       reader = private_rows.read_as(row.owner)
@@ -176,6 +189,15 @@ fn State.has_no_chain_of_merges(self) -> Bool {
 
 fn State.is_someone_elses(self, number: Str, account_id: Str) -> Bool {
   @cards.get(number) is some(card) and card.account_id != account_id
+}
+
+// Whether a card has left its account, and lists one more take-back, which has this stamp.
+fn is_take_back(earlier: Card, later: Card, stamp: Stamp) -> Bool {
+  added = later.take_backs.last() else return false
+  earlier.account_id is not none
+    and later.account_id is none
+    and added.stamp == stamp
+    and later.take_backs[..later.take_backs.size - 1] == earlier.take_backs[..]
 }
 
 // Whether all that has happened to an item is that it's been withdrawn with this stamp.

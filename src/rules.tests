@@ -188,6 +188,51 @@ test "a card never moves to an account that's in use" {
   expect not is_allowed("sam", :staff, db => db.cards.put(each("ann", "walk-in"), card_for("tia")))
 }
 
+fn take_back_by(account_id: Str, day: time.Date = a_day) -> TakeBack {
+  TakeBack { stamp: Stamp { account_id, day }, reason: "Wrong address" }
+}
+
+// Whether Hope may save this on a card that Tia once took back, and that then had the account
+// `from`.
+fn may_list(role: Role, from: Text?, to: Text?, take_backs: List<TakeBack>) -> Bool {
+  var before = sample_state(), tx = tx_for("hope", role)
+  before.cards.insert("gogo", Card { ..card_for(from), take_backs: [take_back_by("tia")] })
+  var after = copy before
+  after.cards.put("gogo", Card { ..card_for(to), take_backs })
+  saved_state.run_rules(before, after, edit tx)
+  tx.broken_rule is none
+}
+
+test "only a head librarian lists a take-back, as the card leaves its account" {
+  both = [take_back_by("tia"), take_back_by("hope")]
+  expect may_list(:head_librarian, "typo", none, both)
+  expect not may_list(each(:member, :staff), "typo", none, both)
+  expect not may_list(:head_librarian, "typo", "typo", both)
+  expect not may_list(:head_librarian, none, none, both)
+
+  issued = Card { ..card_for(none), take_backs: [take_back_by("hope")] }
+  expect not is_allowed("hope", :head_librarian, db => db.cards.put("new", issued))
+}
+
+test "a take-back says who made it and when, and is never edited" {
+  (first, second) = (take_back_by("tia"), take_back_by("hope"))
+  reworded = TakeBack { ..first, reason: "Lost" }
+  wrong: List<List<TakeBack>> = [
+    [],
+    [second],
+    [reworded],
+    [reworded, second],
+    [second, first],
+    [first, first],
+    [first, second, second],
+    [first, take_back_by("hope", day: day_before)],
+  ]
+
+  for take_backs in wrong {
+    expect not may_list(:head_librarian, "typo", none, take_backs)
+  }
+}
+
 test "only the head librarian gives out roles" {
   (giver, given) =
     (each(Role.member, :staff, :head_librarian), each(Role.member, :staff, :head_librarian))

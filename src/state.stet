@@ -17,7 +17,16 @@ pub type PersonName = Text
 
 // Every account has one card. A card that's issued at the desk has no account, until its holder
 // wants one.
-pub data Card { name: PersonName, account_id: Text?, issued: time.Date }
+pub data Card {
+  name: PersonName,
+  account_id: Text?,
+  issued: time.Date,
+  take_backs: List<TakeBack> = [],  // from the oldest
+}
+
+// A head librarian took the card from its account. Its next holder reads this, so it doesn't say
+// which account that was.
+pub data TakeBack { stamp: Stamp, reason: Reason }
 
 pub data CardIndexes { account: store.Index<Text> }
 
