@@ -33,11 +33,20 @@ pub spec fn Folder.is_as_saved_in(self, db: State) -> Bool {
 }
 
 pub fn own_folder(db: State, user: User) -> Folder {
-  claim result.card.account_id == user.id and result.is_as_saved_in(db)
+  claim succeeds == (db.card_of(user.id) is not none)
+  claim if succeeds {
+    result.card.account_id == user.id and result.is_as_saved_in(db)
+  }
+
   claim before private_rows.read_as(number) { db.cards.row(number)?.account_id == user.id }
 
-  (number, card) = db.card_of(user.id) else panic("every account has a card")
+  (number, card) = own_card(db, user)
   read_folder(db, card, private_rows.read_as(number))
+}
+
+// Every account has a card, but it may have been taken back since this request was let in.
+pub fn own_card(db: State, user: User) -> (Text, Card) {
+  db.card_of(user.id) else fail calls.refusal(:signed_out)
 }
 
 // Only the server can make a Staff, so a member's call can't get here.
@@ -88,7 +97,7 @@ pub spec fn contents_of(stored: Private<Evidence>?) -> Evidence? {
   row.read(private_rows.read_as(row.owner))
 }
 
-fn find_card(db: State, number: Str) -> Card {
+pub fn find_card(db: State, number: Str) -> Card {
   db.cards.get(number) else fail calls.not_found("There's no card with that number.")
 }
 

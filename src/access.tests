@@ -66,6 +66,7 @@ test "a member can't tell what evidence another has, or whether they have any" w
 fn probe_as(outsider: TestClient, number: Str, status: Int) {
   previewing = Server.evidence.preview(number, brought("school", "Luhlaza High"))
   expect outsider.post_call(previewing).status() == status
+  expect outsider.post_call(Server.holders.take_back(number, "", "Lost")).status() == status
   expect outsider.post_call(Server.levels.start_from_suggestion()).status() == status
 }
 
@@ -78,6 +79,7 @@ const only_for_staff = """
 
 const only_for_the_head = """
   /_calls/people/* /_calls/kinds/* /_calls/levels/* /_calls/sources/* /_calls/impact/*
+  /_calls/holders/take_back
   except /_calls/kinds/list /_calls/levels/scheme /_calls/sources/list
   /_calls/people/list /_calls/people/invite /_calls/people/invite_again
   /_calls/people/withdraw /_calls/people/set_disabled
@@ -103,10 +105,12 @@ fn set_up_users(name: Str) -> Customer {
   clerk.send(Server.holders.invite(walk_in, "typo-{name}@example.com"))
   clerk.send(Server.people.invite("slow-{name}", "slow-{name}@example.com", :member))
   admin.send(Server.people.set_role(id_of(admin, "old-{name}"), :staff))
+  astray = number_of(joined("astray-{name}"))
 
   // These only work once, so they come after the roles are given, for everyone to try first.
   admin.send(Server.people.withdraw(id_of(admin, "typo-{name}")))
   admin.send(Server.people.invite_again(id_of(admin, "slow-{name}")))
+  admin.send(Server.holders.take_back(astray, id_of(admin, "astray-{name}"), "Not {name}'s"))
   admin.send(Server.sources.merge("left{name}schurch", "{name}schurch"))
   change_the_scheme(admin, number_of(user))
   Customer {
@@ -143,9 +147,9 @@ test "no request breaks a rule" (seed: request_search.Seed) with scenarios {
 test "no request breaks a rule in a new library" (seed: request_search.Seed) with scenarios {
   set_time_limit(5m)
   left_to_the_last = [
-    "evidence/record", "evidence/withdraw", "holders/invite", "holders/rename", "kinds/update",
-    "levels/add", "levels/remove", "people/invite_again", "people/set_role", "reset/set_password",
-    "sources/merge", "sources/separate",
+    "evidence/record", "evidence/withdraw", "holders/invite", "holders/rename", "holders/take_back",
+    "kinds/update", "levels/add", "levels/remove", "people/invite_again", "people/set_role",
+    "reset/set_password", "sources/merge", "sources/separate",
   ]
   except = left_to_the_last.map(route => Text("POST /_calls/{route}"))
   request_search.run(play, seed, set_up_new_library, except: except, requests: 150)

@@ -2,6 +2,7 @@
 import calls
 import server/backend { Password, Session, User }
 import ../share/joining { anyone_may_join }
+import ./access
 import ./account_mail
 import ./calendar
 import ./roles { Role }
@@ -13,7 +14,7 @@ pub data Me { name: Text, role: Role }
 
 // A visitor gets none.
 export query me(user: User?, db: State) -> Me? by anyone {
-  user.map(it => Me { name: db.name_of(it.id), role: roles.with_rank(it.role) })
+  user.map(it => Me { name: access.own_card(db, it).1.name, role: roles.with_rank(it.role) })
 }
 
 // The page calls this twice: the first call mails a code, and the second brings it. Without that, a

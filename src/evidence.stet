@@ -75,7 +75,7 @@ export mutation withdraw(
   db.evidence.put((number, id), Private(number, item))
 }
 
-fn stamp(tx: Tx) -> Stamp {
+pub fn stamp(tx: Tx) -> Stamp {
   Stamp { account_id: tx.user_id, day: calendar.today(tx.now) }
 }
 

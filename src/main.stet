@@ -41,10 +41,11 @@ claim never uses password_reset.invite except [
 ]
 
 // Nobody takes over a card by way of its account, which the rules can't see. Staff can't set a
-// password or an address, or remove an account that has been used.
+// password or an address. An account that has been used is only removed by a take-back, which
+// claims that a head librarian made it and that the card lists it.
 claim never uses members.set_password except [password_reset.finish]
 claim never uses members.set_name
-claim never uses members.remove_account except [members.withdraw_invitation]
+claim never uses members.remove_account except [members.withdraw_invitation, holders.take_back]
 
 fn main() {
   system.private_file_modes()  // so that this machine's other users can't read what it saves

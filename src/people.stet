@@ -48,7 +48,7 @@ pub Person is fields.Fields
 
 export query list(staff: Staff) -> List<Person> {
   database.members().list().items.filter_map(member => {
-    // There's none only if their invitation has been withdrawn since the list was read.
+    // There's none only if their account has been removed since the list was read.
     (card_number, card) = try database.state().card_of(member.id)
     some(Person {
       id: member.id,

@@ -20,9 +20,9 @@ pub fn a_folder_has_nothing_of_anyone_elses(
   claim result
 
   if db.cards.get(key.0)?.account_id == user.id { return true }
-  before = access.own_folder(db, user)
+  before = outcome(() => access.own_folder(db, user))
   set_row(edit db, key, row)
-  before == access.own_folder(db, user)
+  before == outcome(() => access.own_folder(db, user))
 }
 
 // No saved evidence but what's in its folder makes a difference to a report, or to a refusal.

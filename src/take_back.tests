@@ -1,10 +1,12 @@
 // Taking a card back from the account that it went to.
+import json
+import tasks
 import test_tabs { BrowserTab, css }
 import server/scenarios { TestClient, anonymous, checkpoint, kill, start, wait }
-import ./account { mailed_code, signed_in }
+import ./account { joined, mailed_code, signed_in }
 import ./cards
 import ./desk { walk_in }
-import ./evidence { brought }
+import ./evidence { brought, number_of }
 import ./holders
 import ./levels { head_with_levels }
 import ./main { play }
@@ -84,6 +86,183 @@ test "a card that went to a stranger is taken back, and its holder then gets it 
 
     expect phone.received_text().contains("Wrong address")
     expect not phone.received_text().contains("typo@example.com")
+  })
+}
+
+fn take_back(head: TestClient, number: Str, from: Str) {
+  head.send(Server.holders.take_back(number, id_of(head, from), "Wrong address"))
+}
+
+test "a closed account's links don't work, and its address starts afresh" with scenarios {
+  play(() => {
+    Mishap { head, number, .. } = mishap()
+    since = checkpoint()
+    anonymous().send(Server.reset.send_link("typo@example.com"))
+    resetting = Server.reset.set_password(mailed_code("typo", since), "another-password")
+    take_back(head, number, "typo")
+    if each(true, false) {
+      expect anonymous().send(resetting) fails e and e.kind is :invalid
+    }
+
+    report = joined("typo").send(Server.cards.mine())
+    expect report.number == "100004" and report.level.name == "Basic" and report.evidence.is_empty()
+    expect anonymous().send(resetting) fails e and e.kind is :invalid
+    expect can_sign_in("typo") and not head.send(Server.desk.card(number)).has_account
+  })
+}
+
+test "a request that's on its way as the account is closed is signed out" with scenarios {
+  play(() => {
+    Mishap { head, stranger, number, .. } = mishap()
+    (slow, route) = (stranger.with_slow_body(2s), each("cards/mine", "account/me"))
+    replies = tasks.map_index(2, i => {
+      if i == 0 { return some(slow.post("/_calls/{route}", `{      }`)) }
+      wait(500ms)
+      take_back(head, number, "typo")
+      none
+    })
+
+    reply = replies[0] else never
+
+    // A visitor may ask who they are, and is nobody.
+    expect if route == "cards/mine" { reply.status() == 401 } else { reply.body == "null" }
+  })
+}
+
+// ## Refusals
+
+// Expects the call to be refused with these words, and to change no card or account.
+fn expect_refusal(head: TestClient, caller: TestClient, number: Str, id: Str, words: Str) {
+  before = (head.send(Server.desk.card(number)), head.send(Server.people.list()))
+  expect caller.send(Server.holders.take_back(number, id, "Wrong address")) fails e
+    and e.message.contains(words)
+  expect (head.send(Server.desk.card(number)), head.send(Server.people.list())) == before
+}
+
+test "only a head librarian takes a card back, and gives a reason" with scenarios {
+  play(() => {
+    Mishap { head, sam, stranger, number } = mishap()
+    id = id_of(head, "typo")
+    expect_refusal(head, sam, number, id, "Only the head librarian can do that.")
+    for member in [joined("ann"), copy stranger] {
+      expect_refusal(head, member, number, id, "You don't have permission to do that.")
+    }
+
+    for reason in ["", "  ", "x".repeat(201)] {
+      body = json.fill(`{"number": ?, "account_id": ?, "reason": ?}`, number, id, reason)
+      reply = head.post("/_calls/holders/take_back", body)
+      expect reply.status() == 400 and reply.contains("Give a reason, in up to 200 characters.")
+    }
+
+    expect stranger.send(Server.cards.mine()).number == number
+    head.send(Server.holders.take_back(number, id, "é".repeat(200)))
+  })
+}
+
+test "a card isn't taken back from staff or a head librarian" with scenarios {
+  play(() => {
+    head = head_with_levels()
+    words = "A card can't be taken back from desk staff or a head librarian."
+    expect_refusal(head, head, number_of(head), id_of(head, "admin"), words)
+
+    (sam, id) = invited("sam", each(:staff, :head_librarian))
+    number = number_of(sam)
+    head.send(Server.people.set_disabled(id, each(false, true)))
+    expect_refusal(head, head, number, id, words)
+
+    // Having been staff is no bar, if no card names them.
+    head.send(Server.people.set_role(id, :member))
+    take_back(head, number, "sam")
+  })
+}
+
+type Deed = recorded | withdrew | took_back
+
+test "a card isn't taken back from someone whom any card names" with scenarios {
+  play(() => {
+    (head, (sam, id), ann) = (head_with_levels(), invited("sam", :head_librarian), joined("ann"))
+    (anns, letter) = (number_of(ann), brought("letter", "St Mary's"))
+    match each(Deed.all) {
+      :recorded => sam.send(Server.evidence.record(anns, letter))
+      :withdrew => {
+        head.send(Server.evidence.record(anns, letter))
+        sam.send(Server.evidence.withdraw(anns, 1, "A mistake"))
+      }
+      :took_back => take_back(sam, anns, "ann")
+    }
+
+    head.send(Server.people.set_role(id, :member))
+    words = "This account has recorded or withdrawn evidence, or taken a card back"
+    expect_refusal(head, head, number_of(sam), id, words)
+  })
+}
+
+test "a card isn't taken back if it has no account, or its invitation is waiting" with scenarios {
+  play(() => {
+    (head, (_, anns_id)) = (head_with_levels(), invited("ann"))
+    (number, since) = (walk_in(head, "Gogo", []), checkpoint())
+    expect_refusal(head, head, number, each("", anns_id), "This card has no account.")
+    expect head.send(Server.holders.take_back("999", anns_id, "Lost")) fails e
+      and e.kind is :not_found
+
+    head.send(Server.holders.invite(number, "gogo@example.com"))
+    expect_refusal(head, head, number, id_of(head, "gogo"), "Its invitation is still waiting.")
+    anonymous().send(Server.reset.set_password(mailed_code("gogo", since), "a-password"))
+  })
+}
+
+// ## People who act at once
+
+test "a late take-back doesn't close the card's next account, even at the same address"
+    with scenarios {
+  play(() => {
+    Mishap { head, sam, number, .. } = mishap()
+    ((hope, _), shown) = (invited("hope", :head_librarian), id_of(head, "typo"))
+    take_back(head, number, "typo")
+    gogo = put_online(sam, number, each("gogo", "typo"))
+    expect_refusal(
+      head,
+      hope,
+      number,
+      shown,
+      "a different account from the one that you were shown",
+    )
+    expect gogo.send(Server.cards.mine()).number == number
+  })
+}
+
+test "of two take-backs and a promotion that are sent at once, just one works" with scenarios {
+  play(() => {
+    simulate(only: [], () => {
+      Mishap { head, stranger, number, .. } = mishap()
+      (clients, id) =
+        ([copy head, invited("hope", :head_librarian).0, copy head], id_of(head, "typo"))
+      taking = Server.holders.take_back(number, id, "Wrong address")
+      racing = [copy taking, copy taking, Server.people.set_role(id, :staff)]
+      statuses = tasks.map_index(3, i => clients[i].post_call(racing[i]).status())
+      expect statuses == [200, 400, 404]
+        or statuses == [400, 200, 404]
+        or statuses == [400, 400, 200]
+
+      is_kept = statuses[2] == 200
+      expect head.send(Server.desk.card(number)).has_account == is_kept
+      expect stranger.post_call(Server.cards.mine()).status() == if is_kept { 200 } else { 401 }
+    })
+  })
+}
+
+test "a take-back happens whole or not at all, even if the server crashes or its disk fails"
+    with scenarios {
+  play(() => {
+    Mishap { head, number, .. } = mishap()
+    taking = Server.holders.take_back(number, id_of(head, "typo"), "Wrong address")
+    same_call = head.with_header("idempotency-key", "first")
+    _ = simulate(() => same_call.post_call(taking))
+    expect head.send(Server.desk.card(number)).has_account == can_sign_in("typo")
+    same_call.send(taking)
+    kill()
+    start([])
+    expect not head.send(Server.desk.card(number)).has_account and not can_sign_in("typo")
   })
 }
 
