@@ -7,16 +7,16 @@ import server/private_rows { Private, Reader }
 import ./roles { Role }
 import ./state { Card, Evidence, State }
 
+pub fn is_head_librarian(staff: Staff) -> Bool { staff.role >= Role.head_librarian.rank() }
+
 pub fn check_head_librarian(staff: Staff) {
-  if staff.role < Role.head_librarian.rank() {
-    fail calls.forbidden("Only the head librarian can do that.")
-  }
+  if not is_head_librarian(staff) { fail calls.forbidden("Only the head librarian can do that.") }
 }
 
 // The accounts library holds to this by itself. The page asks so that it offers only what would
 // work.
 pub fn may_change_account(staff: Staff, member: Member) -> Bool {
-  member.role < staff.role or (staff.role >= Role.head_librarian.rank() and member.id != staff.id)
+  member.role < staff.role or (is_head_librarian(staff) and member.id != staff.id)
 }
 
 // ## Seeing a card

@@ -62,6 +62,24 @@ test "a member can't tell what evidence another has, or whether they have any" w
   })
 }
 
+test "no other member can tell why a card was taken back, even the one that it was taken from"
+    with scenarios {
+  set_time_limit(5m)
+  two_worlds.run(play, worlds => {
+    (head, (ann, id), bo) = (head_with_levels(), invited("ann"), joined("bo"))
+    number = number_of(ann)
+    _ = worlds.secretly_either(
+      owner: head,
+      outsiders: [ann, bo, anonymous()],
+      () => head.post_call(Server.holders.take_back(number, id, "Wrong address")),
+      () => head.post_call(Server.holders.take_back(number, id, "Stolen tablet")),
+    )
+    probe_as(ann, number, 401)
+    probe_as(bo, number, 403)
+    probe_as(anonymous(), number, 401)
+  })
+}
+
 // two_worlds can't make up these requests, so each outsider sends them in the scene.
 fn probe_as(outsider: TestClient, number: Str, status: Int) {
   previewing = Server.evidence.preview(number, brought("school", "Luhlaza High"))
@@ -79,7 +97,7 @@ const only_for_staff = """
 
 const only_for_the_head = """
   /_calls/people/* /_calls/kinds/* /_calls/levels/* /_calls/sources/* /_calls/impact/*
-  /_calls/holders/take_back
+  /_calls/holders/account /_calls/holders/take_back
   except /_calls/kinds/list /_calls/levels/scheme /_calls/sources/list
   /_calls/people/list /_calls/people/invite /_calls/people/invite_again
   /_calls/people/withdraw /_calls/people/set_disabled

@@ -12,6 +12,7 @@ pub spec fn CardReport.is_true_of(self, db: State, folder: Folder, today: time.D
     and @name == folder.card.name
     and @today == today
     and lists_all_of(@evidence, db, folder, today)
+    and lists_take_backs(@take_backs, db, folder.card.take_backs)
     and @level.is_for(db.ladder, rank)
     and is_drop_for(@drop, db, items, today.day_number())
     and (@next is none) == (rank == db.ladder.levels.size - 1)
@@ -86,6 +87,12 @@ spec fn ShownEvidence.is_true_of(self, db: State, folder: Folder, today: time.Da
     and (@withdrawn is none) == (saved.withdrawal is none)
     and (if @withdrawn is some(by) and saved.withdrawal is some(it) { by.is_for(db, it.stamp) })
     and is_status_of(@status, db, folder, @id, today.day_number())
+}
+
+spec fn lists_take_backs(listed: [ShownTakeBack], db: State, saved: [TakeBack]) -> Bool {
+  listed.size == saved.size and every at in 0..saved.size {
+    listed[at].by.is_for(db, saved[at].stamp) and listed[at].reason == saved[at].reason
+  }
 }
 
 spec fn Signature.is_for(self, db: State, stamp: Stamp) -> Bool {

@@ -8,7 +8,7 @@ import ./access { Folder }
 import ./calendar
 import ./kinds
 import ./standing { Item, Voucher }
-import ./state { Evidence, PersonName, Stamp, State }
+import ./state { Evidence, PersonName, Stamp, State, TakeBack }
 
 pub data LevelLabel { rank: Int, name: Text, limit: Int }
 
@@ -31,6 +31,8 @@ pub data ShownEvidence {
   reason: Text?,
 }
 
+pub data ShownTakeBack { by: Signature, reason: Text }
+
 pub data CardReport {
   number: Text,
   name: PersonName,
@@ -40,6 +42,7 @@ pub data CardReport {
   next: Goal?,
   shortcut: Goal?,  // The closest level, if that's above the next one. A tie goes to the higher.
   evidence: List<ShownEvidence>,
+  take_backs: List<ShownTakeBack>,  // from the oldest
 }
 
 export query mine(user: User, db: State, now: Now) -> CardReport {
@@ -74,6 +77,7 @@ pub fn report(db: State, folder: Folder, today: time.Date) -> CardReport {
     next: goals.first(),
     shortcut: shortcut(goals),
     evidence: newest_first(db, folder, today),
+    take_backs: folder.card.take_backs.map(it => ShownTakeBack { by: signature(db, it.stamp), reason: it.reason }),
   }
 }
 

@@ -43,7 +43,13 @@ export query roll(staff: Staff, db: State, now: Now, query: Query) -> Roll {
   }
 }
 
-pub data DeskCard { report: CardReport, issued: time.Date, has_account: Bool, may_change: Bool }
+pub data DeskCard {
+  report: CardReport,
+  issued: time.Date,
+  has_account: Bool,
+  may_change: Bool,
+  may_take_back: Bool,
+}
 
 export query card(staff: Staff, db: State, now: Now, number: Text) -> DeskCard {
   claim if succeeds {
@@ -56,6 +62,7 @@ export query card(staff: Staff, db: State, now: Now, number: Text) -> DeskCard {
     issued: folder.card.issued,
     has_account: folder.card.account_id is not none,
     may_change: access.may_change(staff.id, folder.card),
+    may_take_back: access.is_head_librarian(staff),
   }
 }
 

@@ -1,5 +1,5 @@
 // What the desk can change about a card, apart from its evidence.
-import calls { Edit }
+import calls { CallError, Edit }
 import server/backend { After, Staff, Tx }
 import server/members
 import server/password_reset
@@ -58,6 +58,20 @@ OnlineAccess is backend.Change {
   }
 }
 
+// ## Taking a card back
+
+pub data Account { id: Text, email: Text }
+
+// What the head librarian is shown before they decide.
+export query account(staff: Staff, number: Text) -> Account {
+  access.check_head_librarian(staff)
+  id = access.find_card(database.state(), number).account_id else fail no_account()
+  member = database.members().get(id) else fail no_account()
+  Account { id, email: member.name }
+}
+
+fn no_account() -> CallError { calls.invalid("This card has no account.") }
+
 // Closes the card's account, and leaves it a desk card. `account_id` is the account that the head
 // librarian was shown. Its address can't change, so its id is enough to say what they saw.
 export mutation take_back(
@@ -108,7 +122,7 @@ export mutation take_back(
 }
 
 fn check_may_close(db: State, staff: Staff, tx: Tx, number: Str, shown_id: Str) {
-  id = access.find_card(db, number).account_id else fail calls.invalid("This card has no account.")
+  id = access.find_card(db, number).account_id else fail no_account()
   if id != shown_id {
     fail calls.invalid("This card now has a different account from the one that you were shown.")
   }

@@ -1,4 +1,5 @@
 // Taking a card back from the account that it went to.
+import calls { Edit }
 import json
 import tasks
 import test_tabs { BrowserTab, css }
@@ -106,6 +107,7 @@ test "a closed account's links don't work, and its address starts afresh" with s
 
     report = joined("typo").send(Server.cards.mine())
     expect report.number == "100004" and report.level.name == "Basic" and report.evidence.is_empty()
+    expect report.take_backs.is_empty()
     expect anonymous().send(resetting) fails e and e.kind is :invalid
     expect can_sign_in("typo") and not head.send(Server.desk.card(number)).has_account
   })
@@ -129,7 +131,41 @@ test "a request that's on its way as the account is closed is signed out" with s
   })
 }
 
+test "a card lists every take-back, under the name that's now on its maker's card"
+    with scenarios, test_tabs {
+  play(() => {
+    Mishap { head, sam, number, .. } = mishap()
+    (hope, _) = invited("hope", :head_librarian)
+    take_back(head, number, "typo")
+    wait(13h + 30m)  // It's now about 00:30 on 2 March in Cape Town.
+    _ = put_online(sam, number, "gogo")
+    send_the_form(open_the_form(hope, number), "She lost her phone")
+    _ = head.send(Server.holders.rename(number_of(hope), Edit.of("hope", "Hope Dlamini")))
+    expect sam.open_tab("/desk/{number}").texts(css(".take-backs li")) == [
+      "Taken back by Head librarian on 1 March 2027: Wrong address",
+      "Taken back by Hope Dlamini on 2 March 2027: She lost her phone",
+    ]
+    expect not hope.open_tab("/").is_visible("Take-backs")
+  })
+}
+
 // ## Refusals
+
+test "the form is only offered to a head librarian, for someone else's account"
+    with scenarios, test_tabs {
+  play(() => {
+    Mishap { head, sam, number, .. } = mishap()
+    for (staff, shown) in [
+      (copy sam, number),
+      (copy head, number_of(head)),
+      (copy head, walk_in(sam, "Bo", [])),
+    ] {
+      tab = staff.open_tab("/desk/{shown}")
+      tab.click("More")
+      expect tab.is_visible("Print this for them") and not tab.is_visible("Take the card back")
+    }
+  })
+}
 
 // Expects the call to be refused with these words, and to change no card or account.
 fn expect_refusal(head: TestClient, caller: TestClient, number: Str, id: Str, words: Str) {
@@ -231,6 +267,26 @@ test "a late take-back doesn't close the card's next account, even at the same a
   })
 }
 
+test "a form that's late, or was left open, doesn't take the card from its holder"
+    with scenarios, test_tabs {
+  play(() => {
+    Mishap { head, sam, number, .. } = mishap()
+    tab = open_the_form(invited("hope", :head_librarian).0, number)
+    is_late = each(true, false)
+    if is_late {
+      tab.set_network(:late_request(8s))
+      send_the_form(tab, "Not hers")
+    }
+
+    take_back(head, number, "typo")
+    gogo = put_online(sam, number, "gogo")
+    wait(20s)
+    if not is_late { send_the_form(tab, "Not hers") }
+    expect tab.is_visible("This card now has a different account from the one that you were shown.")
+    expect gogo.send(Server.cards.mine()).take_backs.map(it => it.reason) == ["Wrong address"]
+  })
+}
+
 test "of two take-backs and a promotion that are sent at once, just one works" with scenarios {
   play(() => {
     simulate(only: [], () => {
@@ -245,7 +301,9 @@ test "of two take-backs and a promotion that are sent at once, just one works" w
         or statuses == [400, 400, 200]
 
       is_kept = statuses[2] == 200
-      expect head.send(Server.desk.card(number)).has_account == is_kept
+      card = head.send(Server.desk.card(number))
+      expect card.has_account == is_kept
+        and card.report.take_backs.size == if is_kept { 0 } else { 1 }
       expect stranger.post_call(Server.cards.mine()).status() == if is_kept { 200 } else { 401 }
     })
   })
@@ -258,11 +316,14 @@ test "a take-back happens whole or not at all, even if the server crashes or its
     taking = Server.holders.take_back(number, id_of(head, "typo"), "Wrong address")
     same_call = head.with_header("idempotency-key", "first")
     _ = simulate(() => same_call.post_call(taking))
-    expect head.send(Server.desk.card(number)).has_account == can_sign_in("typo")
+    card = head.send(Server.desk.card(number))
+    expect card.has_account == can_sign_in("typo")
+    expect card.has_account == card.report.take_backs.is_empty()
     same_call.send(taking)
     kill()
     start([])
-    expect not head.send(Server.desk.card(number)).has_account and not can_sign_in("typo")
+    expect head.send(Server.desk.card(number)).report.take_backs.size == 1
+      and not can_sign_in("typo")
   })
 }
 

@@ -5,12 +5,15 @@ import widgets/menus
 import widgets/toasts
 import ../../src/account { PersonName }
 import ../../src/desk { DeskCard }
-import ../../src/holders
+import ../../src/holders { Account }
 import ./layout { DialogButtons, Field }
 
 pub view HolderMenu(card: DeskCard) {
   var is_renaming = false
   var is_inviting = false
+
+  // This doesn't follow the card, so that an open form can't come to be about its next account.
+  var taking_from: Account? = none
 
   <menus.Menu>
     view label() { "More" }
@@ -19,6 +22,8 @@ pub view HolderMenu(card: DeskCard) {
       <menus.MenuItem on.click={@is_renaming = true}>"Correct the name"</menus.MenuItem>
       if not card.has_account {
         <menus.MenuItem on.click={@is_inviting = true}>"Let them see it online"</menus.MenuItem>
+      } else if card.may_take_back {
+        <menus.MenuItem on.click={@taking_from = await Server.holders.account(card.report.number)}>"Take the card back"</menus.MenuItem>
       }
     }
   </menus.Menu>
@@ -31,6 +36,9 @@ pub view HolderMenu(card: DeskCard) {
   }
   if @is_inviting {
     <InviteDialog number={card.report.number} on.close={@is_inviting = false}/>
+  }
+  if @taking_from is some(account) {
+    <TakeBackDialog number={card.report.number} account={account} on.close={@taking_from = none}/>
   }
 }
 
@@ -74,6 +82,34 @@ view InviteDialog(number: Text, on.close) {
         autocomplete="off"
       />
       <DialogButtons accept="Send a link" on.cancel={on.close()}/>
+    </form>
+  </dialog.Dialog>
+}
+
+view TakeBackDialog(number: Text, account: Account, on.close) {
+  <dialog.Dialog aria-label="Take the card back" on.close={on.close()}>
+    <h2>"Take this card back?"</h2>
+    <form
+      data-never-store=""
+      on.submit={
+        await Server.holders.take_back(number, account.id, form)
+        toasts.show("The card has been taken back.", kind: :success)
+        on.close()
+      }
+    >
+      <p>
+        "The account at " <strong>{account.email}</strong>
+        " will be closed at once, which can't be undone. The card keeps its evidence, and can be put online again."
+      </p>
+      <Field
+        label="Reason"
+        hint="The card's holder sees this for good, so leave out the address."
+        name="reason"
+        required
+        autofocus
+        autocomplete="off"
+      />
+      <DialogButtons accept="Take it back" on.cancel={on.close()}/>
     </form>
   </dialog.Dialog>
 }

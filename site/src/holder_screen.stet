@@ -8,6 +8,7 @@ import ./evidence_forms { RecordDialog, WithdrawButton }
 import ./evidence_list { EvidenceList }
 import ./holder_menu { HolderMenu }
 import ./layout { Shell }
+import ./take_back_list { TakeBackList }
 
 view HolderScreen(number: Text) at "/desk/{number}" in Shell {
   live card = await Server.desk.card(number)
@@ -47,6 +48,7 @@ view HolderScreen(number: Text) at "/desk/{number}" in Shell {
       }
     </EvidenceList>
   </section>
+  <TakeBackList take_backs={@card.report.take_backs}/>
   if @is_recording {
     <RecordDialog report={@card.report} all_kinds={@all_kinds} on.close={@is_recording = false}/>
   }

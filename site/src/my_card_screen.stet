@@ -3,6 +3,7 @@ import ../../src/cards
 import ./card_summary { CardSummary }
 import ./evidence_list { EvidenceList }
 import ./layout { Shell }
+import ./take_back_list { TakeBackList }
 
 view MyCardScreen() at "/" in Shell {
   live report = await Server.cards.mine()
@@ -19,4 +20,5 @@ view MyCardScreen() at "/" in Shell {
     <hgroup><h2>"My evidence"</h2><p>"Only you and the library's staff can see this."</p></hgroup>
     <EvidenceList report={@report}/>
   </section>
+  <TakeBackList take_backs={@report.take_backs}/>
 }

@@ -1,0 +1,1 @@
+.take-backs li { overflow-wrap: anywhere }
