@@ -8,10 +8,12 @@ import ./account { joined }
 import ./cards
 import ./desk
 import ./evidence { NewEvidence, number_of }
+import ./holders
 import ./impact
 import ./levels { head_with_levels }
 import ./main { play }
 import ./sources
+import ./take_back { put_online }
 
 type Who = ann | bo
 type Paper = letter | school | identity | bill
@@ -33,6 +35,7 @@ type Step =
   | withdraw(Who, Small)
   | merge(Small, Small)
   | separate(Small)
+  | take_back(Who)
   | next_day
   | restart
 
@@ -42,7 +45,12 @@ type Steps = List<Step> where it.size <= 16
 data Entry { who: Who, paper: Paper, source: Int, last_day: Int, is_withdrawn: Bool = false }
 
 // `groups` gives each source a number, which is the same for those that count as one.
-data Model { entries: List<Entry> = [], groups: List<Int> = [0, 1, 2], today: Int = 0 }
+data Model {
+  entries: List<Entry> = [],
+  groups: List<Int> = [0, 1, 2],
+  take_backs: List<(Who, Int)> = [],  // Each has its day.
+  today: Int = 0,
+}
 
 fn date_of(day: Int) -> time.Date { time.Date { year: 2027, month: 3, day: day + 1 } }
 
@@ -106,7 +114,13 @@ fn record(edit model: Model, head: TestClient, number: Str, brought: Brought) {
   }
 }
 
-fn take_step(edit model: Model, head: TestClient, numbers: [Text], step: Step) {
+fn take_step(
+  edit model: Model,
+  head: TestClient,
+  edit holders: List<TestClient>,
+  numbers: [Text],
+  step: Step,
+) {
   match step {
     :record(brought) => record(edit model, head, numbers[Int(brought.who)], brought)
     :withdraw(who, at) => {
@@ -131,6 +145,15 @@ fn take_step(edit model: Model, head: TestClient, numbers: [Text], step: Step) {
       head.send(Server.sources.separate(keys[source]))
       model.groups[source] = source
     }
+    :take_back(who) => {
+      number = numbers[Int(who)]
+      head.send(
+        Server.holders.take_back(number, head.send(Server.holders.account(number)).id, "Lost")
+      )
+      expect holders[Int(who)].send(Server.cards.mine()) fails e and e.kind is :signed_out
+      model.take_backs.push((who, model.today))
+      holders[Int(who)] = put_online(head, number, "{who.name}-{model.take_backs.size}")
+    }
     :next_day => {
       wait(24h)
       model.today += 1
@@ -149,6 +172,8 @@ fn compare(model: Model, head: TestClient, holders: [TestClient]) {
     expect card.level.rank == rank and card.drop?.last_day == model.last_day(who)
     expect card.next?.fewest
       == if rank < 2 { some(model.short_of(who, rank + 1, today)) } else { none }
+    expect card.take_backs.map(it => it.by.day)
+      == model.take_backs.filter(it => it.0 == who).map(it => date_of(it.1))
     expect card.evidence.size == model.entries.count(it => it.who == who)
     expect card.evidence.count(it => it.status is :counts)
       == Paper.all.sum(paper => model.count(who, paper, today))
@@ -172,11 +197,12 @@ fn compare(model: Model, head: TestClient, holders: [TestClient]) {
 test "the desk agrees with a plain model" (first: [Brought; 6], steps: Steps) with scenarios {
   set_time_limit(2m)
   play(() => {
-    (head, holders) = (head_with_levels(), [joined("ann"), joined("bo")])
+    head = head_with_levels()
+    var holders: List<TestClient> = [joined("ann"), joined("bo")]
     numbers = holders.map(holder => number_of(holder))
     var model = Model {}
     for step in first.map(it => Step.record(it)) + steps {
-      take_step(edit model, head, numbers, step)
+      take_step(edit model, head, edit holders, numbers, step)
       compare(model, head, holders)
     }
   })
