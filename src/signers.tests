@@ -1,19 +1,19 @@
 // Who recorded or withdrew an item, as the desk and the card's holder are shown it.
 import calls { Edit }
-import test_tabs { css }
+import test_tabs { css, in_row }
 import server/scenarios { TestClient }
 import ./account { joined }
 import ./cards
-import ./desk
+import ./desk { walk_in }
 import ./evidence { brought, number_of }
 import ./holders
 import ./levels { head_with_levels }
 import ./main { play }
 import ./people { invited }
 
-fn rename(head: TestClient, holder: TestClient, name: Str) {
+fn rename(staff: TestClient, holder: TestClient, name: Str) {
   card = holder.send(Server.cards.mine())
-  _ = head.send(Server.holders.rename(card.number, Edit.of(card.name, name)))
+  _ = staff.send(Server.holders.rename(card.number, Edit.of(card.name, name)))
 }
 
 // They have cards 100002 and 100003.
@@ -56,5 +56,49 @@ test "the desk can tell two staff called Sam apart, and a member only gets their
     desk_tab.set_printing(false)
     desk_tab.click("card 100003")
     expect desk_tab.address() == "/desk/100003"
+  })
+}
+
+type Clerk = Int where 0 <= it <= 2
+type Deed = record(Clerk) | withdraw(Clerk, at: u8) | rename(Clerk, to_sam: Bool)
+type Deeds = List<Deed> where it.size <= 8
+
+test "whatever staff are called, each item leads the desk to whoever handled it" (
+  first: Clerk,
+  deeds: Deeds,
+) with scenarios, test_tabs {
+  set_time_limit(2m)
+  play(() => {
+    head = head_with_levels()
+    (clerks, number) = (two_sams(head) + [copy head], walk_in(head, "Gogo", []))
+    var handled_by = List<List<Clerk>>()
+    for deed in [Deed.record(first)] + deeds {
+      match deed {
+        :record(clerk) => {
+          clerks[clerk].send(
+            Server.evidence.record(number, brought("letter", "Ward {handled_by.size}"))
+          )
+          handled_by.push([clerk])
+        }
+        :withdraw(clerk, choice) => {
+          at = Int(choice) % handled_by.size
+          if handled_by[at].size > 1 { continue }
+          clerks[clerk].send(Server.evidence.withdraw(number, at + 1, "A mistake"))
+          handled_by[at].push(clerk)
+        }
+        :rename(clerk, to_sam) => rename(
+          clerks[(clerk + 1) % 3],
+          clerks[clerk],
+          if to_sam { "Sam" } else { "Sam (card 100001)" },
+        )
+      }
+    }
+
+    tab = head.open_tab("/desk/{number}")
+    for at, handlers in handled_by {
+      numbers = handlers.map(clerk => number_of(clerks[clerk]))
+      row: Text = "Community letter from Ward {at}"
+      expect tab.texts(in_row(row, css("a"))) == numbers.map(it => Text("card {it}"))
+    }
   })
 }
