@@ -166,7 +166,7 @@ fn shown(db: State, folder: Folder, id: Int, today: time.Date) -> ShownEvidence 
 }
 
 fn signature(db: State, stamp: Stamp) -> Signature {
-  Signature { name: db.name_of(stamp.account_id), day: stamp.day }
+  Signature { name: db.signer_of(stamp).1.name, day: stamp.day }
 }
 
 // Of several items that count as one, the one that lasts longest is shown as counting.

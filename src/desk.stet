@@ -10,7 +10,7 @@ import ./access { Folder }
 import ./calendar
 import ./cards { CardReport, LevelLabel }
 import ./standing
-import ./state { Card, PersonName, State }
+import ./state { Card, Evidence, PersonName, State }
 
 // `last_day` is none if the level doesn't run out.
 pub data Holder {
@@ -43,8 +43,13 @@ export query roll(staff: Staff, db: State, now: Now, query: Query) -> Roll {
   }
 }
 
+// The card numbers of the staff who recorded and withdrew an item, since two may share a name.
+// They aren't in the report, which members get too.
+pub data Signers { recorded: Text, withdrawn: Text? }
+
 pub data DeskCard {
   report: CardReport,
+  signers: Map<Int, Signers>,  // by the item's id
   issued: time.Date,
   has_account: Bool,
   may_change: Bool,
@@ -56,14 +61,37 @@ export query card(staff: Staff, db: State, now: Now, number: Text) -> DeskCard {
     result.report.is_true_of(db, access.folder_at_desk(db, staff, number), calendar.today(now))
   }
 
+  claim if succeeds {
+    every id, item in access.folder_at_desk(db, staff, number).evidence {
+      result.signers.get(id) is some(shown) and shown.are_of(db, item)
+    }
+  }
+
   folder = access.folder_at_desk(db, staff, number)
   DeskCard {
     report: cards.report(db, folder, calendar.today(now)),
+    signers: Map.of(folder.evidence.keys(), id => (id, signers_of(db, folder.evidence[id]))),
     issued: folder.card.issued,
     has_account: folder.card.account_id is not none,
     may_change: access.may_change(staff.id, folder.card),
     may_take_back: access.is_head_librarian(staff),
   }
+}
+
+fn signers_of(db: State, item: Evidence) -> Signers {
+  Signers {
+    recorded: db.signer_of(item.recorded).0,
+    withdrawn: item.withdrawal.map(it => db.signer_of(it.stamp).0),
+  }
+}
+
+// Whether each number is that of the card whose account did it.
+spec fn Signers.are_of(self, db: State, item: Evidence) -> Bool {
+  db.cards.row(@recorded)?.account_id == item.recorded.account_id
+    and (@withdrawn is none) == (item.withdrawal is none)
+    and (if @withdrawn is some(number) {
+      db.cards.row(number)?.account_id == item.withdrawal?.stamp.account_id
+    })
 }
 
 // Returns the new card's number. It takes nothing but a name.

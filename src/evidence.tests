@@ -144,7 +144,7 @@ test "the desk is told what each item will do, records it, and sees the card ris
     expect preview_text(tab) == ["This earns the Community card, with 5 books at a time."]
     tab.click("Record")
     expect tab.is_visible("Community until 1 September 2027")
-    expect tab.texts(css(".evidence small"))[0] == "Recorded by sam on 1 March 2027"
+    expect tab.texts(css(".evidence small"))[0] == "Recorded by sam (card 100003) on 1 March 2027"
 
     fill_in(tab, "letter", "st marys")
     expect preview_text(tab)

@@ -40,22 +40,25 @@ test "the desk can tell two staff called Sam apart, and a member only gets their
       "Withdrawn by {second} (card 100003) on 1 March 2027: A mistake",
     ]
 
-    // A printed card goes home with its holder.
-    desk_tab.set_printing(true)
     phone = ann.open_tab("/", browser: "phone")
-    for tab in [copy desk_tab, copy phone] {
-      expect tab.texts(css(".evidence small")) == [
-        "Recorded by {first} on 1 March 2027",
-        "Withdrawn by {second} on 1 March 2027: A mistake",
-      ]
-    }
+    expect phone.texts(css(".evidence small"))
+      == ["Recorded by {first} on 1 March 2027", "Withdrawn by {second} on 1 March 2027: A mistake"]
 
     expect phone.received_text().contains("100004")
     for number in ["100002", "100003"] { expect not phone.received_text().contains(number) }
 
-    desk_tab.set_printing(false)
     desk_tab.click("card 100003")
     expect desk_tab.address() == "/desk/100003"
+  })
+}
+
+test "a card that's printed for its holder has only the staff's names" with scenarios, test_tabs {
+  set_time_limit(2m)  // Print styles need Chromium.
+  play(() => {
+    head = head_with_levels()
+    tab = head.open_tab("/desk/{walk_in(head, "Gogo", [brought("letter", "St Mary's")])}")
+    tab.set_printing(true)
+    expect tab.texts(css(".evidence small")) == ["Recorded by Head librarian on 1 March 2027"]
   })
 }
 

@@ -120,9 +120,9 @@ pub fn State.card_of(self, account_id: Str) -> (Text, Card)? {
   @cards.find(it => it.account, account_id)
 }
 
-pub fn State.name_of(self, account_id: Str) -> Text {
-  (_, card) = @card_of(account_id) else panic("every account has a card")
-  card.name
+// Returns the card of whoever made a stamp, and its number.
+pub fn State.signer_of(self, stamp: Stamp) -> (Text, Card) {
+  @card_of(stamp.account_id) else panic("an account that's in a stamp keeps its card")
 }
 
 // Returns the key that a source is counted under.

@@ -1,7 +1,8 @@
 // What a person has brought, and whether each item counts today.
 import time
 import ../../share/dates
-import ../../src/cards { CardReport, ShownEvidence, Status }
+import ../../src/cards { CardReport, ShownEvidence, Signature, Status }
+import ../../src/desk { Signers }
 
 table status_label(status: Status) -> Str {
   :counts        => "Counts"
@@ -11,8 +12,8 @@ table status_label(status: Status) -> Str {
   :withdrawn     => "Withdrawn"
 }
 
-// `buttons` is drawn at the end of each row.
-pub view EvidenceList(report: CardReport, buttons: view(ShownEvidence)) {
+// Only the desk has `signers`. `buttons` is drawn at the end of each row.
+pub view EvidenceList(report: CardReport, signers: Map<Int, Signers> = Map(), buttons: view(ShownEvidence)) {
   if report.evidence.is_empty() {
     <p class="empty">"Nothing has been recorded yet."</p>
   }
@@ -21,10 +22,13 @@ pub view EvidenceList(report: CardReport, buttons: view(ShownEvidence)) {
       <li class.past={item.status is :expired | :withdrawn}>
         <div>
           <p class="what"><strong>{item.kind}</strong>" from {item.source}"</p>
-          <small>"Recorded by {item.recorded.name} on {dates.written(item.recorded.day)}"</small>
+          <small>
+            "Recorded by " <Signed by={item.recorded} number={signers.get(item.id)?.recorded}/>
+          </small>
           if item.withdrawn is some(by) {
             <small>
-              "Withdrawn by {by.name} on {dates.written(by.day)}: {item.reason else ""}"
+              "Withdrawn by " <Signed by={by} number={signers.get(item.id)?.withdrawn}/>
+              ": {item.reason else ""}"
             </small>
           }
         </div>
@@ -36,6 +40,14 @@ pub view EvidenceList(report: CardReport, buttons: view(ShownEvidence)) {
       </li>
     }
   </ul>
+}
+
+view Signed(by: Signature, number: Text?) {
+  {by.name}
+  if number is some(card) {
+    <span class="signer">" (" <a href="/desk/{card}">"card {card}"</a> ")"</span>
+  }
+  " on {dates.written(by.day)}"
 }
 
 view Expiry(item: ShownEvidence, today: time.Date) {

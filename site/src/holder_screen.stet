@@ -40,7 +40,7 @@ view HolderScreen(number: Text) at "/desk/{number}" in Shell {
   <CardSummary report={@card.report}/>
   <section>
     <hgroup><h2>"Evidence"</h2><p>"As of {dates.written(@card.report.today)}"</p></hgroup>
-    <EvidenceList report={@card.report}>
+    <EvidenceList report={@card.report} signers={@card.signers}>
       view buttons(item) {
         if @card.may_change and item.status is not :withdrawn {
           <WithdrawButton number={number} item={item}/>
