@@ -119,6 +119,27 @@ test "evidence needs a card, a kind that's accepted and a source with a name" wi
   })
 }
 
+test "a card holds 2,000 items, counting those that have expired or been withdrawn" with scenarios {
+  set_time_limit(2m)
+  play(() => {
+    head = head_with_levels()
+    number = walk_in(head, "Gogo", List.filled(1999, brought("letter", "St Mary's", "2027-03-01")))
+    head.send(Server.evidence.withdraw(number, 1, "A mistake"))
+    wait(24h)
+    item = brought("school", "Luhlaza")
+    head.send(Server.evidence.record(number, item))
+
+    refusal =
+      "A card holds up to 2,000 items, counting expired and withdrawn ones, so this one is full."
+    expect head.send(Server.evidence.record(number, item)) fails e and e.message == refusal
+    head.send(Server.evidence.withdraw(number, 2000, "A mistake"))
+    expect head.send(Server.evidence.record(number, item)) fails e and e.message == refusal
+    expect head.send(Server.evidence.preview(number, item)) is none
+    expect head.send(Server.desk.card(number)).report.evidence.size == 2000
+    _ = walk_in(head, "Ann", [item])
+  })
+}
+
 // ## Through the page
 
 fn fill_in(tab: BrowserTab, kind_id: Str, source: Str) {
