@@ -120,6 +120,14 @@ pub State is saved_state.Stored {
       is_acceptable,
     )
     proved require kept_acceptable
+
+    // This isn't an invariant, since a card that was saved with more has to keep working.
+    has_room = evidence.all_changes(before.evidence, ((number, _), old_row, _) => {
+      old_row is not none or evidence.count_under(number) <= max_items
+    })
+
+    kept_room = tx.keeps_rule("evidence is only added to a card that has room for it", has_room)
+    proved require kept_room
   }
 
   // A start also tests these on the rows that it finds.

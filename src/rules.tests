@@ -147,6 +147,25 @@ test "new evidence is of a kind that's accepted" {
   expect not is_allowed("sam", :staff, db => put_evidence(edit db, "ann", 3, item))
 }
 
+// Whether Sam may save this under that id, on a card that has so many items.
+fn may_save_among(count: Int, id: Int, item: Evidence) -> Bool {
+  var before = sample_state(), tx = tx_for("sam", :staff)
+  for earlier in 1..=count {
+    put_evidence(edit before, "walk-in", earlier, letter_by("sam"))
+  }
+
+  var after = copy before
+  put_evidence(edit after, "walk-in", id, item)
+  saved_state.run_rules(before, after, edit tx)
+  tx.broken_rule is none
+}
+
+test "evidence is only added to a card that has room, and can be withdrawn from any" {
+  expect may_save_among(1999, 2000, letter_by("sam"))
+  expect not may_save_among(2000, each(0, 2001), letter_by("sam"))
+  expect may_save_among(2001, 2001, withdrawn_by("sam"))
+}
+
 fn may_record(kind_id: Text, expires: Str) -> Bool {
   item = Evidence { ..letter_by("sam"), kind_id, expires: time.Date.parse(expires) }
   is_allowed("sam", :staff, db => put_evidence(edit db, "ann", 3, item))

@@ -66,6 +66,9 @@ pub data Evidence {
   withdrawal: Withdrawal? = none,
 }
 
+// The time that a card takes to open grows with the square of its items. Some were saved with more.
+pub const max_items = 2_000
+
 pub type State {
   pub ladder: Ladder = only_basic(),
   pub kinds: store.Table<Text, Kind> = store.Table(),                               // by id
