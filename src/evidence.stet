@@ -10,7 +10,7 @@ import ./kinds
 import ./preview { Effect, effect_of }
 import ./roles { Role }
 import ./sources
-import ./state { Evidence, Kind, Reason, Stamp, State, Withdrawal }
+import ./state { Evidence, Kind, max_items, Reason, Stamp, State, Withdrawal }
 
 pub type SourceName = state.SourceName
 
@@ -20,6 +20,7 @@ export mutation record(_: Staff, edit db: State, edit tx: Tx, number: Text, brou
   // The rules would be kept by a desk that refused everything, or that saved something else.
   claim succeeds
     == (may_change_evidence(old db, old tx, number)
+      and (old db).evidence.count_under(number) < 2_000
       and is_acceptable(old db, brought, calendar.today(tx.now)))
   spec key = (number, (old db).evidence.count_under(number) + 1)
   claim if succeeds {
@@ -30,7 +31,7 @@ export mutation record(_: Staff, edit db: State, edit tx: Tx, number: Text, brou
   claim db.evidence.differs_only_at((old db).evidence, key)
 
   _ = access.card_to_change(db, tx, number)
-  item = checked(db, brought, stamp(tx))
+  item = checked(db, number, brought, stamp(tx))
   db.evidence.insert((number, db.evidence.count_under(number) + 1), Private(number, item))
 }
 
@@ -44,7 +45,10 @@ export query preview(
 ) -> Effect? {
   today = calendar.today(now)
   folder = access.folder_at_desk(db, staff, number)
-  item = checked(db, brought, Stamp { account_id: staff.id, day: today }) catch _ { return none }
+  item = checked(db, number, brought, Stamp { account_id: staff.id, day: today }) catch _ {
+    return none
+  }
+
   effect_of(db, folder, item, today)
 }
 
@@ -79,7 +83,14 @@ pub fn stamp(tx: Tx) -> Stamp {
   Stamp { account_id: tx.user_id, day: calendar.today(tx.now) }
 }
 
-fn checked(db: State, brought: NewEvidence, recorded: Stamp) -> Evidence {
+fn checked(db: State, number: Str, brought: NewEvidence, recorded: Stamp) -> Evidence {
+  if db.evidence.count_under(number) >= max_items {
+    most = max_items.with_commas()
+    fail calls.invalid(
+      "A card holds up to {most} items, counting expired and withdrawn ones, so this one is full."
+    )
+  }
+
   (kind_id, source, expires) = (brought.kind_id, unicode.trim(brought.source), brought.expires)
   kind = kinds.find(db, kind_id)
   if kind.is_retired {

@@ -6,7 +6,7 @@ from concurrent.futures import ThreadPoolExecutor
 
 CARDS = 6000
 CLERKS = 16
-THICK = 2000  # Nothing limits the items on one card.
+THICK = 2000  # the most that a card holds
 PORT = int(os.environ["PORT"])
 LOGIN = {"email": "head@example.com", "password": "a-long-enough-password"}
 
@@ -103,7 +103,8 @@ with open("server.log", "w") as log:
             check_the_desk(head.cookie)
 
         # It has to open too, or nobody could withdraw what's on it.
-        assert len(head.call("desk/card", number=thick)["report"]["evidence"]) == THICK
+        card = call_quickly(head.cookie, "desk/card", number=thick)
+        assert len(card["report"]["evidence"]) == THICK
     finally:
         server.terminate()
         server.wait()
