@@ -77,7 +77,10 @@ pub fn report(db: State, folder: Folder, today: time.Date) -> CardReport {
     next: goals.first(),
     shortcut: shortcut(goals),
     evidence: newest_first(db, folder, today),
-    take_backs: folder.card.take_backs.map(it => ShownTakeBack { by: signature(db, it.stamp), reason: it.reason }),
+    take_backs: folder.card.take_backs.map(it => ShownTakeBack {
+      by: signature(db, it.stamp),
+      reason: it.reason,
+    }),
   }
 }
 

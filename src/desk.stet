@@ -62,15 +62,13 @@ export query card(staff: Staff, db: State, now: Now, number: Text) -> DeskCard {
   }
 
   claim if succeeds {
-    every id, item in access.folder_at_desk(db, staff, number).evidence {
-      result.signers.get(id) is some(shown) and shown.are_of(db, item)
-    }
+    are_signers_in(result.signers, db, access.folder_at_desk(db, staff, number))
   }
 
   folder = access.folder_at_desk(db, staff, number)
   DeskCard {
     report: cards.report(db, folder, calendar.today(now)),
-    signers: Map.of(folder.evidence.keys(), id => (id, signers_of(db, folder.evidence[id]))),
+    signers: signers_in(db, folder),
     issued: folder.card.issued,
     has_account: folder.card.account_id is not none,
     may_change: access.may_change(staff.id, folder.card),
@@ -78,11 +76,22 @@ export query card(staff: Staff, db: State, now: Now, number: Text) -> DeskCard {
   }
 }
 
-fn signers_of(db: State, item: Evidence) -> Signers {
-  Signers {
-    recorded: db.signer_of(item.recorded).0,
-    withdrawn: item.withdrawal.map(it => db.signer_of(it.stamp).0),
+fn signers_in(db: State, folder: Folder) -> Map<Int, Signers> {
+  claim are_signers_in(result, db, folder)
+
+  var signers = Map<Int, Signers>()
+  for id, item in folder.evidence {
+    signers[id] = Signers {
+      recorded: db.signer_of(item.recorded).0,
+      withdrawn: item.withdrawal.map(it => db.signer_of(it.stamp).0),
+    }
   }
+
+  signers
+}
+
+spec fn are_signers_in(signers: Map<Int, Signers>, db: State, folder: Folder) -> Bool {
+  every id, item in folder.evidence { signers.get(id) is some(shown) and shown.are_of(db, item) }
 }
 
 // Whether each number is that of the card whose account did it.

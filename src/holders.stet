@@ -86,6 +86,7 @@ export mutation take_back(
   claim before members.remove_account<Database<State>>(_, closed, _, _) {
     staff.role >= Role.head_librarian.rank() and closed == account_id
   }
+
   claim if succeeds {
     (old tx).members.get(account_id) is some(member)
       and not member.invited
@@ -103,6 +104,7 @@ export mutation take_back(
       and (card.name, card.issued) == (was.name, was.issued)
       and card.take_backs == was.take_backs + [TakeBack { stamp, reason }]
   }
+
   claim db.cards.differs_only_at((old db).cards, number)
   claim identical(db, State { ..old db, cards: db.cards })
 
@@ -146,7 +148,9 @@ fn check_may_close(db: State, staff: Staff, tx: Tx, number: Str, shown_id: Str) 
 
 fn is_named_on(folder: Folder, id: Str) -> Bool {
   folder.card.take_backs.any(it => it.stamp.account_id == id)
-    or folder.evidence.any((_, it) => it.recorded.account_id == id or it.withdrawal?.stamp.account_id == id)
+    or folder.evidence.any(
+      (_, it) => it.recorded.account_id == id or it.withdrawal?.stamp.account_id == id
+    )
 }
 
 spec fn is_named_in(db: State, id: Str) -> Bool {

@@ -125,6 +125,8 @@ pub fn State.card_of(self, account_id: Str) -> (Text, Card)? {
 
 // Returns the card of whoever made a stamp, and its number.
 pub fn State.signer_of(self, stamp: Stamp) -> (Text, Card) {
+  claim @cards.row(result.0) == result.1 and result.1.account_id == stamp.account_id
+
   @card_of(stamp.account_id) else panic("an account that's in a stamp keeps its card")
 }
 

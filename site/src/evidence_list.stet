@@ -13,7 +13,11 @@ table status_label(status: Status) -> Str {
 }
 
 // Only the desk has `signers`. `buttons` is drawn at the end of each row.
-pub view EvidenceList(report: CardReport, signers: Map<Int, Signers> = Map(), buttons: view(ShownEvidence)) {
+pub view EvidenceList(
+  report: CardReport,
+  signers: Map<Int, Signers> = Map(),
+  buttons: view(ShownEvidence),
+) {
   if report.evidence.is_empty() {
     <p class="empty">"Nothing has been recorded yet."</p>
   }

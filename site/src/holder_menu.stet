@@ -23,7 +23,9 @@ pub view HolderMenu(card: DeskCard) {
       if not card.has_account {
         <menus.MenuItem on.click={@is_inviting = true}>"Let them see it online"</menus.MenuItem>
       } else if card.may_take_back {
-        <menus.MenuItem on.click={@taking_from = await Server.holders.account(card.report.number)}>"Take the card back"</menus.MenuItem>
+        <menus.MenuItem on.click={@taking_from = await Server.holders.account(card.report.number)}>
+          "Take the card back"
+        </menus.MenuItem>
       }
     }
   </menus.Menu>
