@@ -1,0 +1,42 @@
+import calls { Edit }
+import server/scenarios { TestClient }
+import ./kinds { KindDetails }
+import ./levels { LevelDetails, details_for, head_with_levels }
+import ./main { play }
+
+const kind_is_taken = "There's already a kind of evidence with that name."
+const level_is_taken = "There's already a level with that name."
+
+fn add_kind(head: TestClient, name: Str) { _ = head.send(Server.kinds.add(KindDetails { name })) }
+
+fn add_level(head: TestClient, name: Str, limit: Int) {
+  head.send(Server.levels.add(details_for(name, limit, [["letter"]])))
+}
+
+fn rename_kind(head: TestClient, id: Str, name: Str) {
+  saved =
+    head.send(Server.kinds.list()).first_where(it => it.id == id)?.details else panic("listed")
+  _ = head.send(Server.kinds.update(id, Edit.of(saved, KindDetails { ..saved, name })))
+}
+
+fn rename_level(head: TestClient, id: Str, name: Str) {
+  saved = head.send(Server.levels.details(id))
+  _ = head.send(Server.levels.update(id, Edit.of(saved, LevelDetails { ..saved, name })))
+}
+
+test "a kind or a level can't take another's name by spacing it differently" with scenarios {
+  play(() => {
+    head = head_with_levels()
+    add_kind(head, "Letter two")
+    add_level(head, "Letter two", 20)
+    for name in ["Letter  two", "Letter\u{a0}two", "Letter\ntwo"] {
+      expect add_kind(head, name) fails e and e.message == kind_is_taken
+      expect rename_kind(head, "bill", name) fails e and e.message == kind_is_taken
+      expect add_level(head, name, 30) fails e and e.message == level_is_taken
+      expect rename_level(head, "full", name) fails e and e.message == level_is_taken
+    }
+
+    add_kind(head, "Lettertwo")
+    add_level(head, "Lettertwo", 30)
+  })
+}
