@@ -40,3 +40,40 @@ test "a kind or a level can't take another's name by spacing it differently" wit
     add_level(head, "Lettertwo", 30)
   })
 }
+
+// Unicode's White_Space.
+const spaces =
+  "\t\n\u{b}\u{c}\r \u{85}\u{a0}\u{1680}\u{2000}\u{2001}\u{2002}\u{2003}\u{2004}\u{2005}"
+    + "\u{2006}\u{2007}\u{2008}\u{2009}\u{200a}\u{2028}\u{2029}\u{202f}\u{205f}\u{3000}"
+
+type Space = Int where 0 <= it <= 24
+type Gap = List<Space> where it.size <= 3
+
+// Puts the gaps before, between and after three words.
+fn spaced(gaps: [Gap; 4]) -> Text {
+  var name = ""
+  for at, word in ["Red", "Cross", "note", ""] {
+    for space in gaps[at] { name.push_char(spaces.chars.list()[space]) }
+    name.add(word)
+  }
+
+  name
+}
+
+test "two names are one if they have white space between the same words, whatever it is" (
+  first: [Gap; 4],
+  second: [Gap; 4],
+) with scenarios {
+  play(() => {
+    head = head_with_levels()
+    add_kind(head, spaced(first))
+    add_level(head, spaced(first), 20)
+    if [1, 2].all(at => first[at].is_empty() == second[at].is_empty()) {
+      expect add_kind(head, spaced(second)) fails e and e.message == kind_is_taken
+      expect add_level(head, spaced(second), 30) fails e and e.message == level_is_taken
+    } else {
+      add_kind(head, spaced(second))
+      add_level(head, spaced(second), 30)
+    }
+  })
+}

@@ -25,6 +25,22 @@ pub State is saved_state.Stored {
     )
     proved require kept_kinds
 
+    // These aren't invariants, since some names were saved that now count as the same.
+    kind_names_are_free = kinds.all_changes(before.kinds, (_, old_kind, new_kind) => {
+      kind = new_kind else return true
+      old_kind?.name == kind.name
+        or kinds.all().values().count(it => names.are_same(it.name, kind.name)) == 1
+    })
+
+    tx.guard_rule("a kind of evidence is never given another's name", kind_names_are_free)
+
+    level_names_are_free = ladder.levels.all(level => {
+      before.ladder.levels.any(it => it.id == level.id and it.name == level.name)
+        or ladder.levels.count(it => names.are_same(it.name, level.name)) == 1
+    })
+
+    tx.guard_rule("a level is never given another's name", level_names_are_free)
+
     merges_by_head = merged_sources.all_changes(before.merged_sources, (_, _, _) => is_head)
     kept_merges =
       tx.keeps_rule("only the head librarian says which sources are one", merges_by_head)

@@ -94,11 +94,22 @@ test "only the head librarian changes the levels" {
   expect not is_allowed("sam", each(:member, :staff), db => { db.ladder = only_basic() })
 }
 
+test "a kind or a level is never given another's name" {
+  kind = Kind { ..letter_kind(), name: " AFFIDAVIT" }
+  expect not is_allowed("hope", :head_librarian, db => db.kinds.put(each("letter", "new"), kind))
+
+  twins = Ladder { levels: [level("Basic", 2, []), level("basic ", 5, [["letter"]])] }
+  expect not is_allowed("hope", :head_librarian, db => { db.ladder = twins })
+}
+
 test "no level asks for evidence that the desk doesn't accept" {
   retired = Kind { ..letter_kind(), is_retired: true }
   expect not is_allowed("hope", :head_librarian, db => db.kinds.put("letter", retired))
   expect not is_allowed("hope", :head_librarian, db => { db.ladder = ladder_asking_for("note") })
-  expect is_allowed("hope", :head_librarian, db => db.kinds.put("note", retired))
+  expect is_allowed("hope", :head_librarian, db => db.kinds.put("note", Kind {
+    ..retired,
+    name: "Note",
+  }))
 }
 
 test "only staff change evidence, and never on their own card" {

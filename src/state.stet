@@ -8,6 +8,7 @@ import server/saved_state
 import server/store
 import ../share/ladder { Ladder, only_basic }
 import ./calendar
+import ./names
 import ./roles { Role }
 import ./sources
 
