@@ -4,6 +4,7 @@ import calls { Edit }
 import unicode
 import server/backend { Staff, Tx }
 import ./access
+import ./names
 import ./state { Hint, Kind, KindName, Months, State }
 
 pub data KindDetails { name: KindName, hint: Hint = "", max_months: Months? = none }
@@ -43,7 +44,7 @@ export mutation update(
   access.check_head_librarian(staff)
   saved = find(db, id)
   KindDetails { name, hint, max_months } = details.over(KindDetails(saved))
-  check_name_is_free(db, id, name)
+  if name != saved.name { check_name_is_free(db, id, name) }
   edited = Kind { name, hint, max_months, is_retired: saved.is_retired }
   db.kinds.put(id, edited)
   KindDetails(edited)
@@ -64,7 +65,7 @@ pub fn find(db: State, id: Str) -> Kind {
 
 fn check_name_is_free(db: State, id: Str, name: Str) {
   for row in db.kinds.all() {
-    if row.key() != id and unicode.name_key(row.value().name) == unicode.name_key(name) {
+    if row.key() != id and names.are_same(row.value().name, name) {
       fail calls.invalid("There's already a kind of evidence with that name.", field: "name")
     }
   }

@@ -1,10 +1,10 @@
 // The card levels. Anyone may read them, and the head librarian defines them.
 import calls { Edit, Seen }
-import unicode
 import server/backend { Staff, Tx }
 import ../share/ladder { Combination, Ladder, Level, LevelName, Limit, basic_id, is_ladder }
 import ./access
 import ./kinds { ListedKind }
+import ./names
 import ./state { State }
 import ./suggestion
 
@@ -74,7 +74,8 @@ fn find(ladder: Ladder, id: Str) -> Level {
 pub fn with_level(ladder: Ladder, level: Level) -> Ladder {
   var levels = ladder.levels.filter(other => other.id != level.id)
   check_combinations(level)
-  for other in levels { check_differs(level, other) }
+  keeps_name = ladder.levels.any(it => it.id == level.id and it.name == level.name)
+  for other in levels { check_differs(level, other, keeps_name) }
   levels.push(level)
   levels.sort_by(it => it.limit)
   if not is_ladder(levels) {
@@ -106,8 +107,9 @@ fn check_combinations(level: Level) {
   }
 }
 
-fn check_differs(level: Level, other: Level) {
-  if unicode.name_key(other.name) == unicode.name_key(level.name) {
+// A name that's already saved may be shared, and doesn't stand in the way of another change.
+fn check_differs(level: Level, other: Level, keeps_name: Bool) {
+  if not keeps_name and names.are_same(other.name, level.name) {
     fail calls.invalid("There's already a level with that name.", field: "name")
   }
 

@@ -13,13 +13,13 @@ fn add_level(head: TestClient, name: Str, limit: Int) {
   head.send(Server.levels.add(details_for(name, limit, [["letter"]])))
 }
 
-fn rename_kind(head: TestClient, id: Str, name: Str) {
+pub fn rename_kind(head: TestClient, id: Str, name: Str) {
   saved =
     head.send(Server.kinds.list()).first_where(it => it.id == id)?.details else panic("listed")
   _ = head.send(Server.kinds.update(id, Edit.of(saved, KindDetails { ..saved, name })))
 }
 
-fn rename_level(head: TestClient, id: Str, name: Str) {
+pub fn rename_level(head: TestClient, id: Str, name: Str) {
   saved = head.send(Server.levels.details(id))
   _ = head.send(Server.levels.update(id, Edit.of(saved, LevelDetails { ..saved, name })))
 }

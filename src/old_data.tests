@@ -1,15 +1,20 @@
 // A library that has saved what this build would refuse. It has to start, and go on working.
+import calls { Edit }
 import time
 import server/private_rows { Private }
 import server/rules
 import server/saved_state
 import server/scenarios { TestClient, run_command, start }
 import server/store
-import ../share/ladder { Ladder, only_basic }
+import ../share/ladder { Ladder, level, only_basic }
 import ./account { signed_in }
 import ./desk
 import ./evidence { brought }
+import ./impact
+import ./kinds { KindDetails }
+import ./levels { LevelDetails }
 import ./main
+import ./names { rename_kind, rename_level }
 import ./state { Evidence, Kind, PersonName, Stamp }
 
 // What was saved before cards could be taken back, with none of the rules.
@@ -33,6 +38,9 @@ const earlier_database = saved_state.Database<EarlierState>.new()
 fn fill(edit db: EarlierState) {
   day = time.Date { year: 2027, month: 1, day: 1 }
   db.kinds.insert("letter", Kind { name: "Letter two", hint: "", max_months: none })
+  db.kinds.insert("twin", Kind { name: "Letter\ntwo", hint: "", max_months: none })
+  twins = [level("Top two", 5, [["letter"]]), level("Top  two", 7, [["twin"]])]
+  db.ladder = Ladder { levels: db.ladder.levels + twins }
   db.cards.insert("100001", EarlierCard { name: "Sam", account_id: "sam", issued: day })
   db.cards.insert("100002", EarlierCard { name: "Gogo", account_id: none, issued: day })
   recorded = Stamp { account_id: "sam", day }
@@ -83,5 +91,32 @@ test "a card that was saved with over 2,000 items opens, and they can be withdra
     expect report.take_backs.is_empty()
     expect head.send(Server.evidence.record("100002", brought("letter", "St Mary's"))) fails e
       and e.message.starts_with("A card holds up to 2,000 items")
+  })
+}
+
+test "two kinds that were saved with one name can each be changed or renamed" with scenarios {
+  play_on_old_data(head => {
+    for kind in head.send(Server.kinds.list()) {
+      edited = KindDetails { ..kind.details, hint: "Ask at the desk." }
+      expect head.send(Server.kinds.update(kind.id, Edit.of(kind.details, edited))) == edited
+    }
+
+    expect rename_kind(head, "twin", "Letter two") fails e and e.kind is :invalid
+    rename_kind(head, each("letter", "twin"), "Note")
+  })
+}
+
+test "two levels that were saved with one name can each be changed or renamed" with scenarios {
+  play_on_old_data(head => {
+    ids = head.send(Server.levels.scheme()).ladder.levels.map(it => Text(it.id))
+    for id in ids {
+      saved = head.send(Server.levels.details(id))
+      edited = LevelDetails { ..saved, limit: saved.limit + 1 }
+      expect head.send(Server.impact.of_saving(id, edited)) is not none
+      expect head.send(Server.levels.update(id, Edit.of(saved, edited))) == edited
+    }
+
+    expect rename_level(head, ids[2], "Top two") fails e and e.kind is :invalid
+    rename_level(head, ids[each(1, 2)], "Gold")
   })
 }
