@@ -1,0 +1,67 @@
+// The desk's computer is shared, so it keeps nothing that's typed about someone's card.
+import test_tabs { BrowserTab, TabStorageArea }
+import server/scenarios { wait }
+import ./account { joined }
+import ./evidence { brought, number_of, record_all }
+import ./levels { head_with_levels }
+import ./main { play }
+
+const words = "Site B clinic"
+
+fn has_stored_the_words(tab: BrowserTab) -> Bool {
+  TabStorageArea.all.any(area => {
+    tab.stored_keys(area).any(key => "{key} {tab.stored(area, key) else ""}".contains(words))
+  })
+}
+
+table Form  | field: Str {
+  record    | "Source"
+  withdraw  | "Reason"
+  take_back | "Reason"
+}
+
+fn Form.open(self, tab: BrowserTab) {
+  match self {
+    :record => tab.click("Record evidence")
+    :withdraw => tab.click("Withdraw School reference from Luhlaza")
+    :take_back => {
+      tab.click("More")
+      tab.click("Take the card back")
+    }
+  }
+}
+
+// A page stores typing as it's hidden or left, if not before.
+fn type_and_look_away(tab: BrowserTab, field: Str) {
+  tab.type(field, words)
+  wait(5s)
+  tab.hide()
+}
+
+test "what's typed about a card isn't stored, and is gone after a reload"
+    with scenarios, test_tabs {
+  play(() => {
+    (head, gogo, form) = (head_with_levels(), joined("gogo"), each(Form.all))
+    record_all(head, gogo, [brought("school", "Luhlaza")])
+    tab = head.open_tab("/desk/{number_of(gogo)}")
+    form.open(tab)
+    type_and_look_away(tab, form.field)
+    expect not has_stored_the_words(tab)
+
+    tab.show()
+    tab.reload()
+    expect not has_stored_the_words(tab) and not tab.screen().contains(words)
+    form.open(tab)
+    expect tab.value(form.field) == "" and not tab.screen().contains(words)
+  })
+}
+
+// Otherwise the test above could pass by looking in the wrong place.
+test "what's typed about a kind of evidence is stored" with scenarios, test_tabs {
+  play(() => {
+    tab = head_with_levels().open_tab("/levels")
+    tab.click("Add a kind")
+    type_and_look_away(tab, "Name")
+    expect has_stored_the_words(tab)
+  })
+}
