@@ -31,6 +31,12 @@ fn Form.open(self, tab: BrowserTab) {
   }
 }
 
+fn card_at_desk() -> BrowserTab {
+  (head, gogo) = (head_with_levels(), joined("gogo"))
+  record_all(head, gogo, [brought("school", "Luhlaza")])
+  head.open_tab("/desk/{number_of(gogo)}")
+}
+
 // A page stores typing as it's hidden or left, if not before.
 fn type_and_look_away(tab: BrowserTab, field: Str) {
   tab.type(field, words)
@@ -41,9 +47,7 @@ fn type_and_look_away(tab: BrowserTab, field: Str) {
 test "what's typed about a card isn't stored, and is gone after a reload"
     with scenarios, test_tabs {
   play(() => {
-    (head, gogo, form) = (head_with_levels(), joined("gogo"), each(Form.all))
-    record_all(head, gogo, [brought("school", "Luhlaza")])
-    tab = head.open_tab("/desk/{number_of(gogo)}")
+    (tab, form) = (card_at_desk(), each(Form.all))
     form.open(tab)
     type_and_look_away(tab, form.field)
     expect not has_stored_the_words(tab)
@@ -56,7 +60,16 @@ test "what's typed about a card isn't stored, and is gone after a reload"
   })
 }
 
-// Otherwise the test above could pass by looking in the wrong place.
+// A browser keeps its own list of what was sent from a field, to suggest to whoever types next.
+test "the browser is told not to remember what's sent about a card" with scenarios, test_tabs {
+  play(() => {
+    (tab, form) = (card_at_desk(), each(Form.all))
+    form.open(tab)
+    expect tab.attribute(form.field, "autocomplete") == "off"
+  })
+}
+
+// Otherwise the first test could pass by looking in the wrong place.
 test "what's typed about a kind of evidence is stored" with scenarios, test_tabs {
   play(() => {
     tab = head_with_levels().open_tab("/levels")
