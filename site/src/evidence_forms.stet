@@ -148,7 +148,14 @@ pub view WithdrawButton(number: Text, item: ShownEvidence) {
         <p>
           "The {item.kind} from {item.source} will stop counting, which may lower the card. This can't be undone, though you can record it again."
         </p>
-        <Field label="Reason" hint="The card's holder sees this." name="reason" required autofocus/>
+        <Field
+          label="Reason"
+          hint="The card's holder sees this."
+          name="reason"
+          required
+          autofocus
+          autocomplete="off"
+        />
         <DialogButtons accept="Withdraw it" on.cancel={@is_asking = false}/>
       </form>
     </dialog.Dialog>
