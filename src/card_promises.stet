@@ -113,6 +113,26 @@ spec fn is_status_of(given: Status, db: State, folder: Folder, id: Int, today: I
   given == if is_repeat { Status.repeat } else { :counts }
 }
 
+spec fn are_longest_in(longest: Map<Voucher, Int>, db: State, folder: Folder) -> Bool {
+  (every voucher, best in longest { is_standing_item(db, folder, best, voucher) })
+    and every id, _ in folder.evidence { is_matched(longest, db, folder, id) }
+}
+
+spec fn is_standing_item(db: State, folder: Folder, id: Int, voucher: Voucher) -> Bool {
+  folder.evidence.get(id) is some(it)
+    and it.withdrawal is none
+    and item_for(db, it).voucher == voucher
+}
+
+// Whether the item is withdrawn, or doesn't beat the one that's listed for its kind and source.
+spec fn is_matched(longest: Map<Voucher, Int>, db: State, folder: Folder, id: Int) -> Bool {
+  item = folder.evidence.get(id) else return false
+  if item.withdrawal is not none { return true }
+  longest.get(item_for(db, item).voucher) is some(best)
+    and folder.evidence.get(best) is some(rival)
+    and (outlasts(rival, item) or (not outlasts(item, rival) and best <= id))
+}
+
 spec fn are_one(db: State, a: Evidence, b: Evidence) -> Bool {
   a.kind_id == b.kind_id and counted_under(db, a) == counted_under(db, b)
 }

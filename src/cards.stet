@@ -148,10 +148,18 @@ fn newest_first(db: State, folder: Folder, today: time.Date) -> List<ShownEviden
   claim if succeeds { lists_all_of(result, db, folder, today) }
   claim if has_known_kinds(folder, db) { succeeds }
 
-  folder.evidence.keys().reversed().map(id => shown(db, folder, id, today))
+  longest = longest_lasting(db, folder)
+  folder.evidence.keys().reversed().map(id => shown(db, folder, longest, id, today))
 }
 
-fn shown(db: State, folder: Folder, id: Int, today: time.Date) -> ShownEvidence {
+fn shown(
+  db: State,
+  folder: Folder,
+  longest: Map<Voucher, Int>,
+  id: Int,
+  today: time.Date,
+) -> ShownEvidence {
+  proved require are_longest_in(longest, db, folder)
   claim if succeeds { result.id == id and result.is_true_of(db, folder, today) }
   claim if has_known_kinds(folder, db) { succeeds }
 
@@ -161,7 +169,7 @@ fn shown(db: State, folder: Folder, id: Int, today: time.Date) -> ShownEvidence 
     kind: kinds.find(db, evidence.kind_id).name,
     source: evidence.source,
     expires: evidence.expires,
-    status: status(db, folder, id, today),
+    status: status(db, folder, longest, id, today),
     recorded: signature(db, evidence.recorded),
     withdrawn: evidence.withdrawal.map(it => signature(db, it.stamp)),
     reason: evidence.withdrawal?.reason,
@@ -173,7 +181,14 @@ fn signature(db: State, stamp: Stamp) -> Signature {
 }
 
 // Of several items that count as one, the one that lasts longest is shown as counting.
-fn status(db: State, folder: Folder, id: Int, today: time.Date) -> Status {
+fn status(
+  db: State,
+  folder: Folder,
+  longest: Map<Voucher, Int>,
+  id: Int,
+  today: time.Date,
+) -> Status {
+  proved require are_longest_in(longest, db, folder)
   claim is_status_of(result, db, folder, id, today.day_number())
 
   evidence = folder.evidence[id]
@@ -181,14 +196,30 @@ fn status(db: State, folder: Folder, id: Int, today: time.Date) -> Status {
   if evidence.withdrawal is not none { return :withdrawn }
   if not item.is_valid_on(today.day_number()) { return :expired }
   if not db.ladder.asks_for(evidence.kind_id) { return :not_asked_for }
+  if longest[item.voucher] == id { :counts } else { :repeat }
+}
 
-  is_outlasted = folder.evidence.any((other_id, other) => {
-    other.withdrawal is none
-      and item_for(db, other).voucher == item.voucher
-      and (lasts_until(other), -other_id) > (lasts_until(evidence), -id)
-  })
+// Returns the id of the item that lasts longest, for each kind and source. A tie goes to the
+// oldest.
+fn longest_lasting(db: State, folder: Folder) -> Map<Voucher, Int> {
+  claim are_longest_in(result, db, folder)
 
-  if is_outlasted { :repeat } else { :counts }
+  var longest = Map<Voucher, Int>()
+  for id, evidence in folder.evidence {
+    invariant every voucher, best in longest { is_standing_item(db, folder, best, voucher) }
+    invariant every done, _ in folder.evidence {
+      _rest.has(done) or is_matched(longest, db, folder, done)
+    }
+
+    if evidence.withdrawal is not none { continue }
+    voucher = item_for(db, evidence).voucher
+    best = longest.get(voucher) else id
+    if (lasts_until(evidence), -id) >= (lasts_until(folder.evidence[best]), -best) {
+      longest[voucher] = id
+    }
+  }
+
+  longest
 }
 
 fn lasts_until(evidence: Evidence) -> Int { evidence.expires?.day_number() else Int.max_value() }
