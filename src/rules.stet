@@ -34,7 +34,7 @@ pub State is saved_state.Stored {
 
     tx.guard_rule("a kind of evidence is never given another's name", kind_names_are_free)
 
-    level_names_are_free = ladder.levels.all(level => {
+    level_names_are_free = ladder == before.ladder or ladder.levels.all(level => {
       before.ladder.levels.any(it => it.id == level.id and it.name == level.name)
         or ladder.levels.count(it => names.are_same(it.name, level.name)) == 1
     })
