@@ -1,7 +1,7 @@
 #!/usr/bin/env python3
 # Fills the built server with a large branch's cards, and checks that the desk's list, which works
 # out every card afresh, is still right and still quick. It has to stay so if one card is very thick.
-import datetime, http.client, json, os, subprocess, time, uuid
+import datetime, http.client, json, os, re, subprocess, time, uuid
 from concurrent.futures import ThreadPoolExecutor
 
 CARDS = 6000
@@ -89,7 +89,24 @@ def check_the_desk(cookie):
     assert len(roll["page"]["rows"]) == 25
 
 
-settings = {"ADMIN_EMAIL": LOGIN["email"], "ADMIN_PASSWORD": LOGIN["password"]}
+# A take-back reads every card too, to see whether any names the account.
+def check_a_take_back(head, number):
+    head.call("holders/invite", number=number, email="typo@example.com")
+    Clerk().call("reset/set_password", code=mailed_code(), password=LOGIN["password"])
+    account_id = head.call("holders/account", number=number)["id"]
+    call_quickly(head.cookie, "holders/take_back", number=number, account_id=account_id, reason="é" * 200)
+
+
+def mailed_code():
+    for _ in range(300):
+        with open("server.log") as log:
+            if link := re.search(r"/reset#([\w.-]+)", log.read()):
+                return link[1]
+        time.sleep(0.1)
+    raise SystemExit("no link was mailed")
+
+
+settings = {"ADMIN_EMAIL": LOGIN["email"], "ADMIN_PASSWORD": LOGIN["password"], "SMTP": "log"}
 with open("server.log", "w") as log:
     server = subprocess.Popen([os.environ["PROGRAM"]], env=os.environ | settings, stdout=log, stderr=log)
     try:
@@ -101,6 +118,8 @@ with open("server.log", "w") as log:
             check_the_desk(head.cookie)
             list(clerks.map(lambda first: thicken(head.cookie, thick, first), range(CLERKS)))
             check_the_desk(head.cookie)
+
+        check_a_take_back(head, thick)
 
         # It has to open too, or nobody could withdraw what's on it.
         card = call_quickly(head.cookie, "desk/card", number=thick)
