@@ -1,21 +1,14 @@
 # Notes
 
 ## Open questions for the owner
-The first two get round a rule in SPEC.md, so please settle them before the library relies on it.
-- **Is it enough that staff can't record evidence on their own account's card?** We ask for no ID, so we can't tell that two cards or two addresses are one person's. A clerk can issue a second card, record evidence on it and put it online at another address. A head librarian can invite their own second address as staff, and record on their real card. Each item shows who recorded it, but by the name on that person's card, which a colleague can change. The alternative is that a second person approves evidence and new staff, which would stop a clerk from serving people alone.
-- **What should happen when the wrong person accepts a desk card's invitation?** Any clerk can send one to any address, by a slip or to themselves. Whoever accepts sees that card's evidence until they're disabled, and its holder can then never have it online. The alternative is to let the head librarian take a card back from a disabled account, which would also let them take anyone's.
-- **Does one source count once overall, or once for each kind of evidence?** We count it once for each kind. Two letters from one church count as one, but a letter and a reference from one school count as two, so one school can give two of the three items for the suggested Full card. If there were two kinds of letter, one church could give both.
-- **Is the "next" card the one just above?** We take it to be. If a higher card would take no more items than that one, the member is told so too.
-- **Should evidence ever be erased?** We keep it, even once it has expired or been withdrawn, so that a card can always be explained. The library may need a limit under POPIA.
-- **Does a longest life run from the day that evidence was written?** We count it from the day that it's recorded, and save no other date. So the same old letter can be recorded again each year.
-- **Are letters and digits enough to tell sources apart?** "Block 1/23" and "Block 12/3" count as one, as do names in Devanagari that differ only in their vowel signs, and the desk has to add a word to one. A look-alike or invisible letter makes two, until they're merged. Changing this means upgrading the saved keys.
+- **Should a take-back be refused if its reason has the closed account's address in it?** We save the reason as it's typed, and the form asks for the address to be left out. If it's typed anyway, the card's holder sees it for good.
 
 ## Rules that must always hold
 Who may do what:
 - **Anyone** can read the card levels, and can join.
 - **A member** sees their own card and evidence, and nobody else's. They can't change either.
 - **Desk staff** also see every card, issue cards, and record and withdraw evidence.
-- **The head librarian** also defines the levels and the kinds of evidence, says which sources are really one, and gives out roles.
+- **The head librarian** also defines the levels and the kinds of evidence, says which sources are really one, gives out roles, and takes cards back.
 
 Cards:
 - Every account has one card.
@@ -29,10 +22,14 @@ Cards:
 - I'm never told to bring something that the desk doesn't accept.
 
 Evidence:
-- Only I and the staff can see my evidence.
+- Only I and the staff can see my evidence. The desk's shared computer keeps nothing that was typed about it.
 - Only staff record or withdraw evidence, and never on their own card. That goes for the head librarian too.
 - Evidence says who recorded it and when, and is never edited or deleted. A mistake is withdrawn, with a reason, and stays withdrawn.
-- Once I've signed in to my card, nobody can take it over, and nobody can swap their account's card for another.
+
+Accounts:
+- Once I've signed in to my card, it stays with my account unless it's taken back. Nobody sets another's password or address, or swaps their own account's card.
+- Only a head librarian can part a card from an account that's been used, and the card always shows that they did. Its list of take-backs is never edited, and only its holder and the staff see it.
+- Once a card is taken back, its old account can see nothing of it, and the card has lost nothing.
 - An invitation to a new card never opens someone else's.
 
 ## Other rules that people will notice
@@ -44,11 +41,16 @@ Evidence:
 - Withdrawing evidence, merging sources or changing a level can lower a card, and does so at once.
 - Levels are in the order of their limits, so no two share a limit, and the basic card has the lowest. It can be renamed and its limit changed, but it can't be removed or ask for evidence.
 - A level can be earned without those below it.
-- A kind of evidence is retired and not deleted, and only once no level asks for it. No two kinds, and no two levels, share a name.
+- The next card is the one just above. If a higher one would take no more items, the member is told that too.
+- A kind of evidence is retired and not deleted, and only once no level asks for it.
+- No kind or level can be given another's name, whatever its capitals, and any run of white space counts as one space. Two that were already saved alike stay, and block no other change, but a new name for either has to be free.
 - The suggested levels can only be loaded while the library has no kinds of evidence. They keep the basic card as it is, and are refused if its name or limit clashes with them.
 - A card that drops within 30 days is flagged, for its holder and at the desk.
-- A member sees who recorded each of their items, and why any was withdrawn.
+- A member sees the name of whoever recorded or withdrew each of their items, and why any was withdrawn. The desk also sees that person's card number, as a link, which is left off a printed card.
+- A card holds 2,000 items, counting expired and withdrawn ones. One that was saved with more still opens, and its items can be withdrawn.
 - A card from the desk has no account. Staff can give it one, for an address that has no card yet. Two cards can't be joined into one.
 - An address that has been invited can't be invited for another card. Its invitation can be sent again from Accounts, which ends the old link and keeps its card and role.
 - Withdrawing an invitation leaves the card and its evidence, for use at the desk. So does disabling an account.
+- A head librarian takes a card back from its screen, where they're shown the account's address and give a reason of up to 200 characters. That goes for a card that someone got by joining too. The account is closed at once, even if it's disabled: it's signed out, its password and links stop working, and its address is free. The card is then a desk card, and lists who took it back, the day and the reason, but no address.
+- A take-back is refused if the account is staff or a head librarian, or has recorded or withdrawn evidence or taken a card back. It's also refused if the card has no account, if its invitation is still waiting, or if its account isn't the one that was shown, even at the same address.
 - Only staff correct the name on a card, and not on their own.

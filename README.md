@@ -4,9 +4,17 @@ A library desk that works out the best card a person's evidence supports, counti
 
 - **Members** see their level, the day that it would drop, and the fewest items to bring for the next one. A visitor can work out what they'd get before making the trip.
 - **Desk staff** issue a card to anyone, with just a name, and record what they bring. They can print it for someone who has no email address.
-- **The head librarian** defines the levels and the kinds of evidence, and sees how many people a change would affect before saving it.
+- **The head librarian** defines the levels and the kinds of evidence, and sees how many people a change would affect before saving it. They can take back a card that went to the wrong address.
 
-NOTES.md has the rules, and the open questions.
+NOTES.md has the rules, and any open question.
+
+## Limits
+
+- We can't tell that two cards or addresses are one person's, so staff can get round the rule on their own evidence.
+- Whoever accepts a card's link sees its evidence, until they're disabled or it's taken back.
+- A source counts once for each kind, and goes by its name's letters and digits alone.
+- A longest life runs from the day of recording, so the clerk judges a paper's age.
+- Evidence is never erased.
 
 ## Starting it
 
@@ -21,43 +29,48 @@ Head librarians give out roles, and can demote or disable each other. Staff can 
 The proofs take the word of Stet's store, and don't rule out a panic. They stop at the server's reply, so everything on the page is only tested, and so is signing in.
 
 ### Cards
-These are proved for any levels, any evidence and any day (share/ladder.stet, src/promises.stet and src/card_promises.stet):
+These are proved for any levels, any evidence and any day (share/ladder.stet, src/promises.stet, src/card_promises.stet and src/desk.stet):
 - Everyone gets at least the basic card, and gets the best level that their saved evidence earns. What has expired or been withdrawn counts for nothing.
 - More evidence never lowers a level or a borrowing limit, on that day or any other. If it leaves the level as it is, that lasts at least as long.
 - A second item of one kind from one source adds nothing while the first is valid, and two such items are never both shown as counting. A merge makes just those two sources one, and separating straight afterwards undoes it.
 - The last day at a level is exact.
 - The items that are advised for a level are enough, if they're from sources that don't count yet, and no fewer would earn that level. To keep a level, they also have to count beyond its last day. Advice is never empty, and never names a kind that the desk doesn't accept.
-- A member's report has that level, that last day, the level after it, and the advice for keeping today's level, for the next one and for the closest one. It lists all of their items as they're saved, each with the right status. The desk gets the same report, and the row that's made for its list has the same level and last day.
+- A member's report has that level, that last day, the level after it, and the advice for keeping today's level, for the next one and for the closest one. It lists all of their items as they're saved, each with the right status, and all of their card's take-backs. The desk gets the same report, with the card number of whoever recorded or withdrew each item, and the row that's made for its list has the same level and last day.
 - The day changes at midnight in Cape Town, for any date from 1970 to 9998.
 
 A source goes by a key that's made from its name. That two spellings get one key is only tested. So are putting the desk's list together, with its search, order and totals, and the previews of an item and of a change to the levels.
 
 ### Changes
 It's proved that no mutation can break these (src/rules.stet):
-- Only staff record or withdraw evidence, and never on the card of the account that they're signed in with. That doesn't stop someone who has a second card or account (see NOTES.md).
+- Only staff record or withdraw evidence, and never on the card of the account that they're signed in with. That doesn't stop someone who has a second card or account (see Limits).
 - Evidence says who recorded it and on what day in Cape Town, and is never edited or deleted. It can be withdrawn once.
 - New evidence is of a kind that's accepted, hasn't expired, doesn't outlast its kind's longest life, and has its own source's key.
+- Evidence is never added to a card that has 2,000 items.
 - Only the head librarian changes the levels, the kinds of evidence, or which sources are one.
 - No level asks for a kind that the desk doesn't accept.
 - A card is never removed, keeps the day that it was issued, and is only changed by staff other than its holder.
+- A take-back is only listed by a head librarian, as the card leaves its account. It says who and on what day, and is never edited or deleted.
 
 It's also proved that the desk doesn't refuse to record or withdraw evidence when it may, and saves just what it was given (src/evidence.stet).
 
+It's proved that a take-back is only made by a head librarian, and closes just the account that they named, which is that card's. That account has accepted its invitation, isn't staff, and isn't named on any card. The card lists the take-back with the reason that was given, and loses nothing else, and no other card or evidence changes (src/holders.stet). That the account has gone is checked on every call. That its sessions, password and links stop working, and that a fair take-back isn't refused, are only tested.
+
 These are checked on every save, and a change that breaks one saves nothing:
-- A card never moves to or from an account that's in use. The two mutations that move one check what the accounts library did, and it's proved that no other breaks this.
+- A card never moves to or from an account that's in use. The three mutations that move one check what the accounts library did, and it's proved that no other breaks this.
 - Whoever makes a change has a card, which covers joining. It's proved that an invitation is for a new card in that person's name, or for the card that the desk chose. That sending one again makes no new account is checked on every call.
 - Only the head librarian gives out the roles of staff and head librarian.
 - A source is only merged into one that stands by itself.
+- No kind or level is given another's name. Which names count as the same is only tested.
 
-The compiler checks that no route sets someone's password other than by a mailed link, changes their address, or removes an account that has been used (src/main.stet).
+The compiler checks that no route sets someone's password other than by a mailed link or changes their address, and that only a take-back removes an account that has been used (src/main.stet).
 
-That names aren't shared, and which accounts staff may disable or withdraw, are only tested.
+Which accounts staff may disable or withdraw is only tested.
 
 ### Privacy
-Saved evidence can only be opened by the rules and by three functions in src/access.stet. The one that a member can reach is proved to open only their own, and the others need a member of staff. It's proved that nobody else's evidence makes any difference to a member's report, or to whether it's refused (src/privacy.stet). That leaves out the order of their own items, and how long the reply takes. A merge isn't hidden, since it can change their level. That no other reply gives anything away is only tested.
+Saved evidence can only be opened by the rules and by three functions in src/access.stet. The one that a member can reach is proved to open only their own, and the others need a member of staff. It's proved that nobody else's evidence makes any difference to a member's report, or to whether it's refused (src/privacy.stet). That leaves out the order of their own items, and how long the reply takes. A merge isn't hidden, since it can change their level. That no other reply gives anything away is only tested. So is that a member isn't sent the staff's card numbers, a closed account's address or another card's take-backs, and that the desk's browser stores nothing from the forms for recording, withdrawing and taking back.
 
 ### Tests
-src/model.tests compares the server with a plain model, on generated days at the desk. src/access.tests has outsiders try every route, and searches for a request that breaks a rule. The search can't follow a mailed link, so choosing a password by one is left to scenes. Scenes also cover lost replies, crashes and people who act at once. test/large_library.py times the queries that read every card, with 6,000 cards and one that has 2,000 items. Nothing limits the items on a card, and the time grows with their square: at 20,000, the desk's list takes about 3 seconds and that card doesn't open.
+src/model.tests compares the server with a plain model, on generated days at the desk. src/access.tests has outsiders try every route, and searches for a request that breaks a rule. The search can't follow a mailed link, so choosing a password by one and taking a card back are left to scenes. Scenes also cover lost replies, crashes and people who act at once. src/old_data.tests starts on a card with too many items and on shared names. test/large_library.py times the calls that read every card, with 6,000 cards and one that has 2,000 items. A card that was saved with 20,000 was timed by hand: it adds over a second to the desk's list, and takes about 15 seconds to show, most of them in the browser.
 
 ## The code
 
@@ -76,3 +89,5 @@ For a hosting service, run `stet release --verify --target x86_64-linux-gnu` and
 - SMTP is the mail relay's HOST:PORT, and SMTP_LOGIN is user:password@HOST if it needs a login. MAIL_FROM is the sender's address, and SITE_URL is where a mail's links lead. Without these, the desk still works, but nobody can join, be invited or reset a password.
 
 A new build tests the saved rows before it serves. If it makes sources' keys in another way, as it might after Stet is upgraded, it won't start until the saved keys are upgraded too, since one source could then count twice. `stet doc STORE-RULES.invariants` has a way round that in an emergency.
+
+Once a card has been taken back, a build from before take-backs won't start on the data.
