@@ -1,13 +1,13 @@
 # Notes
 
 ## Open questions for the owner
-- **Should a take-back be refused if its reason has the closed account's address in it?** We save the reason as it's typed, and the form asks for the address to be left out. If it's typed anyway, the card's holder sees it for good.
+None.
 
 ## Rules that must always hold
 Who may do what:
 - **Anyone** can read the card levels, and can join.
-- **A member** sees their own card and evidence, and nobody else's. They can't change either.
-- **Desk staff** also see every card, issue cards, and record and withdraw evidence.
+- **A member** sees their own card, evidence and loans, and nobody else's. They can renew their loans, and change nothing else.
+- **Desk staff** also see every card, issue cards, record and withdraw evidence, and lend, return and renew books.
 - **The head librarian** also defines the levels and the kinds of evidence, says which sources are really one, gives out roles, and takes cards back.
 
 Cards:
@@ -25,6 +25,14 @@ Evidence:
 - Only I and the staff can see my evidence. The desk's shared computer keeps nothing that was typed about it.
 - Only staff record or withdraw evidence, and never on their own card. That goes for the head librarian too.
 - Evidence says who recorded it and when, and is never edited or deleted. A mistake is withdrawn, with a reason, and stays withdrawn.
+
+Loans:
+- A book is never lent to a card that already has its limit out, and is never out on two cards.
+- Only I and the staff can see what I've borrowed. The desk's shared computer keeps nothing that was typed about it.
+- Only staff lend and return books. On their own card they can do only what a member can, so they can't lend to themselves or clear their own loans. That goes for the head librarian too.
+- Borrowing never changes my level, and nothing brings a due date forward.
+- My books stay out, with their due dates, when my card drops, is put online or is taken back, and when my account is disabled.
+- Once a book is back, nothing shows who had it.
 
 Accounts:
 - Once I've signed in to my card, it stays with my account unless it's taken back. Nobody sets another's password or address, or swaps their own account's card.
@@ -51,6 +59,16 @@ Accounts:
 - A card from the desk has no account. Staff can give it one, for an address that has no card yet. Two cards can't be joined into one.
 - An address that has been invited can't be invited for another card. Its invitation can be sent again from Accounts, which ends the old link and keeps its card and role.
 - Withdrawing an invitation leaves the card and its evidence, for use at the desk. So does disabling an account.
-- A head librarian takes a card back from its screen, where they're shown the account's address and give a reason of up to 200 characters. That goes for a card that someone got by joining too. The account is closed at once, even if it's disabled: it's signed out, its password and links stop working, and its address is free. The card is then a desk card, and lists who took it back, the day and the reason, but no address.
+- A head librarian takes a card back from its screen, where they're shown the account's address and give a reason of up to 200 characters. That goes for a card that someone got by joining too. The account is closed at once, even if it's disabled: it's signed out, its password and links stop working, and its address is free. The card is then a desk card, and lists who took it back, the day and the reason as it was typed.
 - A take-back is refused if the account is staff or a head librarian, or has recorded or withdrawn evidence or taken a card back. It's also refused if the card has no account, if its invitation is still waiting, or if its account isn't the one that was shown, even at the same address.
 - Only staff correct the name on a card, and not on their own.
+- There's no catalogue, and there are no fines or reservations. A book is its barcode, which is 1 to 32 characters from A–Z, 0–9 and hyphen, whatever its capitals and the white space around it. A loan may have a title of up to 200 characters.
+- A book is due 21 days from the day that it's lent, and is overdue once that day ends in Cape Town. An overdue book counts towards the limit, and has no other penalty.
+- A loan is refused if the book is out, and staff are told on which card. Otherwise it's refused if the card has today's limit out, or more.
+- Enter sends a scan and clears the form at once, so scans that follow quickly are all taken, in order. A refusal stays on the screen until it's dismissed or that book is scanned again. Any other answer goes at the next scan, or after a minute.
+- Staff return a book, or clear a lost one, from its card's screen or by scanning it at the desk. They're told whose it was and whether it was late, or only that it isn't out.
+- The holder or staff can renew a loan twice, to 21 days from today. That's refused, using no renewal, if the date wouldn't be later or the card has more than its limit out. Only staff can renew an overdue book.
+- A return or renewal from a card's screen is for the loan that was shown, and is refused if that has ended, even if the book is out again on the same card. A member who tries to renew another's loan gets that same answer.
+- A card shows how many books are out, and how many more it can borrow or how many must come back first. It lists its loans with the soonest due first, and then by barcode, a character at a time, so B10 comes before B2. A printed card has that list, and leaves out the desk's scans.
+- The desk's list shows each card's books out, marks cards with overdue books, and can show only those. Its totals of books out and overdue are for the whole library.
+- The preview of changing or removing a level counts the cards that it would put over their limit, if there are any, and leaves out those that are over already.
