@@ -5,7 +5,7 @@ import server/backend { Staff, Tx, User }
 import server/members { Member }
 import server/private_rows { Private, Reader }
 import ./roles { Role }
-import ./state { Card, Evidence, State }
+import ./state { Card, Evidence, Loan, State }
 
 pub fn is_head_librarian(staff: Staff) -> Bool { staff.role >= Role.head_librarian.rank() }
 
@@ -20,10 +20,11 @@ pub fn may_change_account(staff: Staff, member: Member) -> Bool {
 }
 
 // ## Seeing a card
-// main.stet claims that no other function can look inside saved evidence.
+// main.stet claims that no other function can look inside saved evidence or loans.
 
-// What the library has on one person. Evidence is by its id, from the oldest.
-pub data Folder { number: Text, card: Card, evidence: Map<Int, Evidence> }
+// What the library has on one person. Evidence is by its id, from the oldest, and loans are by
+// barcode.
+pub data Folder { number: Text, card: Card, evidence: Map<Int, Evidence>, loans: Map<Text, Loan> }
 
 // Whether the folder has all that's saved under its number, and nothing else.
 pub spec fn Folder.is_as_saved_in(self, db: State) -> Bool {
@@ -88,7 +89,17 @@ fn read_folder(db: State, card: Card, reader: Reader) -> Folder {
     evidence[row.key().1] = stored.read(reader) else panic("a row is kept under its owner")
   }
 
-  Folder { number: reader.owner, card, evidence }
+  Folder { number: reader.owner, card, evidence, loans: read_loans(db, reader) }
+}
+
+fn read_loans(db: State, reader: Reader) -> Map<Text, Loan> {
+  var loans = Map<Text, Loan>()
+  for row in db.loans.all_with_key(it => it.card, reader.owner) {
+    stored = row.value()
+    loans[row.key()] = stored.read(reader) else panic("a loan is indexed under its owner")
+  }
+
+  loans
 }
 
 // What's inside a row, for claims. Code can't call this.

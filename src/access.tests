@@ -8,6 +8,7 @@ import ./evidence { brought, number_of, record_all }
 import ./impact
 import ./kinds { KindDetails }
 import ./levels { details_for, head_with_levels }
+import ./loans
 import ./main { play }
 import ./people { id_of, invited }
 import ./sources
@@ -91,7 +92,7 @@ fn probe_as(outsider: TestClient, number: Str, status: Int) {
 // List what a lower role may use after `except`, so that a route that's added later is refused too.
 const only_for_staff = """
   /_calls/people/* /_calls/kinds/* /_calls/levels/* /_calls/evidence/* /_calls/desk/*
-  /_calls/sources/* /_calls/holders/* /_calls/impact/*
+  /_calls/sources/* /_calls/holders/* /_calls/impact/* /_calls/loans/*
   except /_calls/kinds/list /_calls/levels/scheme
   """
 
@@ -119,6 +120,7 @@ fn set_up_users(name: Str) -> Customer {
     (invited("clerk-{name}", :staff), invited("left-{name}", :staff))
   record_all(clerk, user, [brought("letter", "{name}'s church")])
   record_all(clerk, leaver, [brought("letter", "left-{name}'s church")])
+  _ = clerk.send(Server.loans.lend(number_of(user), "{name}-1", "{name}'s book"))
   walk_in = clerk.send(Server.desk.issue("walk-in-{name}"))
   clerk.send(Server.holders.invite(walk_in, "typo-{name}@example.com"))
   clerk.send(Server.people.invite("slow-{name}", "slow-{name}@example.com", :member))
@@ -166,8 +168,8 @@ test "no request breaks a rule in a new library" (seed: request_search.Seed) wit
   set_time_limit(5m)
   left_to_the_last = [
     "evidence/record", "evidence/withdraw", "holders/invite", "holders/rename", "holders/take_back",
-    "kinds/update", "levels/add", "levels/remove", "people/invite_again", "people/set_role",
-    "reset/set_password", "sources/merge", "sources/separate",
+    "kinds/update", "levels/add", "levels/remove", "loans/lend", "people/invite_again",
+    "people/set_role", "reset/set_password", "sources/merge", "sources/separate",
   ]
   except = left_to_the_last.map(route => Text("POST /_calls/{route}"))
   request_search.run(play, seed, set_up_new_library, except: except, requests: 150)

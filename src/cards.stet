@@ -1,4 +1,5 @@
-// A card as its holder sees it: its level, when that would drop, what to bring next, and why.
+// A card as its holder sees it: its level, when that would drop, what to bring next, why, and
+// the books that are out on it.
 part card_promises
 
 import time
@@ -33,6 +34,18 @@ pub data ShownEvidence {
 
 pub data ShownTakeBack { by: Signature, reason: Text }
 
+pub data ShownLoan {
+  key id: Text,
+  barcode: Text,
+  title: Text,
+  due: time.Date,
+  renewals_left: Int,
+  is_overdue: Bool,
+}
+
+// How many more books a card can borrow, or how many must come back before it can borrow one.
+pub type Room = may_borrow(Int) | must_return(Int)
+
 pub data CardReport {
   number: Text,
   name: PersonName,
@@ -43,6 +56,8 @@ pub data CardReport {
   shortcut: Goal?,  // The closest level, if that's above the next one. A tie goes to the higher.
   evidence: List<ShownEvidence>,
   take_backs: List<ShownTakeBack>,  // from the oldest
+  loans: List<ShownLoan>,           // soonest due first, and then by barcode
+  room: Room,
 }
 
 export query mine(user: User, db: State, now: Now) -> CardReport {
@@ -81,7 +96,31 @@ pub fn report(db: State, folder: Folder, today: time.Date) -> CardReport {
       by: signature(db, it.stamp),
       reason: it.reason,
     }),
+    loans: soonest_first(folder, today),
+    room: room(folder.loans.size, db.ladder.levels[rank].limit),
   }
+}
+
+// How many books the card may have out on that day.
+pub fn limit_on(db: State, folder: Folder, day: time.Date) -> Int {
+  db.ladder.levels[standing.rank_on(db.ladder, items_in(db, folder), day.day_number())].limit
+}
+
+fn room(out: Int, limit: Int) -> Room {
+  if out < limit { :may_borrow(limit - out) } else { :must_return(out - limit + 1) }
+}
+
+fn soonest_first(folder: Folder, today: time.Date) -> List<ShownLoan> {
+  listed = folder.loans.map((barcode, loan) => ShownLoan {
+    id: loan.id,
+    barcode,
+    title: loan.title,
+    due: loan.due,
+    renewals_left: loan.renewals_left,
+    is_overdue: loan.is_overdue_on(today),
+  })
+
+  listed.sorted_by(it => (it.due.day_number(), it.barcode[..]))
 }
 
 // All that hasn't been withdrawn, including what has expired.

@@ -21,7 +21,8 @@ import ./privacy
 import ./routes
 import ./state { database }
 
-// Evidence can only be read by its holder, by staff, and by the rules, which show it to nobody.
+// Evidence and loans can only be read by their holder, by staff, and by the rules, which show them
+// to nobody.
 claim never uses private_rows.read_as except [
   access.own_folder,
   access.folder_at_desk,

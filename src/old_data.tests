@@ -13,6 +13,7 @@ import ./evidence { brought }
 import ./impact
 import ./kinds { KindDetails }
 import ./levels { LevelDetails }
+import ./loans { lend_all, loans_on }
 import ./main
 import ./names { rename_kind, rename_level }
 import ./state { Evidence, Kind, PersonName, Stamp }
@@ -118,5 +119,13 @@ test "two levels that were saved with one name can each be changed or renamed" w
 
     expect rename_level(head, ids[2], "Top two") fails e and e.kind is :invalid
     rename_level(head, ids[each(1, 2)], "Gold")
+  })
+}
+
+test "a library that was saved before loans opens with nothing out, and can lend" with scenarios {
+  play_on_old_data(head => {
+    expect loans_on(head, "100002").is_empty()
+    lend_all(head, "100002", ["B001"])
+    expect loans_on(head, "100002") == ["B001 2027-03-22 2"]
   })
 }

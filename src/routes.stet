@@ -10,6 +10,7 @@ import ./holders
 import ./impact
 import ./kinds
 import ./levels
+import ./loans
 import ./people
 import ./reset
 import ./sources
@@ -32,6 +33,7 @@ pub fn add(edit router: backend.Router) {
   impact.add_routes(edit router)
   kinds.add_routes(edit router)
   levels.add_routes(edit router)
+  loans.add_routes(edit router)
   people.add_routes(edit router)
   reset.add_routes(edit router)
   sources.add_routes(edit router)

@@ -8,7 +8,7 @@ pub State is saved_state.Stored {
   staff_role = Role.staff.rank()  // The lowest rank for an export that takes `Staff`.
 
   fn rules(before: State, after: State, edit tx: saved_state.Tx) {
-    State { ladder, kinds, cards, evidence, merged_sources } = after
+    State { ladder, kinds, cards, evidence, merged_sources, loans: _ } = after
     is_staff = tx.role >= Role.staff.rank()
     is_head = tx.role >= Role.head_librarian.rank()
     today = calendar.today(tx.now)

@@ -70,6 +70,19 @@ pub data Evidence {
 // The time that a card takes to open grows with the square of its items. Some were saved with more.
 pub const max_items = 2_000
 
+pub type Title = Text where it.char_count() <= 200, "Keep the title to 200 characters."
+
+// A book that's out. Its `id` tells it from any earlier or later loan of the same book.
+pub data Loan { id: Text, title: Title, due: time.Date, renewals_left: Int }
+
+pub fn Loan.is_overdue_on(self, day: time.Date) -> Bool { @due < day }
+
+pub data LoanIndexes { card: store.Index<Text> }
+
+pub LoanIndexes is store.Indexes<Text, Private<Loan>> {
+  fn add_keys(edit self, _barcode: Text, row: Private<Loan>) { @card.add(row.owner) }
+}
+
 pub type State {
   pub ladder: Ladder = only_basic(),
   pub kinds: store.Table<Text, Kind> = store.Table(),                               // by id
@@ -80,6 +93,9 @@ pub type State {
 
   // From a source's key to that of the source that it's another name for.
   pub merged_sources: store.Table<Text, Text> = store.Table(),
+
+  // By barcode, so a book can't be out twice. A row's owner is the card's number.
+  pub loans: store.Table<Text, Private<Loan>, store.InMemory, LoanIndexes> = store.Table(),
 }
 
 pub State is store.Tables
@@ -133,3 +149,8 @@ pub fn State.signer_of(self, stamp: Stamp) -> (Text, Card) {
 
 // Returns the key that a source is counted under.
 pub fn State.main_source(self, key: Str) -> Text { @merged_sources.get(key) else key }
+
+// Returns the number of the card that a book is out on.
+pub fn State.borrower_of(self, barcode: Str) -> Text? { @loans.get(barcode)?.owner }
+
+pub fn State.books_out(self, number: Str) -> Int { @loans.count_by(it => it.card, number) }

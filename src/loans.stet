@@ -1,0 +1,52 @@
+// Lending books against a card's limit.
+import calls
+import time
+import server/backend { Staff, Tx }
+import server/private_rows { Private }
+import ../share/barcodes
+import ./access
+import ./calendar
+import ./cards
+import ./state { Loan, State }
+
+pub type Title = state.Title
+
+const loan_days = 21
+const max_renewals = 2
+
+// Returns the day that the book is due.
+export mutation lend(
+  staff: Staff,
+  edit db: State,
+  edit tx: Tx,
+  number: Text,
+  scanned: Text,
+  title: Title,
+) -> time.Date {
+  _ = access.card_to_change(db, tx, number)
+  barcode = barcode_in(scanned)
+  if db.borrower_of(barcode) is some(other) {
+    fail calls.invalid("It's already out to {access.find_card(db, other).name} (card {other}).")
+  }
+
+  today = calendar.today(tx.now)
+  limit = cards.limit_on(db, access.folder_at_desk(db, staff, number), today)
+  out = db.books_out(number)
+  if out >= limit {
+    fail calls.invalid("This card already has {out} of {limit} out.")
+  }
+
+  due = due_from(today)
+  loan = Loan { id: tx.new_id(), title, due, renewals_left: max_renewals }
+  db.loans.insert(barcode, Private(number, loan))
+  due
+}
+
+fn barcode_in(scanned: Str) -> Text {
+  barcodes.read(scanned)
+    else fail calls.invalid("A barcode is 1 to 32 characters from A–Z, 0–9 and hyphen.")
+}
+
+fn due_from(today: time.Date) -> time.Date {
+  today.plus_days(loan_days) else panic("today isn't at the end of the year 9999")
+}
