@@ -68,7 +68,7 @@ pub fn every_folder(db: State, staff: Staff) -> List<Folder> {
   db.cards.all().keys().map(number => folder_at_desk(db, staff, number))
 }
 
-fn read_folder(db: State, card: Card, reader: Reader) -> Folder {
+pub fn read_folder(db: State, card: Card, reader: Reader) -> Folder {
   claim result.number == reader.owner and result.card == card
   claim every id: Int {
     result.evidence.get(id) == contents_of(db.evidence.row((reader.owner, id)))

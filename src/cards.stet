@@ -102,7 +102,7 @@ pub fn report(db: State, folder: Folder, today: time.Date) -> CardReport {
 }
 
 // How many books the card may have out on that day.
-pub fn limit_on(db: State, folder: Folder, day: time.Date) -> Int {
+pub fn borrowing_limit(db: State, folder: Folder, day: time.Date) -> Int {
   db.ladder.levels[standing.rank_on(db.ladder, items_in(db, folder), day.day_number())].limit
 }
 

@@ -30,7 +30,7 @@ export mutation lend(
   }
 
   today = calendar.today(tx.now)
-  limit = cards.limit_on(db, access.folder_at_desk(db, staff, number), today)
+  limit = cards.borrowing_limit(db, access.folder_at_desk(db, staff, number), today)
   out = db.books_out(number)
   if out >= limit {
     fail calls.invalid("This card already has {out} of {limit} out.")

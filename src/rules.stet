@@ -8,7 +8,7 @@ pub State is saved_state.Stored {
   staff_role = Role.staff.rank()  // The lowest rank for an export that takes `Staff`.
 
   fn rules(before: State, after: State, edit tx: saved_state.Tx) {
-    State { ladder, kinds, cards, evidence, merged_sources, loans: _ } = after
+    State { ladder, kinds, cards, evidence, merged_sources, loans } = after
     is_staff = tx.role >= Role.staff.rank()
     is_head = tx.role >= Role.head_librarian.rank()
     today = calendar.today(tx.now)
@@ -144,6 +144,57 @@ pub State is saved_state.Stored {
 
     kept_room = tx.keeps_rule("evidence is only added to a card that has room for it", has_room)
     proved require kept_room
+
+    loans_by_other_staff = loans.all_changes(before.loans, (_, old_row, new_row) => {
+      if old_row is some(earlier) and new_row is some(later) { return later.owner == earlier.owner }
+      row = (new_row else old_row) else return true
+      is_staff and before.is_someone_elses(row.owner, tx.user_id)
+    })
+
+    kept_loans_by_other_staff = tx.keeps_rule(
+      "only staff lend or return a book, and never on their own card",
+      loans_by_other_staff,
+    )
+    proved require kept_loans_by_other_staff
+
+    // This isn't an invariant, since a card that drops keeps its books.
+    is_within_limit = loans.all_changes(before.loans, (_, _, new_row) => {
+      row = new_row else return true
+      card = before.cards.get(row.owner) else return false
+      folder = access.read_folder(before, card, private_rows.read_as(row.owner))
+      after.books_out(row.owner) <= borrowing_limit(before, folder, today)
+    })
+
+    kept_within_limit = tx.keeps_rule(
+      "a book is only lent or renewed if that leaves the card within its limit",
+      is_within_limit,
+    )
+    proved require kept_within_limit
+
+    starts_afresh = loans.all_changes(before.loans, (barcode, old_row, new_row) => {
+      (none, some(row)) = (old_row, new_row) else return true
+      barcodes.is_barcode(barcode)
+        and row.read(private_rows.read_as(row.owner)) is some(loan)
+        and time.days_between(today, loan.due) == 21
+        and loan.renewals_left == 2
+    })
+
+    kept_afresh = tx.keeps_rule("a new loan has a barcode, 21 days and two renewals", starts_afresh)
+    proved require kept_afresh
+
+    // So borrowing never changes a level, and a card that drops or changes hands keeps its books.
+    loans_stand_apart = loans.all_changes(before.loans, (_, _, _) => {
+      ladder == before.ladder
+        and cards.all_changes(before.cards, (_, _, _) => false)
+        and evidence.all_changes(before.evidence, (_, _, _) => false)
+        and merged_sources.all_changes(before.merged_sources, (_, _, _) => false)
+    })
+
+    kept_apart = tx.keeps_rule(
+      "loans never change along with a card, or with anything that decides its level",
+      loans_stand_apart,
+    )
+    proved require kept_apart
   }
 
   // A start also tests these on the rows that it finds.

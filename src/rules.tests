@@ -321,3 +321,79 @@ test "a card only moves to a new invitation from the desk, or back once that's w
     expect allowed == [(:nobody, :nobody), (:nobody, :invited), (:removed, :nobody)]
   }
 }
+
+// ## Loans
+
+fn march(day: Int) -> time.Date { time.Date { year: 2027, month: 3, day } }
+
+fn new_loan() -> Loan {
+  Loan { id: "first", title: "", due: march(22), renewals_left: 2 }
+}
+
+fn put_loan(edit db: State, number: Str, barcode: Str, loan: Loan = new_loan()) {
+  db.loans.put(barcode, Private(number, loan))
+}
+
+// As `is_allowed`, but Ann and Sam each have this loan, under the barcodes ANN and SAM.
+fn is_allowed_with(loan: Loan, user_id: Str, role: Role, make_edit: fn(edit State)) -> Bool {
+  var before = sample_state(), tx = tx_for(user_id, role)
+  for name in ["ann", "sam"] { put_loan(edit before, name, name.upper_ascii(), loan: loan) }
+  var after = copy before
+  make_edit(edit after)
+  saved_state.run_rules(before, after, edit tx)
+  tx.broken_rule is none
+}
+
+test "only staff lend a book, and never to their own card" {
+  expect is_allowed("sam", :staff, db => put_loan(edit db, each("ann", "walk-in"), "B1"))
+  expect not is_allowed(each("ann", "sam"), :member, db => put_loan(edit db, "ann", "B1"))
+  expect not is_allowed("sam", :head_librarian, db => put_loan(edit db, "sam", "B1"))
+  expect not is_allowed("sam", :staff, db => put_loan(edit db, "nobody", "B1"))
+}
+
+test "only staff return a book, and never their own" {
+  expect is_allowed_with(new_loan(), "sam", :staff, db => db.loans.remove("ANN"))
+  expect not is_allowed_with(new_loan(), each("ann", "sam"), :member, db => db.loans.remove("ANN"))
+  expect not is_allowed_with(new_loan(), "sam", :head_librarian, db => db.loans.remove("SAM"))
+  expect not is_allowed_with(new_loan(), "sam", :staff, db => put_loan(edit db, "ann", "SAM"))
+}
+
+fn may_lend(number: Text, count: Int) -> Bool {
+  is_allowed("sam", :staff, db => {
+    for n in 0..count { put_loan(edit db, number, "B{n}") }
+  })
+}
+
+// Ann's letter earns a limit of 5, and the basic card has 2.
+test may_lend {
+  "walk-in", 2 => true
+  "walk-in", 3 => false
+  "ann", 5     => true
+  "ann", 6     => false
+}
+
+test "a new loan has a barcode, 21 days and two renewals" {
+  expect not is_allowed("sam", :staff, db => put_loan(edit db, "ann", each("b1", " B1", "")))
+  loan = each(
+    Loan { ..new_loan(), due: march(21) },
+    Loan { ..new_loan(), due: march(23) },
+    Loan { ..new_loan(), renewals_left: 1 },
+    Loan { ..new_loan(), renewals_left: 3 },
+  )
+  expect not is_allowed("sam", :staff, db => put_loan(edit db, "ann", "B1", loan: loan))
+}
+
+test "loans never change along with a card, or with anything that decides its level" {
+  (other_change, is_returned) = (each(0..4), each(false, true))
+  allowed = is_allowed_with(new_loan(), "hope", :head_librarian, db => {
+    if is_returned { db.loans.remove("ANN") }
+    match other_change {
+      0 => db.ladder = only_basic()
+      1 => db.cards.put("ann", card_for(none))
+      2 => put_evidence(edit db, "ann", 1, withdrawn_by("hope"))
+      else => db.merged_sources.remove("chapel")
+    }
+  })
+
+  expect allowed == not is_returned
+}

@@ -6,8 +6,11 @@ import server/members
 import server/private_rows { Private }
 import server/saved_state
 import server/store
+import ../share/barcodes
 import ../share/ladder { Ladder, only_basic }
+import ./access
 import ./calendar
+import ./cards { borrowing_limit }
 import ./names
 import ./roles { Role }
 import ./sources
