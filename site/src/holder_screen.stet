@@ -8,6 +8,7 @@ import ./evidence_forms { RecordDialog, WithdrawButton }
 import ./evidence_list { EvidenceList }
 import ./holder_menu { HolderMenu }
 import ./layout { Shell }
+import ./loan_list { LoanCount, LoanList }
 import ./take_back_list { TakeBackList }
 
 view HolderScreen(number: Text) at "/desk/{number}" in Shell {
@@ -38,6 +39,11 @@ view HolderScreen(number: Text) at "/desk/{number}" in Shell {
     <p class="alert">"Evidence can be recorded once the head librarian has listed its kinds."</p>
   }
   <CardSummary report={@card.report}/>
+  <section>
+    <h2>"Books"</h2>
+    <LoanCount report={@card.report}/>
+    <LoanList loans={@card.report.loans}/>
+  </section>
   <section>
     <hgroup><h2>"Evidence"</h2><p>"As of {dates.written(@card.report.today)}"</p></hgroup>
     <EvidenceList report={@card.report} signers={@card.signers}>

@@ -3,6 +3,7 @@ import ../../src/cards
 import ./card_summary { CardSummary }
 import ./evidence_list { EvidenceList }
 import ./layout { Shell }
+import ./loan_list { LoanCount, LoanList }
 import ./take_back_list { TakeBackList }
 
 view MyCardScreen() at "/" in Shell {
@@ -16,6 +17,11 @@ view MyCardScreen() at "/" in Shell {
     </hgroup>
   </header>
   <CardSummary report={@report}/>
+  <section>
+    <hgroup><h2>"My books"</h2><p>"Only you and the library's staff can see these."</p></hgroup>
+    <LoanCount report={@report}/>
+    <LoanList loans={@report.loans}/>
+  </section>
   <section>
     <hgroup><h2>"My evidence"</h2><p>"Only you and the library's staff can see this."</p></hgroup>
     <EvidenceList report={@report}/>
