@@ -18,6 +18,8 @@ table Form  | field: Str {
   record    | "Source"
   withdraw  | "Reason"
   take_back | "Reason"
+  barcode   | "Barcode to lend"
+  title     | "Title (optional)"
 }
 
 fn Form.open(self, tab: BrowserTab) {
@@ -28,6 +30,7 @@ fn Form.open(self, tab: BrowserTab) {
       tab.click("More")
       tab.click("Take the card back")
     }
+    :barcode | :title => {}
   }
 }
 

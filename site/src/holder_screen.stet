@@ -8,6 +8,7 @@ import ./evidence_forms { RecordDialog, WithdrawButton }
 import ./evidence_list { EvidenceList }
 import ./holder_menu { HolderMenu }
 import ./layout { Shell }
+import ./loan_forms { LendForm }
 import ./loan_list { LoanCount, LoanList }
 import ./take_back_list { TakeBackList }
 
@@ -38,12 +39,17 @@ view HolderScreen(number: Text) at "/desk/{number}" in Shell {
   } else if not @is_any_accepted {
     <p class="alert">"Evidence can be recorded once the head librarian has listed its kinds."</p>
   }
-  <CardSummary report={@card.report}/>
   <section>
     <h2>"Books"</h2>
     <LoanCount report={@card.report}/>
+    if @card.may_change {
+      <LendForm number={number}/>
+    } else {
+      <p class="muted">"A colleague has to lend and return your own books."</p>
+    }
     <LoanList loans={@card.report.loans}/>
   </section>
+  <CardSummary report={@card.report}/>
   <section>
     <hgroup><h2>"Evidence"</h2><p>"As of {dates.written(@card.report.today)}"</p></hgroup>
     <EvidenceList report={@card.report} signers={@card.signers}>

@@ -16,7 +16,7 @@ table describe(room: Room) -> Text {
 }
 
 pub view LoanList(loans: [ShownLoan]) {
-  if loans.is_empty() { <p class="empty">"No books are out."</p> }
+  if loans.is_empty() { <p class="muted">"No books are out."</p> }
   <ul class="list loans" tabindex="-1">
     for loan in loans {
       <li>

@@ -1,0 +1,8 @@
+.scanner form { display: flex; flex-flow: row wrap; gap: 0.75rem; max-width: none }
+.scanner form > :global(div) { flex: 1 1 14rem }
+.scanner button { align-self: end }
+
+/* A printed card goes home with its holder, and an answer may name someone else. */
+@media print {
+  .scanner { display: none }
+}
