@@ -1,6 +1,6 @@
 // Who may see and do what. Queries and mutations get their rows from these functions, and don't
 // test the user themselves.
-import calls
+import calls { CallError }
 import server/backend { Staff, Tx, User }
 import server/members { Member }
 import server/private_rows { Private, Reader }
@@ -67,6 +67,16 @@ pub fn every_folder(db: State, staff: Staff) -> List<Folder> {
 
   db.cards.all().keys().map(number => folder_at_desk(db, staff, number))
 }
+
+// The folder of the card that a book is out on. A member can't tell another's loan from none.
+pub fn borrowers_folder(db: State, tx: Tx, barcode: Str) -> Folder {
+  number = db.borrower_of(barcode) else fail loan_has_ended()
+  card = db.cards.get(number) else fail loan_has_ended()
+  if tx.role < Role.staff.rank() and card.account_id != tx.user_id { fail loan_has_ended() }
+  read_folder(db, card, private_rows.read_as(number))
+}
+
+pub fn loan_has_ended() -> CallError { calls.not_found("That loan has ended.") }
 
 pub fn read_folder(db: State, card: Card, reader: Reader) -> Folder {
   claim result.number == reader.owner and result.card == card

@@ -8,7 +8,7 @@ import ./evidence { brought, number_of, record_all }
 import ./impact
 import ./kinds { KindDetails }
 import ./levels { details_for, head_with_levels }
-import ./loans
+import ./loans { lend_all, loan_id }
 import ./main { play }
 import ./people { id_of, invited }
 import ./sources
@@ -122,6 +122,7 @@ fn set_up_users(name: Str) -> Customer {
   record_all(clerk, leaver, [brought("letter", "left-{name}'s church")])
   _ = clerk.send(Server.loans.lend(number_of(user), "{name}-1", "{name}'s book"))
   walk_in = clerk.send(Server.desk.issue("walk-in-{name}"))
+  lend_all(clerk, walk_in, ["walk-in-{name}-1", "walk-in-{name}-2"])
   clerk.send(Server.holders.invite(walk_in, "typo-{name}@example.com"))
   clerk.send(Server.people.invite("slow-{name}", "slow-{name}@example.com", :member))
   admin.send(Server.people.set_role(id_of(admin, "old-{name}"), :staff))
@@ -132,6 +133,9 @@ fn set_up_users(name: Str) -> Customer {
   admin.send(Server.people.invite_again(id_of(admin, "slow-{name}")))
   admin.send(Server.holders.take_back(astray, id_of(admin, "astray-{name}"), "Not {name}'s"))
   admin.send(Server.sources.merge("left{name}schurch", "{name}schurch"))
+  _ = admin.send(Server.loans.return_scanned("walk-in-{name}-1"))
+  shown = "walk-in-{name}-2".upper_ascii()
+  _ = admin.send(Server.loans.return_shown(shown, loan_id(admin, walk_in, shown)))
   change_the_scheme(admin, number_of(user))
   Customer {
     people: [user],
@@ -168,8 +172,9 @@ test "no request breaks a rule in a new library" (seed: request_search.Seed) wit
   set_time_limit(5m)
   left_to_the_last = [
     "evidence/record", "evidence/withdraw", "holders/invite", "holders/rename", "holders/take_back",
-    "kinds/update", "levels/add", "levels/remove", "loans/lend", "people/invite_again",
-    "people/set_role", "reset/set_password", "sources/merge", "sources/separate",
+    "kinds/update", "levels/add", "levels/remove", "loans/lend", "loans/return_scanned",
+    "loans/return_shown", "people/invite_again", "people/set_role", "reset/set_password",
+    "sources/merge", "sources/separate",
   ]
   except = left_to_the_last.map(route => Text("POST /_calls/{route}"))
   request_search.run(play, seed, set_up_new_library, except: except, requests: 150)

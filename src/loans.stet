@@ -1,10 +1,10 @@
-// Lending books against a card's limit.
+// Lending books against a card's limit, and returning them.
 import calls
 import time
 import server/backend { Staff, Tx }
 import server/private_rows { Private }
 import ../share/barcodes
-import ./access
+import ./access { Folder }
 import ./calendar
 import ./cards
 import ./state { Loan, State }
@@ -40,6 +40,39 @@ export mutation lend(
   loan = Loan { id: tx.new_id(), title, due, renewals_left: max_renewals }
   db.loans.insert(barcode, Private(number, loan))
   due
+}
+
+// The store keeps a reply for a day, in case it was lost, so this doesn't say which book it was.
+pub data Returned { number: Text, name: Text, was_late: Bool }
+
+export mutation return_scanned(_: Staff, edit db: State, edit tx: Tx, scanned: Text) -> Returned {
+  barcode = barcode_in(scanned)
+  if not db.loans.has(barcode) { fail calls.invalid("It isn't out.") }
+  end_loan(edit db, tx, access.borrowers_folder(db, tx, barcode), barcode)
+}
+
+export mutation return_shown(
+  _: Staff,
+  edit db: State,
+  edit tx: Tx,
+  barcode: Text,
+  loan_id: Text,
+) -> Returned {
+  end_loan(edit db, tx, folder_with_loan(db, tx, barcode, loan_id), barcode)
+}
+
+fn end_loan(edit db: State, tx: Tx, folder: Folder, barcode: Str) -> Returned {
+  card = access.card_to_change(db, tx, folder.number)
+  db.loans.remove(barcode)
+  was_late = folder.loans[barcode].is_overdue_on(calendar.today(tx.now))
+  Returned { number: folder.number, name: card.name, was_late }
+}
+
+// The book may have come back and gone out again since its loan was shown.
+fn folder_with_loan(db: State, tx: Tx, barcode: Str, loan_id: Str) -> Folder {
+  folder = access.borrowers_folder(db, tx, barcode)
+  if folder.loans[barcode].id != loan_id { fail access.loan_has_ended() }
+  folder
 }
 
 fn barcode_in(scanned: Str) -> Text {

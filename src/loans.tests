@@ -31,6 +31,11 @@ pub fn loans_on(staff: TestClient, number: Str) -> List<Text> {
   report_on(staff, number).loans.map(it => Text("{it.barcode} {it.due} {it.renewals_left}"))
 }
 
+pub fn loan_id(staff: TestClient, number: Str, barcode: Str) -> Text {
+  loans = report_on(staff, number).loans
+  copy (loans.first_where(it => it.barcode == barcode) else panic("it isn't out")).id
+}
+
 pub const own_card = "That's your own card, so a colleague has to do this for you."
 
 test "a card borrows up to the limit that its evidence earns" with scenarios {

@@ -20,6 +20,7 @@ table Form  | field: Str {
   take_back | "Reason"
   barcode   | "Barcode to lend"
   title     | "Title (optional)"
+  returning | "Barcode to return"
 }
 
 fn Form.open(self, tab: BrowserTab) {
@@ -31,6 +32,7 @@ fn Form.open(self, tab: BrowserTab) {
       tab.click("Take the card back")
     }
     :barcode | :title => {}
+    :returning => tab.click("Desk")
   }
 }
 

@@ -8,6 +8,7 @@ import ../../share/dates
 import ../../src/desk { Holder, Roll }
 import ./layout { DialogButtons, Field, Shell }
 import ./level_parts { LevelBadge, books }
+import ./loan_forms { ReturnForm }
 
 view DeskScreen(
   edit search: Text = "",
@@ -49,11 +50,12 @@ view DeskScreen(
 
   <title>"Desk"</title>
   <header>
-    <hgroup><h1>"Desk"</h1><p>"Find someone's card to record what they've brought."</p></hgroup>
+    <hgroup><h1>"Desk"</h1><p>"Find someone's card to lend a book, or to record what they've brought."</p></hgroup>
     <button class="primary" on.click={@is_issuing = true}>
       <Icon name={icons.plus}/>"New card"
     </button>
   </header>
+  <ReturnForm/>
   <Totals roll={@roll}/>
   <div class="stack">
     <div class="row">

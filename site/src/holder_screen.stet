@@ -8,7 +8,7 @@ import ./evidence_forms { RecordDialog, WithdrawButton }
 import ./evidence_list { EvidenceList }
 import ./holder_menu { HolderMenu }
 import ./layout { Shell }
-import ./loan_forms { LendForm }
+import ./loan_forms { LendForm, ReturnButton }
 import ./loan_list { LoanCount, LoanList }
 import ./take_back_list { TakeBackList }
 
@@ -47,7 +47,11 @@ view HolderScreen(number: Text) at "/desk/{number}" in Shell {
     } else {
       <p class="muted">"A colleague has to lend and return your own books."</p>
     }
-    <LoanList loans={@card.report.loans}/>
+    <LoanList loans={@card.report.loans}>
+      view buttons(loan) {
+        if @card.may_change { <ReturnButton loan={loan}/> }
+      }
+    </LoanList>
   </section>
   <CardSummary report={@card.report}/>
   <section>

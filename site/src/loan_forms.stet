@@ -1,7 +1,9 @@
 // The forms and buttons for books. A scan is queued and its form is cleared at once, since a form
 // that waited would drop the next one.
+import widgets/toasts
 import ../../share/dates
-import ../../src/loans { Title }
+import ../../src/cards { ShownLoan }
+import ../../src/loans { Returned, Title }
 import ./layout { Field }
 import ./scans { ScanAnswers, scan_log }
 
@@ -38,6 +40,55 @@ pub view LendForm(number: Text) {
     </form>
     <ScanAnswers log={@log}/>
   </div>
+}
+
+pub view ReturnForm() {
+  live log = scan_log("returned")
+
+  fn enter(scanned: Text) {
+    @log.begin(scanned)
+    take_in(scanned)
+  }
+
+  action take_in(scanned: Text) {
+    queue if running
+
+    returned = await Server.loans.return_scanned(scanned) catch e { return @log.refuse(scanned, e) }
+    @log.tell(scanned, describe(returned))
+  }
+
+  <div class="scanner">
+    <form
+      data-never-store=""
+      on.submit={
+        enter(form)
+        form.reset()
+        Window.focus("barcode")
+      }
+    >
+      <BarcodeField label="Barcode to return"/>
+      <button>"Return"</button>
+    </form>
+    <ScanAnswers log={@log}/>
+  </div>
+}
+
+pub view ReturnButton(loan: ShownLoan) {
+  <button
+    class="small"
+    aria-label="Return {loan.barcode}"
+    on.click={
+      returned = await Server.loans.return_shown(loan.barcode, loan.id)
+      toasts.show("{loan.barcode} {describe(returned)}", kind: :success)
+    }
+  >
+    "Return"
+  </button>
+}
+
+fn describe(returned: Returned) -> Text {
+  when = if returned.was_late { "late" } else { "on time" }
+  "is back from {returned.name} (card {returned.number}), {when}."
 }
 
 view BarcodeField(label: Str, ...input) {

@@ -15,7 +15,8 @@ table describe(room: Room) -> Text {
   :must_return(first) => "{first} must come back before this card can borrow."
 }
 
-pub view LoanList(loans: [ShownLoan]) {
+// `buttons` is drawn at the end of each row.
+pub view LoanList(loans: [ShownLoan], buttons: view(ShownLoan)) {
   if loans.is_empty() { <p class="muted">"No books are out."</p> }
   <ul class="list loans" tabindex="-1">
     for loan in loans {
@@ -31,6 +32,7 @@ pub view LoanList(loans: [ShownLoan]) {
           </small>
         </div>
         if loan.is_overdue { <span class="badge danger">"Overdue"</span> }
+        buttons(loan)
       </li>
     }
   </ul>
