@@ -127,6 +127,11 @@ pub fn find_card(db: State, number: Str) -> Card {
 // The page asks this too, so that it offers only what the server would allow.
 pub fn may_change(staff_id: Str, card: Card) -> Bool { card.account_id != staff_id }
 
+// Staff are only members on their own card.
+pub fn may_renew_overdue(tx: Tx, card: Card) -> Bool {
+  tx.role >= Role.staff.rank() and may_change(tx.user_id, card)
+}
+
 pub fn card_to_change(db: State, tx: Tx, number: Str) -> Card {
   if tx.role < Role.staff.rank() { fail calls.forbidden("Only staff can do that.") }
   card = find_card(db, number)

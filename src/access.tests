@@ -1,7 +1,7 @@
 import calls { Edit, Seen }
 import server/access_test { Customer }
 import server/request_search
-import server/scenarios { TestClient, anonymous, checkpoint }
+import server/scenarios { TestClient, anonymous, checkpoint, wait }
 import server/two_worlds
 import ./account { joined, mailed_code, signed_in }
 import ./evidence { brought, number_of, record_all }
@@ -15,6 +15,7 @@ import ./sources
 import ./desk
 import ./holders
 import ./reset
+import ./cards
 
 // This fails if a user can see or change what's another's, or use what's only for staff. It finds
 // each export by itself. What's meant for everyone is listed here.
@@ -93,7 +94,7 @@ fn probe_as(outsider: TestClient, number: Str, status: Int) {
 const only_for_staff = """
   /_calls/people/* /_calls/kinds/* /_calls/levels/* /_calls/evidence/* /_calls/desk/*
   /_calls/sources/* /_calls/holders/* /_calls/impact/* /_calls/loans/*
-  except /_calls/kinds/list /_calls/levels/scheme
+  except /_calls/kinds/list /_calls/levels/scheme /_calls/loans/renew
   """
 
 const only_for_the_head = """
@@ -121,6 +122,8 @@ fn set_up_users(name: Str) -> Customer {
   record_all(clerk, user, [brought("letter", "{name}'s church")])
   record_all(clerk, leaver, [brought("letter", "left-{name}'s church")])
   _ = clerk.send(Server.loans.lend(number_of(user), "{name}-1", "{name}'s book"))
+  wait(24h)  // A loan can't be renewed on the day that it's made.
+  borrowed = copy user.send(Server.cards.mine()).loans[0]
   walk_in = clerk.send(Server.desk.issue("walk-in-{name}"))
   lend_all(clerk, walk_in, ["walk-in-{name}-1", "walk-in-{name}-2"])
   clerk.send(Server.holders.invite(walk_in, "typo-{name}@example.com"))
@@ -133,6 +136,7 @@ fn set_up_users(name: Str) -> Customer {
   admin.send(Server.people.invite_again(id_of(admin, "slow-{name}")))
   admin.send(Server.holders.take_back(astray, id_of(admin, "astray-{name}"), "Not {name}'s"))
   admin.send(Server.sources.merge("left{name}schurch", "{name}schurch"))
+  _ = user.send(Server.loans.renew(borrowed.barcode, borrowed.id))
   _ = admin.send(Server.loans.return_scanned("walk-in-{name}-1"))
   shown = "walk-in-{name}-2".upper_ascii()
   _ = admin.send(Server.loans.return_shown(shown, loan_id(admin, walk_in, shown)))
@@ -172,9 +176,9 @@ test "no request breaks a rule in a new library" (seed: request_search.Seed) wit
   set_time_limit(5m)
   left_to_the_last = [
     "evidence/record", "evidence/withdraw", "holders/invite", "holders/rename", "holders/take_back",
-    "kinds/update", "levels/add", "levels/remove", "loans/lend", "loans/return_scanned",
-    "loans/return_shown", "people/invite_again", "people/set_role", "reset/set_password",
-    "sources/merge", "sources/separate",
+    "kinds/update", "levels/add", "levels/remove", "loans/lend", "loans/renew",
+    "loans/return_scanned", "loans/return_shown", "people/invite_again", "people/set_role",
+    "reset/set_password", "sources/merge", "sources/separate",
   ]
   except = left_to_the_last.map(route => Text("POST /_calls/{route}"))
   request_search.run(play, seed, set_up_new_library, except: except, requests: 150)

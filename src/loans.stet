@@ -1,7 +1,7 @@
-// Lending books against a card's limit, and returning them.
+// Lending books against a card's limit, and renewing and returning them.
 import calls
 import time
-import server/backend { Staff, Tx }
+import server/backend { Staff, Tx, User }
 import server/private_rows { Private }
 import ../share/barcodes
 import ./access { Folder }
@@ -39,6 +39,38 @@ export mutation lend(
   due = due_from(today)
   loan = Loan { id: tx.new_id(), title, due, renewals_left: max_renewals }
   db.loans.insert(barcode, Private(number, loan))
+  due
+}
+
+// Returns the day that the book is then due.
+export mutation renew(
+  _: User,
+  edit db: State,
+  edit tx: Tx,
+  barcode: Text,
+  loan_id: Text,
+) -> time.Date {
+  folder = folder_with_loan(db, tx, barcode, loan_id)
+  (loan, today) = (folder.loans[barcode], calendar.today(tx.now))
+  if loan.renewals_left <= 0 {
+    fail calls.invalid("It has been renewed twice, so it has to come back.")
+  }
+
+  (out, limit) = (db.books_out(folder.number), cards.borrowing_limit(db, folder, today))
+  if out > limit {
+    fail calls.invalid(
+      "This card has {out} of {limit} out, so {out - limit} must come back before it can renew."
+    )
+  }
+
+  if loan.is_overdue_on(today) and not access.may_renew_overdue(tx, folder.card) {
+    fail calls.forbidden("It's overdue, so ask at the desk to have it renewed.")
+  }
+
+  due = due_from(today)
+  if due <= loan.due { fail calls.invalid("Renewing it today wouldn't make it due any later.") }
+  renewed = Loan { ..loan, due, renewals_left: loan.renewals_left - 1 }
+  db.loans.put(barcode, Private(folder.number, renewed))
   due
 }
 

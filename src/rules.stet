@@ -182,6 +182,20 @@ pub State is saved_state.Stored {
     kept_afresh = tx.keeps_rule("a new loan has a barcode, 21 days and two renewals", starts_afresh)
     proved require kept_afresh
 
+    is_only_renewed = loans.all_changes(before.loans, (_, old_row, new_row) => {
+      (some(earlier_row), some(row)) = (old_row, new_row) else return true
+      reader = private_rows.read_as(row.owner)
+      (some(earlier), some(loan)) = (earlier_row.read(reader), row.read(reader)) else return false
+      is_holder = before.cards.get(row.owner)?.account_id == tx.user_id
+      is_renewal(earlier, loan, today) and if is_holder { today <= earlier.due } else { is_staff }
+    })
+
+    kept_renewed = tx.keeps_rule(
+      "a loan only changes by a renewal, which other staff make, or its holder if it isn't overdue",
+      is_only_renewed,
+    )
+    proved require kept_renewed
+
     // So borrowing never changes a level, and a card that drops or changes hands keeps its books.
     loans_stand_apart = loans.all_changes(before.loans, (_, _, _) => {
       ladder == before.ladder
@@ -278,6 +292,15 @@ fn is_take_back(earlier: Card, later: Card, stamp: Stamp) -> Bool {
 // Whether all that has happened to an item is that it's been withdrawn with this stamp.
 fn is_withdrawal(earlier: Evidence, later: Evidence, stamp: Stamp) -> Bool {
   later.withdrawal?.stamp == stamp and earlier == Evidence { ..later, withdrawal: none }
+}
+
+// Whether all that has happened to a loan is that it has used a renewal, to be due later.
+fn is_renewal(earlier: Loan, later: Loan, today: time.Date) -> Bool {
+  (later.id, later.title) == (earlier.id, earlier.title)
+    and earlier.due < later.due
+    and time.days_between(today, later.due) == 21
+    and earlier.renewals_left > 0
+    and later.renewals_left == earlier.renewals_left - 1
 }
 
 // This counts the months by itself, so that it doesn't share a mistake with the desk's own check.

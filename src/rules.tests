@@ -383,6 +383,55 @@ test "a new loan has a barcode, 21 days and two renewals" {
   expect not is_allowed("sam", :staff, db => put_loan(edit db, "ann", "B1", loan: loan))
 }
 
+// Whether they may renew Ann's book, which was due on that day.
+fn may_renew(user_id: Text, role: Role, due: Str) -> Bool {
+  loan = Loan { ..new_loan(), due: time.Date.parse(due) else never }
+  renewed = Loan { ..new_loan(), renewals_left: 1 }
+  is_allowed_with(loan, user_id, role, db => put_loan(edit db, "ann", "ANN", loan: renewed))
+}
+
+test may_renew {
+  "ann", :member, "2027-03-01"         => true
+  "ann", :member, "2027-02-28"         => false
+  "ann", :head_librarian, "2027-02-28" => false
+  "sam", :staff, "2027-02-28"          => true
+  "sam", :member, "2027-03-01"         => false
+  "sam", :staff, "2027-03-21"          => true
+  "sam", :staff, "2027-03-22"          => false
+  "sam", :staff, "2027-03-23"          => false
+}
+
+test "a renewal uses one that's left, gives 21 days and changes nothing else" {
+  (loan, renewed) = (Loan { ..new_loan(), due: march(10) }, Loan { ..new_loan(), renewals_left: 1 })
+  (earlier, later) = each(
+    (copy loan, new_loan()),
+    (copy loan, Loan { ..renewed, due: march(23) }),
+    (copy loan, Loan { ..renewed, id: "second" }),
+    (copy loan, Loan { ..renewed, title: "Maru" }),
+    (Loan { ..loan, renewals_left: 0 }, Loan { ..renewed, renewals_left: -1 }),
+  )
+  expect not is_allowed_with(
+    earlier,
+    "sam",
+    :staff,
+    db => put_loan(edit db, "ann", "ANN", loan: later),
+  )
+}
+
+test "a card that's over its limit can return a book, and can't renew one" {
+  var before = sample_state(), tx = tx_for("sam", :staff)
+  for n in 0..4 {
+    put_loan(edit before, "walk-in", "B{n}", loan: Loan { ..new_loan(), due: a_day })
+  }
+
+  var after = copy before
+  is_returned = each(true, false)
+  put_loan(edit after, "walk-in", "B0", loan: Loan { ..new_loan(), renewals_left: 1 })
+  if is_returned { after.loans.remove("B0") }
+  saved_state.run_rules(before, after, edit tx)
+  expect (tx.broken_rule is none) == is_returned
+}
+
 test "loans never change along with a card, or with anything that decides its level" {
   (other_change, is_returned) = (each(0..4), each(false, true))
   allowed = is_allowed_with(new_loan(), "hope", :head_librarian, db => {

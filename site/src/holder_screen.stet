@@ -8,7 +8,7 @@ import ./evidence_forms { RecordDialog, WithdrawButton }
 import ./evidence_list { EvidenceList }
 import ./holder_menu { HolderMenu }
 import ./layout { Shell }
-import ./loan_forms { LendForm, ReturnButton }
+import ./loan_forms { LendForm, RenewButton, ReturnButton }
 import ./loan_list { LoanCount, LoanList }
 import ./take_back_list { TakeBackList }
 
@@ -49,6 +49,7 @@ view HolderScreen(number: Text) at "/desk/{number}" in Shell {
     }
     <LoanList loans={@card.report.loans}>
       view buttons(loan) {
+        <RenewButton loan={loan}/>
         if @card.may_change { <ReturnButton loan={loan}/> }
       }
     </LoanList>

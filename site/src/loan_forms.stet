@@ -73,6 +73,21 @@ pub view ReturnForm() {
   </div>
 }
 
+// If the loan can't be renewed today, pressing this says why.
+pub view RenewButton(loan: ShownLoan) {
+  if loan.renewals_left == 0 { return }
+  <button
+    class="small"
+    aria-label="Renew {loan.barcode}"
+    on.click={
+      due = await Server.loans.renew(loan.barcode, loan.id)
+      toasts.show("{loan.barcode} is now due on {dates.written(due)}.", kind: :success)
+    }
+  >
+    "Renew"
+  </button>
+}
+
 pub view ReturnButton(loan: ShownLoan) {
   <button
     class="small"

@@ -3,6 +3,7 @@ import ../../src/cards
 import ./card_summary { CardSummary }
 import ./evidence_list { EvidenceList }
 import ./layout { Shell }
+import ./loan_forms { RenewButton }
 import ./loan_list { LoanCount, LoanList }
 import ./take_back_list { TakeBackList }
 
@@ -20,7 +21,9 @@ view MyCardScreen() at "/" in Shell {
   <section>
     <hgroup><h2>"My books"</h2><p>"Only you and the library's staff can see these."</p></hgroup>
     <LoanCount report={@report}/>
-    <LoanList loans={@report.loans}/>
+    <LoanList loans={@report.loans}>
+      view buttons(loan) { <RenewButton loan={loan}/> }
+    </LoanList>
   </section>
   <section>
     <hgroup><h2>"My evidence"</h2><p>"Only you and the library's staff can see this."</p></hgroup>
