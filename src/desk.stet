@@ -19,6 +19,8 @@ pub data Holder {
   level: LevelLabel,
   last_day: time.Date?,
   drops_soon: Bool,
+  books_out: Int,
+  books_overdue: Int,
 }
 
 pub Holder is fields.Fields
@@ -26,7 +28,13 @@ pub Holder is fields.Fields
 pub data LevelTotal { level: LevelLabel, cards: Int }
 
 // The totals are of every card, whatever was searched for.
-pub data Roll { page: ServerPage<Holder>, totals: List<LevelTotal>, dropping_soon: Int }
+pub data Roll {
+  page: ServerPage<Holder>,
+  totals: List<LevelTotal>,
+  dropping_soon: Int,
+  books_out: Int,
+  books_overdue: Int,
+}
 
 export query roll(staff: Staff, db: State, now: Now, query: Query) -> Roll {
   today = calendar.today(now)
@@ -40,6 +48,8 @@ export query roll(staff: Staff, db: State, now: Now, query: Query) -> Roll {
       cards: everyone.count(it => it.level.rank == rank),
     }),
     dropping_soon: everyone.count(it => it.drops_soon),
+    books_out: everyone.sum(it => it.books_out),
+    books_overdue: everyone.sum(it => it.books_overdue),
   }
 }
 
@@ -125,6 +135,8 @@ fn holder(db: State, folder: Folder, today: time.Date) -> Holder {
     level: cards.label(db.ladder, standing.rank_on(db.ladder, items, today.day_number())),
     last_day,
     drops_soon: last_day is some(day) and dates.is_soon(day, today),
+    books_out: folder.loans.size,
+    books_overdue: folder.loans.count((_, loan) => loan.is_overdue_on(today)),
   }
 }
 
@@ -132,6 +144,7 @@ fn matches(holder: Holder, query: Query) -> Bool {
   ranks = query.filter_values("level")
   (ranks.is_empty() or ranks.has("{holder.level.rank}"))
     and (holder.drops_soon or query.filter_value("soon").is_empty())
+    and (holder.books_overdue > 0 or query.filter_value("overdue").is_empty())
     and query.search_words().all(word => {
       text_search.contains(holder.name, word) or holder.number.contains(word)
     })
@@ -141,6 +154,7 @@ fn sort(edit holders: List<Holder>, order: data_table.Sort) {
   match order.field {
     "number" => holders.sort_by(it => it.number[..])
     "level" | "limit" => holders.sort_by(it => it.level.rank)
+    "out" => holders.sort_by(it => it.books_out)
     "last_day" => holders.sort_by(it => it.last_day?.day_number() else Int.max_value())
     else => text_order.sort_by(edit holders, it => it.name)
   }

@@ -3,6 +3,8 @@ import server/scenarios { TestClient, wait }
 import ./account { joined }
 import ./evidence { NewEvidence, brought }
 import ./levels { head_with_levels }
+import ./loan_forms { scan }
+import ./loans { lend_all }
 import ./main { play }
 import ./people { invited }
 
@@ -36,10 +38,11 @@ test "the desk lists every card with its level, and counts them" with scenarios,
     expect tab.texts(css("tbody .level-badge"))
       == ["Community", "Full", "Basic", "Basic", "Community"]
     expect tab.texts(css("tbody tr:first-child td"))
-      == ["André Fortuin", "100003", "Community", "5 books", "1 April 2027"]
-    expect tab.texts(css(".stats dt"))
-      == ["Basic cards", "Community cards", "Full cards", "Dropping soon"]
-    expect tab.texts(css(".stats dt + dd")) == ["2", "2", "1", "1"]
+      == ["André Fortuin", "100003", "Community", "5 books", "0 books", "1 April 2027"]
+    expect tab.texts(css(".stats dt")) == [
+      "Basic cards", "Community cards", "Full cards", "Dropping soon", "Books out", "Books overdue",
+    ]
+    expect tab.texts(css(".stats dt + dd")) == ["2", "2", "1", "1", "0", "0"]
   })
 }
 
@@ -52,7 +55,7 @@ test "the desk finds a card by name, number, level or when it drops" with scenar
     expect names(tab) == ["André Fortuin"]
     tab.type("Name or card number", "100005")
     expect names(tab) == ["Lindiwe Sithole"]
-      and tab.texts(css(".stats dt + dd")) == ["2", "2", "1", "1"]
+      and tab.texts(css(".stats dt + dd")) == ["2", "2", "1", "1", "0", "0"]
 
     tab.visit("/desk?filter=level:1")
     expect names(tab) == ["André Fortuin", "Zola Dube"]
@@ -64,6 +67,33 @@ test "the desk finds a card by name, number, level or when it drops" with scenar
     expect names(tab)[..3] == ["Head librarian", "Zola Dube", "André Fortuin"]
     tab.visit("/desk?sort=-level")
     expect names(tab)[0] == "bongi Dube"
+  })
+}
+
+test "the desk counts the books that are out and overdue, and finds whose are overdue"
+    with scenarios, test_tabs {
+  play(() => {
+    head = busy_desk()
+    (zola, andre, bongi) = ("100002", "100003", "100004")
+    lend_all(head, zola, ["Z1", "Z2"])
+    lend_all(head, bongi, ["B1"])
+    wait(24h)
+    lend_all(head, zola, ["Z3"])
+    lend_all(head, andre, ["A1", "A2"])
+    wait(24h * 21)  // Those from the second day are due today.
+
+    tab = head.open_tab("/desk?sort=-out")
+    expect names(tab)[..3] == ["Zola Dube", "André Fortuin", "bongi Dube"]
+    expect tab.texts(css("tbody td:nth-child(5)"))
+      == ["3 books 2 overdue", "2 books", "1 book 1 overdue", "0 books", "0 books"]
+    tab.click("Only those with overdue books")
+    expect names(tab) == ["Zola Dube", "bongi Dube"]
+    tab.click("Only those dropping soon")
+    expect names(tab) == ["Zola Dube"] and tab.texts(css(".stats dt + dd"))[4..] == ["6", "3"]
+
+    tab.focus("Barcode to return")
+    for barcode in ["Z1", "Z2"] { scan(tab, barcode) }
+    expect names(tab).is_empty() and tab.texts(css(".stats dt + dd"))[4..] == ["4", "1"]
   })
 }
 

@@ -1,7 +1,9 @@
 // Renewing a loan.
 import tasks
 import test_tabs { css }
+import extra/data_table { Query }
 import server/scenarios { TestClient, anonymous, wait }
+import ./desk
 import ./evidence { brought, number_of, record_all }
 import ./loan_list { count_on }
 import ./loans { Library, lend_all, library, loan_id, loans_on }
@@ -46,6 +48,9 @@ test "a loan is renewed twice, and only by staff once it's overdue" with scenari
     expect phone_again.screen().contains(overdue) and phone_again.is_visible("Overdue")
     phone_again.close()
     lend_all(sam, number, ["B002"])
+    roll = sam.send(Server.desk.roll(Query { filter: "overdue:yes" }))
+    expect roll.page.rows.map(it => Text(it.name)) == ["ann"]
+    expect (roll.books_out, roll.books_overdue) == (2, 1)
 
     desk = sam.open_tab("/desk/{number}")
     desk.click("Renew B001")

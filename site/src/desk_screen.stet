@@ -42,10 +42,9 @@ view DeskScreen(
     default_sort: "name",
     server_total: @roll.page.total,
     is_loading: @roll.page.query != @query,
-    own_filters: ["soon"],
+    own_filters: ["soon", "overdue"],
     on.query: (@search, @filter, @sort, @page, @page_size) = value.parts(),
   )
-  live only_soon = not @query.filter_value("soon").is_empty()
   var is_issuing = false
 
   <title>"Desk"</title>
@@ -61,21 +60,24 @@ view DeskScreen(
     <div class="row">
       <data_table.Search table={@table} label="Name or card number"/>
       <data_table.Filter table={@table} field="level"/>
-      <label>
-        <input
-          type="checkbox"
-          checked={@only_soon}
-          on.change={@table.show(
-            @query.with_filter_value("soon", if checked { "yes" } else { "" })
-          )}
-        />
-        "Only those dropping soon"
-      </label>
+      <Only filter="soon" label="Only those dropping soon" query={@query} on.query={@table.show(value)}/>
+      <Only filter="overdue" label="Only those with overdue books" query={@query} on.query={@table.show(value)}/>
     </div>
     <data_table.Table table={@table} label="Cards" cell={HolderCell}/>
     <data_table.Footer table={@table}/>
   </div>
   if @is_issuing { <NewCardDialog on.close={@is_issuing = false}/> }
+}
+
+view Only(filter: Str, label: Str, query: Query, on.query: Query) {
+  <label>
+    <input
+      type="checkbox"
+      checked={not query.filter_value(filter).is_empty()}
+      on.change={on.query(query.with_filter_value(filter, if checked { "yes" } else { "" }))}
+    />
+    {label}
+  </label>
 }
 
 fn columns_for(roll: Roll) -> List<data_table.Column> {
@@ -85,6 +87,7 @@ fn columns_for(roll: Roll) -> List<data_table.Column> {
     data_table.column("number", "Card"),
     data_table.column("level", "Level", options: levels),
     data_table.column("limit", "May borrow"),
+    data_table.column("out", "Books out"),
     data_table.column("last_day", "Level lasts until"),
   ]
 }
@@ -99,6 +102,11 @@ view Totals(roll: Roll) {
       <dd class.warning={roll.dropping_soon > 0}>{roll.dropping_soon.with_commas()}</dd>
       <dd>"Within {dates.warning_days} days"</dd>
     </div>
+    <div><dt>"Books out"</dt><dd>{roll.books_out.with_commas()}</dd></div>
+    <div>
+      <dt>"Books overdue"</dt>
+      <dd class.danger={roll.books_overdue > 0}>{roll.books_overdue.with_commas()}</dd>
+    </div>
   </dl>
 }
 
@@ -108,6 +116,14 @@ view HolderCell(holder: Holder, field: Text) {
     "number" => <span class="number">{holder.number}</span>
     "level" => <LevelBadge level={holder.level}/>
     "limit" => "{books(holder.level.limit)}"
+    "out" => {
+      <span>
+        {books(holder.books_out)}
+        if holder.books_overdue > 0 {
+          " " <span class="badge danger">"{holder.books_overdue} overdue"</span>
+        }
+      </span>
+    }
     else => {
       if holder.last_day is some(day) {
         <span class.warning={holder.drops_soon}>{dates.written(day)}</span>
