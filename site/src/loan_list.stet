@@ -31,8 +31,10 @@ pub view LoanList(loans: [ShownLoan], buttons: view(ShownLoan)) {
             ", {loan.renewals_left.with_noun("renewal", "renewals")} left"
           </small>
         </div>
-        if loan.is_overdue { <span class="badge danger">"Overdue"</span> }
-        buttons(loan)
+        <span class="row">
+          if loan.is_overdue { <span class="badge danger">"Overdue"</span> }
+          buttons(loan)
+        </span>
       </li>
     }
   </ul>
