@@ -9,8 +9,9 @@ import ./levels { LevelDetails }
 import ./standing
 import ./state { State }
 
-// How many people could then borrow more, and how many less.
-pub data Impact { gain: Int = 0, lose: Int = 0 }
+// How many people could then borrow more, and how many less. `go_over` counts the cards that would
+// have more than their limit out, and don't now.
+pub data Impact { gain: Int = 0, lose: Int = 0, go_over: Int = 0 }
 
 // `id` is none for a new level. This gives none if the level doesn't fit among the others.
 export query of_saving(
@@ -35,9 +36,10 @@ fn compare(db: State, staff: Staff, now: Now, proposed: Ladder) -> Impact {
   var impact = Impact {}
   for folder in access.every_folder(db, staff) {
     held = standing.held_on(cards.items_in(db, folder), today)
-    change = limit_for(proposed, held) - limit_for(db.ladder, held)
-    if change > 0 { impact.gain += 1 }
-    if change < 0 { impact.lose += 1 }
+    (limit, new_limit) = (limit_for(db.ladder, held), limit_for(proposed, held))
+    if new_limit > limit { impact.gain += 1 }
+    if new_limit < limit { impact.lose += 1 }
+    if new_limit < folder.loans.size <= limit { impact.go_over += 1 }
   }
 
   impact

@@ -3,6 +3,7 @@ import server/scenarios { TestClient }
 import ./desk { walk_in }
 import ./evidence { brought }
 import ./levels { details_for, head_with_levels }
+import ./loans { lend_all, loans_on }
 import ./main { play }
 import ./people { invited }
 
@@ -57,5 +58,53 @@ test "a new limit counts as a change, and a level that nobody has earned doesn't
     expect head.send(Server.impact.of_saving("community", smaller)) == Impact { lose: 3 }
     expect head.send(Server.impact.of_saving(none, details_for("Payer", 3, [["bill"]])))
       == Impact {}
+  })
+}
+
+// Three Community cards have 3, 4 and 5 books out, and one that has dropped to Basic has 3.
+fn borrowers(head: TestClient) -> List<Text> {
+  var numbers = List<Text>()
+  for count in [3, 4, 5, 3] {
+    number = walk_in(head, "Reader", [brought("school", "Luhlaza")])
+    for n in 0..count { lend_all(head, number, ["{number}-{n}"]) }
+    numbers.push(number)
+  }
+
+  head.send(Server.evidence.withdraw(numbers[3], 1, "A mistake"))
+  numbers
+}
+
+test "a preview counts the cards that would go over their limit, which then keep their books"
+    with scenarios, test_tabs {
+  play(() => {
+    head = head_with_levels()
+    numbers = borrowers(head)
+    lent = numbers.flat_map(number => loans_on(head, number))
+    tab = head.open_tab("/levels/edit/community")
+    tab.type("Books at a time", "4")
+    expect tab.texts(css(".impact"))
+      == ["3 people could borrow less than they can today. 1 card would go over its limit."]
+    tab.type("Books at a time", "3")
+    expect tab.texts(css(".impact"))
+      == ["3 people could borrow less than they can today. 2 cards would go over their limit."]
+
+    tab.click("Save")
+    expect head.send(Server.desk.card(numbers[0])).report.level.limit == 3
+    expect lent.size == 15 and numbers.flat_map(number => loans_on(head, number)) == lent
+  })
+}
+
+test "removing a level counts them too, and a card that's over already is left out"
+    with scenarios, test_tabs {
+  play(() => {
+    head = head_with_levels()
+    _ = borrowers(head)
+    tab = head.open_tab("/levels/edit/community")
+    tab.click("Remove this level")
+    expect tab.has_text(css("dialog"), "3 cards would go over their limit.")
+
+    // The head librarian's own card is Basic too.
+    smaller = LevelDetails { ..head.send(Server.levels.details("basic")), limit: 1 }
+    expect head.send(Server.impact.of_saving("basic", smaller)) == Impact { lose: 2 }
   })
 }

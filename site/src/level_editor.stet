@@ -124,6 +124,12 @@ view ImpactNotice(id: Text?, level: LevelDetails) {
 }
 
 fn describe(found: Impact) -> Text {
+  if found.go_over == 0 { return describe_limits(found) }
+  over = found.go_over.with_noun("card would go over its", "cards would go over their")
+  "{describe_limits(found)} {over} limit."
+}
+
+fn describe_limits(found: Impact) -> Text {
   (gainers, losers) =
     (found.gain.with_noun("person", "people"), found.lose.with_noun("person", "people"))
   match (found.gain, found.lose) {
