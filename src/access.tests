@@ -64,6 +64,24 @@ test "a member can't tell what evidence another has, or whether they have any" w
   })
 }
 
+test "a member can't tell what another has borrowed, or whether they have" with scenarios {
+  set_time_limit(5m)
+  two_worlds.run(play, worlds => {
+    (head, ann, bo) = (head_with_levels(), joined("ann"), joined("bo"))
+    (cy, _) = invited("cy")  // This shows two_worlds how a mailed link is used.
+    lending = Server.loans.lend(number_of(ann), "B001", "Long Walk to Freedom")
+    _ = worlds.secretly(owner: ann, outsiders: [bo, cy, anonymous()], () => head.post_call(lending))
+    lend_all(head, number_of(bo), ["B002"])
+    for outsider in [copy bo, copy cy] {
+      probe_as(outsider, number_of(ann), 403)
+      expect outsider.post_call(Server.loans.renew("B001", "")).status() == 404
+      expect outsider.post_call(Server.loans.return_scanned("B001")).status() == 403
+    }
+
+    probe_as(anonymous(), number_of(ann), 401)
+  })
+}
+
 test "no other member can tell why a card was taken back, even the one that it was taken from"
     with scenarios {
   set_time_limit(5m)

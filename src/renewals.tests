@@ -8,11 +8,14 @@ import ./evidence { brought, number_of, record_all }
 import ./loan_list { count_on }
 import ./loans { Library, lend_all, library, loan_id, loans_on }
 import ./main { play }
-import ./account { signed_in }
+import ./people { id_of }
+import ./take_back { put_online }
+import ./account { joined, signed_in }
 import ./cards
+import ./holders
 
 // Returns the new due date, or else why it was refused.
-pub fn renew(who: TestClient, barcode: Str, id: Str) -> Text {
+fn renew(who: TestClient, barcode: Str, id: Str) -> Text {
   due = who.send(Server.loans.renew(barcode, id)) catch e { return e.message }
   "{due}"
 }
@@ -20,7 +23,7 @@ pub fn renew(who: TestClient, barcode: Str, id: Str) -> Text {
 const not_later = "Renewing it today wouldn't make it due any later."
 const overdue = "It's overdue, so ask at the desk to have it renewed."
 const used_up = "It has been renewed twice, so it has to come back."
-pub const ended = "That loan has ended."
+const ended = "That loan has ended."
 
 test "a loan is renewed twice, and only by staff once it's overdue" with scenarios, test_tabs {
   play(() => {
@@ -155,6 +158,54 @@ test "a member can't tell another's loan from one that doesn't exist" with scena
     expect (theirs.status(), theirs.body) == (404, nobodys.body) and nobodys.status() == 404
     expect anonymous().post_call(Server.loans.renew("B001", id)).status() == 401
     expect loans_on(sam, gogo) == ["B001 2027-03-22 2"]
+  })
+}
+
+test "a member's page is sent their own books, and nobody else's" with scenarios, test_tabs {
+  play(() => {
+    Library { sam, ann, gogo, .. } = library()
+    tab = ann.open_tab("/")
+    _ = sam.send(Server.loans.lend(gogo, "GOGO-1", "Long Walk to Freedom"))
+    _ = sam.send(Server.loans.lend(number_of(ann), "ANN-1", "Maru"))
+    wait(5s)
+    expect tab.texts(css(".loans .book")) == ["ANN-1 Maru"] and tab.received_text().contains("Maru")
+    for address in ["/desk", "/desk/{gogo}", "/levels", "/"] {
+      tab.visit(address)
+      expect not ["GOGO-1", "Long Walk"].any(word => tab.received_text().contains(word))
+    }
+  })
+}
+
+test "loans stay with a card that's put online, disabled and taken back" with scenarios, test_tabs {
+  play(() => {
+    Library { head, sam, gogo, .. } = library()
+    lend_all(sam, gogo, ["B001", "B002"])
+    ids = ["B001", "B002"].map(barcode => (Text(barcode), loan_id(sam, gogo, barcode)))
+    wait(24h)
+    expect renew(sam, "B001", ids[0].1) == "2027-03-23"
+    stranger = put_online(sam, gogo, "typo")
+    wait(24h)  // Either book could now be renewed.
+    left_open = stranger.open_tab("/", browser: "stranger")
+    expect left_open.texts(css(".loans .book")) == ["B002", "B001"]
+    if each(false, true) {
+      sam.send(Server.people.set_disabled(id_of(sam, "typo"), true))
+    }
+
+    head.send(Server.holders.take_back(gogo, id_of(head, "typo"), "Wrong address"))
+    wait(5s)
+    expect not left_open.screen().contains("B00")
+    expect stranger.send(Server.cards.mine()) fails e and e.kind is :signed_out
+    rejoined = joined("typo")
+    expect rejoined.send(Server.cards.mine()).loans.is_empty()
+    for (barcode, id) in ids {
+      expect stranger.send(Server.loans.renew(barcode, id)) fails e and e.kind is :signed_out
+      expect renew(rejoined, barcode, id) == ended
+    }
+
+    phone = put_online(sam, gogo, "gogo").open_tab("/", browser: "phone")
+    expect phone.texts(css(".loans .book")) == ["B002", "B001"]
+    expect phone.texts(css(".loans small"))
+      == ["Due 22 March 2027, 2 renewals left", "Due 23 March 2027, 1 renewal left"]
   })
 }
 

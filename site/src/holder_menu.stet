@@ -76,7 +76,7 @@ view InviteDialog(number: Text, on.close) {
     >
       <Field
         label="Their email"
-        hint="Read it back to them. Whoever gets the email can see this card's evidence."
+        hint="Read it back to them. Whoever gets the email can see this card's evidence and books."
         name="email"
         type="email"
         required
@@ -101,7 +101,7 @@ view TakeBackDialog(number: Text, account: Account, on.close) {
     >
       <p>
         "The account at " <strong>{account.email}</strong>
-        " will be closed at once, which can't be undone. The card keeps its evidence, and can be put online again."
+        " will be closed at once, which can't be undone. The card keeps its evidence and its books, and can be put online again."
       </p>
       <Field
         label="Reason"
