@@ -4,13 +4,14 @@
 import time
 import extra/data_table { Query }
 import server/scenarios { TestClient, kill, start, wait }
-import ./account { joined }
-import ./cards
+import ./account { joined, signed_in }
+import ./cards { Room }
 import ./desk
 import ./evidence { NewEvidence, number_of }
 import ./holders
 import ./impact
 import ./levels { head_with_levels }
+import ./loans { loan_id }
 import ./main { play }
 import ./sources
 import ./take_back { put_online }
@@ -44,15 +45,20 @@ type Steps = List<Step> where it.size <= 16
 // Days are counted from the scene's first.
 data Entry { who: Who, paper: Paper, source: Int, last_day: Int, is_withdrawn: Bool = false }
 
+data Out { book: Int, who: Who, due: Int, renewed: Int = 0 }
+
 // `groups` gives each source a number, which is the same for those that count as one.
 data Model {
   entries: List<Entry> = [],
   groups: List<Int> = [0, 1, 2],
   take_backs: List<(Who, Int)> = [],  // Each has its day.
+  out: List<Out> = [],
   today: Int = 0,
 }
 
-fn date_of(day: Int) -> time.Date { time.Date { year: 2027, month: 3, day: day + 1 } }
+fn date_of(day: Int) -> time.Date {
+  time.Date { year: 2027, month: 3, day: 1 }.plus_days(day) else never
+}
 
 fn Model.count(self, who: Who, paper: Paper, day: Int) -> Int {
   valid = @entries.filter(
@@ -204,6 +210,121 @@ test "the desk agrees with a plain model" (first: [Brought; 6], steps: Steps) wi
     for step in first.map(it => Step.record(it)) + steps {
       take_step(edit model, head, edit holders, numbers, step)
       compare(model, head, holders)
+    }
+  })
+}
+
+// ## Loans
+
+type Book = Int where 0 <= it <= 4
+type Gap = Int where 1 <= it <= 22
+
+type LoanStep =
+  | lend(Who, Book)
+  | scan_back(Book)
+  | renew(Book, by: Who?)  // It's by the desk if that's none.
+  | days_pass(Gap)
+  | other(Step)
+
+fn Model.limit(self, who: Who) -> Int { [2, 5, 10][@rank(who, @today)] }
+
+fn Model.out_to(self, who: Who) -> List<Out> { @out.filter(it => it.who == who) }
+
+// Each take-back puts the card online again, under a new name.
+fn Model.login_of(self, who: Who) -> Text {
+  last = @take_backs.find_last_where(it => it.0 == who) else return who.name
+  "{who.name}-{last + 1}"
+}
+
+fn take_loan_step(
+  edit model: Model,
+  edit head: TestClient,
+  edit holders: List<TestClient>,
+  numbers: [Text],
+  step: LoanStep,
+) {
+  today = model.today
+  match step {
+    :lend(who, book) => {
+      may = not model.out.any(it => it.book == book) and model.out_to(who).size < model.limit(who)
+      lending = Server.loans.lend(numbers[Int(who)], " b{book}", "")
+      expect head.post_call(lending).status() == if may { 200 } else { 400 }
+      if may { model.out.push(Out { book, who, due: today + 21 }) }
+    }
+    :scan_back(book) => {
+      returning = Server.loans.return_scanned("b{book} ")
+      at = model.out.find_where(it => it.book == book) else {
+        expect head.post_call(returning).status() == 400
+        return
+      }
+
+      (loan, told) = (model.out.remove(at), head.send(returning))
+      expect (told.name, told.was_late) == (loan.who.name, today > loan.due)
+    }
+    :renew(book, by) => {
+      at = model.out.find_where(it => it.book == book) else return
+      loan = copy model.out[at]
+      may = loan.renewed < 2
+        and today + 21 > loan.due
+        and model.out_to(loan.who).size <= model.limit(loan.who)
+        and (by is none or (by == loan.who and today <= loan.due))
+      id = loan_id(head, numbers[Int(loan.who)], "B{book}")
+      client = if by is some(who) { copy holders[Int(who)] } else { copy head }
+      expect (client.post_call(Server.loans.renew("B{book}", id)).status() == 200) == may
+      if may {
+        model.out[at] = Out { ..loan, due: today + 21, renewed: loan.renewed + 1 }
+      }
+    }
+    :days_pass(days) => {
+      wait(24h * days)
+      model.today += days
+
+      // A session only lasts 30 days.
+      head = signed_in("admin")
+      holders = Who.all.map(who => signed_in(model.login_of(who)))
+    }
+    :other(inner) => take_step(edit model, head, edit holders, numbers, inner)
+  }
+}
+
+fn compare_loans(model: Model, head: TestClient, holders: [TestClient]) {
+  today = model.today
+  roll = head.send(Server.desk.roll(Query {}))
+  for who in Who.all {
+    (card, out) = (holders[Int(who)].send(Server.cards.mine()), model.out_to(who))
+    expect card.loans.map(it => (Text(it.barcode), it.due, it.renewals_left, it.is_overdue))
+      == out
+        .sorted_by(it => (it.due, it.book))
+        .map(it => (Text("B{it.book}"), date_of(it.due), 2 - it.renewed, today > it.due))
+    spare = model.limit(who) - out.size
+    expect card.room == if spare > 0 { Room.may_borrow(spare) } else { :must_return(1 - spare) }
+    row = roll.page.rows.first_where(it => it.number == card.number) else panic("it's listed")
+    expect (row.books_out, row.books_overdue) == (out.size, out.count(it => today > it.due))
+  }
+
+  expect (roll.books_out, roll.books_overdue)
+    == (model.out.size, model.out.count(it => today > it.due))
+
+  // Nobody borrows more than five here, so only those who'd be left with Basic can go over.
+  expect head.send(Server.impact.of_removing("community")).go_over
+    == Who.all.count(who => model.rank(who, today) == 1 and model.out_to(who).size > 2)
+}
+
+type LoanSteps = List<LoanStep> where it.size <= 16
+
+test "lending agrees with a plain model" (first: [Brought; 3], lent: [Who; 4], steps: LoanSteps)
+    with scenarios {
+  set_time_limit(2m)
+  play(() => {
+    var head = head_with_levels(), model = Model {}
+    var holders: List<TestClient> = [joined("ann"), joined("bo")]
+    numbers = holders.map(holder => number_of(holder))
+    var opening = first.map(it => LoanStep.other(:record(it)))
+    for book, who in lent { opening.push(:lend(who, book)) }
+    for step in opening + steps {
+      take_loan_step(edit model, edit head, edit holders, numbers, step)
+      compare(model, head, holders)
+      compare_loans(model, head, holders)
     }
   })
 }
