@@ -1,12 +1,15 @@
 #!/usr/bin/env python3
-# Fills the built server with a large branch's cards, and checks that the desk's list, which works
-# out every card afresh, is still right and still quick. It has to stay so if one card is very thick.
-import datetime, http.client, json, os, re, subprocess, time, uuid
-from concurrent.futures import ThreadPoolExecutor
+# Fills the built server with a large branch's cards and loans, and checks that the desk's list, which
+# works out every card afresh, is still right and still quick. It has to stay so if one card is very
+# thick, and so do a loan and a return.
+import datetime, http.client, json, multiprocessing, os, re, subprocess, time, uuid
 
-CARDS = 6000
+CARDS = 15000
+BOOKS = 2 * CARDS
 CLERKS = 16
 THICK = 2000  # the most that a card holds
+MOST_BOOKS = 999  # the highest limit that a level can have
+TITLE = "é" * 200
 PORT = int(os.environ["PORT"])
 LOGIN = {"email": "head@example.com", "password": "a-long-enough-password"}
 
@@ -57,6 +60,8 @@ def issue_cards(cookie, first):
         for kind, source in EVIDENCE[n % 3]:
             brought = {"kind_id": kind, "source": source, "expires": expires}
             clerk.call("evidence/record", number=number, brought=brought)
+        for book in [n, CARDS + n]:
+            clerk.call("loans/lend", number=number, scanned=f"{book:032}", title=TITLE)
 
 
 def thicken(cookie, number, first):
@@ -67,12 +72,13 @@ def thicken(cookie, number, first):
         clerk.call("evidence/record", number=number, brought=brought)
 
 
-def call_quickly(cookie, export, **arguments):
+# An open screen asks again every two seconds.
+def call_quickly(cookie, export, within=2, **arguments):
     started = time.monotonic()
     reply = Clerk(cookie).call(export, **arguments)
     seconds = time.monotonic() - started
     print(f"{export} took {seconds:.2f} s")
-    assert seconds < 2, "an open screen asks again every two seconds"
+    assert seconds < within, f"{export} has to take under {within} s"
     return reply
 
 
@@ -82,11 +88,28 @@ def check_the_desk(cookie):
     assert call_quickly(cookie, "impact/of_removing", id="full")["lose"] == CARDS // 3
     level = {"name": "Top", "limit": 20, "combinations": [{"id": 0, "kinds": ["school"]}]}
     assert call_quickly(cookie, "impact/of_saving", id=None, level=level)["gain"] == CARDS // 3
-    roll = call_quickly(cookie, "desk/roll", query={})
+    roll = call_quickly(cookie, "desk/roll", within=1, query={})
 
     # The head librarian's card and the thick one are basic too.
     assert [total["cards"] for total in roll["totals"]] == [CARDS // 3 + 2, CARDS // 3, CARDS // 3]
     assert len(roll["page"]["rows"]) == 25
+    assert (roll["books_out"], roll["books_overdue"]) == (BOOKS, 0)
+
+
+# The thick card's limit is the slowest to work out, and here it gets as many books as any can have.
+def check_lending(head, number):
+    level = {"name": "Most", "limit": MOST_BOOKS, "combinations": [{"id": 0, "kinds": ["identity"] * 2}]}
+    head.call("levels/add", level=level)
+    for n in range(1, MOST_BOOKS):
+        head.call("loans/lend", number=number, scanned=f"T{n}", title=TITLE)
+    call_quickly(head.cookie, "loans/lend", within=1, number=number, scanned="T0", title=TITLE)
+
+    loans = call_quickly(head.cookie, "desk/card", number=number)["report"]["loans"]
+    assert len(loans) == MOST_BOOKS
+    call_quickly(head.cookie, "loans/return_shown", within=1, barcode="T0", loan_id=loans[0]["id"])
+    assert call_quickly(head.cookie, "loans/return_scanned", within=1, scanned="0" * 32)["name"] == "Member 0"
+    roll = call_quickly(head.cookie, "desk/roll", within=1, query={"sort": "-out"})
+    assert roll["books_out"] == BOOKS + MOST_BOOKS - 2 and roll["page"]["rows"][0]["number"] == number
 
 
 # A take-back reads every card too, to see whether any names the account.
@@ -113,12 +136,15 @@ with open("server.log", "w") as log:
         head = sign_in()
         head.call("levels/start_from_suggestion")
         thick = head.call("desk/issue", name="Thick")
-        with ThreadPoolExecutor(CLERKS) as clerks:
-            list(clerks.map(lambda first: issue_cards(head.cookie, first), range(CLERKS)))
+
+        # With threads, Python would be what holds this up.
+        with multiprocessing.get_context("fork").Pool(CLERKS) as clerks:
+            clerks.starmap(issue_cards, [(head.cookie, first) for first in range(CLERKS)])
             check_the_desk(head.cookie)
-            list(clerks.map(lambda first: thicken(head.cookie, thick, first), range(CLERKS)))
+            clerks.starmap(thicken, [(head.cookie, thick, first) for first in range(CLERKS)])
             check_the_desk(head.cookie)
 
+        check_lending(head, thick)
         check_a_take_back(head, thick)
 
         # It has to open too, or nobody could withdraw what's on it.
