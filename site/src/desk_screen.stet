@@ -49,7 +49,9 @@ view DeskScreen(
 
   <title>"Desk"</title>
   <header>
-    <hgroup><h1>"Desk"</h1><p>"Find someone's card to lend a book, or to record what they've brought."</p></hgroup>
+    <hgroup>
+      <h1>"Desk"</h1><p>"Find someone's card to lend a book, or to record what they've brought."</p>
+    </hgroup>
     <button class="primary" on.click={@is_issuing = true}>
       <Icon name={icons.plus}/>"New card"
     </button>
@@ -60,8 +62,18 @@ view DeskScreen(
     <div class="row">
       <data_table.Search table={@table} label="Name or card number"/>
       <data_table.Filter table={@table} field="level"/>
-      <Only filter="soon" label="Only those dropping soon" query={@query} on.query={@table.show(value)}/>
-      <Only filter="overdue" label="Only those with overdue books" query={@query} on.query={@table.show(value)}/>
+      <Only
+        filter="soon"
+        label="Only those dropping soon"
+        query={@query}
+        on.query={@table.show(value)}
+      />
+      <Only
+        filter="overdue"
+        label="Only those with overdue books"
+        query={@query}
+        on.query={@table.show(value)}
+      />
     </div>
     <data_table.Table table={@table} label="Cards" cell={HolderCell}/>
     <data_table.Footer table={@table}/>

@@ -18,9 +18,7 @@ pub view LendForm(number: Text) {
   action lend(scanned: Text, title: Title) {
     queue if running
 
-    due = await Server.loans.lend(number, scanned, title) catch e {
-      return @log.refuse(scanned, e)
-    }
+    due = await Server.loans.lend(number, scanned, title) catch e { return @log.refuse(scanned, e) }
 
     @log.tell(scanned, "is lent, and due on {dates.written(due)}.")
   }
@@ -35,7 +33,12 @@ pub view LendForm(number: Text) {
       }
     >
       <BarcodeField label="Barcode to lend" autofocus/>
-      <Field label="Title (optional)" name="title" placeholder="Type it before you scan" autocomplete="off"/>
+      <Field
+        label="Title (optional)"
+        name="title"
+        placeholder="Type it before you scan"
+        autocomplete="off"
+      />
       <button>"Lend"</button>
     </form>
     <ScanAnswers log={@log}/>

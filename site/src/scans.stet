@@ -19,7 +19,9 @@ pub helper scan_log(done: Str) {
     @kept.retain(it => it.is_refusal)
   }
 
-  pub fn begin(scanned: Str) { @kept.retain(it => it.is_refusal and it.book != name_for(scanned)) }
+  pub fn begin(scanned: Str) {
+    @kept.retain(it => it.is_refusal and it.book != name_for(scanned))
+  }
 
   pub fn tell(scanned: Str, news: Str) { add(scanned, news, false) }
 
