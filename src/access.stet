@@ -28,9 +28,19 @@ pub data Folder { number: Text, card: Card, evidence: Map<Int, Evidence>, loans:
 
 // Whether the folder has all that's saved under its number, and nothing else.
 pub spec fn Folder.is_as_saved_in(self, db: State) -> Bool {
-  db.cards.row(@number) == @card and every id: Int {
+  db.cards.row(@number) == @card and are_loans_of(@loans, db, @number) and every id: Int {
     @evidence.get(id) == contents_of(db.evidence.row((@number, id)))
   }
+}
+
+spec fn are_loans_of(loans: Map<Text, Loan>, db: State, number: Str) -> Bool {
+  loans.size == db.count_loans(number)
+    and every barcode: Text { loans.get(barcode) == loan_on(db, number, barcode) }
+}
+
+spec fn loan_on(db: State, number: Str, barcode: Str) -> Loan? {
+  row = db.loans.row(barcode)
+  if row?.owner == number { contents_of(row) } else { none }
 }
 
 pub fn own_folder(db: State, user: User) -> Folder {
@@ -70,16 +80,33 @@ pub fn every_folder(db: State, staff: Staff) -> List<Folder> {
 
 // The folder of the card that a book is out on. A member can't tell another's loan from none.
 pub fn borrowers_folder(db: State, tx: Tx, barcode: Str) -> Folder {
+  claim succeeds == may_see_loan(db, tx, barcode)
+  claim if fails refusal { refusal == loan_has_ended() }
+  claim if succeeds {
+    db.loans.row(barcode)?.owner == result.number and result.is_as_saved_in(db)
+  }
+
+  claim before private_rows.read_as(number) {
+    tx.role >= Role.staff.rank() or db.cards.row(number)?.account_id == tx.user_id
+  }
+
   number = db.borrower_of(barcode) else fail loan_has_ended()
   card = db.cards.get(number) else fail loan_has_ended()
   if tx.role < Role.staff.rank() and card.account_id != tx.user_id { fail loan_has_ended() }
   read_folder(db, card, private_rows.read_as(number))
 }
 
+pub spec fn may_see_loan(db: State, tx: Tx, barcode: Str) -> Bool {
+  db.loans.row(barcode) is some(row)
+    and db.cards.row(row.owner) is some(card)
+    and (tx.role >= Role.staff.rank() or card.account_id == tx.user_id)
+}
+
 pub fn loan_has_ended() -> CallError { calls.not_found("That loan has ended.") }
 
 pub fn read_folder(db: State, card: Card, reader: Reader) -> Folder {
   claim result.number == reader.owner and result.card == card
+  claim are_loans_of(result.loans, db, reader.owner)
   claim every id: Int {
     result.evidence.get(id) == contents_of(db.evidence.row((reader.owner, id)))
   }
@@ -103,8 +130,16 @@ pub fn read_folder(db: State, card: Card, reader: Reader) -> Folder {
 }
 
 fn read_loans(db: State, reader: Reader) -> Map<Text, Loan> {
+  claim are_loans_of(result, db, reader.owner)
+
   var loans = Map<Text, Loan>()
   for row in db.loans.all_with_key(it => it.card, reader.owner) {
+    invariant loans.size + _rest.rows_left().size() == db.count_loans(reader.owner)
+    invariant every barcode: Text {
+      loans.get(barcode)
+        == if _rest.rows_left().has(barcode) { none } else { loan_on(db, reader.owner, barcode) }
+    }
+
     stored = row.value()
     loans[row.key()] = stored.read(reader) else panic("a loan is indexed under its owner")
   }
@@ -113,7 +148,7 @@ fn read_loans(db: State, reader: Reader) -> Map<Text, Loan> {
 }
 
 // What's inside a row, for claims. Code can't call this.
-pub spec fn contents_of(stored: Private<Evidence>?) -> Evidence? {
+pub spec fn contents_of<T: Copy + Owned>(stored: Private<T>?) -> T? {
   row = try stored
   row.read(private_rows.read_as(row.owner))
 }

@@ -13,6 +13,8 @@ pub spec fn CardReport.is_true_of(self, db: State, folder: Folder, today: time.D
     and @today == today
     and lists_all_of(@evidence, db, folder, today)
     and lists_take_backs(@take_backs, db, folder.card.take_backs)
+    and lists_loans(@loans, folder, today)
+    and is_room_for(@room, folder.loans.size, @level.limit)
     and @level.is_for(db.ladder, rank)
     and is_drop_for(@drop, db, items, today.day_number())
     and (@next is none) == (rank == db.ladder.levels.size - 1)
@@ -92,6 +94,33 @@ spec fn ShownEvidence.is_true_of(self, db: State, folder: Folder, today: time.Da
 spec fn lists_take_backs(listed: [ShownTakeBack], db: State, saved: [TakeBack]) -> Bool {
   listed.size == saved.size and every at in 0..saved.size {
     listed[at].by.is_for(db, saved[at].stamp) and listed[at].reason == saved[at].reason
+  }
+}
+
+spec fn lists_loans(listed: [ShownLoan], folder: Folder, today: time.Date) -> Bool {
+  listed.size == folder.loans.size
+    and (every barcode, _ in folder.loans { listed.any(it => it.barcode == barcode) })
+    and (every it in listed { it.is_true_of(folder, today) })
+    and every at in 1..listed.size { listed[at - 1].may_precede(listed[at]) }
+}
+
+spec fn ShownLoan.is_true_of(self, folder: Folder, today: time.Date) -> Bool {
+  folder.loans.get(@barcode) is some(saved)
+    and (@id, @title, @due) == (saved.id, saved.title, saved.due)
+    and @renewals_left == saved.renewals_left
+    and @is_overdue == (today > saved.due)
+}
+
+spec fn ShownLoan.may_precede(self, next: ShownLoan) -> Bool {
+  @due.day_number() < next.due.day_number()
+    or (@due.day_number() == next.due.day_number() and @barcode <= next.barcode)
+}
+
+// Either that many more would just fill the card, or that many fewer would leave room for one.
+spec fn is_room_for(shown_room: Room, out: Int, limit: Int) -> Bool {
+  match shown_room {
+    :may_borrow(more) => more > 0 and out + more == limit
+    :must_return(first) => first > 0 and out - first + 1 == limit
   }
 }
 
@@ -281,6 +310,26 @@ pub proof fn recording_evidence_never_lowers_a_card(
     items_in(db, larger),
     day,
   )
+}
+
+pub proof fn borrowing_never_changes_a_level(
+  card: CardReport,
+  db: State,
+  folder: Folder,
+  later_card: CardReport,
+  later_db: State,
+  later_folder: Folder,
+  today: time.Date,
+) {
+  require card.is_true_of(db, folder, today)
+    and later_card.is_true_of(later_db, later_folder, today)
+  require identical(later_db, State { ..db, loans: later_db.loans })
+  require is_within(folder, later_folder) and is_within(later_folder, folder)
+  claim later_card.level == card.level
+
+  (items, later_items) = (items_in(db, folder), items_in(later_db, later_folder))
+  standing.adding_evidence_never_lowers_a_card(db.ladder, items, later_items, today.day_number())
+  standing.adding_evidence_never_lowers_a_card(db.ladder, later_items, items, today.day_number())
 }
 
 // The card is just what it would be if that evidence had never been brought.

@@ -103,6 +103,10 @@ pub fn report(db: State, folder: Folder, today: time.Date) -> CardReport {
 
 // How many books the card may have out on that day.
 pub fn borrowing_limit(db: State, folder: Folder, day: time.Date) -> Int {
+  claim every shown: CardReport {
+    if shown.is_true_of(db, folder, day) { result == shown.level.limit }
+  }
+
   db.ladder.levels[standing.rank_on(db.ladder, items_in(db, folder), day.day_number())].limit
 }
 
@@ -111,6 +115,8 @@ fn room(out: Int, limit: Int) -> Room {
 }
 
 fn soonest_first(folder: Folder, today: time.Date) -> List<ShownLoan> {
+  claim lists_loans(result, folder, today)
+
   listed = folder.loans.map((barcode, loan) => ShownLoan {
     id: loan.id,
     barcode,

@@ -124,7 +124,12 @@ fn holder(db: State, folder: Folder, today: time.Date) -> Holder {
     result.number == shown.number
       and result.level == shown.level
       and result.last_day == shown.drop?.last_day
+      and result.books_out == shown.loans.size
+      and (result.books_overdue > 0) == shown.loans.any(it => it.is_overdue)
   }
+
+  books_overdue = folder.loans.count((_, loan) => loan.is_overdue_on(today))
+  prove (books_overdue > 0) == any _, loan in folder.loans { today > loan.due }
 
   items = cards.items_in(db, folder)
   last_day = standing.last_day_at_level(db.ladder, items, today.day_number())
@@ -136,7 +141,7 @@ fn holder(db: State, folder: Folder, today: time.Date) -> Holder {
     last_day,
     drops_soon: last_day is some(day) and dates.is_soon(day, today),
     books_out: folder.loans.size,
-    books_overdue: folder.loans.count((_, loan) => loan.is_overdue_on(today)),
+    books_overdue,
   }
 }
 

@@ -1,5 +1,5 @@
 // Lending books against a card's limit, and renewing and returning them.
-import calls
+import calls { CallError }
 import time
 import server/backend { Staff, Tx, User }
 import server/private_rows { Private }
@@ -7,6 +7,7 @@ import ../share/barcodes
 import ./access { Folder }
 import ./calendar
 import ./cards
+import ./roles { Role }
 import ./state { Loan, State }
 
 pub type Title = state.Title
@@ -23,6 +24,26 @@ export mutation lend(
   scanned: Text,
   title: Title,
 ) -> time.Date {
+  // The rules would be kept by a desk that refused everything, or that saved something else.
+  spec book = barcodes.read(scanned)
+  spec day = calendar.today((old tx).now)
+  claim if succeeds { is_colleague(old db, old tx, number) }
+  claim if access.folder_at_desk(old db, staff, number) returns folder {
+    succeeds
+      == (is_colleague(old db, old tx, number)
+        and book is some(it)
+        and (old db).loans.row(it) is none
+        and folder.loans.size < cards.borrowing_limit(old db, folder, day))
+  }
+
+  claim if succeeds and book is some(it) {
+    db.loans.differs_only_at((old db).loans, it)
+      and db.loans.row(it)?.owner == number
+      and access.contents_of(db.loans.row(it)) is some(loan)
+      and (loan.title, loan.due, loan.renewals_left) == (title, result, 2)
+      and day.plus_days(21) == result
+  }
+
   _ = access.card_to_change(db, tx, number)
   barcode = barcode_in(scanned)
   if db.borrower_of(barcode) is some(other) {
@@ -38,7 +59,9 @@ export mutation lend(
 
   due = due_from(today)
   loan = Loan { id: tx.new_id(), title, due, renewals_left: max_renewals }
+  spec made = loan
   db.loans.insert(barcode, Private(number, loan))
+  prove identical(access.contents_of(db.loans.row(barcode)), some(made))
   due
 }
 
@@ -50,6 +73,28 @@ export mutation renew(
   barcode: Text,
   loan_id: Text,
 ) -> time.Date {
+  spec earlier = (old db).loans.row(barcode)
+
+  // Another's loan gets a member the same answer as one that doesn't exist.
+  claim if not access.may_see_loan(old db, old tx, barcode) {
+    fails CallError(refusal) and refusal == access.loan_has_ended()
+  }
+
+  claim if access.borrowers_folder(old db, old tx, barcode) returns folder {
+    succeeds == (is_shown(old db, barcode, loan_id) and may_renew(old db, old tx, folder, barcode))
+  }
+
+  claim if succeeds {
+    access.contents_of(earlier) is some(was)
+      and db.loans.row(barcode)?.owner == earlier?.owner
+      and access.contents_of(db.loans.row(barcode)) is some(loan)
+      and (loan.id, loan.title, loan.due) == (was.id, was.title, result)
+      and loan.renewals_left == was.renewals_left - 1
+      and calendar.today((old tx).now).plus_days(21) == result
+  }
+
+  claim db.loans.differs_only_at((old db).loans, barcode)
+
   folder = folder_with_loan(db, tx, barcode, loan_id)
   (loan, today) = (folder.loans[barcode], calendar.today(tx.now))
   if loan.renewals_left <= 0 {
@@ -68,9 +113,14 @@ export mutation renew(
   }
 
   due = due_from(today)
-  if due <= loan.due { fail calls.invalid("Renewing it today wouldn't make it due any later.") }
+  if due <= loan.due {
+    fail calls.invalid("Renewing it today wouldn't make it due any later.")
+  }
+
   renewed = Loan { ..loan, due, renewals_left: loan.renewals_left - 1 }
+  spec made = renewed
   db.loans.put(barcode, Private(folder.number, renewed))
+  prove identical(access.contents_of(db.loans.row(barcode)), some(made))
   due
 }
 
@@ -78,6 +128,10 @@ export mutation renew(
 pub data Returned { number: Text, name: Text, was_late: Bool }
 
 export mutation return_scanned(_: Staff, edit db: State, edit tx: Tx, scanned: Text) -> Returned {
+  spec book = barcodes.read(scanned)
+  claim succeeds == (book is some(it) and may_return(old db, old tx, it))
+  claim if succeeds and book is some(it) { result.is_true_of(old db, db, old tx, it) }
+
   barcode = barcode_in(scanned)
   if not db.loans.has(barcode) { fail calls.invalid("It isn't out.") }
   end_loan(edit db, tx, access.borrowers_folder(db, tx, barcode), barcode)
@@ -90,6 +144,9 @@ export mutation return_shown(
   barcode: Text,
   loan_id: Text,
 ) -> Returned {
+  claim succeeds == (is_shown(old db, barcode, loan_id) and may_return(old db, old tx, barcode))
+  claim if succeeds { result.is_true_of(old db, db, old tx, barcode) }
+
   end_loan(edit db, tx, folder_with_loan(db, tx, barcode, loan_id), barcode)
 }
 
@@ -102,6 +159,14 @@ fn end_loan(edit db: State, tx: Tx, folder: Folder, barcode: Str) -> Returned {
 
 // The book may have come back and gone out again since its loan was shown.
 fn folder_with_loan(db: State, tx: Tx, barcode: Str, loan_id: Str) -> Folder {
+  claim succeeds == (access.may_see_loan(db, tx, barcode) and is_shown(db, barcode, loan_id))
+  claim if succeeds {
+    identical(result, access.borrowers_folder(db, tx, barcode))
+      and result.loans.get(barcode) == access.contents_of(db.loans.row(barcode))
+  }
+
+  claim if fails refusal { refusal == access.loan_has_ended() }
+
   folder = access.borrowers_folder(db, tx, barcode)
   if folder.loans[barcode].id != loan_id { fail access.loan_has_ended() }
   folder
@@ -114,4 +179,42 @@ fn barcode_in(scanned: Str) -> Text {
 
 fn due_from(today: time.Date) -> time.Date {
   today.plus_days(loan_days) else panic("today isn't at the end of the year 9999")
+}
+
+// ## What the claims above mean
+
+// Whether the caller is on the staff, and this is someone else's card.
+spec fn is_colleague(db: State, tx: Tx, number: Str) -> Bool {
+  tx.role >= Role.staff.rank()
+    and db.cards.row(number) is some(card)
+    and card.account_id != tx.user_id
+}
+
+spec fn is_shown(db: State, barcode: Str, loan_id: Str) -> Bool {
+  access.contents_of(db.loans.row(barcode))?.id == loan_id
+}
+
+spec fn may_renew(db: State, tx: Tx, folder: Folder, barcode: Str) -> Bool {
+  loan = folder.loans.get(barcode) else return false
+  today = calendar.today(tx.now)
+  is_holder = folder.card.account_id == tx.user_id
+  (is_colleague(db, tx, folder.number) or (is_holder and today <= loan.due))
+    and loan.renewals_left > 0
+    and folder.loans.size <= cards.borrowing_limit(db, folder, today)
+    and today.plus_days(21) is some(due)
+    and due > loan.due
+}
+
+spec fn may_return(db: State, tx: Tx, barcode: Str) -> Bool {
+  db.loans.row(barcode) is some(row) and is_colleague(db, tx, row.owner)
+}
+
+// Whether just this book's loan has gone, and the reply says whose it was and if it was late.
+spec fn Returned.is_true_of(self, before: State, after: State, tx: Tx, barcode: Str) -> Bool {
+  after.loans.row(barcode) is none
+    and after.loans.differs_only_at(before.loans, barcode)
+    and before.loans.row(barcode)?.owner == @number
+    and before.cards.row(@number)?.name == @name
+    and access.contents_of(before.loans.row(barcode)) is some(loan)
+    and @was_late == (calendar.today(tx.now) > loan.due)
 }

@@ -156,4 +156,13 @@ pub fn State.main_source(self, key: Str) -> Text { @merged_sources.get(key) else
 // Returns the number of the card that a book is out on.
 pub fn State.borrower_of(self, barcode: Str) -> Text? { @loans.get(barcode)?.owner }
 
-pub fn State.books_out(self, number: Str) -> Int { @loans.count_by(it => it.card, number) }
+pub fn State.books_out(self, number: Str) -> Int {
+  // The store stops counting there.
+  claim result == min(@count_loans(number), 1 << 50)
+
+  @loans.count_by(it => it.card, number)
+}
+
+pub spec fn State.count_loans(self, number: Str) -> Int {
+  @loans.rows_with(it => it.card, number).size()
+}
