@@ -59,6 +59,25 @@ test "scans that don't wait for an answer are all taken, and a refusal among the
   })
 }
 
+test "what was scanned or typed on one card's screen never goes on the next"
+    with scenarios, test_tabs {
+  play(() => {
+    Library { sam, ann, gogo, .. } = library()
+    tab = sam.open_tab("/desk/{number_of(ann)}")
+    tab.click("Desk")
+    tab.click("Gogo")
+    tab.set_network(:late_reply(1500ms))
+    for barcode in ["B001", "B002", "B003"] { scan(tab, barcode) }
+    tab.type("Title (optional)", "Maru")
+    tab.click("Desk")
+    wait(5s)
+    expect tab.screen().contains("This card already has 2 of 2 out.")
+    tab.click("ann")
+    expect tab.value("Title (optional)") == "" and answers(tab).is_empty()
+    expect loans_on(sam, gogo).size == 2 and loans_on(sam, number_of(ann)).is_empty()
+  })
+}
+
 test "a title is kept while its barcode is blank, or while it's too long"
     with scenarios, test_tabs {
   play(() => {

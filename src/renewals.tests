@@ -156,6 +156,7 @@ test "a member can't tell another's loan from one that doesn't exist" with scena
     theirs = ann.post_call(Server.loans.renew("B001", id))
     nobodys = ann.post_call(Server.loans.renew("B002", id))
     expect (theirs.status(), theirs.body) == (404, nobodys.body) and nobodys.status() == 404
+    expect renew(ann, "B".repeat(20_000), id) == ended
     expect anonymous().post_call(Server.loans.renew("B001", id)).status() == 401
     expect loans_on(sam, gogo) == ["B001 2027-03-22 2"]
   })

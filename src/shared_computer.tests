@@ -65,6 +65,21 @@ test "what's typed about a card isn't stored, and is gone after a reload"
   })
 }
 
+test "a loan isn't stored while it's being sent, or once it's shown" with scenarios, test_tabs {
+  play(() => {
+    tab = card_at_desk()
+    tab.set_network(:late_reply(1500ms))
+    tab.type("Title (optional)", words)
+    tab.type("Barcode to lend", "B001")
+    tab.click("Lend")
+    expect not has_stored_the_words(tab)
+    wait(5s)
+    expect tab.is_visible("B001 {words}")
+    tab.hide()
+    expect not has_stored_the_words(tab)
+  })
+}
+
 // A browser keeps its own list of what was sent from a field, to suggest to whoever types next.
 test "the browser is told not to remember what's sent about a card" with scenarios, test_tabs {
   play(() => {
