@@ -1,20 +1,23 @@
 # Library Cards Without Paperwork
 
-A library desk that works out the best card a person's evidence supports, counting community letters and school references as well as official documents.
+A library desk that works out the best card a person's evidence supports, counting community letters and school references as well as official documents, and lends books against that card's limit.
 
-- **Members** see their level, the day that it would drop, and the fewest items to bring for the next one. A visitor can work out what they'd get before making the trip.
-- **Desk staff** issue a card to anyone, with just a name, and record what they bring. They can print it for someone who has no email address.
-- **The head librarian** defines the levels and the kinds of evidence, and sees how many people a change would affect before saving it. They can take back a card that went to the wrong address.
+- **Members** see their level, the day that it would drop, and the fewest items to bring for the next one. They see their books too, and can renew them. A visitor can work out what they'd get before making the trip.
+- **Desk staff** issue a card to anyone, with just a name, record what they bring, and scan books out and back in. They can print a card for someone who has no email address.
+- **The head librarian** defines the levels and the kinds of evidence, and sees how many people a change would affect, and how many cards it would put over their limit, before saving it. They can take back a card that went to the wrong address.
 
 NOTES.md has the rules, and any open question.
 
 ## Limits
 
-- We can't tell that two cards or addresses are one person's, so staff can get round the rule on their own evidence.
-- Whoever accepts a card's link sees its evidence, until they're disabled or it's taken back.
+- We can't tell that two cards or addresses are one person's, so staff can get round the rules on their own evidence and loans.
+- Whoever accepts a card's link sees its evidence and loans, and can renew those, until they're disabled or it's taken back.
 - A source counts once for each kind, and goes by its name's letters and digits alone.
 - A longest life runs from the day of recording, so the clerk judges a paper's age.
 - Evidence is never erased.
+- A take-back's reason is kept as it's typed. If it has the closed account's address in it, the card's holder sees that for good.
+- There's no catalogue, so a mistyped barcode is lent as another book.
+- No screen shows who had a book once it's back, but the loan can stay in the store's files for a day, and in any backup that was made before then.
 
 ## Starting it
 
@@ -35,10 +38,11 @@ These are proved for any levels, any evidence and any day (share/ladder.stet, sr
 - A second item of one kind from one source adds nothing while the first is valid, and two such items are never both shown as counting. A merge makes just those two sources one, and separating straight afterwards undoes it.
 - The last day at a level is exact.
 - The items that are advised for a level are enough, if they're from sources that don't count yet, and no fewer would earn that level. To keep a level, they also have to count beyond its last day. Advice is never empty, and never names a kind that the desk doesn't accept.
-- A member's report has that level, that last day, the level after it, and the advice for keeping today's level, for the next one and for the closest one. It lists all of their items as they're saved, each with the right status, and all of their card's take-backs. The desk gets the same report, with the card number of whoever recorded or withdrew each item, and the row that's made for its list has the same level and last day.
+- A member's report has that level, that last day, the level after it, and the advice for keeping today's level, for the next one and for the closest one. It lists all of their items as they're saved, each with the right status, and all of their card's take-backs. It lists just their loans, in order, with the overdue ones marked, and has how many more they can borrow or how many must come back first. The desk gets the same report, with the card number of whoever recorded or withdrew each item, and the row that's made for its list has the same level, last day and number of books out, and is marked if any is overdue.
+- A level is the same whatever has been borrowed.
 - The day changes at midnight in Cape Town, for any date from 1970 to 9998.
 
-A source goes by a key that's made from its name. That two spellings get one key is only tested. So are putting the desk's list together, with its search, order and totals, and the previews of an item and of a change to the levels.
+A source goes by a key that's made from its name. That two spellings get one key is only tested. So are putting the desk's list together, with its search, filters, order, totals and counts of overdue books, and the previews of an item and of a change to the levels.
 
 ### Changes
 It's proved that no mutation can break these (src/rules.stet):
@@ -50,8 +54,14 @@ It's proved that no mutation can break these (src/rules.stet):
 - No level asks for a kind that the desk doesn't accept.
 - A card is never removed, keeps the day that it was issued, and is only changed by staff other than its holder.
 - A take-back is only listed by a head librarian, as the card leaves its account. It says who and on what day, and is never edited or deleted.
+- Only staff lend or return a book, and never on the card of the account that they're signed in with.
+- A book is never lent to a card that has today's limit out, or renewed on one that has more.
+- A new loan is due in 21 days, and has two renewals. Until it ends it stays on its card, and only changes by a renewal, which uses one that's left and makes it due later, 21 days from that day. A renewal is by other staff, or by its holder if it isn't overdue.
+- No loan changes along with a card, its evidence, the sources or the levels. So borrowing changes no level, and a card that drops, is put online or is taken back keeps its books and their due dates.
 
 It's also proved that the desk doesn't refuse to record or withdraw evidence when it may, and saves just what it was given (src/evidence.stet).
+
+It's proved that a loan, a renewal or a return is only refused when NOTES.md says so, and changes just that book's loan (src/loans.stet). A book that's out is never lent again. A renewal or a return that names a loan is refused unless the book's present loan has that id, and a return says truly whose the book was and whether it was late. Loans are saved by barcode, so no book can be on two cards. That two ways of typing a barcode come to the same one, that a later loan gets a new id, and that a refusal names the right card, are only tested.
 
 It's proved that a take-back is only made by a head librarian, and closes just the account that they named, which is that card's. That account has accepted its invitation, isn't staff, and isn't named on any card. The card lists the take-back with the reason that was given, and loses nothing else, and no other card or evidence changes (src/holders.stet). That the account has gone is checked on every call. That its sessions, password and links stop working, and that a fair take-back isn't refused, are only tested.
 
@@ -67,16 +77,16 @@ The compiler checks that no route sets someone's password other than by a mailed
 Which accounts staff may disable or withdraw is only tested.
 
 ### Privacy
-Saved evidence can only be opened by the rules and by three functions in src/access.stet. The one that a member can reach is proved to open only their own, and the others need a member of staff. It's proved that nobody else's evidence makes any difference to a member's report, or to whether it's refused (src/privacy.stet). That leaves out the order of their own items, and how long the reply takes. A merge isn't hidden, since it can change their level. That no other reply gives anything away is only tested. So is that a member isn't sent the staff's card numbers, a closed account's address or another card's take-backs, and that the desk's browser stores nothing from the forms for recording, withdrawing and taking back.
+Saved evidence and loans can only be opened by the rules and by four functions in src/access.stet. The two that a member can reach are proved to open only their own, and the others need a member of staff. Which card a barcode is out on isn't sealed in that way, since the desk looks books up by it. It's proved that nobody else's evidence or loans make any difference to a member's report, or to whether it's refused (src/privacy.stet). That leaves out the order of their own items, and how long the reply takes. A merge isn't hidden, since it can change their level. It's also proved that a member who tries to renew another's loan gets the same refusal as for one that doesn't exist. That no other reply gives anything away is only tested. So is that a member isn't sent the staff's card numbers, a closed account's address or another card's take-backs, that the desk's browser stores nothing from the forms for recording, withdrawing, taking back, lending and returning, and that no saved row or log line has a returned book's barcode or title.
 
 ### Tests
-src/model.tests compares the server with a plain model, on generated days at the desk. src/access.tests has outsiders try every route, and searches for a request that breaks a rule. The search can't follow a mailed link, so choosing a password by one and taking a card back are left to scenes. Scenes also cover lost replies, crashes and people who act at once. src/old_data.tests starts on a card with too many items and on shared names. test/large_library.py times the calls that read every card, with 6,000 cards and one that has 2,000 items. A card that was saved with 20,000 was timed by hand: it adds over a second to the desk's list, and takes about 15 seconds to show, most of them in the browser.
+src/model.tests compares the server with a plain model, on generated days at the desk and weeks of lending. src/access.tests has outsiders try every route, and searches for a request that breaks a rule. The search can't follow a mailed link, so choosing a password by one and taking a card back are left to scenes. Scenes also cover lost replies, crashes and people who act at once. src/old_data.tests starts on a library from before loans, with a card that has too many items and with shared names. test/large_library.py times the calls that read every card, with 15,000 cards, 30,000 books out, and one card that has 2,000 items and 999 books. A loan, a return and the desk's list each have to take under a second there. A card that was saved with 20,000 items was timed by hand: it adds over a second to the desk's list, and takes about 15 seconds to show, most of them in the browser.
 
 ## The code
 
 src/ is the server. Start with state.stet, rules.stet and access.stet. site/src/ is the page, and share/ is used by both.
 
-The page uses Stet's look, tables, dialogs, menus, toasts and comboboxes. It leaves out extra/sortable, since a level's limit decides its place, and MultiSelect, since a combination can ask for one kind twice.
+The page uses Stet's look, tables, dialogs, menus, toasts and comboboxes. A card's books are a plain list, like its evidence, since their order is fixed. The answers to scans aren't toasts, which would follow the clerk to the next person's card and stay in sight after a session ends. It leaves out extra/sortable, since a level's limit decides its place, and MultiSelect, since a combination can ask for one kind twice.
 
 ## Putting it online
 Stet's pages are experimental.
@@ -90,4 +100,4 @@ For a hosting service, run `stet release --verify --target x86_64-linux-gnu` and
 
 A new build tests the saved rows before it serves. If it makes sources' keys in another way, as it might after Stet is upgraded, it won't start until the saved keys are upgraded too, since one source could then count twice. `stet doc STORE-RULES.invariants` has a way round that in an emergency.
 
-Once a card has been taken back, a build from before take-backs won't start on the data.
+Once a card has been taken back, a build from before take-backs won't start on the data. Nor will one from before loans, while any book is out.
