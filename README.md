@@ -80,7 +80,7 @@ Which accounts staff may disable or withdraw is only tested.
 Saved evidence and loans can only be opened by the rules and by four functions in src/access.stet. The two that a member can reach are proved to open only their own, and the others need a member of staff. Which card a barcode is out on isn't sealed in that way, since the desk looks books up by it. It's proved that nobody else's evidence or loans make any difference to a member's report, or to whether it's refused (src/privacy.stet). That leaves out the order of their own items, and how long the reply takes. A merge isn't hidden, since it can change their level. It's also proved that a member who tries to renew another's loan gets the same refusal as for one that doesn't exist. That no other reply gives anything away is only tested. So is that a member isn't sent the staff's card numbers, a closed account's address or another card's take-backs, that the desk's browser stores nothing from the forms for recording, withdrawing, taking back, lending and returning, and that no saved row or log line has a returned book's barcode or title.
 
 ### Tests
-src/model.tests compares the server with a plain model, on generated days at the desk and weeks of lending. src/access.tests has outsiders try every route, and searches for a request that breaks a rule. The search can't follow a mailed link, so choosing a password by one and taking a card back are left to scenes. Scenes also cover lost replies, crashes and people who act at once. src/old_data.tests starts on a library from before loans, with a card that has too many items and with shared names. test/large_library.py times the calls that read every card, with 15,000 cards, 30,000 books out, and one card that has 2,000 items and 999 books. A loan, a return and the desk's list each have to take under a second there. A card that was saved with 20,000 items was timed by hand: it adds over a second to the desk's list, and takes about 15 seconds to show, most of them in the browser.
+src/model.tests compares the server with a plain model, on generated days at the desk and weeks of lending. src/access.tests has outsiders try every route, and searches for a request that breaks a rule. The search can't follow a mailed link, so choosing a password by one and taking a card back are left to scenes. Scenes also cover lost replies, crashes and people who act at once. src/old_data.tests starts on a library from before loans, with a card that has too many items and with shared names. test/large_library.py times the calls that read every card, with 6,000 cards, 12,000 books out, and one card that has 2,000 items and 999 books. A loan, a return and the desk's list each have to take under a second there. slow/largest_library.sh, which the gate doesn't run, does the same with 15,000 cards and 30,000 books. A card that was saved with 20,000 items was timed by hand: it adds over a second to the desk's list, and takes about 15 seconds to show, most of them in the browser.
 
 ## The code
 

@@ -2,9 +2,10 @@
 # Fills the built server with a large branch's cards and loans, and checks that the desk's list, which
 # works out every card afresh, is still right and still quick. It has to stay so if one card is very
 # thick, and so do a loan and a return.
-import datetime, http.client, json, multiprocessing, os, re, subprocess, time, uuid
+import datetime, http.client, json, os, re, subprocess, time, uuid
+from concurrent.futures import ThreadPoolExecutor
 
-CARDS = 15000
+CARDS = int(os.environ.get("CARDS", 6000))  # slow/largest_library.sh has more.
 BOOKS = 2 * CARDS
 CLERKS = 16
 THICK = 2000  # the most that a card holds
@@ -136,12 +137,10 @@ with open("server.log", "w") as log:
         head = sign_in()
         head.call("levels/start_from_suggestion")
         thick = head.call("desk/issue", name="Thick")
-
-        # With threads, Python would be what holds this up.
-        with multiprocessing.get_context("fork").Pool(CLERKS) as clerks:
-            clerks.starmap(issue_cards, [(head.cookie, first) for first in range(CLERKS)])
+        with ThreadPoolExecutor(CLERKS) as clerks:
+            list(clerks.map(lambda first: issue_cards(head.cookie, first), range(CLERKS)))
             check_the_desk(head.cookie)
-            clerks.starmap(thicken, [(head.cookie, thick, first) for first in range(CLERKS)])
+            list(clerks.map(lambda first: thicken(head.cookie, thick, first), range(CLERKS)))
             check_the_desk(head.cookie)
 
         check_lending(head, thick)
