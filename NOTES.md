@@ -1,7 +1,7 @@
 # Notes
 
 ## Open questions for the owner
-None.
+- **May a clerk pass on a book that's out on their own card?** "Lend it here instead" was asked for "whichever card the book is on", but there it would clear the clerk's own loan, even an overdue one, which the rules below forbid. The rule is kept: that refusal has no button, and says that a colleague has to do it.
 
 ## Rules that must always hold
 Who may do what:
@@ -28,7 +28,9 @@ Evidence:
 
 Loans:
 - A book is never lent to a card that already has its limit out, and is never out on two cards.
+- A book that's passed on from one card to another moves, or nothing changes. It's never left on both cards, or on neither. Scanning alone never moves it.
 - Only I and the staff can see what I've borrowed. The desk's shared computer keeps nothing that was typed about it.
+- When a book is passed on to me, I learn nothing of who had it, and they learn nothing of me.
 - Only staff lend and return books. On their own card they can do only what a member can, so they can't lend to themselves or clear their own loans. That goes for the head librarian too.
 - Borrowing never changes my level, and nothing brings a due date forward.
 - My books stay out, with their due dates, when my card drops, is put online or is taken back, and when my account is disabled.
@@ -66,9 +68,13 @@ Accounts:
 - A book is due 21 days from the day that it's lent, and is overdue once that day ends in Cape Town. An overdue book counts towards the limit, and has no other penalty.
 - A loan is refused if the book is out, and staff are told on which card. Otherwise it's refused if the card has today's limit out, or more.
 - Enter sends a scan and clears the form at once, so scans that follow quickly are all taken, in order. A refusal stays on the screen until it's dismissed or that book is scanned again. Any other answer goes at the next scan, or after a minute.
+- A refusal for a book that's out on another card has a button, "Lend it here instead", unless that's the clerk's own card. It ends the old loan, even on a card that's over its limit, and makes an ordinary new one, with the title that was typed with that scan, or none. Staff are told the due date, whose the book was and whether it was late.
+- That button is for the loan that the refusal named, even if it has been renewed since. If that loan has ended, the press is refused, and the button and the old borrower's name go. If it's refused for any other reason, such as this card's limit, both stay.
+- A press counts as a scan: it's taken in order with the others, and clears the answers that aren't refusals. It leaves the barcode field empty and with the focus, and keeps a title that has been typed for the next book. A book has one refusal on the screen at most.
 - Staff return a book, or clear a lost one, from its card's screen or by scanning it at the desk. They're told whose it was and whether it was late, or only that it isn't out.
 - The holder or staff can renew a loan twice, to 21 days from today. That's refused, using no renewal, if the date wouldn't be later or the card has more than its limit out. Only staff can renew an overdue book.
 - A return or renewal from a card's screen is for the loan that was shown, and is refused if that has ended, even if the book is out again on the same card. A member who tries to renew another's loan gets that same answer.
 - A card shows how many books are out, and how many more it can borrow or how many must come back first. It lists its loans with the soonest due first, and then by barcode, a character at a time, so B10 comes before B2. A printed card has that list, and leaves out the desk's scans.
+- My card says above the card how many books are overdue, if any are.
 - The desk's list shows each card's books out, marks cards with overdue books, and can show only those. Its totals of books out and overdue are for the whole library.
 - The preview of changing or removing a level counts the cards that it would put over their limit, if there are any, and leaves out those that are over already.
