@@ -158,6 +158,9 @@ fn set_up_users(name: Str) -> Customer {
   _ = admin.send(Server.loans.return_scanned("walk-in-{name}-1"))
   shown = "walk-in-{name}-2".upper_ascii()
   _ = admin.send(Server.loans.return_shown(shown, loan_id(admin, walk_in, shown)))
+  passed = "walk-in-{name}-3".upper_ascii()
+  lend_all(admin, walk_in, [passed])
+  _ = admin.send(Server.loans.lend_instead(astray, passed, "", loan_id(admin, walk_in, passed)))
   change_the_scheme(admin, number_of(user))
   Customer {
     people: [user],
@@ -194,9 +197,9 @@ test "no request breaks a rule in a new library" (seed: request_search.Seed) wit
   set_time_limit(5m)
   left_to_the_last = [
     "evidence/record", "evidence/withdraw", "holders/invite", "holders/rename", "holders/take_back",
-    "kinds/update", "levels/add", "levels/remove", "loans/lend", "loans/renew",
-    "loans/return_scanned", "loans/return_shown", "people/invite_again", "people/set_role",
-    "reset/set_password", "sources/merge", "sources/separate",
+    "kinds/update", "levels/add", "levels/remove", "loans/lend", "loans/lend_instead",
+    "loans/renew", "loans/return_scanned", "loans/return_shown", "people/invite_again",
+    "people/set_role", "reset/set_password", "sources/merge", "sources/separate",
   ]
   except = left_to_the_last.map(route => Text("POST /_calls/{route}"))
   request_search.run(play, seed, set_up_new_library, except: except, requests: 150)

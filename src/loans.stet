@@ -1,4 +1,4 @@
-// Lending books against a card's limit, and renewing and returning them.
+// Lending books against a card's limit, and renewing, returning and passing them on.
 import calls { CallError }
 import time
 import server/backend { Staff, Tx, User }
@@ -50,14 +50,42 @@ export mutation lend(
     fail calls.invalid("It's already out to {access.find_card(db, other).name} (card {other}).")
   }
 
-  today = calendar.today(tx.now)
-  limit = cards.borrowing_limit(db, access.folder_at_desk(db, staff, number), today)
-  out = db.books_out(number)
+  check_room(db, access.folder_at_desk(db, staff, number), calendar.today(tx.now))
+  start_loan(edit db, edit tx, number, barcode, title)
+}
+
+pub data PassedOn { due: time.Date, returned: Returned }
+
+// Ends the loan that a scan was refused for, and lends its book to this card.
+export mutation lend_instead(
+  staff: Staff,
+  edit db: State,
+  edit tx: Tx,
+  number: Text,
+  scanned: Text,
+  title: Title,
+  loan_id: Text,
+) -> PassedOn {
+  _ = access.card_to_change(db, tx, number)
+  barcode = barcode_in(scanned)
+  other = folder_with_loan(db, tx, barcode, loan_id)
+  if other.number == number { fail calls.invalid("It's already on this card.") }
+  check_room(db, access.folder_at_desk(db, staff, number), calendar.today(tx.now))
+
+  returned = end_loan(edit db, tx, other, barcode)
+  PassedOn { due: start_loan(edit db, edit tx, number, barcode, title), returned }
+}
+
+fn check_room(db: State, folder: Folder, today: time.Date) {
+  (out, limit) = (db.books_out(folder.number), cards.borrowing_limit(db, folder, today))
   if out >= limit {
     fail calls.invalid("This card already has {out} of {limit} out.")
   }
+}
 
-  due = due_from(today)
+// Returns the day that the book is due.
+fn start_loan(edit db: State, edit tx: Tx, number: Str, barcode: Str, title: Title) -> time.Date {
+  due = due_from(calendar.today(tx.now))
   loan = Loan { id: tx.new_id(), title, due, renewals_left: max_renewals }
   spec made = loan
   db.loans.insert(barcode, Private(number, loan))

@@ -145,10 +145,12 @@ pub State is saved_state.Stored {
     kept_room = tx.keeps_rule("evidence is only added to a card that has room for it", has_room)
     proved require kept_room
 
+    // A book that changes cards is returned from one and lent to the other, here and below.
     loans_by_other_staff = loans.all_changes(before.loans, (_, old_row, new_row) => {
-      if old_row is some(earlier) and new_row is some(later) { return later.owner == earlier.owner }
-      row = (new_row else old_row) else return true
-      is_staff and before.is_someone_elses(row.owner, tx.user_id)
+      if old_row?.owner == new_row?.owner { return true }
+      is_staff
+        and (old_row is not some(earlier) or before.is_someone_elses(earlier.owner, tx.user_id))
+        and (new_row is not some(later) or before.is_someone_elses(later.owner, tx.user_id))
     })
 
     kept_loans_by_other_staff = tx.keeps_rule(
@@ -172,7 +174,8 @@ pub State is saved_state.Stored {
     proved require kept_within_limit
 
     starts_afresh = loans.all_changes(before.loans, (barcode, old_row, new_row) => {
-      (none, some(row)) = (old_row, new_row) else return true
+      row = new_row else return true
+      if old_row?.owner == row.owner { return true }
       barcodes.is_barcode(barcode)
         and row.read(private_rows.read_as(row.owner)) is some(loan)
         and time.days_between(today, loan.due) == 21
@@ -184,6 +187,7 @@ pub State is saved_state.Stored {
 
     is_only_renewed = loans.all_changes(before.loans, (_, old_row, new_row) => {
       (some(earlier_row), some(row)) = (old_row, new_row) else return true
+      if earlier_row.owner != row.owner { return true }
       reader = private_rows.read_as(row.owner)
       (some(earlier), some(loan)) = (earlier_row.read(reader), row.read(reader)) else return false
       is_holder = before.cards.get(row.owner)?.account_id == tx.user_id

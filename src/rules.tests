@@ -358,6 +358,40 @@ test "only staff return a book, and never their own" {
   expect not is_allowed_with(new_loan(), "sam", :staff, db => put_loan(edit db, "ann", "SAM"))
 }
 
+test "only staff pass a book on, and never from or to their own card" {
+  expect is_allowed_with(new_loan(), "sam", :staff, db => put_loan(edit db, "walk-in", "ANN"))
+  for (user_id, role, to) in [
+    ("ann", Role.member, "walk-in"),
+    ("sam", :member, "walk-in"),
+    ("sam", :member, "sam"),
+    ("ann", :head_librarian, "walk-in"),
+    ("sam", :head_librarian, "sam"),
+    ("sam", :staff, "nobody"),
+  ] {
+    expect not is_allowed_with(new_loan(), user_id, role, db => put_loan(edit db, to, "ANN"))
+  }
+}
+
+test "a book that's passed on starts afresh, and needs room on its new card" {
+  renewed = Loan { ..new_loan(), due: march(10), renewals_left: 1 }
+  for kept in [Loan { ..new_loan(), due: march(10) }, Loan { ..new_loan(), renewals_left: 1 }] {
+    expect not is_allowed_with(
+      renewed,
+      "sam",
+      :staff,
+      db => put_loan(edit db, "walk-in", "ANN", loan: kept),
+    )
+  }
+
+  already_out = each(1, 2)
+  allowed = is_allowed_with(renewed, "sam", :staff, db => {
+    for n in 0..already_out { put_loan(edit db, "walk-in", "B{n}") }
+    put_loan(edit db, "walk-in", "ANN")
+  })
+
+  expect allowed == (already_out == 1)
+}
+
 fn may_lend(number: Text, count: Int) -> Bool {
   is_allowed("sam", :staff, db => {
     for n in 0..count { put_loan(edit db, number, "B{n}") }
