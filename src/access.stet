@@ -167,12 +167,12 @@ pub fn may_renew_overdue(tx: Tx, card: Card) -> Bool {
   tx.role >= Role.staff.rank() and may_change(tx.user_id, card)
 }
 
+pub const own_card_refusal = "That's your own card, so a colleague has to do this for you."
+
 pub fn card_to_change(db: State, tx: Tx, number: Str) -> Card {
   if tx.role < Role.staff.rank() { fail calls.forbidden("Only staff can do that.") }
   card = find_card(db, number)
-  if not may_change(tx.user_id, card) {
-    fail calls.forbidden("That's your own card, so a colleague has to do this for you.")
-  }
+  if not may_change(tx.user_id, card) { fail calls.forbidden(own_card_refusal) }
 
   card
 }

@@ -4,6 +4,7 @@ import time
 import server/backend { Staff, Tx, User }
 import server/private_rows { Private }
 import ../share/barcodes
+import ../share/loan_codes
 import ./access { Folder }
 import ./calendar
 import ./cards
@@ -46,12 +47,23 @@ export mutation lend(
 
   _ = access.card_to_change(db, tx, number)
   barcode = barcode_in(scanned)
-  if db.borrower_of(barcode) is some(other) {
-    fail calls.invalid("It's already out to {access.find_card(db, other).name} (card {other}).")
+  if db.loans.has(barcode) {
+    fail already_out(tx, access.borrowers_folder(db, tx, barcode), barcode, number)
   }
 
   check_room(db, access.folder_at_desk(db, staff, number), calendar.today(tx.now))
   start_loan(edit db, edit tx, number, barcode, title)
+}
+
+// The refusal of a scan for the card `number`. It offers `lend_instead` only where that's allowed.
+fn already_out(tx: Tx, other: Folder, barcode: Str, number: Str) -> CallError {
+  out_to = "It's already out to {other.card.name} (card {other.number})."
+  if other.number == number { return calls.invalid(out_to) }
+  if not access.may_change(tx.user_id, other.card) {
+    return calls.invalid("{out_to} {access.own_card_refusal}")
+  }
+
+  calls.invalid(out_to).with_code(loan_codes.code_for(other.loans[barcode].id))
 }
 
 pub data PassedOn { due: time.Date, returned: Returned }

@@ -8,9 +8,9 @@ import ./main { play }
 
 const words = "Site B clinic"
 
-fn has_stored_the_words(tab: BrowserTab) -> Bool {
+pub fn has_stored(tab: BrowserTab, text: Str) -> Bool {
   TabStorageArea.all.any(area => {
-    tab.stored_keys(area).any(key => "{key} {tab.stored(area, key) else ""}".contains(words))
+    tab.stored_keys(area).any(key => "{key} {tab.stored(area, key) else ""}".contains(text))
   })
 }
 
@@ -55,11 +55,11 @@ test "what's typed about a card isn't stored, and is gone after a reload"
     (tab, form) = (card_at_desk(), each(Form.all))
     form.open(tab)
     type_and_look_away(tab, form.field)
-    expect not has_stored_the_words(tab)
+    expect not has_stored(tab, words)
 
     tab.show()
     tab.reload()
-    expect not has_stored_the_words(tab) and not tab.screen().contains(words)
+    expect not has_stored(tab, words) and not tab.screen().contains(words)
     form.open(tab)
     expect tab.value(form.field) == "" and not tab.screen().contains(words)
   })
@@ -72,11 +72,11 @@ test "a loan isn't stored while it's being sent, or once it's shown" with scenar
     tab.type("Title (optional)", words)
     tab.type("Barcode to lend", "B001")
     tab.click("Lend")
-    expect not has_stored_the_words(tab)
+    expect not has_stored(tab, words)
     wait(5s)
     expect tab.is_visible("B001 {words}")
     tab.hide()
-    expect not has_stored_the_words(tab)
+    expect not has_stored(tab, words)
   })
 }
 
@@ -95,6 +95,6 @@ test "what's typed about a kind of evidence is stored" with scenarios, test_tabs
     tab = head_with_levels().open_tab("/levels")
     tab.click("Add a kind")
     type_and_look_away(tab, "Name")
-    expect has_stored_the_words(tab)
+    expect has_stored(tab, words)
   })
 }

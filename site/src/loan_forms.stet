@@ -1,26 +1,64 @@
 // The forms and buttons for books. A scan is queued and its form is cleared at once, since a form
 // that waited would drop the next one.
+import calls { CallError }
 import widgets/toasts
 import ../../share/dates
+import ../../share/loan_codes
 import ../../src/cards { ShownLoan }
 import ../../src/loans { Returned, Title }
 import ./layout { Field }
-import ./scans { ScanAnswers, scan_log }
+import ./scans { Offer, ScanAnswers, scan_log }
+
+// Scans and presses share a queue, since their order decides which book gets a card's last place.
+type Request = scan(Text, Title) | press(Offer)
 
 pub view LendForm(number: Text) {
   live log = scan_log("lent")
+  var typed = ""
 
   fn enter(scanned: Text, title: Title) {
     @log.begin(scanned)
-    lend(scanned, title)
+    @typed = ""
+    send(:scan(scanned, title))
   }
 
-  action lend(scanned: Text, title: Title) {
+  // Half a barcode would be joined to the next scan's. A title is for the next book, so it stays.
+  fn press(offer: Offer) {
+    @log.begin_press(offer)
+    @typed = ""
+    send(:press(offer))
+  }
+
+  action send(request: Request) {
     queue if running
 
-    due = await Server.loans.lend(number, scanned, title) catch e { return @log.refuse(scanned, e) }
+    match request {
+      :scan(scanned, title) => await lend(scanned, title)
+      :press(offer) => await lend_instead(offer)
+    }
+  }
+
+  fn lend(scanned: Text, title: Title) {
+    due = await Server.loans.lend(number, scanned, title) catch e {
+      loan_id = loan_codes.loan_id_in(e.code) else return @log.refuse(scanned, e)
+      return @log.refuse(scanned, e, offer: Offer { scanned, title, loan_id, reason: e.message })
+    }
 
     @log.tell(scanned, "is lent, and due on {dates.written(due)}.")
+  }
+
+  fn lend_instead(offer: Offer) {
+    Offer { scanned, title, loan_id, reason } = offer
+    passed = await Server.loans.lend_instead(number, scanned, title, loan_id) catch e {
+      // Once that loan has ended, nothing may show whose it was.
+      if e.kind is :not_found { return @log.refuse(scanned, e) }
+      return @log.refuse(scanned, CallError { ..e, message: "{reason} {e.message}" }, offer: offer)
+    }
+
+    @log.tell(
+      scanned,
+      "is lent, and due on {dates.written(passed.due)}. It {describe(passed.returned)}",
+    )
   }
 
   <div class="scanner">
@@ -32,7 +70,7 @@ pub view LendForm(number: Text) {
         Window.focus("barcode")
       }
     >
-      <BarcodeField label="Barcode to lend" autofocus/>
+      <BarcodeField label="Barcode to lend" value={edit @typed} autofocus/>
       <Field
         label="Title (optional)"
         name="title"
@@ -41,7 +79,7 @@ pub view LendForm(number: Text) {
       />
       <button>"Lend"</button>
     </form>
-    <ScanAnswers log={@log}/>
+    <ScanAnswers log={@log} on.press={press(value)}/>
   </div>
 }
 
