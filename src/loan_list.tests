@@ -2,7 +2,7 @@
 import test_tabs { BrowserTab, css }
 import server/scenarios { wait }
 import ./evidence { brought, number_of, record_all }
-import ./loans { Library, lend_all, library }
+import ./loans { Library, lend_all, library, loan_id }
 import ./main { play }
 
 pub fn count_on(tab: BrowserTab) -> Text { tab.texts(css(".loan-count")).join("|") }
@@ -48,6 +48,48 @@ test "a book is marked overdue once its day has ended in Cape Town" with scenari
     expect tab.texts(css(".loans .badge")) == ["Overdue"]
     expect tab.texts(css(".loans li:has(.badge) .book")) == ["B001"]
     expect count_on(tab) == "2 of 2 out. 1 must come back before this card can borrow."
+  })
+}
+
+test "My card says how many books are overdue, until they're back or renewed"
+    with scenarios, test_tabs {
+  play(() => {
+    Library { sam, ann, gogo, .. } = library()
+    number = number_of(ann)
+    lend_all(sam, gogo, ["G001"])
+    lend_all(sam, number, ["B001"])
+    wait(24h)
+    lend_all(sam, number, ["B002"])
+    wait(24h * 20 + 12h + 58m)  // It's now almost 23:59 on 22 March in Cape Town.
+    tab = ann.open_tab("/")
+    expect not tab.screen().lower_ascii().contains("overdue")
+    wait(2m + 5s)  // An open screen asks again every two seconds.
+    expect tab.texts(css(".overdue")) == ["1 book is overdue."]
+
+    tab.hide()
+    wait(24h)
+    tab.show()
+    expect tab.texts(css(".overdue")) == ["2 books are overdue."]
+    _ = sam.send(Server.loans.return_scanned("B001"))
+    wait(5s)
+    expect tab.texts(css(".overdue")) == ["1 book is overdue."]
+    _ = sam.send(Server.loans.renew("B002", loan_id(sam, number, "B002")))
+    wait(5s)
+    expect not tab.screen().lower_ascii().contains("overdue")
+  })
+}
+
+test "overdue books are counted above the card, where a phone shows them without scrolling"
+    with scenarios, test_tabs {
+  play(() => {
+    Library { sam, ann, .. } = library()
+    lend_all(sam, number_of(ann), ["B001", "B002"])
+    wait(24h * 22)
+    tab = ann.open_tab("/")
+    tab.resize(320, 480)
+    notice = tab.bounding_box(css(".overdue", text: "2 books are overdue."))
+    expect notice.y > 0.0 and notice.y + notice.height <= tab.bounding_box(css(".face")).y
+    expect notice.y + notice.height <= tab.bounding_box(css(".shell nav")).y
   })
 }
 

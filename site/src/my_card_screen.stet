@@ -9,6 +9,7 @@ import ./take_back_list { TakeBackList }
 
 view MyCardScreen() at "/" in Shell {
   live report = await Server.cards.mine()
+  live overdue = @report.loans.count(loan => loan.is_overdue)
 
   <title>"My card"</title>
   <header>
@@ -17,6 +18,9 @@ view MyCardScreen() at "/" in Shell {
       <p>"Bring new evidence to the desk, and it counts straight away."</p>
     </hgroup>
   </header>
+  if @overdue > 0 {
+    <p class="alert danger overdue">"{@overdue.with_noun("book is", "books are")} overdue."</p>
+  }
   <CardSummary report={@report}/>
   <section>
     <hgroup><h2>"My books"</h2><p>"Only you and the library's staff can see these."</p></hgroup>
