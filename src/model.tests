@@ -4,6 +4,7 @@
 import time
 import extra/data_table { Query }
 import server/scenarios { TestClient, kill, start, wait }
+import ../share/loan_codes
 import ./account { joined, signed_in }
 import ./cards { Room }
 import ./desk
@@ -47,12 +48,16 @@ data Entry { who: Who, paper: Paper, source: Int, last_day: Int, is_withdrawn: B
 
 data Out { book: Int, who: Who, due: Int, renewed: Int = 0 }
 
+// A refused scan's button, on that person's screen. Only `loan_id` comes from the server.
+data Button { book: Int, who: Who, loan_id: Text, has_loan_ended: Bool = false }
+
 // `groups` gives each source a number, which is the same for those that count as one.
 data Model {
   entries: List<Entry> = [],
   groups: List<Int> = [0, 1, 2],
   take_backs: List<(Who, Int)> = [],  // Each has its day.
   out: List<Out> = [],
+  buttons: List<Button> = [],
   today: Int = 0,
 }
 
@@ -221,6 +226,7 @@ type Gap = Int where 1 <= it <= 22
 
 type LoanStep =
   | lend(Who, Book)
+  | press(Small)  // One of the latest buttons. They're all kept, to be pressed when they're stale.
   | scan_back(Book)
   | renew(Book, by: Who?)  // It's by the desk if that's none.
   | days_pass(Gap)
@@ -236,6 +242,15 @@ fn Model.login_of(self, who: Who) -> Text {
   "{who.name}-{last + 1}"
 }
 
+fn Model.end_loan(edit self, at: Int) -> Out {
+  loan = @out.remove(at)
+  for edit button in @buttons {
+    if button.book == loan.book { button.has_loan_ended = true }
+  }
+
+  loan
+}
+
 fn take_loan_step(
   edit model: Model,
   edit head: TestClient,
@@ -248,8 +263,30 @@ fn take_loan_step(
     :lend(who, book) => {
       may = not model.out.any(it => it.book == book) and model.out_to(who).size < model.limit(who)
       lending = Server.loans.lend(numbers[Int(who)], " b{book}", "")
-      expect head.post_call(lending).status() == if may { 200 } else { 400 }
+      reply = head.post_call(lending)
+      expect reply.status() == if may { 200 } else { 400 }
       if may { model.out.push(Out { book, who, due: today + 21 }) }
+      is_elsewhere = model.out.any(it => it.book == book and it.who != who)
+      expect reply.contains(`"code":"`) == is_elsewhere
+      if is_elsewhere {
+        id = loan_codes.loan_id_in(reply.text_at("code")) else panic("it names the loan")
+        model.buttons.push(Button { book, who, loan_id: id })
+      }
+    }
+    :press(back) => {
+      Button { book, who, loan_id: id, has_loan_ended } =
+        model.buttons.reversed().get(back) else return
+      passing = Server.loans.lend_instead(numbers[Int(who)], " b{book}", "", id)
+      if has_loan_ended or model.out_to(who).size >= model.limit(who) {
+        expect head.post_call(passing).status() == if has_loan_ended { 404 } else { 400 }
+        return
+      }
+
+      at = model.out.find_where(it => it.book == book) else panic("its loan hasn't ended")
+      (loan, told) = (model.end_loan(at), head.send(passing))
+      expect (told.due, told.returned.name, told.returned.was_late)
+        == (date_of(today + 21), loan.who.name, today > loan.due)
+      model.out.push(Out { book, who, due: today + 21 })
     }
     :scan_back(book) => {
       returning = Server.loans.return_scanned("b{book} ")
@@ -258,7 +295,7 @@ fn take_loan_step(
         return
       }
 
-      (loan, told) = (model.out.remove(at), head.send(returning))
+      (loan, told) = (model.end_loan(at), head.send(returning))
       expect (told.name, told.was_late) == (loan.who.name, today > loan.due)
     }
     :renew(book, by) => {
@@ -321,6 +358,9 @@ test "lending agrees with a plain model" (first: [Brought; 3], lent: [Who; 4], s
     numbers = holders.map(holder => number_of(holder))
     var opening = first.map(it => LoanStep.other(:record(it)))
     for book, who in lent { opening.push(:lend(who, book)) }
+
+    // Each book is then scanned for the other person, so that there are buttons to press.
+    for book, who in lent { opening.push(:lend(Who.all[1 - Int(who)], book)) }
     for step in opening + steps {
       take_loan_step(edit model, edit head, edit holders, numbers, step)
       compare(model, head, holders)
