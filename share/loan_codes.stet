@@ -5,3 +5,7 @@ const prefix = "out-elsewhere:"
 pub fn code_for(loan_id: Str) -> Text { prefix + loan_id }
 
 pub fn loan_id_in(code: Text?) -> Text? { Text(try (try code).strip_prefix(prefix)) }
+
+pub proof fn a_code_gives_back_its_loan(loan_id: Str) {
+  claim loan_id_in(code_for(loan_id)) == loan_id
+}

@@ -38,11 +38,17 @@ export mutation lend(
   }
 
   claim if succeeds and book is some(it) {
-    db.loans.differs_only_at((old db).loans, it)
-      and db.loans.row(it)?.owner == number
-      and access.contents_of(db.loans.row(it)) is some(loan)
-      and (loan.title, loan.due, loan.renewals_left) == (title, result, 2)
-      and day.plus_days(21) == result
+    db.loans.differs_only_at((old db).loans, it) and is_new_loan(db, it, number, title, day, result)
+  }
+
+  // A refusal offers to lend the book instead just when that's allowed, and for its present loan.
+  claim if is_colleague(old db, old tx, number) and book is some(it) and fails CallError(refusal) {
+    if may_pass_on(old db, old tx, it, number) {
+      access.contents_of((old db).loans.row(it)) is some(loan)
+        and refusal.code == loan_codes.code_for(loan.id)
+    } else {
+      refusal.code is none
+    }
   }
 
   _ = access.card_to_change(db, tx, number)
@@ -78,6 +84,37 @@ export mutation lend_instead(
   title: Title,
   loan_id: Text,
 ) -> PassedOn {
+  spec book = barcodes.read(scanned)
+  spec day = calendar.today((old tx).now)
+  claim if succeeds { is_colleague(old db, old tx, number) }
+  claim if access.folder_at_desk(old db, staff, number) returns folder {
+    succeeds
+      == (book is some(it)
+        and is_shown(old db, it, loan_id)
+        and may_pass_on(old db, old tx, it, number)
+        and folder.loans.size < cards.borrowing_limit(old db, folder, day))
+  }
+
+  claim if succeeds and book is some(it) {
+    is_new_loan(db, it, number, title, day, result.due)
+      and result.returned.describes(old db, old tx, it)
+  }
+
+  // Whatever the answer, no book is lost or gained, and no other book's loan changes.
+  claim every barcode: Text {
+    (db.loans.row(barcode) is none) == ((old db).loans.row(barcode) is none)
+      and if fails or book != barcode {
+        identical(db.loans.row(barcode), (old db).loans.row(barcode))
+      }
+  }
+
+  // The page takes the old borrower's name away on this answer, so a full card mustn't hide it.
+  claim if is_colleague(old db, old tx, number)
+      and book is some(it)
+      and not is_shown(old db, it, loan_id) {
+    fails CallError(refusal) and refusal == access.loan_has_ended()
+  }
+
   _ = access.card_to_change(db, tx, number)
   barcode = barcode_in(scanned)
   other = folder_with_loan(db, tx, barcode, loan_id)
@@ -97,6 +134,8 @@ fn check_room(db: State, folder: Folder, today: time.Date) {
 
 // Returns the day that the book is due.
 fn start_loan(edit db: State, edit tx: Tx, number: Str, barcode: Str, title: Title) -> time.Date {
+  claim is_new_loan(db, barcode, number, title, calendar.today((old tx).now), result)
+
   due = due_from(calendar.today(tx.now))
   loan = Loan { id: tx.new_id(), title, due, renewals_left: max_renewals }
   spec made = loan
@@ -234,6 +273,20 @@ spec fn is_shown(db: State, barcode: Str, loan_id: Str) -> Bool {
   access.contents_of(db.loans.row(barcode))?.id == loan_id
 }
 
+spec fn is_new_loan(
+  db: State,
+  barcode: Str,
+  number: Str,
+  title: Str,
+  day: time.Date,
+  due: time.Date,
+) -> Bool {
+  db.loans.row(barcode)?.owner == number
+    and access.contents_of(db.loans.row(barcode)) is some(loan)
+    and (loan.title, loan.due, loan.renewals_left) == (title, due, 2)
+    and day.plus_days(21) == due
+}
+
 spec fn may_renew(db: State, tx: Tx, folder: Folder, barcode: Str) -> Bool {
   loan = folder.loans.get(barcode) else return false
   today = calendar.today(tx.now)
@@ -249,12 +302,23 @@ spec fn may_return(db: State, tx: Tx, barcode: Str) -> Bool {
   db.loans.row(barcode) is some(row) and is_colleague(db, tx, row.owner)
 }
 
+// Whether the book is on another card than this one, and neither is the caller's.
+spec fn may_pass_on(db: State, tx: Tx, barcode: Str, number: Str) -> Bool {
+  is_colleague(db, tx, number)
+    and may_return(db, tx, barcode)
+    and db.loans.row(barcode)?.owner != number
+}
+
 // Whether just this book's loan has gone, and the reply says whose it was and if it was late.
 spec fn Returned.is_true_of(self, before: State, after: State, tx: Tx, barcode: Str) -> Bool {
   after.loans.row(barcode) is none
     and after.loans.differs_only_at(before.loans, barcode)
-    and before.loans.row(barcode)?.owner == @number
-    and before.cards.row(@number)?.name == @name
-    and access.contents_of(before.loans.row(barcode)) is some(loan)
+    and @describes(before, tx, barcode)
+}
+
+spec fn Returned.describes(self, db: State, tx: Tx, barcode: Str) -> Bool {
+  db.loans.row(barcode)?.owner == @number
+    and db.cards.row(@number)?.name == @name
+    and access.contents_of(db.loans.row(barcode)) is some(loan)
     and @was_late == (calendar.today(tx.now) > loan.due)
 }
