@@ -1,14 +1,14 @@
 import calls { Edit, Seen }
 import server/access_test { Customer }
 import server/request_search
-import server/scenarios { TestClient, anonymous, checkpoint, wait }
+import server/scenarios { Reply, TestClient, anonymous, checkpoint, wait }
 import server/two_worlds
 import ./account { joined, mailed_code, signed_in }
 import ./evidence { brought, number_of, record_all }
 import ./impact
 import ./kinds { KindDetails }
 import ./levels { details_for, head_with_levels }
-import ./loans { lend_all, loan_id }
+import ./loans { Title, lend_all, loan_id }
 import ./main { play }
 import ./people { id_of, invited }
 import ./sources
@@ -80,6 +80,37 @@ test "a member can't tell what another has borrowed, or whether they have" with 
 
     probe_as(anonymous(), number_of(ann), 401)
   })
+}
+
+test "a member can't tell whose their book was, or who it was passed on to" with scenarios {
+  set_time_limit(5m)
+  two_worlds.run(play, worlds => {
+    (head, ann, bo) = (head_with_levels(), joined("ann"), joined("bo"))
+    (cy, _) = invited("cy")  // This shows two_worlds how a mailed link is used.
+    (gogo, thabo) = (head.send(Server.desk.issue("Gogo")), head.send(Server.desk.issue("Thabo")))
+    (from, to) = (number_of(bo), number_of(ann))
+    lend_all(head, from, ["B001"])
+    _ = worlds.secretly_either(
+      owner: head,
+      outsiders: [ann, bo, cy, anonymous()],
+      () => pass_by_way_of(head, from, gogo, "Maru", to),
+      () => pass_by_way_of(head, from, thabo, "Mhudi", to),
+    )
+    _ = head.send(Server.desk.card(gogo))
+    for outsider in [copy ann, copy bo, copy cy] {
+      probe_as(outsider, gogo, 403)
+      expect outsider.post_call(Server.loans.renew("B001", "")).status() == 404
+    }
+
+    probe_as(anonymous(), gogo, 401)
+  })
+}
+
+// The middle card gets B001 from one member, and another member gets its B002.
+fn pass_by_way_of(staff: TestClient, from: Str, middle: Str, title: Title, to: Str) -> Reply {
+  _ = staff.send(Server.loans.lend(middle, "B002", title))
+  _ = staff.send(Server.loans.lend_instead(middle, "B001", title, loan_id(staff, from, "B001")))
+  staff.post_call(Server.loans.lend_instead(to, "B002", "", loan_id(staff, middle, "B002")))
 }
 
 test "no other member can tell why a card was taken back, even the one that it was taken from"
