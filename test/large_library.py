@@ -1,7 +1,7 @@
 #!/usr/bin/env python3
 # Fills the built server with a large branch's cards and loans, and checks that the desk's list, which
 # works out every card afresh, is still right and still quick. It has to stay so if one card is very
-# thick, and so do a loan and a return.
+# thick, and so do a loan, a return and passing a book on.
 import datetime, http.client, json, os, re, subprocess, time, uuid
 from concurrent.futures import ThreadPoolExecutor
 
@@ -27,7 +27,7 @@ class Clerk:
         self.connection = http.client.HTTPConnection("127.0.0.1", PORT, timeout=60)
         self.cookie = cookie
 
-    def call(self, export, **arguments):
+    def call(self, export, is_refused=False, **arguments):
         headers = {
             "content-type": "application/json",
             "origin": f"http://127.0.0.1:{PORT}",
@@ -37,7 +37,7 @@ class Clerk:
         self.connection.request("POST", f"/_calls/{export}", json.dumps(arguments), headers)
         reply = self.connection.getresponse()
         body = reply.read()
-        assert reply.status < 300, (export, reply.status, body)
+        assert reply.status == 400 if is_refused else reply.status < 300, (export, reply.status, body)
         self.cookie = reply.getheader("set-cookie", self.cookie).split(";")[0]
         return json.loads(body or "null")
 
@@ -113,6 +113,17 @@ def check_lending(head, number):
     assert roll["books_out"] == BOOKS + MOST_BOOKS - 2 and roll["page"]["rows"][0]["number"] == number
 
 
+# Passing a book on reads both cards, so this takes one from the thick card and gives it back.
+def check_passing_on(head, number):
+    other = head.call("desk/issue", name="Next")
+    for to, whose in [(other, "Thick"), (number, "Next")]:
+        scan = {"number": to, "scanned": "T1", "title": TITLE}
+        refusal = call_quickly(head.cookie, "loans/lend", within=1, is_refused=True, **scan)
+        loan_id = refusal["code"].removeprefix("out-elsewhere:")
+        passed = call_quickly(head.cookie, "loans/lend_instead", within=1, loan_id=loan_id, **scan)
+        assert passed["returned"]["name"] == whose
+
+
 # A take-back reads every card too, to see whether any names the account.
 def check_a_take_back(head, number):
     head.call("holders/invite", number=number, email="typo@example.com")
@@ -144,6 +155,7 @@ with open("server.log", "w") as log:
             check_the_desk(head.cookie)
 
         check_lending(head, thick)
+        check_passing_on(head, thick)
         check_a_take_back(head, thick)
 
         # It has to open too, or nobody could withdraw what's on it.
