@@ -2,8 +2,8 @@
 
 A library desk that works out the best card a person's evidence supports, counting community letters and school references as well as official documents, and lends books against that card's limit.
 
-- **Members** see their level, the day that it would drop, and the fewest items to bring for the next one. They see their books too, and can renew them. A visitor can work out what they'd get before making the trip.
-- **Desk staff** issue a card to anyone, with just a name, record what they bring, and scan books out and back in. They can print a card for someone who has no email address.
+- **Members** see their level, the day that it would drop, and the fewest items to bring for the next one. They see their books too, with a count of overdue ones above the card, and can renew them. A visitor can work out what they'd get before making the trip.
+- **Desk staff** issue a card to anyone, with just a name, record what they bring, and scan books out and back in. If a book is still out on another card, one press passes it on to the reader who is waiting. They can print a card for someone who has no email address.
 - **The head librarian** defines the levels and the kinds of evidence, and sees how many people a change would affect, and how many cards it would put over their limit, before saving it. They can take back a card that went to the wrong address.
 
 NOTES.md has the rules, and any open question.
@@ -54,14 +54,16 @@ It's proved that no mutation can break these (src/rules.stet):
 - No level asks for a kind that the desk doesn't accept.
 - A card is never removed, keeps the day that it was issued, and is only changed by staff other than its holder.
 - A take-back is only listed by a head librarian, as the card leaves its account. It says who and on what day, and is never edited or deleted.
-- Only staff lend or return a book, and never on the card of the account that they're signed in with.
+- Only staff lend, return or pass on a book, and never to or from the card of the account that they're signed in with.
 - A book is never lent to a card that has today's limit out, or renewed on one that has more.
-- A new loan is due in 21 days, and has two renewals. Until it ends it stays on its card, and only changes by a renewal, which uses one that's left and makes it due later, 21 days from that day. A renewal is by other staff, or by its holder if it isn't overdue.
+- A new loan is due in 21 days, and has two renewals, and that goes for a book that's passed on from another card. While a book stays on a card, its loan only changes by a renewal, which uses one that's left and makes it due later, 21 days from that day. A renewal is by other staff, or by its holder if it isn't overdue.
 - No loan changes along with a card, its evidence, the sources or the levels. So borrowing changes no level, and a card that drops, is put online or is taken back keeps its books and their due dates.
 
 It's also proved that the desk doesn't refuse to record or withdraw evidence when it may, and saves just what it was given (src/evidence.stet).
 
-It's proved that a loan, a renewal or a return is only refused when NOTES.md says so, and changes just that book's loan (src/loans.stet). A book that's out is never lent again. A renewal or a return that names a loan is refused unless the book's present loan has that id, and a return says truly whose the book was and whether it was late. Loans are saved by barcode, so no book can be on two cards. That two ways of typing a barcode come to the same one, that a later loan gets a new id, and that a refusal names the right card, are only tested.
+It's proved that a loan, a renewal or a return is only refused when NOTES.md says so, and changes just that book's loan (src/loans.stet). A scan never lends a book that's out. A renewal or a return that names a loan is refused unless the book's present loan has that id, and a return says truly whose the book was and whether it was late. Loans are saved by barcode, so no book can be on two cards. That two ways of typing a barcode come to the same one, that a later loan gets a new id, and that a refusal names the right card, are only tested.
+
+It's proved that passing a book on only works if the book's present loan is the one that was named, it's on another card, neither card is the clerk's, and the new one has room, and that it then always works (src/loans.stet). The book is then on the new card with the title that was sent, and the reply says truly when it's due, whose it was and whether it was late. No other book's loan changes, and none does if it's refused. A scan's refusal offers this just when the book is on another card that isn't the clerk's, and then has the present loan's id. The button, the title that it sends, and what a crash or a lost reply does, are only tested.
 
 It's proved that a take-back is only made by a head librarian, and closes just the account that they named, which is that card's. That account has accepted its invitation, isn't staff, and isn't named on any card. The card lists the take-back with the reason that was given, and loses nothing else, and no other card or evidence changes (src/holders.stet). That the account has gone is checked on every call. That its sessions, password and links stop working, and that a fair take-back isn't refused, are only tested.
 
@@ -77,10 +79,10 @@ The compiler checks that no route sets someone's password other than by a mailed
 Which accounts staff may disable or withdraw is only tested.
 
 ### Privacy
-Saved evidence and loans can only be opened by the rules and by four functions in src/access.stet. The two that a member can reach are proved to open only their own, and the others need a member of staff. Which card a barcode is out on isn't sealed in that way, since the desk looks books up by it. It's proved that nobody else's evidence or loans make any difference to a member's report, or to whether it's refused (src/privacy.stet). That leaves out the order of their own items, and how long the reply takes. A merge isn't hidden, since it can change their level. It's also proved that a member who tries to renew another's loan gets the same refusal as for one that doesn't exist. That no other reply gives anything away is only tested. So is that a member isn't sent the staff's card numbers, a closed account's address or another card's take-backs, that the desk's browser stores nothing from the forms for recording, withdrawing, taking back, lending and returning, and that no saved row or log line has a returned book's barcode or title.
+Saved evidence and loans can only be opened by the rules and by four functions in src/access.stet. The two that a member can reach are proved to open only their own, and the others need a member of staff. Which card a barcode is out on isn't sealed in that way, since the desk looks books up by it. It's proved that nobody else's evidence or loans make any difference to a member's report, or to whether it's refused (src/privacy.stet). That leaves out the order of their own items, and how long the reply takes. A merge isn't hidden, since it can change their level. It's also proved that a member who tries to renew another's loan gets the same refusal as for one that doesn't exist. That no other reply gives anything away is only tested. So is that neither holder of a book that's passed on can tell who the other is, that a member isn't sent the staff's card numbers, a closed account's address or another card's take-backs, that the desk's browser stores nothing from the forms for recording, withdrawing, taking back, lending and returning, and that no saved row or log line has a returned book's barcode or title.
 
 ### Tests
-src/model.tests compares the server with a plain model, on generated days at the desk and weeks of lending. src/access.tests has outsiders try every route, and searches for a request that breaks a rule. The search can't follow a mailed link, so choosing a password by one and taking a card back are left to scenes. Scenes also cover lost replies, crashes and people who act at once. src/old_data.tests starts on a library from before loans, with a card that has too many items and with shared names. test/large_library.py times the calls that read every card, with 6,000 cards, 12,000 books out, and one card that has 2,000 items and 999 books. A loan, a return and the desk's list each have to take under a second there. slow/largest_library.sh, which the gate doesn't run, does the same with 15,000 cards and 30,000 books. A card that was saved with 20,000 items was timed by hand: it adds over a second to the desk's list, and takes about 15 seconds to show, most of them in the browser.
+src/model.tests compares the server with a plain model, on generated days at the desk and weeks of lending. src/access.tests has outsiders try every route, and searches for a request that breaks a rule. The search can't follow a mailed link, so choosing a password by one and taking a card back are left to scenes. Scenes also cover lost replies, crashes and people who act at once. src/old_data.tests starts on a library from before loans, with a card that has too many items and with shared names. test/large_library.py times the calls that read every card, with 6,000 cards, 12,000 books out, and one card that has 2,000 items and 999 books. A loan, a return, passing a book on and the desk's list each have to take under a second there. slow/largest_library.sh, which the gate doesn't run, does the same with 15,000 cards and 30,000 books. A card that was saved with 20,000 items was timed by hand: it adds over a second to the desk's list, and takes about 15 seconds to show, most of them in the browser.
 
 ## The code
 
