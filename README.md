@@ -29,57 +29,93 @@ Head librarians give out roles, and can demote or disable each other. Staff can 
 
 ## What's proved, and what's only tested
 
-The proofs take the word of Stet's store, and don't rule out a panic. They stop at the server's reply, so everything on the page is only tested, and so is signing in.
+The proofs take the word of Stet's store, and don't rule out a panic. They stop at the server's reply. So everything on the page is only tested, including what a scan or a button sends, and so are signing in, crashes and lost replies.
 
-### Cards
-These are proved for any levels, any evidence and any day (share/ladder.stet, src/promises.stet, src/card_promises.stet and src/desk.stet):
+They also take on trust how three things that people type are read, which is only tested:
+- **A source's name:** which names are refused, that two spellings count as one source, and that different names count as two.
+- **A barcode:** which are accepted, and which book each way of typing one stands for.
+- **A kind's or a level's name:** which count as the same.
+
+Below, a clerk's own card is that of the account that they're signed in with. Nothing stops someone who has a second card or account (see Limits).
+
+### Levels and advice
+These are proved for any levels, any evidence and any day (share/ladder.stet, src/promises.stet, src/card_promises.stet and src/sources.stet):
 - Everyone gets at least the basic card, and gets the best level that their saved evidence earns. What has expired or been withdrawn counts for nothing.
 - More evidence never lowers a level or a borrowing limit, on that day or any other. If it leaves the level as it is, that lasts at least as long.
-- A second item of one kind from one source adds nothing while the first is valid, and two such items are never both shown as counting. A merge makes just those two sources one, and separating straight afterwards undoes it.
+- While an item is valid, a second of the same kind from the same source doesn't raise the level. The two are never both shown as counting.
+- A merge makes just those two sources one, and separating them straight afterwards undoes it.
 - The last day at a level is exact.
-- The items that are advised for a level are enough, if they're from sources that don't count yet, and no fewer would earn that level. To keep a level, they also have to count beyond its last day. Advice is never empty, and never names a kind that the desk doesn't accept.
-- A member's report has that level, that last day, the level after it, and the advice for keeping today's level, for the next one and for the closest one. It lists all of their items as they're saved, each with the right status, and all of their card's take-backs. It lists just their loans, in order, with the overdue ones marked, and has how many more they can borrow or how many must come back first. The desk gets the same report, with the card number of whoever recorded or withdrew each item, and the row that's made for its list has the same level, last day and number of books out, and is marked if any is overdue.
-- A level is the same whatever has been borrowed.
+- The items that are advised for a level are enough, if they're from sources that don't count yet. To keep a level, they also have to count beyond its last day.
+- No fewer items would earn that level, though fewer might earn a higher one.
+- Advice is never empty, and never names a kind that the desk doesn't accept.
+- Borrowing never changes a level.
 - The day changes at midnight in Cape Town, for any date from 1970 to 9998.
 
-A source goes by a key that's made from its name. That two spellings get one key is only tested. So are putting the desk's list together, with its search, filters, order, totals and counts of overdue books, and the previews of an item and of a change to the levels.
+That a level or a kind is saved as the head librarian entered it is only tested. So are the previews of an item and of a change to the levels.
 
-### Changes
-It's proved that no mutation can break these (src/rules.stet):
-- Only staff record or withdraw evidence, and never on the card of the account that they're signed in with. That doesn't stop someone who has a second card or account (see Limits).
-- Evidence says who recorded it and on what day in Cape Town, and is never edited or deleted. It can be withdrawn once.
-- New evidence is of a kind that's accepted, hasn't expired, doesn't outlast its kind's longest life, and has its own source's key.
-- Evidence is never added to a card that has 2,000 items.
+### What a card shows
+These are proved of what the server sends (src/card_promises.stet and src/desk.stet):
+- A member gets their level, its last day and the level that it then drops to. They get the advice for keeping it, for the next level, and for the higher one that takes the fewest items.
+- They get all of their evidence, each item with the right status, and all of their card's take-backs.
+- They get all of their loans and no others, in order, with the overdue ones marked. They're told how many more they can borrow, or how many must come back first.
+- The desk gets the same, with the card number of whoever recorded or withdrew each item.
+- A card's row in the desk's list has the same level, last day and number of books out, and is marked if any is overdue.
+
+The rest of the desk's list is only tested: its search, filters, order and totals, how many books are overdue, and which cards drop soon.
+
+### Evidence
+These are proved (src/rules.stet and src/evidence.stet):
+- Only staff record or withdraw evidence, and never on their own card.
+- Evidence says who recorded it and on what day, and is never edited or deleted. It can be withdrawn once.
+- New evidence is of a kind that's accepted, names a source, hasn't expired, and doesn't outlast its kind's longest life. It's never added to a card that has 2,000 items.
+- The desk refuses to record or withdraw evidence only for those reasons, and saves just what it was given.
 - Only the head librarian changes the levels, the kinds of evidence, or which sources are one.
 - No level asks for a kind that the desk doesn't accept.
-- A card is never removed, keeps the day that it was issued, and is only changed by staff other than its holder.
-- A take-back is only listed by a head librarian, as the card leaves its account. It says who and on what day, and is never edited or deleted.
-- Only staff lend, return or pass on a book, and never to or from the card of the account that they're signed in with.
+
+### Loans
+These are proved (src/rules.stet and src/loans.stet):
+- Only staff lend, return or pass on a book, and never to or from their own card.
+- A book is never on two cards, and a scan never lends one that's out.
 - A book is never lent to a card that has today's limit out, or renewed on one that has more.
-- A new loan is due in 21 days, and has two renewals, and that goes for a book that's passed on from another card. While a book stays on a card, its loan only changes by a renewal, which uses one that's left and makes it due later, 21 days from that day. A renewal is by other staff, or by its holder if it isn't overdue.
-- No loan changes along with a card, its evidence, the sources or the levels. So borrowing changes no level, and a card that drops, is put online or is taken back keeps its books and their due dates.
+- A new loan is due in 21 days, and has two renewals.
+- While a book stays on a card, only a renewal changes its loan. That uses one of its renewals, and makes it due later, 21 days from that day. Its holder can renew it if it isn't overdue, and other staff even if it is.
+- Lending, renewing, returning and passing on are only refused when NOTES.md says so, and change no other book's loan.
+- Renewing, passing on, or returning from a card's screen only works on the loan that was shown. That it can't be mistaken for a later loan of the same book is only tested.
+- A scan's refusal offers to pass the book on just when it's on another card that isn't the clerk's. That the refusal names the right card is only tested.
+- A book that's passed on becomes a new loan on the new card, with the title that was sent. If that's refused, no loan changes.
+- The answer to a return, or to passing a book on, says truly whose it was and whether it was late.
+- A card keeps its books and their due dates when it drops, is put online or is taken back.
 
-It's also proved that the desk doesn't refuse to record or withdraw evidence when it may, and saves just what it was given (src/evidence.stet).
+### Cards and accounts
+These are proved (src/rules.stet, src/people.stet and src/holders.stet):
+- A card is never removed, and keeps the day that it was issued. Only staff change it, and never their own.
+- An invitation is for a new card in that person's name, or for the card that the desk chose.
+- Only a head librarian takes a card back. That closes just the account that they were shown, which has to be that card's.
+- An account isn't closed in that way if it's staff, hasn't accepted its invitation, or has recorded or withdrawn evidence or taken a card back.
+- The card then lists who took it back, the day and the reason, and that's never edited or deleted. It loses nothing else, and no other card changes.
 
-It's proved that a loan, a renewal or a return is only refused when NOTES.md says so, and changes just that book's loan (src/loans.stet). A scan never lends a book that's out. A renewal or a return that names a loan is refused unless the book's present loan has that id, and a return says truly whose the book was and whether it was late. Loans are saved by barcode, so no book can be on two cards. That two ways of typing a barcode come to the same one, that a later loan gets a new id, and that a refusal names the right card, are only tested.
+These are checked each time, and a change that breaks one saves nothing:
+- A desk card only gains an account by a new invitation. A card only loses its account once that has really been removed, by a take-back or by withdrawing the invitation.
+- Whoever joins gets a card, and sending an invitation again makes no new account.
+- Only the head librarian gives out the roles of staff and head librarian. Whoever runs the server can also add a head librarian, by ADMIN_EMAIL.
+- A source is only merged into one that isn't itself merged into another.
+- No kind or level is given another's name.
 
-It's proved that passing a book on only works if the book's present loan is the one that was named, it's on another card, neither card is the clerk's, and the new one has room, and that it then always works (src/loans.stet). The book is then on the new card with the title that was sent, and the reply says truly when it's due, whose it was and whether it was late. No other book's loan changes, and none does if it's refused. A scan's refusal offers this just when the book is on another card that isn't the clerk's, and then has the present loan's id. The button, the title that it sends, and what a crash or a lost reply does, are only tested.
+The compiler checks that a password is only reset by a mailed link, that nobody's address is changed, and that only a take-back removes an account that has been used (src/main.stet).
 
-It's proved that a take-back is only made by a head librarian, and closes just the account that they named, which is that card's. That account has accepted its invitation, isn't staff, and isn't named on any card. The card lists the take-back with the reason that was given, and loses nothing else, and no other card or evidence changes (src/holders.stet). That the account has gone is checked on every call. That its sessions, password and links stop working, and that a fair take-back isn't refused, are only tested.
-
-These are checked on every save, and a change that breaks one saves nothing:
-- A card never moves to or from an account that's in use. The three mutations that move one check what the accounts library did, and it's proved that no other breaks this.
-- Whoever makes a change has a card, which covers joining. It's proved that an invitation is for a new card in that person's name, or for the card that the desk chose. That sending one again makes no new account is checked on every call.
-- Only the head librarian gives out the roles of staff and head librarian.
-- A source is only merged into one that stands by itself.
-- No kind or level is given another's name. Which names count as the same is only tested.
-
-The compiler checks that no route sets someone's password other than by a mailed link or changes their address, and that only a take-back removes an account that has been used (src/main.stet).
-
-Which accounts staff may disable or withdraw is only tested.
+It's only tested that a closed account's sessions, password and links stop working, that a fair take-back isn't refused, and which accounts staff may disable or withdraw.
 
 ### Privacy
-Saved evidence and loans can only be opened by the rules and by four functions in src/access.stet. The two that a member can reach are proved to open only their own, and the others need a member of staff. Which card a barcode is out on isn't sealed in that way, since the desk looks books up by it. It's proved that nobody else's evidence or loans make any difference to a member's report, or to whether it's refused (src/privacy.stet). That leaves out the order of their own items, and how long the reply takes. A merge isn't hidden, since it can change their level. It's also proved that a member who tries to renew another's loan gets the same refusal as for one that doesn't exist. That no other reply gives anything away is only tested. So is that neither holder of a book that's passed on can tell who the other is, that a member isn't sent the staff's card numbers, a closed account's address or another card's take-backs, that the desk's browser stores nothing from the forms for recording, withdrawing, taking back, lending and returning, and that no saved row or log line has a returned book's barcode or title.
+These are proved (src/access.stet, src/privacy.stet and src/loans.stet):
+- A member's request can only open their own evidence and loans. This doesn't cover which card a barcode is out on, or how many items a card has, which the server can look up without opening them.
+- Nobody else's evidence or loans make any difference to what a member is sent about their card, or to whether that's refused. This leaves out the order of their own items, and how long the reply takes. A merge isn't hidden, since it can change their level.
+- A member who tries to renew another's loan gets the same refusal as for one that doesn't exist.
+
+These are only tested:
+- No other reply gives away another's evidence or loans. Neither holder of a book that's passed on can tell who the other is.
+- A member isn't sent the staff's card numbers, a closed account's address or another card's take-backs.
+- The desk's browser stores nothing from the forms for recording, withdrawing, taking back, lending and returning.
+- No saved row or log line has a returned book's barcode or title.
 
 ### Tests
 src/model.tests compares the server with a plain model, on generated days at the desk and weeks of lending. src/access.tests has outsiders try every route, and searches for a request that breaks a rule. The search can't follow a mailed link, so choosing a password by one and taking a card back are left to scenes. Scenes also cover lost replies, crashes and people who act at once. src/old_data.tests starts on a library from before loans, with a card that has too many items and with shared names. test/large_library.py times the calls that read every card, with 6,000 cards, 12,000 books out, and one card that has 2,000 items and 999 books. A loan, a return, passing a book on and the desk's list each have to take under a second there. slow/largest_library.sh, which the gate doesn't run, does the same with 15,000 cards and 30,000 books. A card that was saved with 20,000 items was timed by hand: it adds over a second to the desk's list, and takes about 15 seconds to show, most of them in the browser.
