@@ -49,3 +49,47 @@ I tried each of these. Most are named in README.md or NOTES.md, and each could h
 - **A refusal goes on naming a borrower once the book is back.** It was still there three hours after a colleague's return. NOTES.md says both that a refusal stays and that nothing then shows who had the book. A returned book's title was also still in the store's file.
 - **The advice for keeping a level can ask for more than is needed.** With a level of three affidavits below Community, its holder is told to bring three to keep it, though one school reference would give a better card. The advice for the next level does say so.
 - **A new ADMIN_EMAIL adds a head librarian even while another can sign in.** README.md only mentions the case where none can.
+
+## 9 January 2027, a second look, at d8640bd
+
+Four more bugs, all on the page. The code hasn't changed, so the five above still stand. Again none was found in the server's rules.
+
+I looked where the first review didn't: scans that are still waiting when the clerk changes screens, the forms for evidence and levels, accounts, and mail. I used the built server, Chromium with real keys and clicks, and scenes. These held up:
+- Expiry dates that are half typed, impossible or typed over the suggested one, a source that starts like a known one, and a form left open past midnight.
+- A double click on Record, Issue the card, Retire or a combination's Remove acts once. (On Issue the card it can leave the focus off the barcode field, as in bug 2 above.) Issuing or recording again after 90 seconds of lost replies made no duplicate.
+- Cancelled forms, two people editing one level, and the main screens' width on a phone of 320 pixels.
+- Signing out with ten scans waiting, a session that ends between scans, a clerk who is demoted with screens open, and a member signing in from another tab of a clerk's browser.
+- Odd and repeated addresses, links that are old or withdrawn, two head librarians demoting or disabling each other at once, and restarts after the first one has left.
+- A mail relay that's down and then refuses one address, with a kill of the server in between. The other invitations arrived.
+- 15,000 cards and 5,000 accounts, with several desks open. Accounts, Sources and Desk each opened in under a second, and no loan or return took over 30 ms.
+
+### Bugs, worst first
+
+1. **On a slow line, an earlier return scan ends a later loan, and the book is left on no card.**
+   - Input: Gogo has K1 to K10 out. With 700 ms of latency, scan all ten into "Barcode to return" on Desk, 0.3 s apart. Open Ann's card at once, and scan K10. It's refused as out to Gogo, so press "Lend it here instead".
+   - Right: Ann has K10, since it was scanned for return before it was lent to her. NOTES.md says that scans and presses are taken in order, and that a book that's passed on is never left on neither card.
+   - Seen: the green answer says "K10 is lent, and due on 30 January 2027. It is back from Gogo (card 100003), on time." But the return scan is sent after the press, and ends Ann's loan. She has 0 of 2 and Gogo has none, and nothing tells the clerk. She leaves with a book that the library has no record of.
+   - It happened in three of four tries in Chromium, and in the one try with 1.5 s of latency and scans 0.7 s apart. It needs several returns to be still waiting. If the return gets there before the press, the press is refused, and the clerk is told.
+
+2. **Choosing a combination's evidence by keyboard adds kinds that weren't chosen.**
+   - Input: with the suggested levels, add a level "Youth" of 3 books, and add a combination. Tab to "Add evidence…", type "Community", and save.
+   - Right: one community letter earns Youth.
+   - Seen, in Chromium on Linux: it's saved as a clinic card and a community letter, so someone with just the letter doesn't get it. Pressing Down three times, to reach Community letter, adds Affidavit and Clinic card as well. The extra rows do show in the form before it's saved.
+
+3. **Return's toast says who had a book on the next person's screen, and on the sign-in screen.**
+   - Input: F1 is out to Gogo. On her screen, click F1's Return, and then open Thandi's card. Or have the clerk's account disabled just after the click.
+   - Right: it goes with Gogo's screen. Only she and the staff can see what she has borrowed (NOTES.md), and README.md gives that as the reason why a scan's answer isn't a toast.
+   - Seen, in Chromium: "F1 is back from Gogo (card 100003), on time." shows over Thandi's card, and also beside "Your session has ended.", until the toast's five seconds are up. Unlike bug 3 of the first review, this needs no slow line and no refusal.
+
+4. **Good evidence, or a good level, is refused while its preview is loading.**
+   - Input: with 300 ms of latency, open Record evidence, choose Community letter, type "Zion" and press Enter straight away. Or change a level's limit and press Enter.
+   - Right: it's saved. It's complete and valid, and the same entry is saved if Enter comes after the preview.
+   - Seen, in Chromium: nothing is saved, and the form says "This form hasn't finished loading. Please try again." With 1.5 s of latency it's still refused a second after the last key. What was typed stays.
+
+### For the owner to decide
+
+I tried each of these.
+- **Evidence that's recorded on the wrong card stays in that member's sight for good.** Once it was withdrawn as "Wrong card", Ann still saw "Clinic card from Ubuntu HIV Clinic", with the day and the clerk. Withdrawn items are printed too. README.md says that evidence is never erased, and SPEC.md that members see only their own.
+- **The preview warns against the letters that would keep a level.** With two letters that expire on one day, the first fresh letter from either source gets "There's already one of these from that source, so the two count as one." A clerk could turn both away, though together they keep Community for another year.
+- **Any clerk can enable a member whom the head librarian has disabled.** README.md gives disabling as a way to shut out a stranger who got a card's link, and doesn't say who may undo it.
+- **A new card's check for namesakes misses some.** Of six cards for Sipho Dlamini it lists four, and doesn't say that there are more. "Zoe Mary O'Brien" doesn't find "Zoe O'Brien". Two cards can't be joined afterwards.
