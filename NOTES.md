@@ -1,7 +1,7 @@
 # Notes
 
 ## Open questions for the owner
-- **May a clerk pass on a book that's out on their own card?** "Lend it here instead" was asked for "whichever card the book is on", but there it would clear the clerk's own loan, even an overdue one, which the rules below forbid. The rule is kept: that refusal has no button, and says that a colleague has to do it.
+None.
 
 ## Rules that must always hold
 Who may do what:
@@ -31,7 +31,7 @@ Loans:
 - A book that's passed on from one card to another moves, or nothing changes. It's never left on both cards, or on neither. Scanning alone never moves it.
 - Only I and the staff can see what I've borrowed. The desk's shared computer keeps nothing that was typed about it.
 - When a book is passed on to me, I learn nothing of who had it, and they learn nothing of me.
-- Only staff lend and return books. On their own card they can do only what a member can, so they can't lend to themselves or clear their own loans. That goes for the head librarian too.
+- Only staff lend and return books. On their own card they can do only what a member can, so they can't lend to themselves, clear their own loans or pass their own books on. That goes for the head librarian too.
 - Borrowing never changes my level, and nothing brings a due date forward.
 - My books stay out, with their due dates, when my card drops, is put online or is taken back, and when my account is disabled.
 - Once a book is back, nothing shows who had it.
