@@ -8,7 +8,10 @@ import ./main { play }
 
 // As a scanner does, this types where the focus is, and doesn't wait for an answer.
 pub fn scan(tab: BrowserTab, barcode: Str) {
-  tab.type(css("input:focus"), barcode)
+  for key in barcode.chars {
+    tab.press(if key == ' ' { "space" } else { "{key}" })
+  }
+
   tab.press("enter")
 }
 
