@@ -67,6 +67,8 @@ Accounts:
 - There's no catalogue, and there are no fines or reservations. A book is its barcode, which is 1 to 32 characters from A–Z, 0–9 and hyphen, whatever its capitals and the white space around it. A loan may have a title of up to 200 characters.
 - A book is due 21 days from the day that it's lent, and is overdue once that day ends in Cape Town. An overdue book counts towards the limit, and has no other penalty.
 - A loan is refused if the book is out, and staff are told on which card. Otherwise it's refused if the card has today's limit out, or more.
+- On a card's screen and on Desk, a scan goes to the barcode field and presses no button, whatever was last clicked, unless a dialog, a menu or another field has the focus. If it comes from outside the field, it replaces anything that was left there. On one's own card it does nothing. Enter and Space still press a button.
+- Enter in Title moves to the barcode field, or sends the form if that has a barcode.
 - Enter sends a scan and clears the form at once, so scans that follow quickly are all taken, in order. A refusal stays on the screen until it's dismissed or that book is scanned again. Any other answer goes at the next scan, or after a minute.
 - A refusal for a book that's out on another card has a button, "Lend it here instead", unless that's the clerk's own card. It ends the old loan, even on a card that's over its limit, and makes an ordinary new one, with the title that was typed with that scan, or none. Staff are told the due date, whose the book was and whether it was late.
 - That button is for the loan that the refusal named, even if it has been renewed since. If that loan has ended, the press is refused, and the button and the old borrower's name go. If it's refused for any other reason, such as this card's limit, both stay.

@@ -87,7 +87,7 @@ test "a title is kept while its barcode is blank, or while it's too long"
     Library { sam, gogo, .. } = library()
     (tab, title) = (sam.open_tab("/desk/{gogo}"), "é".repeat(201))
     tab.type("Title (optional)", "Maru")
-    tab.press_in("Title (optional)", "enter")
+    tab.click("Lend")
     expect tab.count(css(".field-error")) == 1 and tab.is_focused("Barcode to lend")
     scan(tab, "B001")
     expect tab.texts(css(".loans .book")) == ["B001 Maru"]

@@ -7,27 +7,15 @@ import ./loan_forms { answers, scan }
 import ./loans { Library, lend_all, library, loans_on }
 import ./main { play }
 
-// Unlike `double_click`, this gives the page time to change under the pointer. It needs Chromium.
-fn click_twice(tab: BrowserTab, target: Str) {
-  tab.hover(target)
-  for _ in 0..2 {
-    tab.pointer_down()
-    tab.pointer_up()
-    wait(150ms)
-  }
-}
-
-test "a scan after a double click on Return is lent, and returns nothing"
-    with scenarios, test_tabs {
-  set_time_limit(2m)
+// A scene's double click takes no time, so test/real_browser.py has one that does.
+test "a scan after Return is lent, and returns nothing" with scenarios, test_tabs {
   play(() => {
     sam = library().sam
     thandi = walk_in(sam, "Thandi", [])
     lend_all(sam, thandi, ["A1", "A2"])
     tab = sam.open_tab("/desk/{thandi}")
-    expect tab.bounding_box("Return A1").x == tab.bounding_box("Return A2").x
     if each(false, true) { tab.set_network(:late_reply(400ms)) }
-    click_twice(tab, "Return A1")
+    if each(false, true) { tab.double_click("Return A1") } else { tab.click("Return A1") }
     wait(1s)
     scan(tab, "C1")
     expect loans_on(sam, thandi) == ["A2 2027-03-22 2", "C1 2027-03-22 2"]

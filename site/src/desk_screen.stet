@@ -9,6 +9,7 @@ import ../../src/desk { Holder, Roll }
 import ./layout { DialogButtons, Field, Shell }
 import ./level_parts { LevelBadge, books }
 import ./loan_forms { ReturnForm }
+import ./stray_scans { CatchScans }
 
 view DeskScreen(
   edit search: Text = "",
@@ -48,6 +49,7 @@ view DeskScreen(
   var is_issuing = false
 
   <title>"Desk"</title>
+  <CatchScans/>
   <header>
     <hgroup>
       <h1>"Desk"</h1><p>"Find someone's card to lend a book, or to record what they've brought."</p>

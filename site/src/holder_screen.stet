@@ -10,6 +10,7 @@ import ./holder_menu { HolderMenu }
 import ./layout { Shell }
 import ./loan_forms { LendForm, RenewButton, ReturnButton }
 import ./loan_list { LoanCount, LoanList }
+import ./stray_scans { CatchScans }
 import ./take_back_list { TakeBackList }
 
 view HolderScreen(number: Text) at "/desk/{number}" in Shell {
@@ -20,6 +21,7 @@ view HolderScreen(number: Text) at "/desk/{number}" in Shell {
   var is_recording = false
 
   <title>"Card {number}"</title>
+  <CatchScans/>
   <header>
     <hgroup>
       <h1>{@card.report.name}</h1><p>"Issued on {dates.written(@card.issued)}, {@access}"</p>

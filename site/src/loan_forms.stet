@@ -74,8 +74,14 @@ pub view LendForm(number: Text) {
       <Field
         label="Title (optional)"
         name="title"
-        placeholder="Type it before you scan"
+        placeholder="Press Enter before you scan"
         autocomplete="off"
+        on.keydown.enter={
+          if @typed.is_blank() {
+            event.prevent_default()
+            Window.focus("barcode")
+          }
+        }
       />
       <button>"Lend"</button>
     </form>

@@ -5,6 +5,7 @@ import ./evidence_list { EvidenceList }
 import ./layout { Shell }
 import ./loan_forms { RenewButton }
 import ./loan_list { LoanCount, LoanList }
+import ./stray_scans { CatchScans }
 import ./take_back_list { TakeBackList }
 
 view MyCardScreen() at "/" in Shell {
@@ -12,6 +13,7 @@ view MyCardScreen() at "/" in Shell {
   live overdue = @report.loans.count(loan => loan.is_overdue)
 
   <title>"My card"</title>
+  <CatchScans/>
   <header>
     <hgroup>
       <h1>"My card"</h1>

@@ -82,8 +82,6 @@ pub view ScanAnswers(log: scan_log, on.press: Offer) {
               Window.focus("barcode")
               if not answer.is_pressed { on.press(offer) }
             }
-            // If the focus has strayed here, a scan's closing Enter would press this.
-            on.keydown={if event.key.size == 1 and event.key != " " { Window.focus("barcode") }}
           >
             "Lend it here instead"
           </button>

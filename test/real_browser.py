@@ -1,0 +1,124 @@
+#!/usr/bin/env python3
+# Works at the desk in Chromium, for what a scene can't do: a double click that takes time.
+import contextlib, json, os, shutil, socket, subprocess, time, urllib.request, uuid
+
+PORT = int(os.environ["PORT"])
+SITE = f"http://127.0.0.1:{PORT}"
+LOGIN = {"email": "head@example.com", "password": "a-long-enough-password"}
+CHROMIUM = os.environ.get("CHROME_PATH") or shutil.which("chromium")
+
+cookies = urllib.request.HTTPCookieProcessor()
+colleague = urllib.request.build_opener(cookies, urllib.request.ProxyHandler({}))
+
+
+def call(export, **arguments):
+    headers = {"content-type": "application/json", "origin": SITE, "idempotency-key": str(uuid.uuid4())}
+    request = urllib.request.Request(f"{SITE}/_calls/{export}", json.dumps(arguments).encode(), headers)
+    return json.loads(colleague.open(request, timeout=60).read() or "null")
+
+
+def card_with(name, books):
+    number = call("desk/issue", name=name)
+    for book in books:
+        call("loans/lend", number=number, scanned=book, title="")
+    return number
+
+
+def books_on(number):
+    return [loan["barcode"] for loan in call("desk/card", number=number)["report"]["loans"]]
+
+
+def wait_until(what, condition):
+    deadline = time.monotonic() + 60
+    while not condition():
+        assert time.monotonic() < deadline, f"waited in vain for {what}"
+        time.sleep(0.05)
+
+
+def is_serving():
+    with socket.socket() as probe:
+        return probe.connect_ex(("127.0.0.1", PORT)) == 0
+
+
+class Tab:
+    def __init__(self):
+        # Chromium reads the DevTools protocol from descriptor 3, and writes it to 4.
+        flags = "--headless --no-sandbox --disable-background-networking --user-data-dir=profile"
+        command = f'exec "$0" {flags} --window-size=1280,900 --remote-debugging-pipe 3<&0 4>&1 >chromium.log 2>&1'
+        self.browser = subprocess.Popen(["sh", "-c", command, CHROMIUM], stdin=subprocess.PIPE, stdout=subprocess.PIPE)
+        self.session = {}
+        target = self.send("Target.createTarget", url="about:blank")
+        self.session = self.send("Target.attachToTarget", flatten=True, **target)
+        for cookie in cookies.cookiejar:
+            self.send("Network.setCookie", url=SITE, name=cookie.name, value=cookie.value)
+
+    def send(self, method, **params):
+        self.browser.stdin.write(json.dumps({"id": 1, "method": method, "params": params} | self.session).encode() + b"\0")
+        self.browser.stdin.flush()
+        while True:
+            message = json.loads(b"".join(iter(lambda: self.browser.stdout.read(1).strip(b"\0"), b"")))
+            if "id" in message:
+                assert "result" in message, message
+                return message["result"]
+
+    def evaluate(self, expression):
+        return self.send("Runtime.evaluate", expression=expression, returnByValue=True)["result"].get("value")
+
+    def text(self):
+        return self.evaluate("document.body.innerText") or ""
+
+    def wait_for(self, words):
+        wait_until(words, lambda: words in self.text())
+
+    def visit(self, address):
+        self.send("Page.navigate", url=SITE + address)
+        wait_until(address, lambda: self.evaluate("document.readyState + location.pathname") == "complete" + address)
+        time.sleep(1)
+
+    def click(self, selector, times=1):
+        box = self.evaluate(f"document.querySelector({json.dumps(selector)}).getBoundingClientRect().toJSON()")
+        middle = {"x": box["x"] + box["width"] / 2, "y": box["y"] + box["height"] / 2}
+        for count in range(1, times + 1):
+            if count > 1:
+                time.sleep(0.15)
+            for kind in ["mousePressed", "mouseReleased"]:
+                self.send("Input.dispatchMouseEvent", type=kind, button="left", clickCount=count, **middle)
+
+    def scan(self, barcode):
+        for typed in barcode + "\r":
+            key = {"key": "Enter" if typed == "\r" else typed, "windowsVirtualKeyCode": ord(typed)}
+            self.send("Input.dispatchKeyEvent", type="keyDown", text=typed, **key)
+            self.send("Input.dispatchKeyEvent", type="keyUp", **key)
+
+    def close(self):
+        self.browser.stdin.close()
+        self.browser.wait()
+
+
+def scan_after_a_double_click(tab):
+    thandi = card_with("Thandi", ["A1", "A2"])
+    tab.visit(f"/desk/{thandi}")
+    tab.click("[aria-label='Return A1']", times=2)
+    time.sleep(1)
+    tab.scan("C1")
+    wait_until("the scan", lambda: books_on(thandi) not in [["A1", "A2"], ["A2"]])
+    assert books_on(thandi) == ["A2", "C1"], books_on(thandi)
+
+
+if not CHROMIUM:
+    with open(os.environ["SKIP_FILE"], "w") as skip:
+        skip.write("Chromium wasn't found")
+    raise SystemExit
+
+settings = {"ADMIN_EMAIL": LOGIN["email"], "ADMIN_PASSWORD": LOGIN["password"]}
+with open("server.log", "w") as log:
+    server = subprocess.Popen([os.environ["PROGRAM"]], env=os.environ | settings, stdout=log, stderr=log)
+    try:
+        wait_until("the server", is_serving)
+        call("account/sign_in", **LOGIN)
+        call("levels/start_from_suggestion")
+        with contextlib.closing(Tab()) as tab:
+            scan_after_a_double_click(tab)
+    finally:
+        server.terminate()
+        server.wait()
