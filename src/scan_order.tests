@@ -3,7 +3,7 @@ import test_tabs { BrowserTab, css }
 import server/scenarios { wait }
 import ./evidence { brought, number_of }
 import ./loan_forms { answers, scan }
-import ./loans { Library, lend_all, library, loans_on }
+import ./loans { Library, lend_all, library, loans_on, report_on }
 import ./main { play }
 
 const ten: [Str] = ["K1", "K2", "K3", "K4", "K5", "K6", "K7", "K8", "K9", "K10"]
@@ -45,4 +45,114 @@ fn slowly(tab: BrowserTab, time: Duration) {
     tab.set_network(:late_reply(700ms), optional: true)
     wait(100ms)
   }
+}
+
+// ## Any work at the desk, against a plain model that does each thing as it's asked for
+
+table Where | heading: Str {
+  desk      | "Desk"
+  ann       | "ann"
+  gogo      | "Gogo"
+}
+
+type Book = Int where 0 <= it <= 2
+type Deed = scan | press_return | press_renew | scan_and_pass_on
+
+table Backlog | scans: Int {
+  clear       | 0
+  short       | 2
+  long        | 8
+}
+
+data Step { at: Where, deed: Deed, book: Book, backlog: Backlog }
+type Steps = List<Step> where 6 <= it.size <= 12
+
+// Each loan has its own title, which tells the model which one a row's buttons are for.
+data Out { book: Book, to: Where, title: Text, is_renewed: Bool = false }
+
+fn Out.row(self) -> Text { "B{@book} {@title}" }
+
+fn open(tab: BrowserTab, at: Where) {
+  for name in ["Desk", at.heading] {
+    tab.press_in(css("a", text: name), "enter")
+    while tab.texts(css("h1")) != [name] { slowly(tab, 100ms) }
+  }
+}
+
+fn take_step(edit model: List<Out>, tab: BrowserTab, step: Step, title: Str) {
+  Step { at, deed, book, backlog } = step
+  (barcode, shown) = (Text("B{book}"), tab.texts(css(".loans .book")))
+  (loan, has_room) = (Out { book, to: at, title }, model.count(it => it.to == at) < 2)
+  holder = model.first_where(it => it.book == book)?.to
+  hold_up(tab, backlog)
+  if at is :desk {
+    scan(tab, barcode)
+    return model.retain(it => it.book != book)
+  }
+
+  match deed {
+    :press_return => if press_if_shown(tab, "Return {barcode}") {
+      model.retain(it => it.book != book or not shown.has(it.row()))
+    }
+    :press_renew => if press_if_shown(tab, "Renew {barcode}") {
+      for edit it in model {
+        if it.book == book and it.title == "old" and it.to == at { it.is_renewed = true }
+      }
+    }
+    :scan | :scan_and_pass_on => {
+      tab.type("Title (optional)", title)
+      tab.press("enter")
+      scan(tab, barcode)
+      if holder is none and has_room { return model.push(loan) }
+      if deed is :scan or holder is none or holder == at { return }
+
+      wait(10s)
+      hold_up(tab, backlog)
+      expect press_if_shown(tab, "Lend it here instead: {barcode}")
+      if has_room { model = model.filter(it => it.book != book) + [loan] }
+    }
+  }
+}
+
+// What's done next has to wait behind these scans, which change nothing.
+fn hold_up(tab: BrowserTab, backlog: Backlog) {
+  for _ in 0..backlog.scans {
+    slowly(tab, 100ms)
+    scan(tab, "?")
+  }
+}
+
+fn press_if_shown(tab: BrowserTab, button: Str) -> Bool {
+  if not tab.is_visible(button) { return false }
+  tab.press_in(button, "space")
+  true
+}
+
+test "scans and presses take effect in the order that they were made" (steps: Steps)
+    with scenarios, test_tabs {
+  set_time_limit(2m)
+  play(() => {
+    Library { sam, ann, gogo, .. } = library()
+    cards = [(Where.ann, number_of(ann)), (Where.gogo, copy gogo)]
+    var model = List<Out>()
+    for book, (to, number) in cards {
+      _ = sam.send(Server.loans.lend(number, "B{book}", "old"))
+      model.push(Out { book, to, title: "old" })
+    }
+
+    wait(24h)  // Those two can now be renewed.
+    tab = sam.open_tab("/desk")
+    for n, step in steps {
+      if n == 0 or step.at != steps[n - 1].at { open(tab, step.at) }
+      take_step(edit model, tab, step, "step {n}")
+    }
+
+    wait(1m)
+    for (to, number) in cards {
+      expect report_on(sam, number).loans
+          .map(it => (Text("{it.barcode} {it.title}"), it.renewals_left == 1))
+          .sorted()
+        == model.filter(it => it.to == to).map(it => (it.row(), it.is_renewed)).sorted()
+    }
+  })
 }
