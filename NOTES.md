@@ -29,6 +29,7 @@ Evidence:
 Loans:
 - A book is never lent to a card that already has its limit out, and is never out on two cards.
 - A book that's passed on from one card to another moves, or nothing changes. It's never left on both cards, or on neither. Scanning alone never moves it.
+- A scan never ends or changes another book's loan, or a loan made later in that tab.
 - Only I and the staff can see what I've borrowed. The desk's shared computer keeps nothing that was typed about it.
 - When a book is passed on to me, I learn nothing of who had it, and they learn nothing of me.
 - Only staff lend and return books. On their own card they can do only what a member can, so they can't lend to themselves, clear their own loans or pass their own books on. That goes for the head librarian too.
@@ -70,6 +71,7 @@ Accounts:
 - On a card's screen and on Desk, a scan goes to the barcode field and presses no button, whatever was last clicked, unless a dialog, a menu or another field has the focus. If it comes from outside the field, it replaces anything that was left there. On one's own card it does nothing. Enter and Space still press a button.
 - Enter in Title moves to the barcode field, or sends the form if that has a barcode.
 - Enter sends a scan and clears the form at once, so scans that follow quickly are all taken, in order. A refusal stays on the screen until it's dismissed or that book is scanned again. Any other answer goes at the next scan, or after a minute.
+- In one tab, scans and the buttons for books take effect in the order that they were made, across screens, and leaving a screen drops none. A scan that's made while Desk or a card is loading is for that screen, and not the one that's still in sight.
 - A refusal for a book that's out on another card has a button, "Lend it here instead", unless that's the clerk's own card. It ends the old loan, even on a card that's over its limit, and makes an ordinary new one, with the title that was typed with that scan, or none. Staff are told the due date, whose the book was and whether it was late.
 - That button is for the loan that the refusal named, even if it has been renewed since. If that loan has ended, the press is refused, and the button and the old borrower's name go. If it's refused for any other reason, such as this card's limit, both stay.
 - A press counts as a scan: it's taken in order with the others, and clears the answers that aren't refusals. It leaves the barcode field empty and with the focus, and keeps a title that has been typed for the next book. A book has one refusal on the screen at most.

@@ -119,7 +119,7 @@ These are only tested:
 - No saved row or log line has a returned book's barcode or title.
 
 ### Tests
-src/model.tests compares the server with a plain model, on generated days at the desk and weeks of lending. src/access.tests has outsiders try every route, and searches for a request that breaks a rule. The search can't follow a mailed link, so choosing a password by one and taking a card back are left to scenes. Scenes also cover lost replies, crashes and people who act at once. src/old_data.tests starts on a library from before loans, with a card that has too many items and with shared names. test/real_browser.py works at the desk in Chromium, with a real double click. test/large_library.py times the calls that read every card, with 6,000 cards, 12,000 books out, and one card that has 2,000 items and 999 books. A loan, a return, passing a book on and the desk's list each have to take under a second there. slow/largest_library.sh, which the gate doesn't run, does the same with 15,000 cards and 30,000 books. A card that was saved with 20,000 items was timed by hand: it adds over a second to the desk's list, and takes about 15 seconds to show, most of them in the browser.
+src/model.tests compares the server with a plain model, on generated days at the desk and weeks of lending. src/scan_order.tests does the same for the page's scans and presses, across screens on a slow line. src/access.tests has outsiders try every route, and searches for a request that breaks a rule. The search can't follow a mailed link, so choosing a password by one and taking a card back are left to scenes. Scenes also cover lost replies, crashes and people who act at once. src/old_data.tests starts on a library from before loans, with a card that has too many items and with shared names. test/real_browser.py works at the desk in Chromium, with a real double click and a slow line. test/large_library.py times the calls that read every card, with 6,000 cards, 12,000 books out, and one card that has 2,000 items and 999 books. A loan, a return, passing a book on and the desk's list each have to take under a second there. slow/largest_library.sh, which the gate doesn't run, does the same with 15,000 cards and 30,000 books. A card that was saved with 20,000 items was timed by hand: it adds over a second to the desk's list, and takes about 15 seconds to show, most of them in the browser.
 
 ## The code
 

@@ -47,6 +47,51 @@ fn slowly(tab: BrowserTab, time: Duration) {
   }
 }
 
+test "a scan that's made while Desk is loading is a return" with scenarios, test_tabs {
+  play(() => {
+    Library { sam, ann, gogo, .. } = library()
+    lend_all(sam, gogo, ["G1"])
+    tab = sam.open_tab("/desk/{number_of(ann)}")
+    tab.set_network(:late_reply(1500ms), only: "desk/roll")
+    tab.click("Desk")
+    expect tab.is_visible("Barcode to lend")
+    scan(tab, "G1")
+    wait(5s)
+    expect answers(tab) == ["G1 is back from Gogo (card 100004), on time."]
+  })
+}
+
+test "signing out drops no scan that's waiting" with scenarios, test_tabs {
+  play(() => {
+    Library { head, sam, gogo, .. } = library()
+    tab = sam.open_tab("/desk/{gogo}")
+    tab.set_network(:late_reply(1500ms))
+    for barcode in ["G1", "G2"] { scan(tab, barcode) }
+    tab.click("Sign out")
+    wait(10s)
+    expect loans_on(head, gogo) == ["G1 2027-03-22 2", "G2 2027-03-22 2"]
+  })
+}
+
+test "a double press on Renew counts once" with scenarios, test_tabs {
+  play(() => {
+    Library { sam, ann, .. } = library()
+    lend_all(sam, number_of(ann), ["A1"])
+    wait(24h)
+    tab = ann.open_tab("/")
+    if each(false, true) { tab.set_network(:late_reply(1500ms)) }
+    if each(false, true) {
+      tab.double_click("Renew A1")
+    } else {
+      for _ in 0..2 { tab.press_in("Renew A1", "enter") }
+    }
+
+    wait(3s)
+    expect tab.is_visible("A1 is now due on 23 March 2027.")
+    expect not tab.screen().contains("wouldn't make it due any later")
+  })
+}
+
 // ## Any work at the desk, against a plain model that does each thing as it's asked for
 
 table Where | heading: Str {

@@ -1,6 +1,7 @@
 #!/usr/bin/env python3
-# Works at the desk in Chromium, for what a scene can't do: a double click that takes time.
-import contextlib, json, os, shutil, socket, subprocess, time, urllib.request, uuid
+# Works at the desk in Chromium, for what a scene can't do: a double click that takes time, and a
+# line on which everything is slow.
+import contextlib, datetime, json, os, shutil, socket, subprocess, time, urllib.request, uuid
 
 PORT = int(os.environ["PORT"])
 SITE = f"http://127.0.0.1:{PORT}"
@@ -17,8 +18,11 @@ def call(export, **arguments):
     return json.loads(colleague.open(request, timeout=60).read() or "null")
 
 
-def card_with(name, books):
+def card_with(name, books, kinds=()):
     number = call("desk/issue", name=name)
+    expires = str(datetime.date.today() + datetime.timedelta(days=30))
+    for kind in kinds:
+        call("evidence/record", number=number, brought={"kind_id": kind, "source": "The city", "expires": expires})
     for book in books:
         call("loans/lend", number=number, scanned=book, title="")
     return number
@@ -71,6 +75,7 @@ class Tab:
         wait_until(words, lambda: words in self.text())
 
     def visit(self, address):
+        self.set_latency(0)
         self.send("Page.navigate", url=SITE + address)
         wait_until(address, lambda: self.evaluate("document.readyState + location.pathname") == "complete" + address)
         time.sleep(1)
@@ -90,6 +95,10 @@ class Tab:
             self.send("Input.dispatchKeyEvent", type="keyDown", text=typed, **key)
             self.send("Input.dispatchKeyEvent", type="keyUp", **key)
 
+    def set_latency(self, ms):
+        self.send("Network.enable")
+        self.send("Network.emulateNetworkConditions", offline=False, latency=ms, downloadThroughput=-1, uploadThroughput=-1)
+
     def close(self):
         self.browser.stdin.close()
         self.browser.wait()
@@ -103,6 +112,21 @@ def scan_after_a_double_click(tab):
     tab.scan("C1")
     wait_until("the scan", lambda: books_on(thandi) not in [["A1", "A2"], ["A2"]])
     assert books_on(thandi) == ["A2", "C1"], books_on(thandi)
+
+
+def lend_behind_ten_returns(tab):
+    books = [f"K{n}" for n in range(1, 11)]
+    gogo, ann = card_with("Gogo", books, ["identity", "bill"]), card_with("Ann", [])
+    tab.visit("/desk")
+    tab.set_latency(700)
+    for book in books:
+        time.sleep(0.3)
+        tab.scan(book)
+    tab.click(f"a[href='/desk/{ann}']")
+    tab.wait_for("Barcode to lend")
+    tab.scan("K10")
+    tab.wait_for("K10 is lent")
+    assert (books_on(gogo), books_on(ann)) == ([], ["K10"])
 
 
 if not CHROMIUM:
@@ -119,6 +143,7 @@ with open("server.log", "w") as log:
         call("levels/start_from_suggestion")
         with contextlib.closing(Tab()) as tab:
             scan_after_a_double_click(tab)
+            lend_behind_ten_returns(tab)
     finally:
         server.terminate()
         server.wait()

@@ -51,8 +51,8 @@ view HolderScreen(number: Text) at "/desk/{number}" in Shell {
     }
     <LoanList loans={@card.report.loans}>
       view buttons(loan) {
-        <RenewButton loan={loan}/>
-        if @card.may_change { <ReturnButton loan={loan}/> }
+        <RenewButton screen={:card(number)} loan={loan}/>
+        if @card.may_change { <ReturnButton screen={:card(number)} loan={loan}/> }
       }
     </LoanList>
   </section>

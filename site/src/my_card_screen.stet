@@ -28,7 +28,7 @@ view MyCardScreen() at "/" in Shell {
     <hgroup><h2>"My books"</h2><p>"Only you and the library's staff can see these."</p></hgroup>
     <LoanCount report={@report}/>
     <LoanList loans={@report.loans}>
-      view buttons(loan) { <RenewButton loan={loan}/> }
+      view buttons(loan) { <RenewButton screen={:my_card} loan={loan}/> }
     </LoanList>
   </section>
   <section>
