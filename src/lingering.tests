@@ -72,3 +72,101 @@ test "a scan that fails after its screen was left is only told by its card's num
     expect notices(tab).is_empty()
   })
 }
+
+// ## Every way to ask about a book
+
+table Deed     | failure: Str {
+  lend         | "A scan failed on card 100003."
+  pass_on      | "A loan failed on card 100003."
+  scan_back    | "A scan failed on Desk."
+  press_return | "A return failed on card 100004."
+  press_renew  | "A renewal failed on card 100004."
+}
+
+// Gogo has B001.
+fn Deed.open(self, clerk: TestClient) -> BrowserTab {
+  tab = clerk.open_tab(match self {
+    :lend | :pass_on => "/desk/100003"
+    :scan_back => "/desk"
+    :press_return | :press_renew => "/desk/100004"
+  })
+
+  if self is :pass_on { scan(tab, "B001") }
+  tab
+}
+
+fn Deed.ask(self, tab: BrowserTab) {
+  match self {
+    :lend | :scan_back => scan(tab, "B001")
+    :pass_on => tab.click("Lend it here instead: B001")
+    :press_return => tab.click("Return B001")
+    :press_renew => tab.click("Renew B001")
+  }
+}
+
+type Course = answered_first | answered_late | overtaken | offline | replies_lost
+
+test "however it goes, the next screen says only whether it failed" with scenarios, test_tabs {
+  set_time_limit(2m)
+  play(() => {
+    Library { head, sam, gogo, .. } = library()
+    lend_all(sam, gogo, ["B001"])
+    wait(24h)
+    (deed, course) = (each(Deed.all), each(Course.all))
+    (tab, untouched) = (deed.open(sam), sam.open_tab("/levels", browser: "other"))
+    match course {
+      :answered_first => {}
+      :answered_late => tab.set_network(:late_reply(1s))
+      :overtaken => tab.set_network(:late_request(1s))
+      :offline => tab.set_network(:offline)
+      :replies_lost => tab.set_network(:lost_reply(100))
+    }
+
+    deed.ask(tab)
+    if course is :overtaken { _ = head.send(Server.loans.return_scanned("B001")) }
+    tab.click("Levels")
+    for second in 0..70 {
+      if second == 60 { tab.set_network(:ok) }
+      expect tab.count(css("#barcode")) == 1 or not shows_any(tab, ["B001", "Gogo"])
+      wait(1s)
+    }
+
+    has_failed = match course {
+      :answered_first => false
+      :answered_late => deed is :lend
+      :overtaken => deed is not :lend
+      :offline | :replies_lost => true
+    }
+
+    if has_failed {
+      told = deed.failure.replace(
+        "failed",
+        if course is :replies_lost { "may have failed" } else { "failed" },
+      )
+      expect notices(tab) == [told]
+      tab.click("Dismiss: {told}")
+    }
+
+    expect tab.screen() == untouched.screen()
+  })
+}
+
+test "whenever the session ends, the sign-in screen says nothing of a book"
+    with scenarios, test_tabs {
+  set_time_limit(2m)
+  play(() => {
+    Library { sam, gogo, .. } = library()
+    lend_all(sam, gogo, ["B001"])
+    wait(24h)
+    deed = each(Deed.all)
+    tab = deed.open(sam)
+    untouched = sam.open_tab(tab.address(), browser: "other")
+    tab.set_network(each(:ok, :late_reply(1500ms), :late_request(1500ms)))
+    deed.ask(tab)
+    end_session(tab, "sam")
+    for _ in 0..5 {
+      wait(1s)
+      expect tab.screen() == untouched.screen()
+    }
+  })
+}
