@@ -125,7 +125,7 @@ src/model.tests compares the server with a plain model, on generated days at the
 
 src/ is the server. Start with state.stet, rules.stet and access.stet. site/src/ is the page, and share/ is used by both.
 
-The page uses Stet's look, tables, dialogs, menus, toasts and comboboxes. A card's books are a plain list, like its evidence, since their order is fixed. The answers to scans aren't toasts, which would follow the clerk to the next person's card and stay in sight after a session ends. It leaves out extra/sortable, since a level's limit decides its place, and MultiSelect, since a combination can ask for one kind twice.
+The page uses Stet's look, tables, dialogs, menus, toasts and comboboxes. A card's books are a plain list, like its evidence, since their order is fixed. An answer about a book isn't a toast, which would follow the clerk to the next person's card and stay in sight after a session ends. Only the notice that something failed on another screen is one. Scans aren't caught by widgets/shortcuts, which is for fixed keys. It leaves out extra/sortable, since a level's limit decides its place, and MultiSelect, since a combination can ask for one kind twice.
 
 ## Putting it online
 Stet's pages are experimental.

@@ -7,7 +7,9 @@ import ./loan_forms { answers, scan }
 import ./loans { Library, lend_all, library, loans_on }
 import ./main { play }
 
-fn notices(tab: BrowserTab) -> List<Text> { tab.texts(css(".failures p")) }
+fn notices(tab: BrowserTab) -> List<Text> {
+  tab.texts(css(".toasts [data-kind=error]")).map(it => Text("{it.cut('.').0}."))
+}
 
 fn shows_any(tab: BrowserTab, words: [Str]) -> Bool {
   shown = tab.screen()
@@ -61,7 +63,7 @@ test "a scan that fails after its screen was left is only told by its card's num
     expect notices(tab) == ["A scan failed on card 100005."]
 
     if each(false, true) {
-      tab.click("Dismiss: A scan failed on card 100005.")
+      tab.click("OK")
     } else {
       end_session(tab, "sam")
       expect not shows_any(tab, ["failed", "A1", "B001", "Gogo", lwazi[..]])
@@ -70,6 +72,23 @@ test "a scan that fails after its screen was left is only told by its card's num
     }
 
     expect notices(tab).is_empty()
+  })
+}
+
+test "a scan that finds the session ended is told of once the clerk has signed in again"
+    with scenarios, test_tabs {
+  play(() => {
+    Library { sam, gogo, .. } = library()
+    tab = sam.open_tab("/desk/{gogo}")
+    tab.set_network(:late_request(1s))
+    for barcode in ["G1", "G2"] { scan(tab, barcode) }
+    if each(false, true) { tab.hide() }  // A hidden tab only finds out from the scan's reply.
+    signed_in("sam").send(Server.account.change_password("a-password", "another-password"))
+    wait(5s)
+    tab.show()
+    expect tab.is_visible("Your session has ended.") and not shows_any(tab, ["G1", "Gogo"])
+    sign_in_by_form(tab, "sam", "another-password")
+    expect answers(tab) == ["G1 wasn't lent. Please sign in.", "G2 wasn't lent. Please sign in."]
   })
 }
 
@@ -144,7 +163,7 @@ test "however it goes, the next screen says only whether it failed" with scenari
         if course is :replies_lost { "may have failed" } else { "failed" },
       )
       expect notices(tab) == [told]
-      tab.click("Dismiss: {told}")
+      tab.click("Dismiss")
     }
 
     expect tab.screen() == untouched.screen()

@@ -74,7 +74,7 @@ test "what was scanned or typed on one card's screen never goes on the next"
     tab.type("Title (optional)", "Maru")
     tab.click("Desk")
     wait(5s)
-    expect tab.screen().contains("This card already has 2 of 2 out.")
+    expect tab.is_visible("A scan failed on card 100004.")
     tab.click("ann")
     expect tab.value("Title (optional)") == "" and answers(tab).is_empty()
     expect loans_on(sam, gogo).size == 2 and loans_on(sam, number_of(ann)).is_empty()

@@ -129,6 +129,19 @@ def lend_behind_ten_returns(tab):
     assert (books_on(gogo), books_on(ann)) == ([], ["K10"])
 
 
+def leave_before_the_answers(tab):
+    card_with("Nomsa", ["B001"])
+    lwazi = card_with("Lwazi", [])
+    tab.visit(f"/desk/{lwazi}")
+    tab.set_latency(1500)
+    for book in ["L1", "B001"]:
+        tab.scan(book)
+    tab.click("nav a[href='/desk']")
+    tab.wait_for("Barcode to return")
+    tab.wait_for(f"A scan failed on card {lwazi}.")
+    assert books_on(lwazi) == ["L1"] and "B001" not in tab.text() and "out to Nomsa" not in tab.text()
+
+
 if not CHROMIUM:
     with open(os.environ["SKIP_FILE"], "w") as skip:
         skip.write("Chromium wasn't found")
@@ -144,6 +157,7 @@ with open("server.log", "w") as log:
         with contextlib.closing(Tab()) as tab:
             scan_after_a_double_click(tab)
             lend_behind_ten_returns(tab)
+            leave_before_the_answers(tab)
     finally:
         server.terminate()
         server.wait()

@@ -10,6 +10,7 @@ import ./holder_menu { HolderMenu }
 import ./layout { Shell }
 import ./loan_forms { LendForm, RenewButton, ReturnButton }
 import ./loan_list { LoanCount, LoanList }
+import ./scans { Answers }
 import ./stray_scans { CatchScans }
 import ./take_back_list { TakeBackList }
 
@@ -51,10 +52,11 @@ view HolderScreen(number: Text) at "/desk/{number}" in Shell {
     }
     <LoanList loans={@card.report.loans}>
       view buttons(loan) {
-        <RenewButton screen={:card(number)} loan={loan}/>
-        if @card.may_change { <ReturnButton screen={:card(number)} loan={loan}/> }
+        <RenewButton screen={:card(number)} number={number} loan={loan}/>
+        if @card.may_change { <ReturnButton number={number} loan={loan}/> }
       }
     </LoanList>
+    <Answers screen={:card(number)} below={:list}/>
   </section>
   <CardSummary report={@card.report}/>
   <section>

@@ -2,7 +2,6 @@
 .scanner form > :global(div) { flex: 1 1 14rem; max-width: 24rem }
 .scanner button { align-self: end }
 
-/* A printed card goes home with its holder, and an answer may name someone else. */
 @media print {
   .scanner { display: none }
 }

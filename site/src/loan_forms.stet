@@ -3,7 +3,7 @@
 import ../../src/cards { ShownLoan }
 import ./layout { Field }
 import ./loan_queue { Request }
-import ./scans { Offer, ScanAnswers, Screen }
+import ./scans { Answers, Offer, Screen }
 
 pub view LendForm(number: Text) {
   var typed = ""
@@ -41,7 +41,7 @@ pub view LendForm(number: Text) {
       />
       <button>"Lend"</button>
     </form>
-    <ScanAnswers screen={:card(number)} on.press={press(value)}/>
+    <Answers screen={:card(number)} below={:form} on.press={press(value)}/>
   </div>
 }
 
@@ -60,18 +60,23 @@ pub view ReturnForm() {
       <BarcodeField label="Barcode to return"/>
       <button>"Return"</button>
     </form>
-    <ScanAnswers screen={:desk}/>
+    <Answers screen={:desk} below={:form}/>
   </div>
 }
 
 // If the loan can't be renewed today, pressing this says why.
-pub view RenewButton(screen: Screen, loan: ShownLoan) {
+pub view RenewButton(screen: Screen, number: Text, loan: ShownLoan) {
   if loan.renewals_left == 0 { return }
-  <LoanButton label="Renew" barcode={loan.barcode} screen={screen} request={:renew(loan)}/>
+  <LoanButton label="Renew" barcode={loan.barcode} screen={screen} request={:renew(number, loan)}/>
 }
 
-pub view ReturnButton(screen: Screen, loan: ShownLoan) {
-  <LoanButton label="Return" barcode={loan.barcode} screen={screen} request={:return_shown(loan)}/>
+pub view ReturnButton(number: Text, loan: ShownLoan) {
+  <LoanButton
+    label="Return"
+    barcode={loan.barcode}
+    screen={:card(number)}
+    request={:return_shown(number, loan)}
+  />
 }
 
 view LoanButton(label: Str, barcode: Str, screen: Screen, request: Request) {

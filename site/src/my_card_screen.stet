@@ -5,6 +5,7 @@ import ./evidence_list { EvidenceList }
 import ./layout { Shell }
 import ./loan_forms { RenewButton }
 import ./loan_list { LoanCount, LoanList }
+import ./scans { Answers }
 import ./stray_scans { CatchScans }
 import ./take_back_list { TakeBackList }
 
@@ -28,8 +29,11 @@ view MyCardScreen() at "/" in Shell {
     <hgroup><h2>"My books"</h2><p>"Only you and the library's staff can see these."</p></hgroup>
     <LoanCount report={@report}/>
     <LoanList loans={@report.loans}>
-      view buttons(loan) { <RenewButton screen={:my_card} loan={loan}/> }
+      view buttons(loan) {
+        <RenewButton screen={:my_card} number={@report.number} loan={loan}/>
+      }
     </LoanList>
+    <Answers screen={:my_card} below={:list}/>
   </section>
   <section>
     <hgroup><h2>"My evidence"</h2><p>"Only you and the library's staff can see this."</p></hgroup>
