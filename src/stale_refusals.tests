@@ -1,6 +1,7 @@
 // A refusal that's still showing when the loan that it named has ended.
 import test_tabs { BrowserTab, css }
 import server/scenarios { wait }
+import ./desk { walk_in }
 import ./evidence { number_of }
 import ./loan_forms { answers, scan }
 import ./loans { Library, lend_all, library, loan_id, loans_on }
@@ -25,5 +26,41 @@ test "a refusal stays, but loses its name and its button, once a colleague retur
     expect not tab.screen().contains("Gogo") and not tab.screen().contains(gogo)
     scan(tab, "B001")
     expect loans_on(sam, number_of(ann)) == ["B001 2027-03-22 2"]
+  })
+}
+
+type Ending = scanned_back | returned_from_card | passed_on | lent_again
+
+test "whoever a refusal names, it names them for just as long as that loan lasts"
+    with scenarios, test_tabs {
+  set_time_limit(2m)
+  play(() => {
+    Library { head, sam, ann, gogo } = library()
+    (holder, third) = (each(copy gogo, number_of(sam), number_of(ann)), walk_in(sam, "Thandi", []))
+    lend_all(head, holder, ["B001", "B002"])
+    wait(24h)
+    (tab, id) = (sam.open_tab("/desk/{number_of(ann)}"), loan_id(head, holder, "B001"))
+    for barcode in ["b001", "B002"] { scan(tab, barcode) }
+    before = answers(tab)
+    expect before.size == 2 and before.all(it => it.contains("(card {holder})"))
+    _ = head.send(Server.loans.renew("B001", id))
+    wait(1m)
+    expect answers(tab) == before
+
+    tab.set_network(each(:ok, :offline))
+    match each(Ending.all) {
+      :scanned_back => _ = head.send(Server.loans.return_scanned("B001"))
+      :returned_from_card => _ = head.send(Server.loans.return_shown("B001", id))
+      :passed_on => _ = head.send(Server.loans.lend_instead(third, "B001", "", id))
+      :lent_again => {
+        _ = head.send(Server.loans.return_scanned("B001"))
+        lend_all(head, gogo, ["B001"])
+      }
+    }
+
+    wait(5s)
+    tab.set_network(:ok)
+    wait(55s)
+    expect answers(tab) == [Text(ended), before[1]] and not tab.is_visible(button)
   })
 }
