@@ -4,7 +4,7 @@ import time
 import server/backend { Staff, Tx, User }
 import server/private_rows { Private }
 import ../share/barcodes
-import ../share/loan_codes
+import ../share/loan_codes { NamedLoan }
 import ./access { Folder }
 import ./calendar
 import ./cards
@@ -41,11 +41,14 @@ export mutation lend(
     db.loans.differs_only_at((old db).loans, it) and is_new_loan(db, it, number, title, day, result)
   }
 
-  // A refusal offers to lend the book instead just when that's allowed, and for its present loan.
+  // A refusal names the book's present loan, and offers to pass it on just when that's allowed.
   claim if is_colleague(old db, old tx, number) and book is some(it) and fails CallError(refusal) {
-    if may_pass_on(old db, old tx, it, number) {
-      access.contents_of((old db).loans.row(it)) is some(loan)
-        and refusal.code == loan_codes.code_for(loan.id)
+    if access.contents_of((old db).loans.row(it)) is some(loan)
+        and access.may_see_loan(old db, old tx, it) {
+      refusal.code == loan_codes.code_for(NamedLoan {
+        id: loan.id,
+        may_pass_on: may_pass_on(old db, old tx, it, number),
+      })
     } else {
       refusal.code is none
     }
@@ -64,12 +67,25 @@ export mutation lend(
 // The refusal of a scan for the card `number`. It offers `lend_instead` only where that's allowed.
 fn already_out(tx: Tx, other: Folder, barcode: Str, number: Str) -> CallError {
   out_to = "It's already out to {other.card.name} (card {other.number})."
-  if other.number == number { return calls.invalid(out_to) }
-  if not access.may_change(tx.user_id, other.card) {
-    return calls.invalid("{out_to} {access.own_card_refusal}")
+  is_own = not access.may_change(tx.user_id, other.card)
+  loan = NamedLoan {
+    id: other.loans[barcode].id,
+    may_pass_on: other.number != number and not is_own,
   }
 
-  calls.invalid(out_to).with_code(loan_codes.code_for(other.loans[barcode].id))
+  message: Text = if is_own { "{out_to} {access.own_card_refusal}" } else { out_to }
+  calls.invalid(message).with_code(loan_codes.code_for(loan))
+}
+
+// What has become of the loan that a refusal named.
+pub type Fate = still_out | ended
+
+export query fate_of(staff: Staff, db: State, barcode: Text, loan_id: Text) -> Fate {
+  claim if succeeds { (result is :still_out) == is_shown(db, barcode, loan_id) }
+
+  holder = db.borrower_of(barcode) else return :ended
+  loan = access.folder_at_desk(db, staff, holder).loans[barcode]
+  if loan.id == loan_id { :still_out } else { :ended }
 }
 
 pub data PassedOn { due: time.Date, returned: Returned }

@@ -12,7 +12,7 @@ import ./evidence { NewEvidence, number_of }
 import ./holders
 import ./impact
 import ./levels { head_with_levels }
-import ./loans { loan_id }
+import ./loans { Fate, loan_id }
 import ./main { play }
 import ./sources
 import ./take_back { put_online }
@@ -251,6 +251,10 @@ fn Model.end_loan(edit self, at: Int) -> Out {
   loan
 }
 
+fn Model.fate_of(self, button: Button) -> Fate {
+  if button.has_loan_ended { :ended } else { :still_out }
+}
+
 fn take_loan_step(
   edit model: Model,
   edit head: TestClient,
@@ -261,16 +265,18 @@ fn take_loan_step(
   today = model.today
   match step {
     :lend(who, book) => {
-      may = not model.out.any(it => it.book == book) and model.out_to(who).size < model.limit(who)
+      was_out = model.out.any(it => it.book == book)
+      may = not was_out and model.out_to(who).size < model.limit(who)
       lending = Server.loans.lend(numbers[Int(who)], " b{book}", "")
       reply = head.post_call(lending)
       expect reply.status() == if may { 200 } else { 400 }
       if may { model.out.push(Out { book, who, due: today + 21 }) }
       is_elsewhere = model.out.any(it => it.book == book and it.who != who)
-      expect reply.contains(`"code":"`) == is_elsewhere
-      if is_elsewhere {
-        id = loan_codes.loan_id_in(reply.text_at("code")) else panic("it names the loan")
-        model.buttons.push(Button { book, who, loan_id: id })
+      expect reply.contains(`"code":"`) == was_out
+      if was_out {
+        named = loan_codes.loan_in(reply.text_at("code")) else panic("it names the loan")
+        expect named.may_pass_on == is_elsewhere
+        if is_elsewhere { model.buttons.push(Button { book, who, loan_id: named.id }) }
       }
     }
     :press(back) => {
@@ -341,6 +347,11 @@ fn compare_loans(model: Model, head: TestClient, holders: [TestClient]) {
 
   expect (roll.books_out, roll.books_overdue)
     == (model.out.size, model.out.count(it => today > it.due))
+
+  for button in model.buttons {
+    expect head.send(Server.loans.fate_of("B{button.book}", button.loan_id))
+      == model.fate_of(button)
+  }
 
   // Nobody borrows more than five here, so only those who'd be left with Basic can go over.
   expect head.send(Server.impact.of_removing("community")).go_over

@@ -3,17 +3,17 @@
 import ../../src/cards { ShownLoan }
 import ./layout { Field }
 import ./loan_queue { Request }
-import ./scans { Answers, Offer, Screen }
+import ./scans { Answers, Clash, Screen }
 
 pub view LendForm(number: Text) {
   var typed = ""
 
   // Half a barcode would be joined to the next scan's. A title is for the next book, so it stays.
-  fn press(offer: Offer) {
+  fn press(clash: Clash) {
     scans.clear_news()
     @typed = ""
     Window.focus("barcode")
-    loan_queue.press(:card(number), :lend_instead(number, offer))
+    loan_queue.press(:card(number), :lend_instead(number, clash))
   }
 
   <div class="scanner">

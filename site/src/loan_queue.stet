@@ -3,12 +3,12 @@
 import ../../share/dates
 import ../../src/cards { ShownLoan }
 import ../../src/loans { Returned, Title }
-import ./scans { Offer, Screen }
+import ./scans { Clash, Screen }
 
 // `number` is that of the card whose screen it's for.
 pub type Request =
   | lend(number: Text, scanned: Text, title: Title)
-  | lend_instead(number: Text, offer: Offer)
+  | lend_instead(number: Text, clash: Clash)
   | return_scanned(scanned: Text)
   | return_shown(number: Text, loan: ShownLoan)
   | renew(number: Text, loan: ShownLoan)
@@ -16,7 +16,7 @@ pub type Request =
 pub fn Request.scanned(self) -> Text {
   match self {
     :lend(_, scanned, _) | :return_scanned(scanned) => scanned
-    :lend_instead(_, offer) => offer.scanned
+    :lend_instead(_, clash) => clash.scanned
     :return_shown(_, loan) | :renew(_, loan) => loan.barcode
   }
 }
@@ -62,8 +62,8 @@ fn ask_server(request: Request) -> Text {
       due = await Server.loans.lend(number, scanned, title)
       "is lent, and due on {dates.written(due)}."
     }
-    :lend_instead(number, offer) => {
-      passed = await Server.loans.lend_instead(number, offer.scanned, offer.title, offer.loan_id)
+    :lend_instead(number, clash) => {
+      passed = await Server.loans.lend_instead(number, clash.scanned, clash.title, clash.loan.id)
       "is lent, and due on {dates.written(passed.due)}. It {describe(passed.returned)}"
     }
     :return_scanned(scanned) => describe(await Server.loans.return_scanned(scanned))

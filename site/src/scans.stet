@@ -5,8 +5,8 @@ import calls { CallError }
 import router
 import widgets/toasts
 import ../../share/barcodes
-import ../../share/loan_codes
-import ../../src/loans { Title }
+import ../../share/loan_codes { NamedLoan }
+import ../../src/loans { Fate, Title }
 import ./loan_queue { Request }
 
 pub type Screen = desk | card(number: Text) | my_card | other
@@ -19,8 +19,8 @@ pub live opened: Screen = match router.segments() {
   else => :other
 }
 
-// A scan that was refused, for that `reason`, since its book is out on another card.
-pub data Offer { scanned: Text, title: Title, loan_id: Text, reason: Text }
+// A scan that was refused, for that `reason`, since its book is out.
+pub data Clash { scanned: Text, title: Title, loan: NamedLoan, reason: Text }
 
 // The answers to a list's buttons go below it, where they don't move its rows under the pointer.
 pub type Place = form | list
@@ -30,14 +30,29 @@ table place_for(request: Request) -> Place {
   :return_shown(..) or :renew(..)                      => :list
 }
 
-data Answer {
-  key id: Int,
-  screen: Screen,
-  below: Place,
-  book: Text,
-  text: Text,
-  is_refusal: Bool,
-  offer: Offer?,
+data Answer { key id: Int, screen: Screen, below: Place, book: Text, news: News }
+
+type News = done(Text) | refused(Refusal)
+
+// `outcome` is such as "wasn't lent". `fate` is that of the loan in the `clash`.
+data Refusal { outcome: Text, reason: Text, clash: Clash? = none, fate: Fate = :still_out }
+
+fn Answer.is_refusal(self) -> Bool { @news is :refused(_) }
+
+// Once a loan has ended, nothing may show whose it was.
+fn Answer.text(self) -> Text {
+  match @news {
+    :done(news) => "{@book} {news}"
+    :refused(it) => match it.fate {
+      :still_out => "{@book} {it.outcome}. {it.reason}"
+      :ended => "{@book} {it.outcome}. That loan has ended."
+    }
+  }
+}
+
+fn Answer.offer(self) -> Clash? {
+  :refused(it) = @news else return none
+  if it.fate is :still_out and it.clash?.loan.may_pass_on == true { it.clash } else { none }
 }
 
 var kept: List<Answer> = []
@@ -65,13 +80,13 @@ task end_session {
 }
 
 pub fn begin(scanned: Str) {
-  @kept.retain(it => it.is_refusal and it.book != name_for(scanned))
+  @kept.retain(it => it.is_refusal() and it.book != name_for(scanned))
 }
 
-pub fn clear_news() { @kept.retain(it => it.is_refusal) }
+pub fn clear_news() { @kept.retain(it => it.is_refusal()) }
 
 pub fn tell(screen: Screen, request: Request, news: Str) {
-  if screen == @opened and not Server.session_ended { add(request, news, false, none) }
+  if screen == @opened and not Server.session_ended { add(request, :done(news)) }
 }
 
 pub fn refuse(screen: Screen, request: Request, error: CallError) {
@@ -80,21 +95,42 @@ pub fn refuse(screen: Screen, request: Request, error: CallError) {
     return give_notice(failure_of(request, if is_in_doubt { "may have failed" } else { "failed" }))
   }
 
-  outcome = if is_in_doubt { "may not have been" } else { "wasn't" }
+  add(
+    request,
+    :refused(refusal_of(request, if is_in_doubt { "may not have been" } else { "wasn't" }, error)),
+  )
+}
+
+fn refusal_of(request: Request, was_not: Str, error: CallError) -> Refusal {
+  reason = error.message
   match request {
-    :lend(_, scanned, title) => {
-      offer = loan_codes.loan_id_in(error.code)
-        .map(loan_id => Offer { scanned, title, loan_id, reason: error.message })
-      add(request, "{outcome} lent. {error.message}", true, offer)
+    :lend(_, scanned, title) => Refusal {
+      outcome: "{was_not} lent",
+      reason,
+      clash: loan_codes.loan_in(error.code).map(loan => Clash { scanned, title, loan, reason }),
     }
-    // Once that loan has ended, nothing may show whose it was.
-    :lend_instead(..) if error.kind is :not_found =>
-      add(request, "{outcome} lent. {error.message}", true, none)
-    :lend_instead(_, offer) =>
-      add(request, "{outcome} lent. {offer.reason} {error.message}", true, offer)
-    :return_scanned(_) | :return_shown(..) =>
-      add(request, "{outcome} returned. {error.message}", true, none)
-    :renew(..) => add(request, "{outcome} renewed. {error.message}", true, none)
+    :lend_instead(_, clash) => Refusal {
+      outcome: "{was_not} lent",
+      reason: "{clash.reason} {reason}",
+      clash,
+      fate: if error.kind is :not_found { :ended } else { known_fate(clash) },
+    }
+    :return_scanned(_) | :return_shown(..) => Refusal { outcome: "{was_not} returned", reason }
+    :renew(..) => Refusal { outcome: "{was_not} renewed", reason }
+  }
+}
+
+fn known_fate(clash: Clash) -> Fate {
+  for answer in @kept {
+    if answer.news is :refused(it) and it.clash == clash { return it.fate }
+  }
+
+  :still_out
+}
+
+fn learn_fate(clash: Clash, fate: Fate) {
+  for edit answer in @kept {
+    if edit answer.news is :refused(it) and it.clash == clash { it.fate = fate }
   }
 }
 
@@ -115,20 +151,11 @@ action give_notice(text: Text) {
 }
 
 // An answer takes the place of its book's refusal, so that no other book's button moves there.
-fn add(request: Request, news: Str, is_refusal: Bool, offer: Offer?) {
+fn add(request: Request, news: News) {
   (book, below) = (name_for(request.scanned()), place_for(request))
   @count += 1
-  answer = Answer {
-    id: @count,
-    screen: @opened,
-    below,
-    book,
-    text: "{book} {news}",
-    is_refusal,
-    offer,
-  }
-
-  if @kept.find_where(it => it.is_refusal and (it.book, it.below) == (book, below)) is some(at) {
+  answer = Answer { id: @count, screen: @opened, below, book, news }
+  if @kept.find_where(it => it.is_refusal() and (it.book, it.below) == (book, below)) is some(at) {
     @kept[at] = answer
   } else {
     @kept.push(answer)
@@ -137,24 +164,27 @@ fn add(request: Request, news: Str, is_refusal: Bool, offer: Offer?) {
 
 fn name_for(scanned: Str) -> Text { barcodes.read(scanned) else "“{scanned}”" }
 
-pub view Answers(screen: Screen, below: Place, on.press: Offer) {
+pub view Answers(screen: Screen, below: Place, on.press: Clash) {
   // The second half of a double click on a button would take the focus from the next scan.
   <div class="answers below-{below.name}" role="log" on.dblclick={Window.focus("barcode")}>
     for answer in @kept if (answer.screen, answer.below) == (screen, below) {
-      <div class="alert" class.success={not answer.is_refusal} class.danger={answer.is_refusal}>
-        <p>{answer.text}</p>
-        if answer.offer is some(offer) and screen is :card(number) {
+      <div class="alert" class.success={not answer.is_refusal()} class.danger={answer.is_refusal()}>
+        <p>{answer.text()}</p>
+        if answer.news is :refused(it) and it.clash is some(clash) {
+          <FollowLoan book={answer.book} clash={clash}/>
+        }
+        if answer.offer() is some(clash) and screen is :card(number) {
           <button
             type="button"
             class="small"
             aria-label="Lend it here instead: {answer.book}"
-            aria-busy={loan_queue.is_waiting(:lend_instead(number, offer))}
-            on.click={on.press(offer)}
+            aria-busy={loan_queue.is_waiting(:lend_instead(number, clash))}
+            on.click={on.press(clash)}
           >
             "Lend it here instead"
           </button>
         }
-        if answer.is_refusal {
+        if answer.is_refusal() {
           <button
             type="button"
             class="ghost small"
@@ -167,4 +197,14 @@ pub view Answers(screen: Screen, below: Place, on.press: Offer) {
       </div>
     }
   </div>
+}
+
+view FollowLoan(book: Text, clash: Clash) {
+  live fate = Server.loans.fate_of(book, clash.loan.id)
+
+  task learn {
+    run while @fate is some(latest) and latest is not :still_out
+
+    learn_fate(clash, latest)
+  }
 }
