@@ -64,3 +64,25 @@ test "whoever a refusal names, it names them for just as long as that loan lasts
     expect answers(tab) == [Text(ended), before[1]] and not tab.is_visible(button)
   })
 }
+
+// ## When the book is now on this card
+
+const here = "B001 is on this card, and due on 22 March 2027."
+
+test "a press that worked isn't called not lent, after a minute of lost replies"
+    with scenarios, test_tabs {
+  play(() => {
+    Library { sam, ann, gogo, .. } = library()
+    lend_all(sam, gogo, ["B001"])
+    tab = sam.open_tab("/desk/{number_of(ann)}")
+    scan(tab, "B001")
+    tab.set_network(:lost_reply(1000), only: each("", "/_calls/"))
+    tab.click(button)
+    wait(1m)
+    tab.set_network(:ok)
+    if tab.is_visible(button) { tab.click(button) }
+    wait(15s)
+    expect answers(tab) == [here] and not tab.screen().contains("Gogo")
+    expect loans_on(sam, number_of(ann)) == ["B001 2027-03-22 2"]
+  })
+}
