@@ -4,7 +4,7 @@ import server/scenarios { wait }
 import ./desk { walk_in }
 import ./evidence { number_of }
 import ./loan_forms { answers, scan }
-import ./loans { Library, lend_all, library, loan_id, loans_on }
+import ./loans { Library, lend_all, library, loan_id, loans_on, report_on }
 import ./main { play }
 
 const button = "Lend it here instead: B001"
@@ -84,5 +84,44 @@ test "a press that worked isn't called not lent, after a minute of lost replies"
     wait(15s)
     expect answers(tab) == [here] and not tab.screen().contains("Gogo")
     expect loans_on(sam, number_of(ann)) == ["B001 2027-03-22 2"]
+  })
+}
+
+type Press = not_made | on_its_way | left_behind
+
+test "however the book came to this card, the answer says so for as long as that's true"
+    with scenarios, test_tabs {
+  set_time_limit(2m)
+  play(() => {
+    Library { head, sam, ann, gogo } = library()
+    number = number_of(ann)
+    lend_all(sam, gogo, ["B001"])
+    if each(false, true) { lend_all(sam, number, ["C001"]) }  // B001 then fills the card.
+    (tab, press) = (sam.open_tab("/desk/{number}"), each(Press.all))
+    scan(tab, "B001")
+    if press is not :not_made {
+      tab.set_network(:late_request(1s))
+      tab.click(button)
+    }
+
+    if each(false, true) {
+      _ = head.send(Server.loans.lend_instead(number, "B001", "", loan_id(head, gogo, "B001")))
+    } else {
+      _ = head.send(Server.loans.return_scanned("B001"))
+      wait(500ms)
+      lend_all(head, number, ["B001"])
+    }
+
+    saved = report_on(head, number)
+    if press is :left_behind { tab.click("Levels") }
+    wait(5m)
+    expect report_on(head, number) == saved
+    expect not ["Gogo", "wasn't lent", "failed"].any(words => tab.screen().contains(words))
+    if press is :left_behind { return }
+    expect answers(tab) == [here] and tab.count(css(".alert.danger")) == 0
+
+    _ = head.send(Server.loans.return_scanned("B001"))
+    wait(5s)
+    expect answers(tab).is_empty()
   })
 }
