@@ -79,6 +79,7 @@ Accounts:
 - A refusal for a book that's out on another card has a button, "Lend it here instead", unless that's the clerk's own card. It ends the old loan, even on a card that's over its limit, and makes an ordinary new one, with the title that was typed with that scan, or none. Staff are told the due date, whose the book was and whether it was late.
 - That button is for the loan that the refusal named, even if it has been renewed since. If that loan has ended, the press is refused, and the button and the old borrower's name go. If it's refused for any other reason, such as this card's limit, both stay.
 - While the page is connected, a refusal loses its borrower's name and card number, and any button, within a minute of that loan's end. It then says that the loan has ended.
+- If that loan has ended and the book is now on this card, whoever lent it, the refusal says so instead, with the due date and no name, whether or not its button was pressed. A press then saves nothing. That answer stays as a refusal does, or until the book leaves this card.
 - A press counts as a scan: it's taken in order with the others, and clears the answers that aren't refusals. It leaves the barcode field empty and with the focus, and keeps a title that has been typed for the next book. A book has one refusal below the form at most.
 - Staff return a book, or clear a lost one, from its card's screen or by scanning it at the desk. They're told whose it was and whether it was late, or only that it isn't out.
 - The holder or staff can renew a loan twice, to 21 days from today. That's refused, using no renewal, if the date wouldn't be later or the card has more than its limit out. Only staff can renew an overdue book.

@@ -1,5 +1,7 @@
-// A scan's refusal has one of these codes if its book is out. It says which loan the refusal named,
-// since that may end while the refusal is showing.
+// The codes of refusals that the page does more with than show.
+import time
+
+// A scan's refusal says which loan it named, since that may end while the refusal is showing.
 pub data NamedLoan { id: Text, may_pass_on: Bool }
 
 const offer_prefix = "out-elsewhere:"
@@ -16,3 +18,12 @@ pub fn loan_in(code: Text?) -> NamedLoan? {
 }
 
 pub proof fn a_code_gives_back_its_loan(loan: NamedLoan) { claim loan_in(code_for(loan)) == loan }
+
+// A press is refused with this if that loan has ended, and the book is on this card already.
+const here_prefix = "here-until:"
+
+pub fn code_for_here(due: time.Date) -> Text { here_prefix + "{due}" }
+
+pub fn due_here_in(code: Text?) -> time.Date? {
+  time.Date.parse(try (try code).strip_prefix(here_prefix))
+}

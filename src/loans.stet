@@ -4,6 +4,7 @@ import time
 import server/backend { Staff, Tx, User }
 import server/private_rows { Private }
 import ../share/barcodes
+import ../share/dates
 import ../share/loan_codes { NamedLoan }
 import ./access { Folder }
 import ./calendar
@@ -77,15 +78,17 @@ fn already_out(tx: Tx, other: Folder, barcode: Str, number: Str) -> CallError {
   calls.invalid(message).with_code(loan_codes.code_for(loan))
 }
 
-// What has become of the loan that a refusal named.
-pub type Fate = still_out | ended
+// What has become of the loan that a refusal named. It's `here` if that has ended, and the book is
+// now on the card that it was refused for.
+pub type Fate = still_out | ended | here(due: time.Date)
 
-export query fate_of(staff: Staff, db: State, barcode: Text, loan_id: Text) -> Fate {
-  claim if succeeds { (result is :still_out) == is_shown(db, barcode, loan_id) }
+export query fate_of(staff: Staff, db: State, number: Text, barcode: Text, loan_id: Text) -> Fate {
+  claim if succeeds { result.is_true_of(db, number, barcode, loan_id) }
 
   holder = db.borrower_of(barcode) else return :ended
   loan = access.folder_at_desk(db, staff, holder).loans[barcode]
-  if loan.id == loan_id { :still_out } else { :ended }
+  if loan.id == loan_id { return :still_out }
+  if holder == number { :here(loan.due) } else { :ended }
 }
 
 pub data PassedOn { due: time.Date, returned: Returned }
@@ -124,21 +127,35 @@ export mutation lend_instead(
       }
   }
 
-  // The page takes the old borrower's name away on this answer, so a full card mustn't hide it.
+  // The page takes the old borrower's name away on these answers, so a full card mustn't hide them.
   claim if is_colleague(old db, old tx, number)
       and book is some(it)
       and not is_shown(old db, it, loan_id) {
-    fails CallError(refusal) and refusal == access.loan_has_ended()
+    fails CallError(refusal)
+      and refusal == match due_on(old db, number, it) {
+        some(due) => already_here(due)
+        none => access.loan_has_ended()
+      }
   }
 
   _ = access.card_to_change(db, tx, number)
   barcode = barcode_in(scanned)
+  if db.borrower_of(barcode) == number
+      and fate_of(staff, db, number, barcode, loan_id) is :here(due) {
+    fail already_here(due)
+  }
+
   other = folder_with_loan(db, tx, barcode, loan_id)
   if other.number == number { fail calls.invalid("It's already on this card.") }
   check_room(db, access.folder_at_desk(db, staff, number), calendar.today(tx.now))
 
   returned = end_loan(edit db, tx, other, barcode)
   PassedOn { due: start_loan(edit db, edit tx, number, barcode, title), returned }
+}
+
+fn already_here(due: time.Date) -> CallError {
+  calls.not_found("It's on this card, and due on {dates.written(due)}.")
+    .with_code(loan_codes.code_for_here(due))
 }
 
 fn check_room(db: State, folder: Folder, today: time.Date) {
@@ -287,6 +304,20 @@ spec fn is_colleague(db: State, tx: Tx, number: Str) -> Bool {
 
 spec fn is_shown(db: State, barcode: Str, loan_id: Str) -> Bool {
   access.contents_of(db.loans.row(barcode))?.id == loan_id
+}
+
+// The day that the book is due, if it's on that card.
+spec fn due_on(db: State, number: Str, barcode: Str) -> time.Date? {
+  row = db.loans.row(barcode)
+  if row?.owner == number { access.contents_of(row)?.due } else { none }
+}
+
+spec fn Fate.is_true_of(self, db: State, number: Str, barcode: Str, loan_id: Str) -> Bool {
+  match self {
+    :still_out => is_shown(db, barcode, loan_id)
+    :ended => not is_shown(db, barcode, loan_id) and due_on(db, number, barcode) is none
+    :here(due) => not is_shown(db, barcode, loan_id) and due_on(db, number, barcode) == due
+  }
 }
 
 spec fn is_new_loan(

@@ -252,7 +252,9 @@ fn Model.end_loan(edit self, at: Int) -> Out {
 }
 
 fn Model.fate_of(self, button: Button) -> Fate {
-  if button.has_loan_ended { :ended } else { :still_out }
+  if not button.has_loan_ended { return :still_out }
+  loan = @out.first_where(it => it.book == button.book and it.who == button.who) else return :ended
+  :here(date_of(loan.due))
 }
 
 fn take_loan_step(
@@ -284,7 +286,10 @@ fn take_loan_step(
         model.buttons.reversed().get(back) else return
       passing = Server.loans.lend_instead(numbers[Int(who)], " b{book}", "", id)
       if has_loan_ended or model.out_to(who).size >= model.limit(who) {
-        expect head.post_call(passing).status() == if has_loan_ended { 404 } else { 400 }
+        reply = head.post_call(passing)
+        expect reply.status() == if has_loan_ended { 404 } else { 400 }
+        expect reply.contains("on this card, and due on")
+          == model.out_to(who).any(it => it.book == book)
         return
       }
 
@@ -349,8 +354,9 @@ fn compare_loans(model: Model, head: TestClient, holders: [TestClient]) {
     == (model.out.size, model.out.count(it => today > it.due))
 
   for button in model.buttons {
-    expect head.send(Server.loans.fate_of("B{button.book}", button.loan_id))
-      == model.fate_of(button)
+    expect head.send(
+      Server.loans.fate_of(number_of(holders[Int(button.who)]), "B{button.book}", button.loan_id)
+    ) == model.fate_of(button)
   }
 
   // Nobody borrows more than five here, so only those who'd be left with Basic can go over.

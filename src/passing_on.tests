@@ -60,7 +60,8 @@ test "a loan that has ended isn't passed on, even if the book is out again" with
     _ = sam.send(Server.loans.return_scanned("B001"))
     expect pass_on(sam, number_of(ann), "B001", id) == ended
     lend_all(sam, next, ["B001"])
-    expect pass_on(sam, number_of(ann), "B001", id) == ended
+    expect pass_on(sam, number_of(ann), "B001", id)
+      == if next == number_of(ann) { "It's on this card, and due on 22 March 2027." } else { ended }
     expect loans_on(sam, next) == ["B001 2027-03-22 2"]
   })
 }

@@ -76,13 +76,22 @@ test "a press that worked isn't called not lent, after a minute of lost replies"
     lend_all(sam, gogo, ["B001"])
     tab = sam.open_tab("/desk/{number_of(ann)}")
     scan(tab, "B001")
-    tab.set_network(:lost_reply(1000), only: each("", "/_calls/"))
+
+    // If queries are lost too, the press waits out the outage, and then gets its own answer.
+    (lost, answer) = each(
+      ("", here),
+      (
+        "/_calls/",
+        "B001 is lent, and due on 22 March 2027. It is back from Gogo (card 100004), on time.",
+      ),
+    )
+    tab.set_network(:lost_reply(1000), only: lost)
     tab.click(button)
     wait(1m)
     tab.set_network(:ok)
     if tab.is_visible(button) { tab.click(button) }
     wait(15s)
-    expect answers(tab) == [here] and not tab.screen().contains("Gogo")
+    expect answers(tab) == [answer] and tab.screen().contains("Gogo") == (answer != here)
     expect loans_on(sam, number_of(ann)) == ["B001 2027-03-22 2"]
   })
 }

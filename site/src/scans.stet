@@ -5,6 +5,7 @@ import calls { CallError }
 import router
 import widgets/toasts
 import ../../share/barcodes
+import ../../share/dates
 import ../../share/loan_codes { NamedLoan }
 import ../../src/loans { Fate, Title }
 import ./loan_queue { Request }
@@ -39,6 +40,8 @@ data Refusal { outcome: Text, reason: Text, clash: Clash? = none, fate: Fate = :
 
 fn Answer.is_refusal(self) -> Bool { @news is :refused(_) }
 
+fn Answer.is_bad(self) -> Bool { @news is :refused(it) and it.fate is not :here(_) }
+
 // Once a loan has ended, nothing may show whose it was.
 fn Answer.text(self) -> Text {
   match @news {
@@ -46,6 +49,7 @@ fn Answer.text(self) -> Text {
     :refused(it) => match it.fate {
       :still_out => "{@book} {it.outcome}. {it.reason}"
       :ended => "{@book} {it.outcome}. That loan has ended."
+      :here(due) => "{@book} is on this card, and due on {dates.written(due)}."
     }
   }
 }
@@ -91,14 +95,12 @@ pub fn tell(screen: Screen, request: Request, news: Str) {
 
 pub fn refuse(screen: Screen, request: Request, error: CallError) {
   is_in_doubt = error.kind is :uncertain
-  if screen != @opened {
-    return give_notice(failure_of(request, if is_in_doubt { "may have failed" } else { "failed" }))
+  refusal = refusal_of(request, if is_in_doubt { "may not have been" } else { "wasn't" }, error)
+  if screen == @opened {
+    add(request, :refused(refusal))
+  } else if refusal.fate is not :here(_) {
+    give_notice(failure_of(request, if is_in_doubt { "may have failed" } else { "failed" }))
   }
-
-  add(
-    request,
-    :refused(refusal_of(request, if is_in_doubt { "may not have been" } else { "wasn't" }, error)),
-  )
 }
 
 fn refusal_of(request: Request, was_not: Str, error: CallError) -> Refusal {
@@ -113,14 +115,18 @@ fn refusal_of(request: Request, was_not: Str, error: CallError) -> Refusal {
       outcome: "{was_not} lent",
       reason: "{clash.reason} {reason}",
       clash,
-      fate: if error.kind is :not_found { :ended } else { known_fate(clash) },
+      fate: fate_after_press(clash, error),
     }
     :return_scanned(_) | :return_shown(..) => Refusal { outcome: "{was_not} returned", reason }
     :renew(..) => Refusal { outcome: "{was_not} renewed", reason }
   }
 }
 
-fn known_fate(clash: Clash) -> Fate {
+fn fate_after_press(clash: Clash, error: CallError) -> Fate {
+  if loan_codes.due_here_in(error.code) is some(due) { return :here(due) }
+  if error.kind is :not_found { return :ended }
+
+  // The press says nothing of the loan, so what the page has already heard stands.
   for answer in @kept {
     if answer.news is :refused(it) and it.clash == clash { return it.fate }
   }
@@ -129,6 +135,13 @@ fn known_fate(clash: Clash) -> Fate {
 }
 
 fn learn_fate(clash: Clash, fate: Fate) {
+  // A book that has been on this card and gone again can't be called not lent.
+  if fate is :ended {
+    @kept.retain(
+      answer => not (answer.news is :refused(it) and it.clash == clash and it.fate is :here(_))
+    )
+  }
+
   for edit answer in @kept {
     if edit answer.news is :refused(it) and it.clash == clash { it.fate = fate }
   }
@@ -168,10 +181,10 @@ pub view Answers(screen: Screen, below: Place, on.press: Clash) {
   // The second half of a double click on a button would take the focus from the next scan.
   <div class="answers below-{below.name}" role="log" on.dblclick={Window.focus("barcode")}>
     for answer in @kept if (answer.screen, answer.below) == (screen, below) {
-      <div class="alert" class.success={not answer.is_refusal()} class.danger={answer.is_refusal()}>
+      <div class="alert" class.success={not answer.is_bad()} class.danger={answer.is_bad()}>
         <p>{answer.text()}</p>
-        if answer.news is :refused(it) and it.clash is some(clash) {
-          <FollowLoan book={answer.book} clash={clash}/>
+        if answer.news is :refused(it) and it.clash is some(clash) and screen is :card(number) {
+          <FollowLoan number={number} book={answer.book} clash={clash}/>
         }
         if answer.offer() is some(clash) and screen is :card(number) {
           <button
@@ -199,8 +212,8 @@ pub view Answers(screen: Screen, below: Place, on.press: Clash) {
   </div>
 }
 
-view FollowLoan(book: Text, clash: Clash) {
-  live fate = Server.loans.fate_of(book, clash.loan.id)
+view FollowLoan(number: Text, book: Text, clash: Clash) {
+  live fate = Server.loans.fate_of(number, book, clash.loan.id)
 
   task learn {
     run while @fate is some(latest) and latest is not :still_out
