@@ -4,7 +4,7 @@ import server/request_search
 import server/scenarios { Reply, TestClient, anonymous, checkpoint, wait }
 import server/two_worlds
 import ./account { joined, mailed_code, signed_in }
-import ./evidence { brought, number_of, record_all }
+import ./evidence { NewEvidence, brought, number_of, record_all }
 import ./impact
 import ./kinds { KindDetails }
 import ./levels { details_for, head_with_levels }
@@ -62,6 +62,31 @@ test "a member can't tell what evidence another has, or whether they have any" w
     probe_as(cy, number_of(ann), 403)
     probe_as(anonymous(), number_of(ann), 401)
   })
+}
+
+test "a member can't tell what an item that was withdrawn from their card was" with scenarios {
+  set_time_limit(5m)
+  two_worlds.run(play, worlds => {
+    (head, ann) = (head_with_levels(), joined("ann"))
+    (cy, _) = invited("cy")  // This shows two_worlds how a mailed link is used.
+    number = number_of(ann)
+    _ = worlds.secretly_either(
+      owner: head,
+      outsiders: [ann, cy, anonymous()],
+      () => misplace(head, number, brought("clinic", "Ubuntu HIV Clinic", "2027-06-30")),
+      () => misplace(head, number, brought("school", "Luhlaza High", "2027-03-01")),
+    )
+    record_all(head, ann, [brought("clinic", "Ubuntu HIV Clinic", "2027-04-01")])
+    _ = head.send(Server.desk.card(number))
+    probe_as(ann, number, 403)
+    probe_as(cy, number, 403)
+    probe_as(anonymous(), number, 401)
+  })
+}
+
+fn misplace(staff: TestClient, number: Str, item: NewEvidence) -> Reply {
+  staff.send(Server.evidence.record(number, item))
+  staff.post_call(Server.evidence.withdraw(number, 1, "Wrong card"))
 }
 
 test "a member can't tell what another has borrowed, or whether they have" with scenarios {
