@@ -23,6 +23,7 @@ Cards:
 
 Evidence:
 - Only I and the staff can see my evidence. The desk's shared computer keeps nothing that was typed about it.
+- A member isn't shown or sent a withdrawn item's kind, source or expiry date, whatever the reason and whenever it was withdrawn. Nor are those on a printed card.
 - Only staff record or withdraw evidence, and never on their own card. That goes for the head librarian too.
 - Evidence says who recorded it and when, and is never edited or deleted. A mistake is withdrawn, with a reason, and stays withdrawn.
 
@@ -59,6 +60,7 @@ Accounts:
 - The suggested levels can only be loaded while the library has no kinds of evidence. They keep the basic card as it is, and are refused if its name or limit clashes with them.
 - A card that drops within 30 days is flagged, for its holder and at the desk.
 - A member sees the name of whoever recorded or withdrew each of their items, and why any was withdrawn. The desk also sees that person's card number, as a link, which is left off a printed card.
+- My card and a printed card list a withdrawn item as just that, with who recorded and withdrew it, when, and why. The desk's screen shows it in full, even on a clerk's own card.
 - A card holds 2,000 items, counting expired and withdrawn ones. One that was saved with more still opens, and its items can be withdrawn.
 - A card from the desk has no account. Staff can give it one, for an address that has no card yet. Two cards can't be joined into one.
 - An address that has been invited can't be invited for another card. Its invitation can be sent again from Accounts, which ends the old link and keeps its card and role.

@@ -14,7 +14,7 @@ NOTES.md has the rules, and any open question.
 - Whoever accepts a card's link sees its evidence and loans, and can renew those, until they're disabled or it's taken back.
 - A source counts once for each kind, and goes by its name's letters and digits alone.
 - A longest life runs from the day of recording, so the clerk judges a paper's age.
-- Evidence is never erased.
+- Evidence is never erased. An item that's recorded on the wrong card shows to that card's holder until it's withdrawn, and the reason for withdrawing it shows for good.
 - A take-back's reason is kept as it's typed. If it has the closed account's address in it, the card's holder sees that for good.
 - A scan can't be told from typing. It goes to a dialog, a menu or another field if that has the focus, such as Title or the desk's search. So after typing a title, press Enter before scanning.
 - There's no catalogue, so a mistyped barcode is lent as another book.
@@ -57,9 +57,9 @@ That a level or a kind is saved as the head librarian entered it is only tested.
 ### What a card shows
 These are proved of what the server sends (src/card_promises.stet and src/desk.stet):
 - A member gets their level, its last day and the level that it then drops to. They get the advice for keeping it, for the next level, and for the higher one that takes the fewest items.
-- They get all of their evidence, each item with the right status, and all of their card's take-backs.
+- They get all of their evidence, each item with the right status, and all of their card's take-backs. An item comes with its kind, source and expiry date just when it hasn't been withdrawn.
 - They get all of their loans and no others, in order, with the overdue ones marked. They're told how many more they can borrow, or how many must come back first.
-- The desk gets the same, with the card number of whoever recorded or withdrew each item.
+- The desk gets the same, with the card number of whoever recorded or withdrew each item, and what each withdrawn item was.
 - A card's row in the desk's list has the same level, last day and number of books out, and is marked if any is overdue.
 
 The rest of the desk's list is only tested: its search, filters, order and totals, how many books are overdue, and which cards drop soon.
@@ -114,6 +114,7 @@ These are proved (src/access.stet, src/privacy.stet and src/loans.stet):
 
 These are only tested:
 - No other reply gives away another's evidence or loans. Neither holder of a book that's passed on can tell who the other is.
+- No other reply tells a member what a withdrawn item was, and a printed card leaves that out.
 - A member isn't sent the staff's card numbers, a closed account's address or another card's take-backs.
 - The desk's browser stores nothing from the forms for recording, withdrawing, taking back, lending and returning.
 - No saved row or log line has a returned book's barcode or title.

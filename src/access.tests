@@ -161,6 +161,7 @@ fn probe_as(outsider: TestClient, number: Str, status: Int) {
   previewing = Server.evidence.preview(number, brought("school", "Luhlaza High"))
   expect outsider.post_call(previewing).status() == status
   expect outsider.post_call(Server.holders.take_back(number, "", "Lost")).status() == status
+  expect outsider.post_call(Server.loans.fate_of(number, "B001", "")).status() == status
   expect outsider.post_call(Server.levels.start_from_suggestion()).status() == status
 }
 

@@ -81,14 +81,19 @@ spec fn lists_all_of(listed: [ShownEvidence], db: State, folder: Folder, today: 
 
 spec fn ShownEvidence.is_true_of(self, db: State, folder: Folder, today: time.Date) -> Bool {
   folder.evidence.get(@id) is some(saved)
-    and db.kinds.row(saved.kind_id)?.name == @kind
-    and @source == saved.source
-    and @expires == saved.expires
+    and (@details is none) == (saved.withdrawal is not none)
+    and (if @details is some(details) { details.are_of(db, saved) })
     and @reason == saved.withdrawal?.reason
     and @recorded.is_for(db, saved.recorded)
     and (@withdrawn is none) == (saved.withdrawal is none)
     and (if @withdrawn is some(by) and saved.withdrawal is some(it) { by.is_for(db, it.stamp) })
     and is_status_of(@status, db, folder, @id, today.day_number())
+}
+
+pub spec fn Details.are_of(self, db: State, saved: Evidence) -> Bool {
+  db.kinds.row(saved.kind_id)?.name == @kind
+    and @source == saved.source
+    and @expires == saved.expires
 }
 
 spec fn lists_take_backs(listed: [ShownTakeBack], db: State, saved: [TakeBack]) -> Bool {

@@ -21,11 +21,11 @@ pub data Drop { last_day: time.Date, to: LevelLabel, to_keep: Goal }
 pub type Status = counts | repeat | not_asked_for | expired | withdrawn
 pub data Signature { name: Text, day: time.Date }
 
+pub data Details { kind: Text, source: Text, expires: time.Date? }
+
 pub data ShownEvidence {
   key id: Int,
-  kind: Text,
-  source: Text,
-  expires: time.Date?,
+  details: Details?,  // A withdrawn item has none, since it may have been someone else's.
   status: Status,
   recorded: Signature,
   withdrawn: Signature?,
@@ -63,6 +63,11 @@ pub data CardReport {
 export query mine(user: User, db: State, now: Now) -> CardReport {
   claim if succeeds {
     result.is_true_of(db, access.own_folder(db, user), calendar.today(now))
+  }
+
+  // A member is never sent what a withdrawn item was.
+  claim if succeeds {
+    every item in result.evidence { item.status is not :withdrawn or item.details is none }
   }
 
   report(db, access.own_folder(db, user), calendar.today(now))
@@ -211,13 +216,19 @@ fn shown(
   evidence = folder.evidence[id]
   ShownEvidence {
     id,
-    kind: kinds.find(db, evidence.kind_id).name,
-    source: evidence.source,
-    expires: evidence.expires,
+    details: if evidence.withdrawal is none { details_of(db, evidence) } else { none },
     status: status(db, folder, longest, id, today),
     recorded: signature(db, evidence.recorded),
     withdrawn: evidence.withdrawal.map(it => signature(db, it.stamp)),
     reason: evidence.withdrawal?.reason,
+  }
+}
+
+pub fn details_of(db: State, evidence: Evidence) -> Details {
+  Details {
+    kind: kinds.find(db, evidence.kind_id).name,
+    source: evidence.source,
+    expires: evidence.expires,
   }
 }
 

@@ -8,7 +8,7 @@ import server/backend { Now, Staff, Tx }
 import ../share/dates
 import ./access { Folder }
 import ./calendar
-import ./cards { CardReport, LevelLabel }
+import ./cards { CardReport, Details, LevelLabel }
 import ./standing
 import ./state { Card, Evidence, PersonName, State }
 
@@ -59,7 +59,8 @@ pub data Signers { recorded: Text, withdrawn: Text? }
 
 pub data DeskCard {
   report: CardReport,
-  signers: Map<Int, Signers>,  // by the item's id
+  signers: Map<Int, Signers>,    // by the item's id
+  withdrawn: Map<Int, Details>,  // what the report leaves out, by the item's id
   issued: time.Date,
   has_account: Bool,
   may_change: Bool,
@@ -75,10 +76,15 @@ export query card(staff: Staff, db: State, now: Now, number: Text) -> DeskCard {
     are_signers_in(result.signers, db, access.folder_at_desk(db, staff, number))
   }
 
+  claim if succeeds {
+    are_withdrawn_in(result.withdrawn, db, access.folder_at_desk(db, staff, number))
+  }
+
   folder = access.folder_at_desk(db, staff, number)
   DeskCard {
     report: cards.report(db, folder, calendar.today(now)),
     signers: signers_in(db, folder),
+    withdrawn: withdrawn_in(db, folder),
     issued: folder.card.issued,
     has_account: folder.card.account_id is not none,
     may_change: access.may_change(staff.id, folder.card),
@@ -111,6 +117,23 @@ spec fn Signers.are_of(self, db: State, item: Evidence) -> Bool {
     and (if @withdrawn is some(number) {
       db.cards.row(number)?.account_id == item.withdrawal?.stamp.account_id
     })
+}
+
+fn withdrawn_in(db: State, folder: Folder) -> Map<Int, Details> {
+  claim if succeeds { are_withdrawn_in(result, db, folder) }
+
+  var withdrawn = Map<Int, Details>()
+  for id, item in folder.evidence {
+    if item.withdrawal is not none { withdrawn[id] = cards.details_of(db, item) }
+  }
+
+  withdrawn
+}
+
+spec fn are_withdrawn_in(withdrawn: Map<Int, Details>, db: State, folder: Folder) -> Bool {
+  every id, item in folder.evidence {
+    item.withdrawal is none or (withdrawn.get(id) is some(shown) and shown.are_of(db, item))
+  }
 }
 
 // Returns the new card's number. It takes nothing but a name.

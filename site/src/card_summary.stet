@@ -40,7 +40,7 @@ view DropNotice(drop: Drop, report: CardReport) {
   live is_soon = dates.is_soon(drop.last_day, report.today)
   live days_left = time.days_between(report.today, drop.last_day)
   live still_counted = report.evidence.filter(item => {
-    item.status is :counts and not (item.expires is some(day) and day <= drop.last_day)
+    item.status is :counts and not (item.details?.expires is some(day) and day <= drop.last_day)
   })
 
   <div class="card stack lasting" class.soon={@is_soon}>
@@ -114,8 +114,11 @@ view GoalAdvice(lead: Str, goal: Goal, report: CardReport) {
 // are already `counted`.
 view WhatToBring(goal: Goal, counted: [ShownEvidence]) {
   <Choices choices={goal.choices}/>
-  for item in counted if goal.choices.any(choice => choice.has(item.kind)) {
-    <small>"Another {item.kind} from {item.source} won't help."</small>
+  for item in counted {
+    details = item.details else continue
+    if goal.choices.any(choice => choice.has(details.kind)) {
+      <small>"Another {details.kind} from {details.source} won't help."</small>
+    }
   }
   if goal.choices.any(choice => without_repeats(choice).size < choice.size) {
     <small>"Two of a kind have to come from different sources."</small>

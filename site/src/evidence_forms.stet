@@ -5,7 +5,7 @@ import widgets/combobox
 import widgets/dialog
 import widgets/toasts
 import ../../share/dates
-import ../../src/cards { CardReport, ShownEvidence }
+import ../../src/cards { CardReport, Details }
 import ../../src/evidence { NewEvidence, SourceName }
 import ../../src/kinds { ListedKind }
 import ../../src/preview { Effect }
@@ -131,7 +131,7 @@ fn describe(effect: Effect) -> Text {
   }
 }
 
-pub view WithdrawButton(number: Text, item: ShownEvidence) {
+pub view WithdrawButton(number: Text, id: Int, item: Details) {
   var is_asking = false
 
   <button
@@ -144,13 +144,13 @@ pub view WithdrawButton(number: Text, item: ShownEvidence) {
   if @is_asking {
     <dialog.Dialog aria-label="Withdraw evidence" on.close={@is_asking = false}>
       <h2>"Withdraw this evidence?"</h2>
-      <form data-never-store="" on.submit={await Server.evidence.withdraw(number, item.id, form)}>
+      <form data-never-store="" on.submit={await Server.evidence.withdraw(number, id, form)}>
         <p>
           "The {item.kind} from {item.source} will stop counting, which may lower the card. This can't be undone, though you can record it again."
         </p>
         <Field
           label="Reason"
-          hint="The card's holder sees this."
+          hint="The card's holder sees this for good, so don't say what the item was."
           name="reason"
           required
           autofocus

@@ -1,7 +1,7 @@
 // What a person has brought, and whether each item counts today.
 import time
 import ../../share/dates
-import ../../src/cards { CardReport, ShownEvidence, Signature, Status }
+import ../../src/cards { CardReport, Details, ShownEvidence, Signature, Status }
 import ../../src/desk { Signers }
 
 table status_label(status: Status) -> Str {
@@ -12,10 +12,11 @@ table status_label(status: Status) -> Str {
   :withdrawn     => "Withdrawn"
 }
 
-// Only the desk has `signers`. `buttons` is drawn at the end of each row.
+// Only the desk has `signers` and `withdrawn`. `buttons` is drawn at the end of each row.
 pub view EvidenceList(
   report: CardReport,
   signers: Map<Int, Signers> = Map(),
+  withdrawn: Map<Int, Details> = Map(),
   buttons: view(ShownEvidence),
 ) {
   if report.evidence.is_empty() {
@@ -23,9 +24,16 @@ pub view EvidenceList(
   }
   <ul class="list evidence">
     for item in report.evidence.sorted_by(it => Int(it.status)) {
-      <li class.past={item.status is :expired | :withdrawn}>
+      details = item.details else withdrawn.get(item.id)
+      <li
+        class.past={item.status is :expired | :withdrawn}
+        class.desk-only={withdrawn.has(item.id)}
+      >
         <div>
-          <p class="what"><strong>{item.kind}</strong>" from {item.source}"</p>
+          if details is some(it) {
+            <p class="what"><strong>{it.kind}</strong>" from {it.source}"</p>
+          }
+          if item.details is none { <p class="unnamed">"A withdrawn item"</p> }
           <small>
             "Recorded by " <Signed by={item.recorded} number={signers.get(item.id)?.recorded}/>
           </small>
@@ -36,7 +44,9 @@ pub view EvidenceList(
             </small>
           }
         </div>
-        <Expiry item={item} today={report.today}/>
+        if details is some(it) {
+          <Expiry expires={it.expires} status={item.status} today={report.today}/>
+        }
         <span class="badge" class.success={item.status is :counts}>
           {status_label(item.status)}
         </span>
@@ -54,10 +64,9 @@ view Signed(by: Signature, number: Text?) {
   " on {dates.written(by.day)}"
 }
 
-view Expiry(item: ShownEvidence, today: time.Date) {
-  if item.status is :withdrawn { return }
-  if item.expires is some(day) {
-    <span class="expiry" class.warning={item.status is :counts and dates.is_soon(day, today)}>
+view Expiry(expires: time.Date?, status: Status, today: time.Date) {
+  if expires is some(day) {
+    <span class="expiry" class.warning={status is :counts and dates.is_soon(day, today)}>
       "Until {dates.written(day)}"
     </span>
   } else {

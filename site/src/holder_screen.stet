@@ -61,10 +61,10 @@ view HolderScreen(number: Text) at "/desk/{number}" in Shell {
   <CardSummary report={@card.report}/>
   <section>
     <hgroup><h2>"Evidence"</h2><p>"As of {dates.written(@card.report.today)}"</p></hgroup>
-    <EvidenceList report={@card.report} signers={@card.signers}>
+    <EvidenceList report={@card.report} signers={@card.signers} withdrawn={@card.withdrawn}>
       view buttons(item) {
-        if @card.may_change and item.status is not :withdrawn {
-          <WithdrawButton number={number} item={item}/>
+        if @card.may_change and item.details is some(details) {
+          <WithdrawButton number={number} id={item.id} item={details}/>
         }
       }
     </EvidenceList>
