@@ -78,7 +78,12 @@ class Tab:
         self.set_latency(0)
         self.send("Page.navigate", url=SITE + address)
         wait_until(address, lambda: self.evaluate("document.readyState + location.pathname") == "complete" + address)
-        time.sleep(1)
+
+        # The server draws the first screen, and its script is running once a key moves the focus.
+        probe = """document.activeElement.blur();
+            document.body.dispatchEvent(new KeyboardEvent("keydown", {key: "x"}));
+            document.activeElement.id"""
+        wait_until("the page's script", lambda: self.evaluate(probe) == "barcode")
 
     def click(self, selector, times=1):
         box = self.evaluate(f"document.querySelector({json.dumps(selector)}).getBoundingClientRect().toJSON()")
@@ -94,6 +99,11 @@ class Tab:
             key = {"key": "Enter" if typed == "\r" else typed, "windowsVirtualKeyCode": ord(typed)}
             self.send("Input.dispatchKeyEvent", type="keyDown", text=typed, **key)
             self.send("Input.dispatchKeyEvent", type="keyUp", **key)
+
+    # This goes by keyboard, since an answer can move the link between finding it and clicking it.
+    def follow(self, address):
+        self.evaluate(f"document.querySelector(`a[href='{address}']`).focus()")
+        self.scan("")
 
     def set_latency(self, ms):
         self.send("Network.enable")
@@ -122,7 +132,7 @@ def lend_behind_ten_returns(tab):
     for book in books:
         time.sleep(0.3)
         tab.scan(book)
-    tab.click(f"a[href='/desk/{ann}']")
+    tab.follow(f"/desk/{ann}")
     tab.wait_for("Barcode to lend")
     tab.scan("K10")
     tab.wait_for("K10 is lent")
