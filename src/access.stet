@@ -68,6 +68,14 @@ pub fn folder_at_desk(db: State, _staff: Staff, number: Str) -> Folder {
   read_folder(db, find_card(db, number), private_rows.read_as(number))
 }
 
+// One loan, without the cost of opening all of its card.
+pub fn loan_at_desk(db: State, _staff: Staff, barcode: Str) -> Loan? {
+  claim result == contents_of(db.loans.row(barcode))
+
+  stored = try db.loans.get(barcode)
+  stored.read(private_rows.read_as(stored.owner))
+}
+
 pub fn every_folder(db: State, staff: Staff) -> List<Folder> {
   claim if succeeds {
     every number: Text {

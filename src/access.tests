@@ -8,7 +8,7 @@ import ./evidence { NewEvidence, brought, number_of, record_all }
 import ./impact
 import ./kinds { KindDetails }
 import ./levels { details_for, head_with_levels }
-import ./loans { Title, lend_all, loan_id }
+import ./loans { Followed, Title, lend_all, loan_id }
 import ./main { play }
 import ./people { id_of, invited }
 import ./sources
@@ -161,7 +161,8 @@ fn probe_as(outsider: TestClient, number: Str, status: Int) {
   previewing = Server.evidence.preview(number, brought("school", "Luhlaza High"))
   expect outsider.post_call(previewing).status() == status
   expect outsider.post_call(Server.holders.take_back(number, "", "Lost")).status() == status
-  expect outsider.post_call(Server.loans.fate_of(number, "B001", "")).status() == status
+  following = Server.loans.fates_of(number, [Followed { barcode: "B001", loan_id: "" }])
+  expect outsider.post_call(following).status() == status
   expect outsider.post_call(Server.levels.start_from_suggestion()).status() == status
 }
 

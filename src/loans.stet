@@ -82,13 +82,23 @@ fn already_out(tx: Tx, other: Folder, barcode: Str, number: Str) -> CallError {
 // now on the card that it was refused for.
 pub type Fate = still_out | ended | here(due: time.Date)
 
-export query fate_of(staff: Staff, db: State, number: Text, barcode: Text, loan_id: Text) -> Fate {
-  claim if succeeds { result.is_true_of(db, number, barcode, loan_id) }
+pub data Followed { barcode: Text, loan_id: Text }
 
-  holder = db.borrower_of(barcode) else return :ended
-  loan = access.folder_at_desk(db, staff, holder).loans[barcode]
+// A screen asks about all of its refusals at once, since a query for each would hold up its scans.
+export query fates_of(staff: Staff, db: State, number: Text, loans: List<Followed>) -> List<Fate> {
+  claim succeeds and result.size == loans.size and every at in 0..loans.size {
+    result[at].is_true_of(db, number, loans[at].barcode, loans[at].loan_id)
+  }
+
+  loans.map(it => fate_of(staff, db, number, it.barcode, it.loan_id))
+}
+
+fn fate_of(staff: Staff, db: State, number: Str, barcode: Str, loan_id: Str) -> Fate {
+  claim result.is_true_of(db, number, barcode, loan_id)
+
+  loan = access.loan_at_desk(db, staff, barcode) else return :ended
   if loan.id == loan_id { return :still_out }
-  if holder == number { :here(loan.due) } else { :ended }
+  if db.borrower_of(barcode) == number { :here(loan.due) } else { :ended }
 }
 
 pub data PassedOn { due: time.Date, returned: Returned }
@@ -140,10 +150,7 @@ export mutation lend_instead(
 
   _ = access.card_to_change(db, tx, number)
   barcode = barcode_in(scanned)
-  if db.borrower_of(barcode) == number
-      and fate_of(staff, db, number, barcode, loan_id) is :here(due) {
-    fail already_here(due)
-  }
+  if fate_of(staff, db, number, barcode, loan_id) is :here(due) { fail already_here(due) }
 
   other = folder_with_loan(db, tx, barcode, loan_id)
   if other.number == number { fail calls.invalid("It's already on this card.") }

@@ -26,6 +26,7 @@ import ./state { database }
 claim never uses private_rows.read_as except [
   access.own_folder,
   access.folder_at_desk,
+  access.loan_at_desk,
   access.borrowers_folder,
   access.evidence_to_change,
   state.State.rules,

@@ -12,7 +12,7 @@ import ./evidence { NewEvidence, number_of }
 import ./holders
 import ./impact
 import ./levels { head_with_levels }
-import ./loans { Fate, loan_id }
+import ./loans { Fate, Followed, loan_id }
 import ./main { play }
 import ./sources
 import ./take_back { put_online }
@@ -353,10 +353,11 @@ fn compare_loans(model: Model, head: TestClient, holders: [TestClient]) {
   expect (roll.books_out, roll.books_overdue)
     == (model.out.size, model.out.count(it => today > it.due))
 
-  for button in model.buttons {
-    expect head.send(
-      Server.loans.fate_of(number_of(holders[Int(button.who)]), "B{button.book}", button.loan_id)
-    ) == model.fate_of(button)
+  for who in Who.all {
+    buttons = model.buttons.filter(it => it.who == who)
+    followed = buttons.map(it => Followed { barcode: "B{it.book}", loan_id: it.loan_id })
+    expect head.send(Server.loans.fates_of(number_of(holders[Int(who)]), followed))
+      == buttons.map(it => model.fate_of(it))
   }
 
   // Nobody borrows more than five here, so only those who'd be left with Basic can go over.

@@ -122,8 +122,9 @@ def check_passing_on(head, number):
         loan_id = refusal["code"].removeprefix("out-elsewhere:")
         passed = call_quickly(head.cookie, "loans/lend_instead", within=1, loan_id=loan_id, **scan)
         assert passed["returned"]["name"] == whose
-        fate = call_quickly(head.cookie, "loans/fate_of", within=1, number=to, barcode="T1", loan_id=loan_id)
-        assert passed["due"] in json.dumps(fate)
+        followed = [{"barcode": f"T{n}", "loan_id": loan_id} for n in range(MOST_BOOKS)]
+        fates = call_quickly(head.cookie, "loans/fates_of", within=1, number=to, loans=followed)
+        assert passed["due"] in json.dumps(fates[1])
 
 
 # A take-back reads every card too, to see whether any names the account.

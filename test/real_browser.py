@@ -152,6 +152,22 @@ def leave_before_the_answers(tab):
     assert books_on(lwazi) == ["L1"] and "B001" not in tab.text() and "out to Nomsa" not in tab.text()
 
 
+# Each refusal follows its loan, which mustn't hold up the scans behind it.
+def pile_up_refusals(tab):
+    books = [f"P{n}" for n in range(40)]
+    for first in range(4):
+        card_with("Pumla", books[first::4], ["identity", "bill"])
+    tab.visit(f"/desk/{card_with('Zola', [])}")
+    tab.set_latency(300)
+    for book in books:
+        tab.scan(book)
+    tab.wait_for("P39 wasn't lent. It's already out to Pumla")
+    for book in books:
+        call("loans/return_scanned", scanned=book)
+    wait_until("the names to go", lambda: tab.text().count("That loan has ended.") == 40)
+    assert "Pumla" not in tab.text()
+
+
 if not CHROMIUM:
     with open(os.environ["SKIP_FILE"], "w") as skip:
         skip.write("Chromium wasn't found")
@@ -168,6 +184,7 @@ with open("server.log", "w") as log:
             scan_after_a_double_click(tab)
             lend_behind_ten_returns(tab)
             leave_before_the_answers(tab)
+            pile_up_refusals(tab)
     finally:
         server.terminate()
         server.wait()

@@ -3,7 +3,7 @@
 import ../../src/cards { ShownLoan }
 import ./layout { Field }
 import ./loan_queue { Request }
-import ./scans { Answers, Clash, Screen }
+import ./scans { Answers, Clash, FollowLoans, Screen }
 
 pub view LendForm(number: Text) {
   var typed = ""
@@ -42,6 +42,7 @@ pub view LendForm(number: Text) {
       <button>"Lend"</button>
     </form>
     <Answers screen={:card(number)} below={:form} on.press={press(value)}/>
+    <FollowLoans number={number}/>
   </div>
 }
 

@@ -7,7 +7,7 @@ import widgets/toasts
 import ../../share/barcodes
 import ../../share/dates
 import ../../share/loan_codes { NamedLoan }
-import ../../src/loans { Fate, Title }
+import ../../src/loans { Fate, Followed, Title }
 import ./loan_queue { Request }
 
 pub type Screen = desk | card(number: Text) | my_card | other
@@ -183,9 +183,6 @@ pub view Answers(screen: Screen, below: Place, on.press: Clash) {
     for answer in @kept if (answer.screen, answer.below) == (screen, below) {
       <div class="alert" class.success={not answer.is_bad()} class.danger={answer.is_bad()}>
         <p>{answer.text()}</p>
-        if answer.news is :refused(it) and it.clash is some(clash) and screen is :card(number) {
-          <FollowLoan number={number} book={answer.book} clash={clash}/>
-        }
         if answer.offer() is some(clash) and screen is :card(number) {
           <button
             type="button"
@@ -212,12 +209,27 @@ pub view Answers(screen: Screen, below: Place, on.press: Clash) {
   </div>
 }
 
-view FollowLoan(number: Text, book: Text, clash: Clash) {
-  live fate = Server.loans.fate_of(number, book, clash.loan.id)
+// Keeps the refusals on that card's screen up to date.
+pub view FollowLoans(number: Text) {
+  live clashes = @kept.filter_map(answer => match answer.news {
+    :refused(it) if answer.screen == :card(number) => it.clash
+    else => none
+  })
+
+  if not @clashes.is_empty() { <FollowClashes number={number} clashes={@clashes}/> }
+}
+
+view FollowClashes(number: Text, clashes: List<Clash>) {
+  live fates = Server.loans.fates_of(number, clashes.map(it => Followed {
+    barcode: name_for(it.scanned),
+    loan_id: it.loan.id,
+  }))
 
   task learn {
-    run while @fate is some(latest) and latest is not :still_out
+    run while @fates is some(latest)
 
-    learn_fate(clash, latest)
+    for at, fate in latest {
+      if fate is not :still_out { learn_fate(clashes[at], fate) }
+    }
   }
 }
