@@ -81,7 +81,7 @@ pub view ReturnButton(number: Text, loan: ShownLoan) {
 }
 
 view LoanButton(label: Str, barcode: Str, screen: Screen, request: Request) {
-  // A double click counts once, even if its first half has been answered.
+  // A double press counts once, even if its first half has been answered.
   action press() {
     skip if running
 
@@ -93,7 +93,8 @@ view LoanButton(label: Str, barcode: Str, screen: Screen, request: Request) {
     class="small"
     aria-label="{label} {barcode}"
     aria-busy={loan_queue.is_waiting(request)}
-    on.click={press()}
+    // A slow double click's second half may land on the next book's button.
+    on.click={if event.click_count <= 1 { press() }}
   >
     {label}
   </button>
