@@ -79,7 +79,7 @@ Accounts:
 - If something fails after its screen was left, a notice says only that a scan, a loan, a return or a renewal failed, or may have, and on which card number or on Desk. There's one for each failure, until it's dismissed.
 - Answers and notices go when the session ends. What fails after that is only told if the same person signs in again.
 - A refusal for a book that's out on another card has a button, "Lend it here instead", unless that's the clerk's own card. It ends the old loan, even on a card that's over its limit, and makes an ordinary new one, with the title that was typed with that scan, or none. Staff are told the due date, whose the book was and whether it was late.
-- That button is for the loan that the refusal named, even if it has been renewed since. If that loan has ended, the press is refused, and the button and the old borrower's name go. If it's refused for any other reason, such as this card's limit, both stay.
+- That button is for the loan that the refusal named, even if it has been renewed since. If that loan has ended, the press is refused, and the button and the old borrower's name go at once. If it's refused for any other reason, such as this card's limit, both stay.
 - While the page is connected, a refusal loses its borrower's name and card number, and any button, within a minute of that loan's end. It then says that the loan has ended.
 - If that loan has ended and the book is now on this card, whoever lent it, the refusal says so instead, with the due date and no name, whether or not its button was pressed. A press then saves nothing. That answer stays as a refusal does, or until the book leaves this card.
 - A press counts as a scan: it's taken in order with the others, and clears the answers that aren't refusals. It leaves the barcode field empty and with the focus, and keeps a title that has been typed for the next book. A book has one refusal below the form at most.

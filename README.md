@@ -17,6 +17,7 @@ NOTES.md has the rules, and any open question.
 - Evidence is never erased. An item that's recorded on the wrong card shows to that card's holder until it's withdrawn, and the reason for withdrawing it shows for good.
 - A take-back's reason is kept as it's typed. If it has the closed account's address in it, the card's holder sees that for good.
 - A scan can't be told from typing. It goes to a dialog, a menu or another field if that has the focus, such as Title or the desk's search. So after typing a title, press Enter before scanning.
+- A scan isn't taken if the screen changes halfway through its keys. The page then quotes the part that it got.
 - There's no catalogue, so a mistyped barcode is lent as another book.
 - No screen shows who had a book once it's back, but the loan can stay in the store's files for a day, and in any backup that was made before then.
 
@@ -83,6 +84,7 @@ These are proved (src/rules.stet and src/loans.stet):
 - Lending, renewing, returning and passing on are only refused when NOTES.md says so, and change no other book's loan.
 - Renewing, passing on, or returning from a card's screen only works on the loan that was shown. That it can't be mistaken for a later loan of the same book is only tested.
 - A scan's refusal offers to pass the book on just when it's on another card that isn't the clerk's. That the refusal names the right card is only tested.
+- The server says truly whether the loan that a refusal named has ended, and if so whether the book is now on this card, and when it's due. Passing it on is then refused with that news. That the page asks, and takes the name away, is only tested.
 - A book that's passed on becomes a new loan on the new card, with the title that was sent. If that's refused, no loan changes.
 - The answer to a return, or to passing a book on, says truly whose it was and whether it was late.
 - A card keeps its books and their due dates when it drops, is put online or is taken back.
@@ -116,6 +118,7 @@ These are only tested:
 - No other reply gives away another's evidence or loans. Neither holder of a book that's passed on can tell who the other is.
 - No other reply tells a member what a withdrawn item was, and a printed card leaves that out.
 - A member isn't sent the staff's card numbers, a closed account's address or another card's take-backs.
+- An answer about a book shows on no other screen, nor once the session has ended.
 - The desk's browser stores nothing from the forms for recording, withdrawing, taking back, lending and returning.
 - No saved row or log line has a returned book's barcode or title.
 
