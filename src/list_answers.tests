@@ -32,8 +32,9 @@ fn press(tab: BrowserTab, label: Str) {
   tab.pointer_up()
   wait(2s)
 
-  // A return can shorten what's above the list, which brings those two closer.
-  expect tab.bounding_box(css("h1")).y >= heading.y and tab.bounding_box(css(".loans")).y <= list.y
+  // A return can shorten what's above the list, which Chromium makes up for in whole pixels.
+  expect tab.bounding_box(css("h1")).y >= heading.y
+  expect tab.bounding_box(css(".loans")).y < list.y + 1.0
 }
 
 test "ten books are renewed from the top with a click each, and leave one answer"

@@ -10,7 +10,7 @@ pub view LendForm(number: Text) {
 
   // Half a barcode would be joined to the next scan's. A title is for the next book, so it stays.
   fn press(clash: Clash) {
-    scans.clear_news()
+    scans.make_way()
     @typed = ""
     Window.focus("barcode")
     loan_queue.press(:card(number), :lend_instead(number, clash))

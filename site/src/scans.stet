@@ -62,12 +62,15 @@ fn Answer.offer(self) -> Clash? {
 var kept: List<Answer> = []
 var count = 0
 
+// The id of the latest answer to a list's buttons, which is held in sight until the next scan.
+var pinned: Int? = none
+
 // The desk's computer is shared.
 task forget {
   restart on @count
 
   await sleep(1m)
-  clear_news()
+  @kept.retain(it => it.is_refusal())
 }
 
 task leave_screen {
@@ -84,10 +87,15 @@ task end_session {
 }
 
 pub fn begin(scanned: Str) {
-  @kept.retain(it => it.is_refusal() and it.book != name_for(scanned))
+  make_way()
+  @kept.retain(it => it.book != name_for(scanned))
 }
 
-pub fn clear_news() { @kept.retain(it => it.is_refusal()) }
+// On a phone, a pinned refusal would hide a scan's answer.
+pub fn make_way() {
+  @kept.retain(it => it.is_refusal())
+  @pinned = none
+}
 
 pub fn tell(screen: Screen, request: Request, news: Str) {
   if screen == @opened and not Server.session_ended { add(request, :done(news)) }
@@ -163,11 +171,16 @@ action give_notice(text: Text) {
   _ = await toasts.show_with_button(text, "OK", kind: :error, duration: 0s)
 }
 
-// An answer takes the place of its book's refusal, so that no other book's button moves there.
 fn add(request: Request, news: News) {
   (book, below) = (name_for(request.scanned()), place_for(request))
   @count += 1
   answer = Answer { id: @count, screen: @opened, below, book, news }
+  if below is :list {
+    @kept.retain(it => it.below is not :list or (it.is_refusal() and it.book != book))
+    @pinned = answer.id
+  }
+
+  // A scan's answer takes the place of its book's refusal, so that no other button moves there.
   if @kept.find_where(it => it.is_refusal() and (it.book, it.below) == (book, below)) is some(at) {
     @kept[at] = answer
   } else {
@@ -181,7 +194,7 @@ pub view Answers(screen: Screen, below: Place, on.press: Clash) {
   // The second half of a double click on a button would take the focus from the next scan.
   <div class="answers below-{below.name}" role="log" on.dblclick={Window.focus("barcode")}>
     for answer in @kept if (answer.screen, answer.below) == (screen, below) {
-      <div class="alert" class.success={not answer.is_bad()} class.danger={answer.is_bad()}>
+      <div class="alert" class.pinned={answer.id == @pinned} class.success={not answer.is_bad()} class.danger={answer.is_bad()}>
         <p>{answer.text()}</p>
         if answer.offer() is some(clash) and screen is :card(number) {
           <button
