@@ -1,6 +1,6 @@
 // The answers to Return and Renew: which of them stay, and where they're shown.
-import test_tabs { BoundingBox, BrowserTab, css }
-import server/scenarios { wait }
+import test_tabs { BrowserTab, css }
+import server/scenarios { TestClient, wait }
 import ./evidence { brought, record_all }
 import ./loan_forms { answers, scan }
 import ./loans { Library, lend_all, library, loans_on }
@@ -37,17 +37,48 @@ fn press(tab: BrowserTab, label: Str) {
   expect tab.bounding_box(css(".loans")).y < list.y + 1.0
 }
 
+data Window { width: Int, height: Int }
+
+const phone = Window { width: 390, height: 800 }
+const small_phone = Window { width: 360, height: 640 }
+const desk = Window { width: 1280, height: 720 }
+
+fn Window.open(self, who: TestClient, address: Str) -> BrowserTab {
+  tab = who.open_tab(address)
+  tab.resize(@width, @height)
+  tab
+}
+
+fn Window.press_midway(self, tab: BrowserTab, label: Str) {
+  scroll_to(tab, labeled(label), F64(@height) / 2.0)
+  press(tab, label)
+}
+
+// `point_at` fails if something else is at that point.
+fn Window.expect_in_sight(self, tab: BrowserTab, target: Str) {
+  box = tab.bounding_box(target)
+  expect 0.0 <= box.x and box.x + box.width <= F64(@width)
+  expect 0.0 <= box.y and box.y + box.height <= F64(@height)
+  for (x, y) in [(0.1, 0.1), (0.9, 0.1), (0.5, 0.5), (0.1, 0.9), (0.9, 0.9)] {
+    tab.point_at(target, box.width * x, box.height * y)
+  }
+
+  expect tab.bounding_box(target) == box
+}
+
+fn saying(text: Str) -> Text { css(".below-list p", text: text) }
+
 test "ten books are renewed from the top with a click each, and leave one answer"
     with scenarios, test_tabs {
   play(() => {
     sam = library_with(ten).sam
     wait(24h)
-    tab = sam.open_tab("/desk/{anns_card}")
-    tab.resize(1280, 720)
+    tab = desk.open(sam, "/desk/{anns_card}")
     top = tab.bounding_box(labeled("Renew K01"))
     for book in ten {
       expect tab.bounding_box(labeled("Renew {book}")) == top
       press(tab, "Renew {book}")
+      desk.expect_in_sight(tab, saying("{book} is now due on 23 March 2027."))
     }
 
     expect loans_on(sam, anns_card) == ten.map(it => Text("{it} 2027-03-23 1"))
@@ -59,9 +90,88 @@ test "a book that's renewed and then returned is only said to be back" with scen
   play(() => {
     sam = library_with(ten).sam
     wait(24h)
-    tab = sam.open_tab("/desk/{anns_card}")
-    for label in ["Renew K01", "Return K01"] { tab.click(label) }
-    expect answers(tab) == ["K01 is back from ann (card 100003), on time."]
+    tab = phone.open(sam, "/desk/{anns_card}")
+    for label in ["Renew K01", "Return K01"] { phone.press_midway(tab, label) }
+    back = "K01 is back from ann (card 100003), on time."
+    expect answers(tab) == [back]
+    phone.expect_in_sight(tab, saying(back))
+  })
+}
+
+const overdue = "wasn't renewed. It's overdue, so ask at the desk to have it renewed."
+const not_later = "wasn't renewed. Renewing it today wouldn't make it due any later."
+
+test "a member's phone shows the answer to Renew, clear of its bar" with scenarios, test_tabs {
+  set_time_limit(2m)
+  play(() => {
+    Library { sam, ann, .. } = library()
+    record_all(sam, ann, [brought("school", "Luhlaza")])
+    lend_all(sam, anns_card, ["A1", "A2", "A3", "A4", "A5"][..each(5, 1)])
+    (window, is_overdue) = (each(phone, small_phone), each(false, true))
+    wait(24h * if is_overdue { 22 } else { 1 })
+    tab = window.open(ann, "/")
+    window.press_midway(tab, "Renew A1")
+    for link in ["My card", "Levels"] { window.expect_in_sight(tab, css("nav a", text: link)) }
+    if is_overdue {
+      for target in [saying("A1 {overdue}"), labeled("Dismiss A1")] {
+        window.expect_in_sight(tab, target)
+      }
+
+      press(tab, "Dismiss A1")
+      expect answers(tab).is_empty()
+    } else {
+      window.expect_in_sight(tab, saying("A1 is now due on 23 March 2027."))
+    }
+  })
+}
+
+test "ten refusals on a small phone are each in sight, and can then all be dismissed"
+    with scenarios, test_tabs {
+  set_time_limit(2m)
+  play(() => {
+    Library { sam, ann, .. } = library_with(ten)
+    wait(24h * 22)
+    tab = small_phone.open(ann, "/")
+    for book in ten {
+      small_phone.press_midway(tab, "Renew {book}")
+      for target in [saying("{book} {overdue}"), labeled("Dismiss {book}")] {
+        small_phone.expect_in_sight(tab, target)
+      }
+    }
+
+    expect answers(tab) == ten.map(it => Text("{it} {overdue}"))
+    for book in ten {
+      scroll_to(tab, labeled("Dismiss {book}"), 320.0)
+      small_phone.expect_in_sight(tab, labeled("Dismiss {book}"))
+      tab.click("Dismiss {book}")
+      wait(1s)
+    }
+
+    expect answers(tab).is_empty()
+    expect loans_on(sam, anns_card) == ten.map(it => Text("{it} 2027-03-22 2"))
+  })
+}
+
+test "a press leaves a scan's refusal and another book's, and none is printed or shown on Desk"
+    with scenarios, test_tabs {
+  play(() => {
+    Library { sam, gogo, .. } = library_with(ten)
+    lend_all(sam, gogo, ["B001"])
+    window = each(desk, small_phone)
+    tab = window.open(sam, "/desk/{anns_card}")
+    scan(tab, "B001")
+    for label in ["Renew K01", "Return K02", "Return K03"] { window.press_midway(tab, label) }
+    back = "K03 is back from ann (card 100003), on time."
+    expect answers(tab)
+      == ["B001 wasn't lent. It's already out to Gogo (card 100004).", "K01 {not_later}", back]
+    expect tab.is_visible("Lend it here instead: B001")
+    window.expect_in_sight(tab, saying(back))
+
+    tab.set_printing(true)
+    expect answers(tab).is_empty()
+    tab.set_printing(false)
+    tab.click("Desk")
+    expect not ["B001", "K01", "K02", "K03"].any(book => tab.screen().contains(book))
   })
 }
 
@@ -84,22 +194,21 @@ fn Model.answer(edit self, book: Str, text: Str, is_refusal: Bool = false) {
 }
 
 // Returns false if there's no such button.
-fn press_midway(tab: BrowserTab, label: Str) -> Bool {
+fn press_if_shown(window: Window, tab: BrowserTab, label: Str) -> Bool {
   if tab.count(labeled(label)) == 0 { return false }
-  scroll_to(tab, labeled(label), 320.0)
   of_scans = tab.count(css(".below-form p"))
-  press(tab, label)
+  window.press_midway(tab, label)
   expect tab.count(css(".below-form p")) == of_scans
   true
 }
 
-fn Model.take_step(edit self, tab: BrowserTab, step: Step) {
+fn Model.take_step(edit self, window: Window, tab: BrowserTab, step: Step) {
   match step {
-    :renew(at) => if press_midway(tab, "Renew {ten[at]}") {
+    :renew(at) => if press_if_shown(window, tab, "Renew {ten[at]}") {
       if @renewable.has(ten[at]) { return @answer(ten[at], "is now due on 23 March 2027.") }
       @answer(ten[at], not_later, is_refusal: true)
     }
-    :give_back(at) => if press_midway(tab, "Return {ten[at]}") {
+    :give_back(at) => if press_if_shown(window, tab, "Return {ten[at]}") {
       @answer(ten[at], "is back from ann (card 100003), on time.")
     }
     :dismiss(at) => if @said.any(it => it.book == ten[at] and it.is_refusal) {
@@ -118,8 +227,6 @@ fn Model.take_step(edit self, tab: BrowserTab, step: Step) {
   }
 }
 
-const not_later = "wasn't renewed. Renewing it today wouldn't make it due any later."
-
 test "after any presses, the latest answer and the refusals are left, and only it covers a book" (
   is_phone: Bool,
   steps: Steps,
@@ -129,15 +236,15 @@ test "after any presses, the latest answer and the refusals are left, and only i
     sam = library_with(ten[..2]).sam
     wait(24h)
     lend_all(sam, anns_card, ten[2..])
-    tab = sam.open_tab("/desk/{anns_card}")
-    if is_phone { tab.resize(360, 640) }
+    window = if is_phone { small_phone } else { desk }
+    tab = window.open(sam, "/desk/{anns_card}")
     var model = Model { renewable: ["K01", "K02"] }
     for step in steps {
-      model.take_step(tab, step)
+      model.take_step(window, tab, step)
       expect tab.texts(css(".below-list p")).sorted() == model.said.map(it => copy it.text).sorted()
       list = tab.bounding_box(css(".loans"))
       for earlier in model.said.filter(it => not it.is_latest) {
-        expect tab.bounding_box(css(".below-list p", text: earlier.text)).y >= list.y + list.height
+        expect tab.bounding_box(saying(earlier.text)).y >= list.y + list.height
       }
     }
   })
