@@ -23,18 +23,24 @@ fn scroll_to(tab: BrowserTab, target: Str, y: F64) {
   tab.scroll_by(css(".brand"), 0.0, tab.bounding_box(target).y - y)
 }
 
-// Unlike `click`, this fails if anything is over the button, or if the page then scrolls.
-fn press(tab: BrowserTab, label: Str) {
-  box = tab.bounding_box(labeled(label))
+fn without_scrolling(tab: BrowserTab, act: fn()) {
   (heading, list) = (tab.bounding_box(css("h1")), tab.bounding_box(css(".loans")))
-  tab.point_at(labeled(label), box.width / 2.0, box.height / 2.0)
-  tab.pointer_down()
-  tab.pointer_up()
+  act()
   wait(2s)
 
   // A return can shorten what's above the list, which Chromium makes up for in whole pixels.
   expect tab.bounding_box(css("h1")).y >= heading.y
   expect tab.bounding_box(css(".loans")).y < list.y + 1.0
+}
+
+// Unlike `click`, this fails if anything is over the button.
+fn press(tab: BrowserTab, label: Str) {
+  box = tab.bounding_box(labeled(label))
+  without_scrolling(tab, () => {
+    tab.point_at(labeled(label), box.width / 2.0, box.height / 2.0)
+    tab.pointer_down()
+    tab.pointer_up()
+  })
 }
 
 data Window { width: Int, height: Int }
@@ -172,6 +178,89 @@ test "a press leaves a scan's refusal and another book's, and none is printed or
     tab.set_printing(false)
     tab.click("Desk")
     expect not ["B001", "K01", "K02", "K03"].any(book => tab.screen().contains(book))
+  })
+}
+
+// ## Wherever the button is, and whatever else is showing
+
+fn Window.expect_answer_in_sight(self, tab: BrowserTab, book: Str) {
+  @expect_in_sight(tab, css(".below-list p", showing: book))
+  if tab.count(labeled("Dismiss {book}")) > 0 { @expect_in_sight(tab, labeled("Dismiss {book}")) }
+}
+
+test "the answer is in sight in any window, however far the page was scrolled"
+    with scenarios, test_tabs {
+  set_time_limit(2m)
+  play(() => {
+    Library { sam, ann, .. } = library_with([])
+    longest = ten.map(it => it.pad_start(32, 'W'))
+    lend_all(sam, anns_card, longest.map(it => it[..]))
+    wait(24h)
+
+    // The bar is at the bottom up to 768 pixels.
+    window =
+      each(small_phone, Window { width: 768, height: 1024 }, Window { width: 769, height: 640 })
+    is_at_desk = each(false, true)
+    tab = if is_at_desk { window.open(sam, "/desk/{anns_card}") } else { window.open(ann, "/") }
+    for y in [54, window.height - 86, -9999, 9999] {
+      for row in ["first", "last"] {
+        book = copy tab.texts(css(".loans li:{row}-child strong"))[0]
+        for button in if is_at_desk { ["Renew", "Return"][..] } else { ["Renew"][..] } {
+          // A key can press a button that has been scrolled out of sight.
+          tab.focus("{button} {book}")
+          scroll_to(tab, labeled("{button} {book}"), F64(y))
+          without_scrolling(tab, () => tab.press("enter"))
+          window.expect_answer_in_sight(tab, book)
+        }
+      }
+    }
+  })
+}
+
+test "no notice covers the answer, and each can still be dismissed" with scenarios, test_tabs {
+  set_time_limit(2m)
+  play(() => {
+    Library { sam, gogo, .. } = library_with(ten)
+    window = each(small_phone, Window { width: 800, height: 640 }, desk)
+    tab = window.open(sam, "/desk/{gogo}")
+    tab.set_network(:late_reply(400ms))
+    scan(tab, "K01")
+    for link in ["Desk", "ann"] { tab.click(link) }
+    wait(2s)
+    window.press_midway(tab, "Renew K02")
+    window.expect_answer_in_sight(tab, "K02")
+    window.expect_in_sight(tab, css(".toasts button", text: "OK"))
+    tab.click("OK")
+
+    tab.set_network(:offline)
+    window.press_midway(tab, "Renew K03")
+    wait(40s)
+    window.expect_answer_in_sight(tab, "K03")
+    window.expect_in_sight(tab, css("#notices button"))
+  })
+}
+
+test "an answer that takes a refusal off the end of the page doesn't scroll it"
+    with scenarios, test_tabs {
+  play(() => {
+    Library { sam, ann, .. } = library()
+    lend_all(sam, anns_card, ["A1"])
+    wait(24h)
+    lend_all(sam, anns_card, ["A2"])
+    tab = phone.open(ann, "/")
+    for label in ["Renew A2", "Renew A1"] { phone.press_midway(tab, label) }
+    scroll_to(tab, labeled("Renew A2"), 100.0)
+    press(tab, "Renew A2")
+    phone.expect_answer_in_sight(tab, "A2")
+  })
+}
+
+// The answer can come between the two halves of a double click, under the pointer.
+test "a double click on the answer doesn't scroll the page" with scenarios, test_tabs {
+  play(() => {
+    tab = small_phone.open(library_with(ten).sam, "/desk/{anns_card}")
+    small_phone.press_midway(tab, "Renew K09")
+    without_scrolling(tab, () => tab.double_click(saying("K09 {not_later}")))
   })
 }
 
