@@ -32,6 +32,7 @@ Loans:
 - A book that's passed on from one card to another moves, or nothing changes. It's never left on both cards, or on neither. Scanning alone never moves it.
 - A scan never ends or changes another book's loan, or a loan made later in that tab.
 - Only I and the staff can see what I've borrowed. The desk's shared computer keeps nothing that was typed about it.
+- When I press Renew or Return, I can read what happened without looking for it.
 - Earlier answers never keep me from pressing a book's button.
 - What I've borrowed never follows the clerk to another screen.
 - When a book is passed on to me, I learn nothing of who had it, and they learn nothing of me.
@@ -77,7 +78,8 @@ Accounts:
 - Enter sends a scan and clears the form at once, so scans that follow quickly are all taken, in order. A refusal stays on the screen until it's dismissed or that book is scanned again. Any other answer goes at the next scan, or after a minute.
 - In one tab, scans and the buttons for books take effect in the order that they were made, across screens, and leaving a screen drops none. A scan that's made while Desk or a card is loading is for that screen, and not the one that's still in sight.
 - An answer about a book is only shown on its own screen, and goes when that's left. Return's and Renew's last as long as a scan's, but each takes away their earlier answers, apart from other books' refusals.
-- Only the latest answer to Return or Renew may cover any of the list. It's at the foot of the window. Earlier refusals are below the list, and it joins them there at the next scan if it's a refusal too. Dismissing it brings no other forward.
+- Only the latest answer to Return or Renew may cover any of the list. It's at the foot of the window, wholly in sight at 360 by 640 pixels or more, and toasts and notices move up to clear it. Earlier refusals are below the list, and it joins them at the next scan if it's a refusal too. Dismissing it brings no other forward.
+- An answer to Return or Renew neither scrolls the page nor pushes the list down. So that the page can't jump, it has spare room at its end from the first press. If Renew is pressed by keyboard, the page follows the focus to that book's new place in the list.
 - If something fails after its screen was left, a notice says only that a scan, a loan, a return or a renewal failed, or may have, and on which card number or on Desk. There's one for each failure, until it's dismissed.
 - Answers and notices go when the session ends. What fails after that is only told if the same person signs in again.
 - A refusal for a book that's out on another card has a button, "Lend it here instead", unless that's the clerk's own card. It ends the old loan, even on a card that's over its limit, and makes an ordinary new one, with the title that was typed with that scan, or none. Staff are told the due date, whose the book was and whether it was late.

@@ -18,6 +18,7 @@ NOTES.md has the rules, and any open question.
 - A take-back's reason is kept as it's typed. If it has the closed account's address in it, the card's holder sees that for good.
 - A scan can't be told from typing. It goes to a dialog, a menu or another field if that has the focus, such as Title or the desk's search. So after typing a title, press Enter before scanning.
 - A scan isn't taken if the screen changes halfway through its keys. The page then quotes the part that it got.
+- In a browser without CSS anchor positioning, a toast or a notice can cover the answer to Return or Renew until it's dismissed.
 - There's no catalogue, so a mistyped barcode is lent as another book.
 - No screen shows who had a book once it's back, but the loan can stay in the store's files for a day, and in any backup that was made before then.
 
@@ -123,7 +124,7 @@ These are only tested:
 - No saved row or log line has a returned book's barcode or title.
 
 ### Tests
-src/model.tests compares the server with a plain model, on generated days at the desk and weeks of lending. src/scan_order.tests does the same for the page's scans and presses, across screens on a slow line. src/access.tests has outsiders try every route, and searches for a request that breaks a rule. The search can't follow a mailed link, so choosing a password by one and taking a card back are left to scenes. Scenes also cover lost replies, crashes and people who act at once. src/old_data.tests starts on a library from before loans, with a card that has too many items and with shared names. test/real_browser.py works at the desk in Chromium, with a real double click and a slow line. test/large_library.py times the calls that read every card, with 6,000 cards, 12,000 books out, and one card that has 2,000 items and 999 books. A loan, a return, passing a book on and the desk's list each have to take under a second there. slow/largest_library.sh, which the gate doesn't run, does the same with 15,000 cards and 30,000 books. A card that was saved with 20,000 items was timed by hand: it adds over a second to the desk's list, and takes about 15 seconds to show, most of them in the browser.
+src/model.tests compares the server with a plain model, on generated days at the desk and weeks of lending. src/scan_order.tests does the same for the page's scans and presses, across screens on a slow line. src/list_answers.tests does it for which answers to Return and Renew stay, and checks in Chromium that the latest is in sight, on phones and at the desk. src/access.tests has outsiders try every route, and searches for a request that breaks a rule. The search can't follow a mailed link, so choosing a password by one and taking a card back are left to scenes. Scenes also cover lost replies, crashes and people who act at once. src/old_data.tests starts on a library from before loans, with a card that has too many items and with shared names. test/real_browser.py works at the desk in Chromium, with a real double click and a slow line. test/large_library.py times the calls that read every card, with 6,000 cards, 12,000 books out, and one card that has 2,000 items and 999 books. A loan, a return, passing a book on and the desk's list each have to take under a second there. slow/largest_library.sh, which the gate doesn't run, does the same with 15,000 cards and 30,000 books. A card that was saved with 20,000 items was timed by hand: it adds over a second to the desk's list, and takes about 15 seconds to show, most of them in the browser.
 
 ## The code
 

@@ -26,6 +26,19 @@
 .sign-in-again::backdrop { background: var(--background) }
 fieldset[name=code] { display: contents }
 
+/* Toasts and notices move up to clear an answer that's pinned to the foot of the window. */
+@supports (bottom: anchor(top)) {
+  :root { --clear-of-answer: calc(anchor(--pinned-answer top, 0.5rem) + 0.5rem) }
+  .toasts { --toasts-inset: auto 1rem var(--clear-of-answer) auto }
+  #notices { bottom: var(--clear-of-answer) }
+}
+
+/* A page that's scrolled to its end would jump when a book or a refusal goes from it. With this
+   much room, it's never at its end while a book is in sight. */
+@media screen {
+  .pressed ~ section:last-of-type { min-height: calc(100dvh - var(--look-bars)); align-content: start }
+}
+
 /* Each level has a color, by its rank. White text can be read on all of them. */
 .rank-0 { --level: #56616e }
 .rank-1 { --level: #b4441f }

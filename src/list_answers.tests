@@ -60,12 +60,12 @@ fn Window.press_midway(self, tab: BrowserTab, label: Str) {
   press(tab, label)
 }
 
-// `point_at` fails if something else is at that point.
+// `point_at` fails if something else is at that point, as it is in a button's rounded corners.
 fn Window.expect_in_sight(self, tab: BrowserTab, target: Str) {
   box = tab.bounding_box(target)
   expect 0.0 <= box.x and box.x + box.width <= F64(@width)
   expect 0.0 <= box.y and box.y + box.height <= F64(@height)
-  for (x, y) in [(0.1, 0.1), (0.9, 0.1), (0.5, 0.5), (0.1, 0.9), (0.9, 0.9)] {
+  for (x, y) in [(0.5, 0.05), (0.05, 0.5), (0.95, 0.5), (0.5, 0.95), (0.85, 0.85)] {
     tab.point_at(target, box.width * x, box.height * y)
   }
 
@@ -188,9 +188,17 @@ fn Window.expect_answer_in_sight(self, tab: BrowserTab, book: Str) {
   if tab.count(labeled("Dismiss {book}")) > 0 { @expect_in_sight(tab, labeled("Dismiss {book}")) }
 }
 
+// Only a key can press a button that's out of sight. The page then follows the keyboard's focus.
+fn press_at(window: Window, tab: BrowserTab, label: Str, y: Int) {
+  is_by_key = not (0 < y < window.height)
+  if is_by_key { tab.focus(label) }
+  scroll_to(tab, labeled(label), F64(y))
+  if is_by_key { tab.press("enter") } else { press(tab, label) }
+}
+
 test "the answer is in sight in any window, however far the page was scrolled"
     with scenarios, test_tabs {
-  set_time_limit(2m)
+  set_time_limit(5m)
   play(() => {
     Library { sam, ann, .. } = library_with([])
     longest = ten.map(it => it.pad_start(32, 'W'))
@@ -202,15 +210,21 @@ test "the answer is in sight in any window, however far the page was scrolled"
       each(small_phone, Window { width: 768, height: 1024 }, Window { width: 769, height: 640 })
     is_at_desk = each(false, true)
     tab = if is_at_desk { window.open(sam, "/desk/{anns_card}") } else { window.open(ann, "/") }
-    for y in [54, window.height - 86, -9999, 9999] {
+    foot = window.height - 86
+    for y in [foot, 54, -9999, 9999] {
       for row in ["first", "last"] {
         book = copy tab.texts(css(".loans li:{row}-child strong"))[0]
         for button in if is_at_desk { ["Renew", "Return"][..] } else { ["Renew"][..] } {
-          // A key can press a button that has been scrolled out of sight.
-          tab.focus("{button} {book}")
-          scroll_to(tab, labeled("{button} {book}"), F64(y))
-          without_scrolling(tab, () => tab.press("enter"))
+          press_at(window, tab, "{button} {book}", y)
           window.expect_answer_in_sight(tab, book)
+
+          // The next press at the foot of the window would be under this answer.
+          if y != foot { continue }
+          if tab.count(labeled("Dismiss {book}")) > 0 {
+            tab.click("Dismiss {book}")
+          } else {
+            wait(61s)
+          }
         }
       }
     }

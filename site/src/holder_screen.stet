@@ -42,7 +42,7 @@ view HolderScreen(number: Text) at "/desk/{number}" in Shell {
   } else if not @is_any_accepted {
     <p class="alert">"Evidence can be recorded once the head librarian has listed its kinds."</p>
   }
-  <section>
+  <section class.pressed={scans.is_list_pressed}>
     <h2>"Books"</h2>
     <LoanCount report={@card.report}/>
     if @card.may_change {

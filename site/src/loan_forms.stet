@@ -85,6 +85,7 @@ view LoanButton(label: Str, barcode: Str, screen: Screen, request: Request) {
   action press() {
     skip if running
 
+    scans.note_list_press()
     loan_queue.press(screen, request)
     await sleep(500ms)
   }

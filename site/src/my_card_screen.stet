@@ -25,7 +25,7 @@ view MyCardScreen() at "/" in Shell {
     <p class="alert danger overdue">"{@overdue.with_noun("book is", "books are")} overdue."</p>
   }
   <CardSummary report={@report}/>
-  <section>
+  <section class.pressed={scans.is_list_pressed}>
     <hgroup><h2>"My books"</h2><p>"Only you and the library's staff can see these."</p></hgroup>
     <LoanCount report={@report}/>
     <LoanList loans={@report.loans}>

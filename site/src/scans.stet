@@ -65,6 +65,9 @@ var count = 0
 // The id of the latest answer to a list's buttons, which is held in sight until the next scan.
 var pinned: Int? = none
 
+// Once a button in this screen's list has been pressed, style.css leaves room at the page's end.
+pub var is_list_pressed = false
+
 // The desk's computer is shared.
 task forget {
   restart on @count
@@ -77,6 +80,7 @@ task leave_screen {
   restart on @opened
 
   @kept.clear()
+  @is_list_pressed = false
 }
 
 task end_session {
@@ -96,6 +100,8 @@ pub fn make_way() {
   @kept.retain(it => it.is_refusal())
   @pinned = none
 }
+
+pub fn note_list_press() { @is_list_pressed = true }
 
 pub fn tell(screen: Screen, request: Request, news: Str) {
   if screen == @opened and not Server.session_ended { add(request, :done(news)) }
@@ -191,10 +197,20 @@ fn add(request: Request, news: News) {
 fn name_for(scanned: Str) -> Text { barcodes.read(scanned) else "“{scanned}”" }
 
 pub view Answers(screen: Screen, below: Place, on.press: Clash) {
-  // The second half of a double click on a button would take the focus from the next scan.
-  <div class="answers below-{below.name}" role="log" on.dblclick={Window.focus("barcode")}>
+  <div
+    class="answers below-{below.name}"
+    role="log"
+    // The second half of a double click on a button would take the focus from the next scan.
+    // Below the list, giving it back would scroll the page.
+    on.dblclick={if below is :form { Window.focus("barcode") }}
+  >
     for answer in @kept if (answer.screen, answer.below) == (screen, below) {
-      <div class="alert" class.pinned={answer.id == @pinned} class.success={not answer.is_bad()} class.danger={answer.is_bad()}>
+      <div
+        class="alert"
+        class.pinned={answer.id == @pinned}
+        class.success={not answer.is_bad()}
+        class.danger={answer.is_bad()}
+      >
         <p>{answer.text()}</p>
         if answer.offer() is some(clash) and screen is :card(number) {
           <button
