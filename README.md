@@ -10,17 +10,29 @@ NOTES.md has the rules, and any open question.
 
 ## Limits
 
-- We can't tell that two cards or addresses are one person's, so staff can get round the rules on their own evidence and loans.
+- We can't tell that two cards or addresses are one person's, so staff can get round the rules on their own evidence and loans. Two cards can't be joined into one.
 - Whoever accepts a card's link sees its evidence and loans, and can renew those, until they're disabled or it's taken back.
-- A source counts once for each kind, and goes by its name's letters and digits alone.
+- A source counts once for each kind, and goes by its name's letters and digits alone, whatever their capitals and accents.
 - A longest life runs from the day of recording, so the clerk judges a paper's age.
+- A card holds 2,000 items, counting expired and withdrawn ones. One that was saved with more still opens, and its items can be withdrawn.
 - Evidence is never erased. An item that's recorded on the wrong card shows to that card's holder until it's withdrawn, and the reason for withdrawing it shows for good.
 - A take-back's reason is kept as it's typed. If it has the closed account's address in it, the card's holder sees that for good.
 - A scan can't be told from typing. It goes to a dialog, a menu or another field if that has the focus, such as Title or the desk's search. So after typing a title, press Enter before scanning.
 - A scan isn't taken if the screen changes halfway through its keys. The page then quotes the part that it got.
 - In a browser without CSS anchor positioning, a toast or a notice can cover the answer to Return or Renew until it's dismissed.
-- There's no catalogue, so a mistyped barcode is lent as another book.
+- There are no fines or reservations. There's no catalogue either, so a mistyped barcode is lent as another book.
 - No screen shows who had a book once it's back, but the loan can stay in the store's files for a day, and in any backup that was made before then.
+
+These faults are known, and haven't been fixed:
+- Choosing a combination's evidence by keyboard can add other kinds.
+- A form is refused while its preview is loading.
+- The preview says that a fresh letter and an old one from its source count as one, even when the fresh one would help to keep the level.
+- Keeping a level can be said to take more items than a higher level would.
+- Any clerk can enable a member whom the head librarian disabled.
+- The check for namesakes lists four at most, and misses a name with a word added.
+- A name, a source or a title may hold a line break or an invisible character.
+- A take-back shows its head librarian by name alone.
+- Renew is offered even when it will be refused.
 
 ## Starting it
 
