@@ -3,6 +3,7 @@ import test_tabs { BrowserTab, css }
 import server/scenarios { TestClient, wait }
 import ./evidence { brought, record_all }
 import ./loan_forms { answers, scan }
+import ./loan_list { count_on }
 import ./loans { Library, lend_all, library, loans_on }
 import ./main { play }
 
@@ -178,6 +179,94 @@ test "a press leaves a scan's refusal and another book's, and none is printed or
     tab.set_printing(false)
     tab.click("Desk")
     expect not ["B001", "K01", "K02", "K03"].any(book => tab.screen().contains(book))
+  })
+}
+
+// ## How long an answer stays, and where
+
+// Ann has K01 to K09 and Gogo has B001. All were lent today, so none can be renewed.
+fn library_today() -> Library {
+  people = library_with(ten[..9])
+  lend_all(people.sam, people.gogo, ["B001"])
+  people
+}
+
+fn Window.is_at_foot(self, tab: BrowserTab, text: Str) -> Bool {
+  box = tab.bounding_box(saying(text))
+  tab.texts(css(".pinned p")) == [text] and F64(@height) * 0.6 < box.y < F64(@height) - box.height
+}
+
+fn is_below_list(tab: BrowserTab, text: Str) -> Bool {
+  list = tab.bounding_box(css(".loans"))
+  tab.bounding_box(css(".below-list .alert", showing: text)).y >= list.y + list.height
+}
+
+test "a scan moves a refusal from the foot of the window to below the list"
+    with scenarios, test_tabs {
+  play(() => {
+    tab = small_phone.open(library_today().sam, "/desk/{anns_card}")
+    is_passed_on = each(false, true)
+    if is_passed_on { scan(tab, "B001") }
+    small_phone.press_midway(tab, "Renew K01")
+    expect small_phone.is_at_foot(tab, "K01 {not_later}")
+
+    if is_passed_on { tab.click("Lend it here instead: B001") } else { scan(tab, "K10") }
+    expect answers(tab) is [lent, _] and lent.contains("is lent, and due on 22 March 2027.")
+    expect is_below_list(tab, "K01 {not_later}") and tab.count(css(".pinned")) == 0
+  })
+}
+
+test "dismissing the latest refusal brings no earlier one forward" with scenarios, test_tabs {
+  play(() => {
+    tab = phone.open(library_today().ann, "/")
+    for book in ["K01", "K02", "K01", "K03"] { phone.press_midway(tab, "Renew {book}") }
+    expect answers(tab).size == 3 and phone.is_at_foot(tab, "K03 {not_later}")
+
+    press(tab, "Dismiss K03")
+    expect answers(tab) == ["K02 {not_later}", "K01 {not_later}"]
+    expect answers(tab).all(it => is_below_list(tab, it))
+  })
+}
+
+test "answers go together, a minute after the latest" with scenarios, test_tabs {
+  play(() => {
+    tab = library_today().sam.open_tab("/desk/{anns_card}")
+    scan(tab, "K10")
+    wait(40s)
+    tab.click("Return K01")
+    wait(40s)
+    expect answers(tab)
+      == ["K10 is lent, and due on 22 March 2027.", "K01 is back from ann (card 100003), on time."]
+    wait(21s)
+    expect answers(tab).is_empty()
+  })
+}
+
+test "the spare room at the page's end lasts until its screen is left" with scenarios, test_tabs {
+  play(() => {
+    tab = desk.open(library_today().sam, "/desk/{anns_card}")
+    at_first = tab.bounding_box(css("main")).height
+    desk.press_midway(tab, "Renew K01")
+    press(tab, "Dismiss K01")
+    expect tab.bounding_box(css("main")).height > at_first
+
+    for link in ["Desk", "ann"] { tab.click(link) }
+    expect answers(tab).is_empty() and tab.bounding_box(css("main")).height == at_first
+  })
+}
+
+test "the answer to returning a card's last book is in sight, above a phone's bar"
+    with scenarios, test_tabs {
+  play(() => {
+    Library { sam, gogo, .. } = library_today()
+    tab = small_phone.open(sam, "/desk/{gogo}")
+    tab.click("Return B001")
+    back = saying("B001 is back from Gogo (card 100004), on time.")
+    small_phone.expect_in_sight(tab, back)
+    box = tab.bounding_box(back)
+    expect box.y + box.height <= tab.bounding_box(css(".shell nav")).y
+    expect count_on(tab) == "0 of 2 out. This card can borrow 2 more."
+    expect tab.is_visible("No books are out.")
   })
 }
 

@@ -73,6 +73,19 @@ test "a head librarian can disable another, even the first, but not themselves" 
   })
 }
 
+test "a restart adds a head librarian only if ADMIN_EMAIL is new" with scenarios, test_tabs {
+  play(() => {
+    start([])
+    head = signed_in("admin")
+    expect head.open_tab("/people").texts(css("tbody td:nth-child(3)")) == ["Head librarian"]
+    expect head.send(Server.desk.issue("Thandi")) == "100002"
+
+    start(["ADMIN_EMAIL=hope@example.com"])
+    expect signed_in("admin").send(Server.people.list()).map(it => (it.card_number, it.role))
+      == [("100001", :head_librarian), ("100003", :head_librarian)]
+  })
+}
+
 test "every account has one card, however it was made" with scenarios {
   play(() => {
     (head, _, _) = (signed_in("admin"), joined("ann"), invited("bo"))
