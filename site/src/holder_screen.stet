@@ -3,6 +3,8 @@ import icons { Icon }
 import ../../share/dates
 import ../../src/desk
 import ../../src/kinds
+import ./answer_views { Answers }
+import ./answers
 import ./card_summary { CardSummary }
 import ./evidence_forms { RecordDialog, WithdrawButton }
 import ./evidence_list { EvidenceList }
@@ -10,7 +12,6 @@ import ./holder_menu { HolderMenu }
 import ./layout { Shell }
 import ./loan_forms { LendForm, RenewButton, ReturnButton }
 import ./loan_list { LoanCount, LoanList }
-import ./scans { Answers }
 import ./stray_scans { CatchScans }
 import ./take_back_list { TakeBackList }
 
@@ -42,7 +43,7 @@ view HolderScreen(number: Text) at "/desk/{number}" in Shell {
   } else if not @is_any_accepted {
     <p class="alert">"Evidence can be recorded once the head librarian has listed its kinds."</p>
   }
-  <section class.pressed={scans.is_list_pressed}>
+  <section class.pressed={answers.is_list_pressed}>
     <h2>"Books"</h2>
     <LoanCount report={@card.report}/>
     if @card.may_change {

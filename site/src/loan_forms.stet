@@ -1,16 +1,20 @@
 // The forms and buttons for books. A scan is queued and its form is cleared at once, since a form
 // that waited would drop the next one.
 import ../../src/cards { ShownLoan }
+import ./answer_views { Answers }
+import ./answers
+import ./follow_loans { FollowLoans }
 import ./layout { Field }
-import ./loan_queue { Request }
-import ./scans { Answers, Clash, FollowLoans, Screen }
+import ./loan_queue
+import ./loan_requests { Clash, Request }
+import ./screens { Screen }
 
 pub view LendForm(number: Text) {
   var typed = ""
 
   // Half a barcode would be joined to the next scan's. A title is for the next book, so it stays.
   fn press(clash: Clash) {
-    scans.make_way()
+    answers.clear_for_scan()
     @typed = ""
     Window.focus("barcode")
     loan_queue.press(:card(number), :lend_instead(number, clash))
@@ -85,7 +89,7 @@ view LoanButton(label: Str, barcode: Str, screen: Screen, request: Request) {
   action press() {
     skip if running
 
-    scans.note_list_press()
+    answers.note_list_press()
     loan_queue.press(screen, request)
     await sleep(500ms)
   }

@@ -1,25 +1,12 @@
 // Everything that this tab asks of a book waits in one queue, whichever screen it came from. So a
 // return can't end a loan that was made after it, and the first scan gets a card's last place.
-import ../../share/dates
-import ../../src/cards { ShownLoan }
-import ../../src/loans { Returned, Title }
-import ./scans { Clash, Screen }
-
-// `number` is that of the card whose screen it's for.
-pub type Request =
-  | lend(number: Text, scanned: Text, title: Title)
-  | lend_instead(number: Text, clash: Clash)
-  | return_scanned(scanned: Text)
-  | return_shown(number: Text, loan: ShownLoan)
-  | renew(number: Text, loan: ShownLoan)
-
-pub fn Request.scanned(self) -> Text {
-  match self {
-    :lend(_, scanned, _) | :return_scanned(scanned) => scanned
-    :lend_instead(_, clash) => clash.scanned
-    :return_shown(_, loan) | :renew(_, loan) => loan.barcode
-  }
-}
+import calls { CallError }
+import ../../src/loans { Fate, Title }
+import ./answers
+import ./loan_news { News }
+import ./loan_requests { Request, book_name }
+import ./notices
+import ./screens { Screen }
 
 var waiting: List<(Screen, Request)> = []
 
@@ -27,8 +14,9 @@ pub fn is_waiting(request: Request) -> Bool { @waiting.any(it => it.1 == request
 
 // A screen stays in sight while the next one loads, but a scan is then meant for that one.
 pub fn scan(shown: Screen, scanned: Text, title: Title) {
-  screen = if scans.opened is :desk | :card(_) { scans.opened } else { shown }
-  scans.begin(scanned)
+  screen = if screens.opened is :desk | :card(_) { screens.opened } else { shown }
+  answers.clear_for_scan()
+  answers.forget_book(book_name(scanned))
   if screen is :card(number) {
     @waiting.push((screen, :lend(number, scanned, if screen == shown { title } else { "" })))
   } else {
@@ -52,30 +40,35 @@ task send {
 }
 
 fn carry_out(screen: Screen, request: Request) {
-  news = await ask_server(request) catch e { return scans.refuse(screen, request, e) }
-  scans.tell(screen, request, news)
+  news = await ask_server(request) catch error { return report_failure(screen, request, error) }
+  if screen == screens.opened and not Server.session_ended { answers.show(request, news) }
 }
 
-fn ask_server(request: Request) -> Text {
+fn ask_server(request: Request) -> News {
   match request {
-    :lend(number, scanned, title) => {
-      due = await Server.loans.lend(number, scanned, title)
-      "is lent, and due on {dates.written(due)}."
-    }
-    :lend_instead(number, clash) => {
-      passed = await Server.loans.lend_instead(number, clash.scanned, clash.title, clash.loan.id)
-      "is lent, and due on {dates.written(passed.due)}. It {describe(passed.returned)}"
-    }
-    :return_scanned(scanned) => describe(await Server.loans.return_scanned(scanned))
-    :return_shown(_, loan) => describe(await Server.loans.return_shown(loan.barcode, loan.id))
-    :renew(_, loan) => {
-      due = await Server.loans.renew(loan.barcode, loan.id)
-      "is now due on {dates.written(due)}."
-    }
+    :lend(number, scanned, title) => loan_news.lent(await Server.loans.lend(number, scanned, title))
+    :lend_instead(number, clash) => loan_news.passed_on(
+      await Server.loans.lend_instead(number, clash.scanned, clash.title, clash.loan.id)
+    )
+    :return_scanned(scanned) => loan_news.returned(await Server.loans.return_scanned(scanned))
+    :return_shown(_, loan) =>
+      loan_news.returned(await Server.loans.return_shown(loan.barcode, loan.id))
+    :renew(_, loan) => loan_news.renewed(await Server.loans.renew(loan.barcode, loan.id))
   }
 }
 
-fn describe(returned: Returned) -> Text {
-  when = if returned.was_late { "late" } else { "on time" }
-  "is back from {returned.name} (card {returned.number}), {when}."
+// Unlike a success, this is kept if the session has ended, for when the clerk signs in again.
+fn report_failure(screen: Screen, request: Request, error: CallError) {
+  heard: Fate = if request is :lend_instead(_, clash) {
+    answers.heard_fate(clash)
+  } else {
+    :still_out
+  }
+
+  news = loan_news.refusal(request, error, heard)
+  if screen == screens.opened {
+    answers.show(request, news)
+  } else if news.is_failure() {
+    notices.show_failure(request, error)
+  }
 }

@@ -1,11 +1,12 @@
 // The first screen, where anyone who is signed in sees their own card.
 import ../../src/cards
+import ./answer_views { Answers }
+import ./answers
 import ./card_summary { CardSummary }
 import ./evidence_list { EvidenceList }
 import ./layout { Shell }
 import ./loan_forms { RenewButton }
 import ./loan_list { LoanCount, LoanList }
-import ./scans { Answers }
 import ./stray_scans { CatchScans }
 import ./take_back_list { TakeBackList }
 
@@ -25,7 +26,7 @@ view MyCardScreen() at "/" in Shell {
     <p class="alert danger overdue">"{@overdue.with_noun("book is", "books are")} overdue."</p>
   }
   <CardSummary report={@report}/>
-  <section class.pressed={scans.is_list_pressed}>
+  <section class.pressed={answers.is_list_pressed}>
     <hgroup><h2>"My books"</h2><p>"Only you and the library's staff can see these."</p></hgroup>
     <LoanCount report={@report}/>
     <LoanList loans={@report.loans}>
