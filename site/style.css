@@ -36,7 +36,7 @@ fieldset[name=code] { display: contents }
 /* A page that's scrolled to its end would jump when a book or a refusal goes from it. With this
    much room, it's never at its end while a book is in sight. */
 @media screen {
-  .pressed ~ section:last-of-type { min-height: calc(100dvh - var(--look-bars)); align-content: start }
+  .needs-room ~ section:last-of-type { min-height: calc(100dvh - var(--look-bars)); align-content: start }
 }
 
 /* Each level has a color, by its rank. White text can be read on all of them. */

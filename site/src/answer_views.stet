@@ -1,25 +1,19 @@
-// Draws the answers that answers.stet has kept.
-import ./answers { Place }
+// Draws the answers about books.
+import ./answer_rules { Answer }
+import ./answers
 import ./loan_queue
 import ./loan_requests { Clash }
 import ./screens { Screen }
 
-pub view Answers(screen: Screen, below: Place, on.press: Clash) {
+pub view AnswersBelowForm(screen: Screen, on.press: Clash) {
   <div
-    class="answers below-{below.name}"
+    class="answers below-form"
     role="log"
     // The second half of a double click on a button would take the focus from the next scan.
-    // Below the list, giving it back would scroll the page.
-    on.dblclick={if below is :form { Window.focus("barcode") }}
+    on.dblclick={Window.focus("barcode")}
   >
-    for answer in answers.kept if (answer.screen, answer.below) == (screen, below) {
-      <div
-        class="alert"
-        class.pinned={answer.id == answers.pinned}
-        class.success={not answer.news.is_failure()}
-        class.danger={answer.news.is_failure()}
-      >
-        <p>{answer.news.text(answer.book)}</p>
+    for answer in answers.below_form(screen) {
+      <AnswerBox answer={answer}>
         if answer.news.offer() is some(clash) and screen is :card(number) {
           <button
             type="button"
@@ -31,17 +25,38 @@ pub view Answers(screen: Screen, below: Place, on.press: Clash) {
             "Lend it here instead"
           </button>
         }
-        if answer.news.is_refusal() {
-          <button
-            type="button"
-            class="ghost small"
-            aria-label="Dismiss {answer.book}"
-            on.click={answers.dismiss(answer.id)}
-          >
-            "Dismiss"
-          </button>
-        }
-      </div>
+      </AnswerBox>
+    }
+  </div>
+}
+
+// A double click here leaves the focus alone, since giving it back would scroll the page.
+pub view AnswersBelowList(screen: Screen) {
+  <div class="answers below-list" role="log">
+    for answer in answers.below_list(screen) {
+      <AnswerBox answer={answer} is_pinned={answer.id == answers.pinned_id}/>
+    }
+  </div>
+}
+
+view AnswerBox(answer: Answer, is_pinned: Bool = false, children: view()) {
+  <div
+    class="alert"
+    class.pinned={is_pinned}
+    class.success={not answer.news.is_failure()}
+    class.danger={answer.news.is_failure()}
+  >
+    <p>{answer.news.text(answer.book)}</p>
+    children()
+    if answer.news.is_refusal() {
+      <button
+        type="button"
+        class="ghost small"
+        aria-label="Dismiss {answer.book}"
+        on.click={answers.dismiss(answer.id)}
+      >
+        "Dismiss"
+      </button>
     }
   </div>
 }

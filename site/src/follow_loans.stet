@@ -5,10 +5,7 @@ import ./loan_requests { Clash, book_name }
 
 // Keeps the refusals on that card's screen up to date.
 pub view FollowLoans(number: Text) {
-  live clashes = answers.kept.filter_map(answer => match answer.news {
-    :clashed(_, it) if answer.screen == :card(number) => it.clash
-    else => none
-  })
+  live clashes = answers.below_form(:card(number)).filter_map(it => it.news.clash_so_far()?.clash)
 
   if not @clashes.is_empty() { <FollowClashes number={number} clashes={@clashes}/> }
 }

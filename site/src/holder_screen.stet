@@ -3,7 +3,7 @@ import icons { Icon }
 import ../../share/dates
 import ../../src/desk
 import ../../src/kinds
-import ./answer_views { Answers }
+import ./answer_views { AnswersBelowList }
 import ./answers
 import ./card_summary { CardSummary }
 import ./evidence_forms { RecordDialog, WithdrawButton }
@@ -43,7 +43,7 @@ view HolderScreen(number: Text) at "/desk/{number}" in Shell {
   } else if not @is_any_accepted {
     <p class="alert">"Evidence can be recorded once the head librarian has listed its kinds."</p>
   }
-  <section class.pressed={answers.is_list_pressed}>
+  <section class.needs-room={answers.list_needs_room}>
     <h2>"Books"</h2>
     <LoanCount report={@card.report}/>
     if @card.may_change {
@@ -57,7 +57,7 @@ view HolderScreen(number: Text) at "/desk/{number}" in Shell {
         if @card.may_change { <ReturnButton number={number} loan={loan}/> }
       }
     </LoanList>
-    <Answers screen={:card(number)} below={:list}/>
+    <AnswersBelowList screen={:card(number)}/>
   </section>
   <CardSummary report={@card.report}/>
   <section>

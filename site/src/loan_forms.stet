@@ -1,7 +1,7 @@
 // The forms and buttons for books. A scan is queued and its form is cleared at once, since a form
 // that waited would drop the next one.
 import ../../src/cards { ShownLoan }
-import ./answer_views { Answers }
+import ./answer_views { AnswersBelowForm }
 import ./answers
 import ./follow_loans { FollowLoans }
 import ./layout { Field }
@@ -45,7 +45,7 @@ pub view LendForm(number: Text) {
       />
       <button>"Lend"</button>
     </form>
-    <Answers screen={:card(number)} below={:form} on.press={press(value)}/>
+    <AnswersBelowForm screen={:card(number)} on.press={press(value)}/>
     <FollowLoans number={number}/>
   </div>
 }
@@ -65,7 +65,7 @@ pub view ReturnForm() {
       <BarcodeField label="Barcode to return"/>
       <button>"Return"</button>
     </form>
-    <Answers screen={:desk} below={:form}/>
+    <AnswersBelowForm screen={:desk}/>
   </div>
 }
 
@@ -89,7 +89,7 @@ view LoanButton(label: Str, barcode: Str, screen: Screen, request: Request) {
   action press() {
     skip if running
 
-    answers.note_list_press()
+    answers.leave_room_for_list()
     loan_queue.press(screen, request)
     await sleep(500ms)
   }

@@ -63,7 +63,7 @@ fn fate_in(error: CallError) -> Fate? {
 
 pub fn News.is_refusal(self) -> Bool { self is not :done(_) }
 
-// A refusal isn't one if its book has since come to this card.
+// A refusal is no longer a failure once its book has come to this card.
 pub fn News.is_failure(self) -> Bool {
   @is_refusal() and @clash_so_far()?.fate is not some(:here(_))
 }

@@ -1,7 +1,7 @@
 // Everything that this tab asks of a book waits in one queue, whichever screen it came from. So a
 // return can't end a loan that was made after it, and the first scan gets a card's last place.
 import calls { CallError }
-import ../../src/loans { Fate, Title }
+import ../../src/loans { Title }
 import ./answers
 import ./loan_news { News }
 import ./loan_requests { Request, book_name }
@@ -16,7 +16,7 @@ pub fn is_waiting(request: Request) -> Bool { @waiting.any(it => it.1 == request
 pub fn scan(shown: Screen, scanned: Text, title: Title) {
   screen = if screens.opened is :desk | :card(_) { screens.opened } else { shown }
   answers.clear_for_scan()
-  answers.forget_book(book_name(scanned))
+  answers.clear_book(book_name(scanned))
   if screen is :card(number) {
     @waiting.push((screen, :lend(number, scanned, if screen == shown { title } else { "" })))
   } else {
@@ -59,13 +59,7 @@ fn ask_server(request: Request) -> News {
 
 // Unlike a success, this is kept if the session has ended, for when the clerk signs in again.
 fn report_failure(screen: Screen, request: Request, error: CallError) {
-  heard: Fate = if request is :lend_instead(_, clash) {
-    answers.heard_fate(clash)
-  } else {
-    :still_out
-  }
-
-  news = loan_news.refusal(request, error, heard)
+  news = loan_news.refusal(request, error, answers.heard_fate(request))
   if screen == screens.opened {
     answers.show(request, news)
   } else if news.is_failure() {

@@ -1,6 +1,6 @@
 // The first screen, where anyone who is signed in sees their own card.
 import ../../src/cards
-import ./answer_views { Answers }
+import ./answer_views { AnswersBelowList }
 import ./answers
 import ./card_summary { CardSummary }
 import ./evidence_list { EvidenceList }
@@ -26,7 +26,7 @@ view MyCardScreen() at "/" in Shell {
     <p class="alert danger overdue">"{@overdue.with_noun("book is", "books are")} overdue."</p>
   }
   <CardSummary report={@report}/>
-  <section class.pressed={answers.is_list_pressed}>
+  <section class.needs-room={answers.list_needs_room}>
     <hgroup><h2>"My books"</h2><p>"Only you and the library's staff can see these."</p></hgroup>
     <LoanCount report={@report}/>
     <LoanList loans={@report.loans}>
@@ -34,7 +34,7 @@ view MyCardScreen() at "/" in Shell {
         <RenewButton screen={:my_card} number={@report.number} loan={loan}/>
       }
     </LoanList>
-    <Answers screen={:my_card} below={:list}/>
+    <AnswersBelowList screen={:my_card}/>
   </section>
   <section>
     <hgroup><h2>"My evidence"</h2><p>"Only you and the library's staff can see this."</p></hgroup>
