@@ -3,19 +3,21 @@ import server/access_test { Customer }
 import server/request_search
 import server/scenarios { Reply, TestClient, anonymous, checkpoint, wait }
 import server/two_worlds
-import ./account { joined, mailed_code, signed_in }
-import ./evidence { NewEvidence, brought, number_of, record_all }
+import ./cards
+import ./desk
+import ./evidence { NewEvidence }
+import ./helpers/card_setup { brought, details_for, head_with_levels, number_of, record_all }
+import ./helpers/lending { lend_all, loan_id }
+import ./helpers/users { id_of, invited, joined, mailed_code, signed_in }
+import ./holders
 import ./impact
 import ./kinds { KindDetails }
-import ./levels { details_for, head_with_levels }
-import ./loans { Followed, Title, lend_all, loan_id }
+import ./levels
+import ./loans { Followed, Title }
 import ./main { play }
-import ./people { id_of, invited }
-import ./sources
-import ./desk
-import ./holders
+import ./people
 import ./reset
-import ./cards
+import ./sources
 
 // This fails if a user can see or change what's another's, or use what's only for staff. It finds
 // each export by itself. What's meant for everyone is listed here.

@@ -1,9 +1,10 @@
 import test_tabs { css, open_tab }
 import server/scenarios { TestClient, becomes_true, wait }
-import ./account { join_by_form, joined }
-import ./evidence { brought, number_of, record_all }
+import ./evidence
+import ./helpers/card_setup { brought, details_for, head_with_levels, number_of, record_all }
+import ./helpers/users { join_by_form, joined }
 import ./kinds { KindDetails }
-import ./levels { details_for, head_with_levels }
+import ./levels
 import ./main { play }
 import ./suggestion { Paper }
 

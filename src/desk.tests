@@ -1,19 +1,10 @@
 import test_tabs { BrowserTab, css }
 import server/scenarios { TestClient, wait }
-import ./account { joined }
-import ./evidence { NewEvidence, brought }
-import ./levels { head_with_levels }
-import ./loan_forms { scan }
-import ./loans { lend_all }
+import ./helpers/card_setup { brought, head_with_levels, walk_in }
+import ./helpers/lending { lend_all }
+import ./helpers/tabs { scan }
+import ./helpers/users { invited, joined }
 import ./main { play }
-import ./people { invited }
-
-// Issues a card with this evidence on it, and returns its number.
-pub fn walk_in(staff: TestClient, name: PersonName, items: [NewEvidence]) -> Text {
-  number = staff.send(Server.desk.issue(name))
-  for item in items { staff.send(Server.evidence.record(number, item)) }
-  number
-}
 
 // With the head librarian's own, there are five cards.
 fn busy_desk() -> TestClient {

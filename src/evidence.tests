@@ -1,29 +1,16 @@
 import tasks
 import test_tabs { BrowserTab, css }
 import extra/data_table { Query }
-import server/scenarios { TestClient, anonymous, becomes_true, kill, start, wait }
-import ./account { joined }
+import server/scenarios { anonymous, kill, start, wait }
 import ./cards
-import ./desk { walk_in }
+import ./desk
+import ./helpers/card_setup { brought, head_with_levels, number_of, record_all, walk_in }
+import ./helpers/users { invited, joined }
 import ./impact
 import ./kinds { KindDetails }
-import ./levels { head_with_levels }
 import ./main { play }
-import ./people { invited }
+import ./people
 import ./suggestion { Paper }
-
-// A scene starts on 1 March 2027. An empty `expires` is for an item that never does.
-pub fn brought(kind_id: Str, source: SourceName, expires: Str = "2027-12-31") -> NewEvidence {
-  NewEvidence { kind_id, source, expires: time.Date.parse(expires) }
-}
-
-pub fn number_of(holder: TestClient) -> Text { holder.send(Server.cards.mine()).number }
-
-// Has `staff` record each of these on the holder's card.
-pub fn record_all(staff: TestClient, holder: TestClient, items: [NewEvidence]) {
-  number = number_of(holder)
-  for item in items { staff.send(Server.evidence.record(number, item)) }
-}
 
 test "staff can't record or withdraw their own evidence, but a colleague can" with scenarios {
   play(() => {

@@ -1,9 +1,8 @@
 // The example in README.md, from an empty library to a card that rises and borrows a book.
 import test_tabs { BrowserTab, css, open_tab }
 import server/scenarios { wait }
-import ./account { sign_in_by_form }
-import ./loan_forms { answers, scan }
-import ./loan_list { count_on }
+import ./helpers/tabs { answers, count_on, scan }
+import ./helpers/users { sign_in_by_form }
 import ./main { play }
 
 // With no `expires`, the form's own suggestion is left.

@@ -1,12 +1,11 @@
 import test_tabs { css }
 import server/scenarios { anonymous, checkpoint }
-import ./account { joined, mailed_code, signed_in }
 import ./cards
-import ./desk { walk_in }
-import ./evidence { brought, number_of }
-import ./levels { head_with_levels }
+import ./desk
+import ./helpers/card_setup { brought, head_with_levels, number_of, walk_in }
+import ./helpers/users { id_of, invited, joined, mailed_code, signed_in }
 import ./main { play }
-import ./people { id_of, invited }
+import ./people
 import ./reset
 
 test "someone who walked in is invited, and then sees the same card online"

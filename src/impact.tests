@@ -1,11 +1,12 @@
 import test_tabs { css }
 import server/scenarios { TestClient }
-import ./desk { walk_in }
-import ./evidence { brought }
-import ./levels { details_for, head_with_levels }
-import ./loans { lend_all, loans_on }
+import ./desk
+import ./evidence
+import ./helpers/card_setup { brought, details_for, head_with_levels, walk_in }
+import ./helpers/lending { lend_all, loans_on }
+import ./helpers/users { invited }
+import ./levels
 import ./main { play }
-import ./people { invited }
 
 // Two people have Community by a school reference, one by letters, and one has only a letter.
 fn head_with_members() -> TestClient {

@@ -1,8 +1,7 @@
 import test_tabs { css, open_tab }
 import server/scenarios
-import ./account { signed_in }
+import ./helpers/users { invited, signed_in }
 import ./main { play }
-import ./people { invited }
 
 test "the head librarian adds, edits and retires a kind, and visitors see what's accepted"
     with scenarios, test_tabs {

@@ -1,12 +1,11 @@
 // The button on a refusal, "Lend it here instead".
 import test_tabs { BrowserTab, css }
 import server/scenarios { kill, start, wait }
-import ./evidence { number_of }
-import ./loan_forms { answers, scan }
-import ./loan_list { count_on }
-import ./loans { Library, lend_all, library, loan_id, loans_on, own_card, report_on }
+import ./helpers/card_setup { number_of, own_card, report_on }
+import ./helpers/lending { Library, lend_all, library, loan_id, loans_on }
+import ./helpers/tabs { answers, count_on, has_stored, scan }
+import ./loans
 import ./main { play }
-import ./shared_computer { has_stored }
 
 fn button(barcode: Str) -> Text { "Lend it here instead: {barcode}" }
 

@@ -1,16 +1,9 @@
 import test_tabs { css, open_tab }
 import server/scenarios { TestClient }
 import ../share/ladder { level }
-import ./account { signed_in }
+import ./helpers/card_setup { details_for, head_with_levels }
+import ./helpers/users { invited, signed_in }
 import ./main { play }
-import ./people { invited }
-
-// Returns the head librarian, of a library that has the suggested levels.
-pub fn head_with_levels() -> TestClient {
-  head = signed_in("admin")
-  if head.send(Server.kinds.list()).is_empty() { head.send(Server.levels.start_from_suggestion()) }
-  head
-}
 
 test "a new library has only the basic card, until it takes the suggested levels"
     with scenarios, test_tabs {
@@ -66,10 +59,6 @@ test "a kind can't be retired while a level asks for it" with scenarios {
     expect head_with_levels().send(Server.kinds.set_retired("letter", true)) fails e
       and e.message.starts_with("A level still asks for that.")
   })
-}
-
-pub fn details_for(name: LevelName, limit: Limit, ways: [List<Text>]) -> LevelDetails {
-  LevelDetails(level(name, limit, ways))
 }
 
 fn level_names(client: TestClient) -> List<Text> {

@@ -1,10 +1,12 @@
 // What's said about a book stays on its own screen.
 import test_tabs { BrowserTab, css }
 import server/scenarios { TestClient, becomes_true, wait }
-import ./account { sign_in_by_form, signed_in }
-import ./desk { walk_in }
-import ./loan_forms { answers, scan }
-import ./loans { Library, lend_all, library, loans_on }
+import ./account
+import ./helpers/card_setup { walk_in }
+import ./helpers/lending { Library, lend_all, library, loans_on }
+import ./helpers/tabs { answers, scan }
+import ./helpers/users { sign_in_by_form, signed_in }
+import ./loans
 import ./main { play }
 
 fn notices(tab: BrowserTab) -> List<Text> {

@@ -1,10 +1,9 @@
 // The answers to Return and Renew: which of them stay, and where they're shown.
 import test_tabs { BrowserTab, css }
 import server/scenarios { TestClient, wait }
-import ./evidence { brought, record_all }
-import ./loan_forms { answers, scan }
-import ./loan_list { count_on }
-import ./loans { Library, lend_all, library, loans_on }
+import ./helpers/card_setup { brought, record_all }
+import ./helpers/lending { Library, lend_all, library, loans_on }
+import ./helpers/tabs { answers, count_on, scan }
 import ./main { play }
 
 const anns_card = "100003"

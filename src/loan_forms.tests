@@ -1,21 +1,11 @@
 // Scanning books at the desk.
-import test_tabs { BrowserTab, css }
+import test_tabs { css }
 import server/scenarios { wait }
-import ./evidence { brought, number_of }
-import ./loan_list { count_on }
-import ./loans { Library, lend_all, library, loans_on }
+import ./evidence
+import ./helpers/card_setup { brought, number_of }
+import ./helpers/lending { Library, lend_all, library, loans_on }
+import ./helpers/tabs { answers, count_on, scan }
 import ./main { play }
-
-// As a scanner does, this types where the focus is, and doesn't wait for an answer.
-pub fn scan(tab: BrowserTab, barcode: Str) {
-  for key in barcode.chars {
-    tab.press(if key == ' ' { "space" } else { "{key}" })
-  }
-
-  tab.press("enter")
-}
-
-pub fn answers(tab: BrowserTab) -> List<Text> { tab.texts(css(".answers p")) }
 
 test "Enter lends a book, and readies the form for the next" with scenarios, test_tabs {
   play(() => {

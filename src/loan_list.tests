@@ -1,11 +1,11 @@
 // What a card shows of its books.
-import test_tabs { BrowserTab, css }
+import test_tabs { css }
 import server/scenarios { wait }
-import ./evidence { brought, number_of, record_all }
-import ./loans { Library, lend_all, library, loan_id }
+import ./helpers/card_setup { brought, number_of, record_all }
+import ./helpers/lending { Library, lend_all, library, loan_id }
+import ./helpers/tabs { count_on }
+import ./loans
 import ./main { play }
-
-pub fn count_on(tab: BrowserTab) -> Text { tab.texts(css(".loan-count")).join("|") }
 
 test "a card shows its holder and the desk what's out, and how many more it can borrow"
     with scenarios, test_tabs {

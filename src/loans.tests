@@ -1,42 +1,10 @@
 // Lending a book.
 import tasks
-import server/scenarios { TestClient, anonymous, kill, start }
-import ./account { joined }
-import ./cards { CardReport }
-import ./desk { walk_in }
-import ./evidence { brought, number_of }
-import ./levels { head_with_levels }
+import server/scenarios { anonymous, kill, start }
+import ./evidence
+import ./helpers/card_setup { brought, number_of, own_card, report_on }
+import ./helpers/lending { Library, lend_all, library, loans_on }
 import ./main { play }
-import ./people { invited }
-
-// Sam is desk staff and Ann is a member. `gogo` is the number of a Basic card from the desk.
-pub data Library { head: TestClient, sam: TestClient, ann: TestClient, gogo: Text }
-
-pub fn library() -> Library {
-  (head, (sam, _), ann) = (head_with_levels(), invited("sam", :staff), joined("ann"))
-  gogo = walk_in(sam, "Gogo", [])
-  Library { head, sam, ann, gogo }
-}
-
-pub fn lend_all(staff: TestClient, number: Str, books: [Str]) {
-  for book in books { _ = staff.send(Server.loans.lend(number, book, "")) }
-}
-
-pub fn report_on(staff: TestClient, number: Str) -> CardReport {
-  staff.send(Server.desk.card(number)).report
-}
-
-// Each of the card's loans, as its barcode, its due date and the renewals that are left.
-pub fn loans_on(staff: TestClient, number: Str) -> List<Text> {
-  report_on(staff, number).loans.map(it => Text("{it.barcode} {it.due} {it.renewals_left}"))
-}
-
-pub fn loan_id(staff: TestClient, number: Str, barcode: Str) -> Text {
-  loans = report_on(staff, number).loans
-  copy (loans.first_where(it => it.barcode == barcode) else panic("it isn't out")).id
-}
-
-pub const own_card = "That's your own card, so a colleague has to do this for you."
 
 test "a card borrows up to the limit that its evidence earns" with scenarios {
   play(() => {

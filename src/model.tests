@@ -5,17 +5,17 @@ import time
 import extra/data_table { Query }
 import server/scenarios { TestClient, kill, start, wait }
 import ../share/loan_codes
-import ./account { joined, signed_in }
 import ./cards { Room }
 import ./desk
-import ./evidence { NewEvidence, number_of }
+import ./evidence { NewEvidence }
+import ./helpers/card_setup { head_with_levels, number_of }
+import ./helpers/lending { loan_id }
+import ./helpers/users { joined, put_online, signed_in }
 import ./holders
 import ./impact
-import ./levels { head_with_levels }
-import ./loans { Fate, Followed, loan_id }
+import ./loans { Fate, Followed }
 import ./main { play }
 import ./sources
-import ./take_back { put_online }
 
 type Who = ann | bo
 type Paper = letter | school | identity | bill

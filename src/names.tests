@@ -1,7 +1,7 @@
-import calls { Edit }
 import server/scenarios { TestClient }
+import ./helpers/card_setup { details_for, head_with_levels, rename_kind, rename_level }
 import ./kinds { KindDetails }
-import ./levels { LevelDetails, details_for, head_with_levels }
+import ./levels
 import ./main { play }
 
 const kind_is_taken = "There's already a kind of evidence with that name."
@@ -11,17 +11,6 @@ fn add_kind(head: TestClient, name: Str) { _ = head.send(Server.kinds.add(KindDe
 
 fn add_level(head: TestClient, name: Str, limit: Int) {
   head.send(Server.levels.add(details_for(name, limit, [["letter"]])))
-}
-
-pub fn rename_kind(head: TestClient, id: Str, name: Str) {
-  saved =
-    head.send(Server.kinds.list()).first_where(it => it.id == id)?.details else panic("listed")
-  _ = head.send(Server.kinds.update(id, Edit.of(saved, KindDetails { ..saved, name })))
-}
-
-pub fn rename_level(head: TestClient, id: Str, name: Str) {
-  saved = head.send(Server.levels.details(id))
-  _ = head.send(Server.levels.update(id, Edit.of(saved, LevelDetails { ..saved, name })))
 }
 
 test "a kind or a level can't take another's name by spacing it differently" with scenarios {

@@ -7,15 +7,15 @@ import server/saved_state
 import server/scenarios { TestClient, run_command, start }
 import server/store
 import ../share/ladder { Ladder, level, only_basic }
-import ./account { signed_in }
 import ./desk
-import ./evidence { brought }
+import ./evidence
+import ./helpers/card_setup { brought, rename_kind, rename_level }
+import ./helpers/lending { lend_all, loans_on }
+import ./helpers/users { signed_in }
 import ./impact
 import ./kinds { KindDetails }
 import ./levels { LevelDetails }
-import ./loans { lend_all, loans_on }
 import ./main
-import ./names { rename_kind, rename_level }
 import ./state { Evidence, Kind, PersonName, Stamp }
 
 // What was saved before cards could be taken back, with none of the rules.

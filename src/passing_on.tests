@@ -3,8 +3,10 @@ import tasks
 import extra/data_table { Query }
 import server/scenarios { TestClient, anonymous, checkpoint, kill, start, stored_rows, wait }
 import ./desk
-import ./evidence { brought, number_of }
-import ./loans { Library, lend_all, library, loan_id, loans_on, own_card, report_on }
+import ./evidence
+import ./helpers/card_setup { brought, number_of, own_card, report_on }
+import ./helpers/lending { Library, lend_all, library, loan_id, loans_on }
+import ./loans
 import ./main { play }
 
 // Returns the due date, whose the book was and whether it was late, or else why it was refused.

@@ -1,28 +1,15 @@
 import tasks
 import test_tabs { css }
 import extra/data_table { Query }
-import server/scenarios { TestClient, anonymous, becomes_true, checkpoint, kill, start, wait }
-import ./account { Me, joined, mailed_code, signed_in }
+import server/scenarios { anonymous, becomes_true, checkpoint, kill, start, wait }
+import ./account { Me }
 import ./cards
 import ./desk
+import ./helpers/users { id_of, invited, joined, mailed_code, signed_in }
 import ./holders
 import ./main { play }
 import ./people
 import ./reset
-import ./roles { Role }
-
-// Returns someone whom the head librarian has invited, and their account's id.
-pub fn invited(name: Str, role: Role = :member) -> (TestClient, Text) {
-  (admin, since) = (signed_in("admin"), checkpoint())
-  admin.send(Server.people.invite(name, "{name}@example.com", role))
-  anonymous().send(Server.reset.set_password(mailed_code(name, since), "a-password"))
-  (signed_in(name), id_of(admin, name))
-}
-
-pub fn id_of(staff: TestClient, name: Str) -> Text {
-  everyone = staff.send(Server.people.list())
-  copy (everyone.first_where(it => it.email == "{name}@example.com") else panic("not listed")).id
-}
 
 test "the head librarian invites someone as staff, demotes them, and disables them"
     with scenarios, test_tabs {

@@ -3,16 +3,16 @@ import tasks
 import test_tabs { css }
 import extra/data_table { Query }
 import server/scenarios { TestClient, anonymous, wait }
-import ./desk
-import ./evidence { brought, number_of, record_all }
-import ./loan_list { count_on }
-import ./loans { Library, lend_all, library, loan_id, loans_on }
-import ./main { play }
-import ./people { id_of }
-import ./take_back { put_online }
-import ./account { joined, signed_in }
 import ./cards
+import ./desk
+import ./helpers/card_setup { brought, number_of, record_all }
+import ./helpers/lending { Library, lend_all, library, loan_id, loans_on }
+import ./helpers/tabs { count_on }
+import ./helpers/users { id_of, joined, put_online, signed_in }
 import ./holders
+import ./loans
+import ./main { play }
+import ./people
 
 // Returns the new due date, or else why it was refused.
 fn renew(who: TestClient, barcode: Str, id: Str) -> Text {

@@ -2,10 +2,10 @@
 import tasks
 import test_tabs { css }
 import server/scenarios { anonymous, checkpoint, stored_rows, wait }
-import ./evidence { number_of }
-import ./loan_forms { answers, scan }
-import ./loan_list { count_on }
-import ./loans { Library, lend_all, library, loan_id, loans_on, own_card }
+import ./helpers/card_setup { number_of, own_card }
+import ./helpers/lending { Library, lend_all, library, loan_id, loans_on }
+import ./helpers/tabs { answers, count_on, scan }
+import ./loans
 import ./main { play }
 
 test "a book that's scanned at the desk is returned, and then nothing shows who had it"

@@ -1,9 +1,11 @@
 // Scans and presses that are still waiting when the clerk moves to another screen.
 import test_tabs { BrowserTab, css }
 import server/scenarios { wait }
-import ./evidence { brought, number_of }
-import ./loan_forms { answers, scan }
-import ./loans { Library, lend_all, library, loans_on, report_on }
+import ./evidence
+import ./helpers/card_setup { brought, number_of, report_on }
+import ./helpers/lending { Library, lend_all, library, loans_on }
+import ./helpers/tabs { answers, scan }
+import ./loans
 import ./main { play }
 
 const ten: [Str] = ["K1", "K2", "K3", "K4", "K5", "K6", "K7", "K8", "K9", "K10"]

@@ -1,18 +1,12 @@
 // The desk's computer is shared, so it keeps nothing that's typed about someone's card.
-import test_tabs { BrowserTab, TabStorageArea }
+import test_tabs { BrowserTab }
 import server/scenarios { wait }
-import ./account { joined }
-import ./evidence { brought, number_of, record_all }
-import ./levels { head_with_levels }
+import ./helpers/card_setup { brought, head_with_levels, number_of, record_all }
+import ./helpers/tabs { has_stored }
+import ./helpers/users { joined }
 import ./main { play }
 
 const words = "Site B clinic"
-
-pub fn has_stored(tab: BrowserTab, text: Str) -> Bool {
-  TabStorageArea.all.any(area => {
-    tab.stored_keys(area).any(key => "{key} {tab.stored(area, key) else ""}".contains(text))
-  })
-}
 
 table Form  | field: Str {
   record    | "Source"

@@ -2,14 +2,12 @@
 import calls { Edit }
 import test_tabs { css, in_row }
 import server/scenarios { TestClient }
-import ./account { joined }
 import ./cards
-import ./desk { walk_in }
-import ./evidence { brought, number_of }
+import ./evidence
+import ./helpers/card_setup { brought, head_with_levels, number_of, walk_in }
+import ./helpers/users { invited, joined }
 import ./holders
-import ./levels { head_with_levels }
 import ./main { play }
-import ./people { invited }
 
 fn rename(staff: TestClient, holder: TestClient, name: Str) {
   card = holder.send(Server.cards.mine())

@@ -1,11 +1,10 @@
 import test_tabs { css }
 import server/scenarios { TestClient }
-import ./account { joined }
-import ./desk { walk_in }
-import ./evidence { brought }
-import ./levels { head_with_levels }
+import ./desk
+import ./evidence
+import ./helpers/card_setup { brought, head_with_levels, walk_in }
+import ./helpers/users { invited, joined }
 import ./main { play }
-import ./people { invited }
 
 fn level_of(staff: TestClient, number: Str) -> Text {
   staff.send(Server.desk.card(number)).report.level.name

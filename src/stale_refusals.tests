@@ -1,10 +1,10 @@
 // A refusal that's still showing when the loan that it named has ended.
-import test_tabs { BrowserTab, css }
+import test_tabs { css }
 import server/scenarios { wait }
-import ./desk { walk_in }
-import ./evidence { number_of }
-import ./loan_forms { answers, scan }
-import ./loans { Library, lend_all, library, loan_id, loans_on, report_on }
+import ./helpers/card_setup { number_of, report_on, walk_in }
+import ./helpers/lending { Library, lend_all, library, loan_id, loans_on }
+import ./helpers/tabs { answers, scan }
+import ./loans
 import ./main { play }
 
 const button = "Lend it here instead: B001"

@@ -1,10 +1,10 @@
 // A scanner types wherever the focus is, and ends with Enter.
 import test_tabs { BrowserTab, css }
 import server/scenarios { wait }
-import ./desk { walk_in }
-import ./evidence { brought, number_of }
-import ./loan_forms { answers, scan }
-import ./loans { Library, lend_all, library, loans_on }
+import ./helpers/card_setup { brought, number_of, walk_in }
+import ./helpers/lending { Library, lend_all, library, loans_on }
+import ./helpers/tabs { answers, scan }
+import ./loans
 import ./main { play }
 
 // A scene's double click takes no time, so test/real_browser.py has one that does.

@@ -4,23 +4,16 @@ import json
 import tasks
 import test_tabs { BrowserTab, css }
 import server/scenarios { TestClient, anonymous, checkpoint, kill, start, wait }
-import ./account { joined, mailed_code, signed_in }
+import ./account
 import ./cards
-import ./desk { walk_in }
-import ./evidence { brought, number_of }
+import ./desk
+import ./evidence
+import ./helpers/card_setup { brought, head_with_levels, number_of, walk_in }
+import ./helpers/users { id_of, invited, joined, mailed_code, put_online }
 import ./holders
-import ./levels { head_with_levels }
 import ./main { play }
-import ./people { id_of, invited }
+import ./people
 import ./reset
-
-// Sends the card to that name's address, and returns whoever accepts it there.
-pub fn put_online(staff: TestClient, number: Str, name: Str) -> TestClient {
-  since = checkpoint()
-  staff.send(Server.holders.invite(number, "{name}@example.com"))
-  anonymous().send(Server.reset.set_password(mailed_code(name, since), "a-password"))
-  signed_in(name)
-}
 
 // Gogo's card has two letters on it, and a stranger at typo@example.com has accepted it.
 data Mishap { head: TestClient, sam: TestClient, stranger: TestClient, number: Text }

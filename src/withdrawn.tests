@@ -1,8 +1,9 @@
 // A withdrawn item may have been someone else's, so only the desk's screen says what it was.
 import test_tabs { css }
 import server/scenarios { wait }
-import ./evidence { brought, number_of, record_all }
-import ./loans { Library, library }
+import ./evidence
+import ./helpers/card_setup { brought, number_of, record_all }
+import ./helpers/lending { Library, library }
 import ./main { play }
 
 test "a withdrawn item's kind, source and expiry date are only on the desk's screen"
