@@ -2,6 +2,7 @@ import test_tabs { css, open_tab }
 import server/scenarios { TestClient, becomes_true, wait }
 import ./evidence
 import ./helpers/card_setup { brought, details_for, head_with_levels, number_of, record_all }
+import ./helpers/midnight { wait_for_last_minute_of }
 import ./helpers/users { join_by_form, joined }
 import ./kinds { KindDetails }
 import ./levels
@@ -63,9 +64,9 @@ test "a card drops at midnight in Cape Town, after its last day" with scenarios 
   play(() => {
     (head, ann) = (head_with_levels(), joined("ann"))
     record_all(head, ann, [brought("school", "Luhlaza", "2027-03-01")])
-    wait(12h + 50m)  // It's now about 23:50 there.
+    wait_for_last_minute_of("2027-03-01")
     expect ann.send(Server.cards.mine()).level.name == "Community"
-    wait(20m)
+    wait(1m)
     expect ann.send(Server.cards.mine()).level.name == "Basic" and statuses(ann) == [:expired]
   })
 }
@@ -245,11 +246,11 @@ test "a card that drops falls to the best level that's left" with scenarios, tes
 test "an open screen follows the desk, and the calendar" with scenarios, test_tabs {
   play(() => {
     (head, ann) = (head_with_levels(), joined("ann"))
-    wait(12h + 55m)
+    wait_for_last_minute_of("2027-03-01")
     tab = ann.open_tab("/")
     record_all(head, ann, [brought("school", "Luhlaza", "2027-03-01")])
     expect becomes_true(5s, () => tab.has_text(css(".lasting"), "That's today."))
-    wait(6m)
+    wait(2m)
     expect tab.texts(css(".face .level")) == ["Basic"] and tab.is_visible("Expired")
   })
 }

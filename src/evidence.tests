@@ -4,7 +4,9 @@ import extra/data_table { Query }
 import server/scenarios { anonymous, kill, start, wait }
 import ./cards
 import ./desk
-import ./helpers/card_setup { brought, head_with_levels, number_of, record_all, walk_in }
+import ./helpers/card_setup {
+  brought, head_with_levels, number_of, own_card, record_all, report_on, walk_in,
+}
 import ./helpers/users { invited, joined }
 import ./impact
 import ./kinds { KindDetails }
@@ -17,7 +19,6 @@ test "staff can't record or withdraw their own evidence, but a colleague can" wi
     (head, (sam, _)) = (head_with_levels(), invited("sam", :staff))
     (holder, colleague) = each((copy head, copy sam), (copy sam, copy head))
     (number, letter) = (number_of(holder), brought("letter", "St Mary's"))
-    own_card = "That's your own card, so a colleague has to do this for you."
     expect holder.send(Server.evidence.record(number, letter)) fails e and e.message == own_card
     colleague.send(Server.evidence.record(number, letter))
 
@@ -83,7 +84,7 @@ test "the desk's day starts at midnight in Cape Town, two hours before UTC's" wi
     expect card.report.evidence[0].recorded.day == today
     expect card.report.evidence[0].withdrawn?.day == today
 
-    expect head.send(Server.desk.card(lapsed)).report.level.name == "Basic"
+    expect report_on(head, lapsed).level.name == "Basic"
     expect head.send(Server.desk.roll(Query {})).totals.map(it => it.cards) == [3, 0, 0]
     expect head.send(Server.impact.of_removing("community")).lose == 0
   })
@@ -122,7 +123,7 @@ test "a card holds 2,000 items, counting those that have expired or been withdra
     head.send(Server.evidence.withdraw(number, 2000, "A mistake"))
     expect head.send(Server.evidence.record(number, item)) fails e and e.message == refusal
     expect head.send(Server.evidence.preview(number, item)) is none
-    expect head.send(Server.desk.card(number)).report.evidence.size == 2000
+    expect report_on(head, number).evidence.size == 2000
     _ = walk_in(head, "Ann", [item])
   })
 }

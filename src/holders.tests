@@ -1,8 +1,7 @@
 import test_tabs { css }
 import server/scenarios { anonymous, checkpoint }
 import ./cards
-import ./desk
-import ./helpers/card_setup { brought, head_with_levels, number_of, walk_in }
+import ./helpers/card_setup { brought, head_with_levels, number_of, report_on, walk_in }
 import ./helpers/users { id_of, invited, joined, mailed_code, signed_in }
 import ./main { play }
 import ./people
@@ -55,7 +54,7 @@ test "an invitation to the wrong address is withdrawn, and the card keeps its ev
     head.send(Server.people.withdraw(id_of(head, "typo")))
     expect anonymous().send(Server.reset.set_password(code, "a-password")) fails _
     head.send(Server.holders.invite(number, "gogo@example.com"))
-    expect head.send(Server.desk.card(number)).report.level.name == "Community"
+    expect report_on(head, number).level.name == "Community"
   })
 }
 

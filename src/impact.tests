@@ -1,8 +1,7 @@
 import test_tabs { css }
 import server/scenarios { TestClient }
-import ./desk
 import ./evidence
-import ./helpers/card_setup { brought, details_for, head_with_levels, walk_in }
+import ./helpers/card_setup { brought, details_for, head_with_levels, report_on, walk_in }
 import ./helpers/lending { lend_all, loans_on }
 import ./helpers/users { invited }
 import ./levels
@@ -28,11 +27,11 @@ test "the head librarian sees who a change would affect, before saving it"
     tab.click(css("[aria-label='Combination 1'] [aria-label='One less Community letter']"))
     expect tab.texts(css(".impact"))
       == ["1 person could borrow more than they can today, and 2 people less."]
-    expect head.send(Server.desk.card("100002")).report.level.name == "Community"
+    expect report_on(head, "100002").level.name == "Community"
 
     tab.click("Save")
-    expect head.send(Server.desk.card("100002")).report.level.name == "Basic"
-    expect head.send(Server.desk.card("100005")).report.level.name == "Community"
+    expect report_on(head, "100002").level.name == "Basic"
+    expect report_on(head, "100005").level.name == "Community"
   })
 }
 
@@ -90,7 +89,7 @@ test "a preview counts the cards that would go over their limit, which then keep
       == ["3 people could borrow less than they can today. 2 cards would go over their limit."]
 
     tab.click("Save")
-    expect head.send(Server.desk.card(numbers[0])).report.level.limit == 3
+    expect report_on(head, numbers[0]).level.limit == 3
     expect lent.size == 15 and numbers.flat_map(number => loans_on(head, number)) == lent
   })
 }

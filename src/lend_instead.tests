@@ -2,7 +2,7 @@
 import test_tabs { BrowserTab, css }
 import server/scenarios { kill, start, wait }
 import ./helpers/card_setup { number_of, own_card, report_on }
-import ./helpers/lending { Library, lend_all, library, loan_id, loans_on }
+import ./helpers/lending { Library, lend_all, library, loan_ended, loan_id, loans_on }
 import ./helpers/tabs { answers, count_on, has_stored, scan }
 import ./loans
 import ./main { play }
@@ -102,7 +102,7 @@ test "a press is for the loan that was named, even once that's renewed" with sce
     _ = head.send(Server.loans.return_scanned("B001"))
     lend_all(head, gogo, ["B001"])
     tab.click(button("B001"))
-    expect answers(tab) == ["B001 wasn't lent. That loan has ended."]
+    expect answers(tab) == ["B001 wasn't lent. {loan_ended}"]
     expect count_buttons(tab) == 0 and not tab.screen().contains("Gogo")
     expect loans_on(sam, gogo) == ["B001 2027-03-22 2"]
 
@@ -127,7 +127,7 @@ test "the name goes with a loan that has ended, even if the card is full"
     scan(tab, "B001")
     _ = head.send(Server.loans.return_scanned("B001"))
     tab.click(button("B001"))
-    expect answers(tab) == ["B001 wasn't lent. That loan has ended."] and count_buttons(tab) == 0
+    expect answers(tab) == ["B001 wasn't lent. {loan_ended}"] and count_buttons(tab) == 0
   })
 }
 

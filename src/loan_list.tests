@@ -3,6 +3,7 @@ import test_tabs { css }
 import server/scenarios { wait }
 import ./helpers/card_setup { brought, number_of, record_all }
 import ./helpers/lending { Library, lend_all, library, loan_id }
+import ./helpers/midnight { wait_for_last_minute_of }
 import ./helpers/tabs { count_on }
 import ./loans
 import ./main { play }
@@ -40,9 +41,9 @@ test "a book is marked overdue once its day has ended in Cape Town" with scenari
   play(() => {
     Library { sam, ann, .. } = library()
     lend_all(sam, number_of(ann), ["B001"])
-    wait(24h * 21 + 12h + 58m)  // It's now almost 23:59 on 22 March there.
+    wait_for_last_minute_of("2027-03-22")
     expect ann.open_tab("/").count(css(".loans .badge")) == 0
-    wait(2m)
+    wait(1m)
     lend_all(sam, number_of(ann), ["A001"])
     tab = ann.open_tab("/")
     expect tab.texts(css(".loans .badge")) == ["Overdue"]
@@ -60,10 +61,10 @@ test "My card says how many books are overdue, until they're back or renewed"
     lend_all(sam, number, ["B001"])
     wait(24h)
     lend_all(sam, number, ["B002"])
-    wait(24h * 20 + 12h + 58m)  // It's now almost 23:59 on 22 March in Cape Town.
+    wait_for_last_minute_of("2027-03-22")
     tab = ann.open_tab("/")
     expect not tab.screen().lower_ascii().contains("overdue")
-    wait(2m + 5s)  // An open screen asks again every two seconds.
+    wait(1m + 5s)  // An open screen asks again every two seconds.
     expect tab.texts(css(".overdue")) == ["1 book is overdue."]
 
     tab.hide()

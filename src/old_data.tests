@@ -7,9 +7,8 @@ import server/saved_state
 import server/scenarios { TestClient, run_command, start }
 import server/store
 import ../share/ladder { Ladder, level, only_basic }
-import ./desk
 import ./evidence
-import ./helpers/card_setup { brought, rename_kind, rename_level }
+import ./helpers/card_setup { brought, rename_kind, rename_level, report_on }
 import ./helpers/lending { lend_all, loans_on }
 import ./helpers/users { signed_in }
 import ./impact
@@ -87,7 +86,7 @@ fn play_on_old_data(scene: fn(TestClient)) {
 test "a card that was saved with over 2,000 items opens, and they can be withdrawn" with scenarios {
   play_on_old_data(head => {
     head.send(Server.evidence.withdraw("100002", 2_100, "A repeat"))
-    report = head.send(Server.desk.card("100002")).report
+    report = report_on(head, "100002")
     expect report.evidence.size == 2_100 and report.evidence[0].status is :withdrawn
     expect report.take_backs.is_empty()
     expect head.send(Server.evidence.record("100002", brought("letter", "St Mary's"))) fails e

@@ -5,7 +5,7 @@ import server/scenarios { TestClient, anonymous, checkpoint, kill, start, stored
 import ./desk
 import ./evidence
 import ./helpers/card_setup { brought, number_of, own_card, report_on }
-import ./helpers/lending { Library, lend_all, library, loan_id, loans_on }
+import ./helpers/lending { Library, lend_all, library, loan_ended, loan_id, loans_on }
 import ./loans
 import ./main { play }
 
@@ -14,8 +14,6 @@ fn pass_on(staff: TestClient, to: Str, barcode: Str, id: Str) -> Text {
   told = staff.send(Server.loans.lend_instead(to, barcode, "", id)) catch e { return e.message }
   "{told.due} {told.returned.name} {told.returned.was_late}"
 }
-
-const ended = "That loan has ended."
 
 test "a late book is passed on from a card that's over its limit, and nothing carries over"
     with scenarios {
@@ -60,10 +58,11 @@ test "a loan that has ended isn't passed on, even if the book is out again" with
     lend_all(sam, gogo, ["B001"])
     (id, next) = (loan_id(sam, gogo, "B001"), each(copy gogo, number_of(head), number_of(ann)))
     _ = sam.send(Server.loans.return_scanned("B001"))
-    expect pass_on(sam, number_of(ann), "B001", id) == ended
+    expect pass_on(sam, number_of(ann), "B001", id) == loan_ended
     lend_all(sam, next, ["B001"])
+    here = "It's on this card, and due on 22 March 2027."
     expect pass_on(sam, number_of(ann), "B001", id)
-      == if next == number_of(ann) { "It's on this card, and due on 22 March 2027." } else { ended }
+      == if next == number_of(ann) { here } else { loan_ended }
     expect loans_on(sam, next) == ["B001 2027-03-22 2"]
   })
 }
@@ -117,9 +116,10 @@ test "when two clerks pass one book on at once, just one card gets it" with scen
       lend_all(sam, gogo, ["B001"])
       id = loan_id(sam, gogo, "B001")
       told = tasks.map_index(2, i => pass_on(clerks[i], numbers[i], "B001", id))
-      expect told.sorted() == ["2027-03-22 Gogo false", ended] and loans_on(sam, gogo).is_empty()
+      expect told.sorted() == ["2027-03-22 Gogo false", loan_ended]
+        and loans_on(sam, gogo).is_empty()
       for i in 0..2 {
-        expect loans_on(sam, numbers[i]).size == if told[i] == ended { 0 } else { 1 }
+        expect loans_on(sam, numbers[i]).size == if told[i] == loan_ended { 0 } else { 1 }
       }
     })
   })

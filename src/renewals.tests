@@ -6,7 +6,8 @@ import server/scenarios { TestClient, anonymous, wait }
 import ./cards
 import ./desk
 import ./helpers/card_setup { brought, number_of, record_all }
-import ./helpers/lending { Library, lend_all, library, loan_id, loans_on }
+import ./helpers/lending { Library, lend_all, library, loan_ended, loan_id, loans_on }
+import ./helpers/midnight { wait_for_last_minute_of }
 import ./helpers/tabs { count_on }
 import ./helpers/users { id_of, joined, put_online, signed_in }
 import ./holders
@@ -23,7 +24,6 @@ fn renew(who: TestClient, barcode: Str, id: Str) -> Text {
 const not_later = "Renewing it today wouldn't make it due any later."
 const overdue = "It's overdue, so ask at the desk to have it renewed."
 const used_up = "It has been renewed twice, so it has to come back."
-const ended = "That loan has ended."
 
 test "a loan is renewed twice, and only by staff once it's overdue" with scenarios, test_tabs {
   play(() => {
@@ -73,9 +73,9 @@ test "its holder can renew a book until its day ends in Cape Town" with scenario
     number = number_of(holder)
     lend_all(colleague, number, ["B001", "B002"])
     (first, second) = (loan_id(colleague, number, "B001"), loan_id(colleague, number, "B002"))
-    wait(24h * 21 + 12h + 58m)  // It's now almost 23:59 on 22 March there.
+    wait_for_last_minute_of("2027-03-22")
     expect renew(holder, "B001", first) == "2027-04-12"
-    wait(2m)
+    wait(1m)
     expect renew(holder, "B002", second) == overdue
     expect loans_on(colleague, number) == ["B002 2027-03-22 2", "B001 2027-04-12 1"]
     expect renew(colleague, "B002", second) == "2027-04-13"
@@ -99,7 +99,7 @@ test "a card that drops keeps its books, and renews none until it's within its l
     number = number_of(ann)
     record_all(sam, ann, [brought("school", "Luhlaza", "2027-03-10")])
     lend_all(sam, number, ["B1", "B2", "B3", "B4"])
-    wait(24h * 9 + 12h + 59m)  // It's now 23:59 on 10 March in Cape Town.
+    wait_for_last_minute_of("2027-03-10")
     lend_all(sam, number, ["B5"])
     wait(1m)
 
@@ -139,10 +139,10 @@ test "a renewal of a loan that has ended is refused, even if the book is out aga
     lend_all(sam, number_of(ann), ["B001"])
     (id, next) = (loan_id(sam, number_of(ann), "B001"), each(number_of(ann), copy gogo))
     _ = sam.send(Server.loans.return_scanned("B001"))
-    expect renew(ann, "B001", id) == ended
+    expect renew(ann, "B001", id) == loan_ended
     lend_all(sam, next, ["B001"])
     wait(24h)
-    expect renew(ann, "B001", id) == ended and renew(sam, "B001", id) == ended
+    expect renew(ann, "B001", id) == loan_ended and renew(sam, "B001", id) == loan_ended
     expect loans_on(sam, next) == ["B001 2027-03-22 2"]
   })
 }
@@ -156,7 +156,7 @@ test "a member can't tell another's loan from one that doesn't exist" with scena
     theirs = ann.post_call(Server.loans.renew("B001", id))
     nobodys = ann.post_call(Server.loans.renew("B002", id))
     expect (theirs.status(), theirs.body) == (404, nobodys.body) and nobodys.status() == 404
-    expect renew(ann, "B".repeat(20_000), id) == ended
+    expect renew(ann, "B".repeat(20_000), id) == loan_ended
     expect anonymous().post_call(Server.loans.renew("B001", id)).status() == 401
     expect loans_on(sam, gogo) == ["B001 2027-03-22 2"]
   })
@@ -200,7 +200,7 @@ test "loans stay with a card that's put online, disabled and taken back" with sc
     expect rejoined.send(Server.cards.mine()).loans.is_empty()
     for (barcode, id) in ids {
       expect stranger.send(Server.loans.renew(barcode, id)) fails e and e.kind is :signed_out
-      expect renew(rejoined, barcode, id) == ended
+      expect renew(rejoined, barcode, id) == loan_ended
     }
 
     phone = put_online(sam, gogo, "gogo").open_tab("/", browser: "phone")

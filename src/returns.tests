@@ -3,7 +3,8 @@ import tasks
 import test_tabs { css }
 import server/scenarios { anonymous, checkpoint, stored_rows, wait }
 import ./helpers/card_setup { number_of, own_card }
-import ./helpers/lending { Library, lend_all, library, loan_id, loans_on }
+import ./helpers/lending { Library, lend_all, library, loan_ended, loan_id, loans_on }
+import ./helpers/midnight { wait_for_last_minute_of }
 import ./helpers/tabs { answers, count_on, scan }
 import ./loans
 import ./main { play }
@@ -35,9 +36,9 @@ test "a book is late once its day has ended in Cape Town" with scenarios, test_t
   play(() => {
     Library { sam, gogo, .. } = library()
     lend_all(sam, gogo, ["B001", "B002"])
-    wait(24h * 21 + 12h + 58m)  // It's now almost 23:59 on 22 March there.
+    wait_for_last_minute_of("2027-03-22")
     expect not sam.send(Server.loans.return_scanned("B001")).was_late
-    wait(2m)
+    wait(1m)
     tab = sam.open_tab("/desk")
     tab.focus("Barcode to return")
     scan(tab, "B002")
@@ -70,7 +71,7 @@ test "a return from a screen that shows an earlier loan is refused" with scenari
     tab.click("Return B001")
     tab.set_network(:ok)
     wait(10s)
-    expect tab.screen().contains("That loan has ended.")
+    expect tab.screen().contains(loan_ended)
     expect loans_on(sam, next) == ["B001 2027-03-22 2"]
   })
 }

@@ -48,12 +48,16 @@ fn tx_for(user_id: Str, role: Role) -> saved_state.Tx {
   saved_state.fake_tx(user_id, after_midnight(), role.rank())
 }
 
-fn is_allowed(user_id: Str, role: Role, make_edit: fn(edit State)) -> Bool {
-  before = sample_state()
-  var after = copy before, tx = tx_for(user_id, role)
+// Whether the rules let this transaction make that edit.
+fn passes_rules(before: State, take tx: saved_state.Tx, make_edit: fn(edit State)) -> Bool {
+  var after = copy before
   make_edit(edit after)
   saved_state.run_rules(before, after, edit tx)
   tx.broken_rule is none
+}
+
+fn is_allowed(user_id: Str, role: Role, make_edit: fn(edit State)) -> Bool {
+  passes_rules(sample_state(), tx_for(user_id, role), make_edit)
 }
 
 test "only staff issue a card, apart from the one that someone gets by joining" {
@@ -160,15 +164,12 @@ test "new evidence is of a kind that's accepted" {
 
 // Whether Sam may save this under that id, on a card that has so many items.
 fn may_save_among(count: Int, id: Int, item: Evidence) -> Bool {
-  var before = sample_state(), tx = tx_for("sam", :staff)
+  var before = sample_state()
   for earlier in 1..=count {
     put_evidence(edit before, "walk-in", earlier, letter_by("sam"))
   }
 
-  var after = copy before
-  put_evidence(edit after, "walk-in", id, item)
-  saved_state.run_rules(before, after, edit tx)
-  tx.broken_rule is none
+  passes_rules(before, tx_for("sam", :staff), db => put_evidence(edit db, "walk-in", id, item))
 }
 
 test "evidence is only added to a card that has room, and can be withdrawn from any" {
@@ -225,12 +226,10 @@ fn take_back_by(account_id: Str, day: time.Date = a_day) -> TakeBack {
 // Whether Hope may save this on a card that Tia once took back, and that then had the account
 // `from`.
 fn may_list(role: Role, from: Text?, to: Text?, take_backs: List<TakeBack>) -> Bool {
-  var before = sample_state(), tx = tx_for("hope", role)
+  var before = sample_state()
   before.cards.insert("gogo", Card { ..card_for(from), take_backs: [take_back_by("tia")] })
-  var after = copy before
-  after.cards.put("gogo", Card { ..card_for(to), take_backs })
-  saved_state.run_rules(before, after, edit tx)
-  tx.broken_rule is none
+  card = Card { ..card_for(to), take_backs }
+  passes_rules(before, tx_for("hope", role), db => db.cards.put("gogo", card))
 }
 
 test "only a head librarian lists a take-back, as the card leaves its account" {
@@ -269,18 +268,19 @@ test "only the head librarian gives out roles" {
   var tx = tx_for("sam", giver)
   member = members.add_account(edit tx, "bo", members.no_password(), database)
   members.set_role(edit tx, member.id, given.rank(), members.allowed_by_app(), database)
-  saved_state.run_rules(sample_state(), sample_state(), edit tx)
-  expect (tx.broken_rule is none) == (giver is :head_librarian or given is :member)
+  expect passes_rules(sample_state(), tx, _ => {}) == (giver is :head_librarian or given is :member)
 }
 
 test "whoever joins has to get a card" {
-  (has_card, before) = (each(true, false), sample_state())
-  var after = copy before, tx = tx_for("", :member)
+  has_card = each(true, false)
+  var tx = tx_for("", :member)
   member = members.add_account(edit tx, "bo", members.no_password(), database)
   saved_state.act_as(edit tx, member.id)
-  if has_card { _ = after.issue_card(card_for(member.id)) }
-  saved_state.run_rules(before, after, edit tx)
-  expect (tx.broken_rule is none) == has_card
+  allowed = passes_rules(sample_state(), tx, db => {
+    if has_card { _ = db.issue_card(card_for(member.id)) }
+  })
+
+  expect allowed == has_card
 }
 
 // Who a card belongs to. `removed` is an account that's no longer there.
@@ -304,10 +304,8 @@ fn account_for(edit tx: saved_state.Tx, owner: Owner, email: Str) -> Text? {
 fn may_move_card(from: Owner, to: Owner) -> Bool {
   var before = sample_state(), tx = tx_for("sam", :head_librarian)
   before.cards.insert("moved", card_for(account_for(edit tx, from, "from@example.com")))
-  var after = copy before
-  after.cards.put("moved", card_for(account_for(edit tx, to, "to@example.com")))
-  saved_state.run_rules(before, after, edit tx)
-  tx.broken_rule is none
+  moved = card_for(account_for(edit tx, to, "to@example.com"))
+  passes_rules(before, tx, db => db.cards.put("moved", moved))
 }
 
 test "a card only moves to a new invitation from the desk, or back once that's withdrawn"
@@ -336,12 +334,9 @@ fn put_loan(edit db: State, number: Str, barcode: Str, loan: Loan = new_loan()) 
 
 // As `is_allowed`, but Ann and Sam each have this loan, under the barcodes ANN and SAM.
 fn is_allowed_with(loan: Loan, user_id: Str, role: Role, make_edit: fn(edit State)) -> Bool {
-  var before = sample_state(), tx = tx_for(user_id, role)
+  var before = sample_state()
   for name in ["ann", "sam"] { put_loan(edit before, name, name.upper_ascii(), loan: loan) }
-  var after = copy before
-  make_edit(edit after)
-  saved_state.run_rules(before, after, edit tx)
-  tx.broken_rule is none
+  passes_rules(before, tx_for(user_id, role), make_edit)
 }
 
 test "only staff lend a book, and never to their own card" {
@@ -453,17 +448,18 @@ test "a renewal uses one that's left, gives 21 days and changes nothing else" {
 }
 
 test "a card that's over its limit can return a book, and can't renew one" {
-  var before = sample_state(), tx = tx_for("sam", :staff)
+  var before = sample_state()
   for n in 0..4 {
     put_loan(edit before, "walk-in", "B{n}", loan: Loan { ..new_loan(), due: a_day })
   }
 
-  var after = copy before
   is_returned = each(true, false)
-  put_loan(edit after, "walk-in", "B0", loan: Loan { ..new_loan(), renewals_left: 1 })
-  if is_returned { after.loans.remove("B0") }
-  saved_state.run_rules(before, after, edit tx)
-  expect (tx.broken_rule is none) == is_returned
+  allowed = passes_rules(before, tx_for("sam", :staff), db => {
+    put_loan(edit db, "walk-in", "B0", loan: Loan { ..new_loan(), renewals_left: 1 })
+    if is_returned { db.loans.remove("B0") }
+  })
+
+  expect allowed == is_returned
 }
 
 test "loans never change along with a card, or with anything that decides its level" {

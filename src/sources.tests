@@ -1,14 +1,11 @@
 import test_tabs { css }
 import server/scenarios { TestClient }
-import ./desk
 import ./evidence
-import ./helpers/card_setup { brought, head_with_levels, walk_in }
+import ./helpers/card_setup { brought, head_with_levels, report_on, walk_in }
 import ./helpers/users { invited, joined }
 import ./main { play }
 
-fn level_of(staff: TestClient, number: Str) -> Text {
-  staff.send(Server.desk.card(number)).report.level.name
-}
+fn level_of(staff: TestClient, number: Str) -> Text { report_on(staff, number).level.name }
 
 fn with_letters_from(staff: TestClient, names: [Text]) -> Text {
   walk_in(staff, "Someone", names.map(name => brought("letter", name)))

@@ -2,13 +2,13 @@
 import test_tabs { css }
 import server/scenarios { wait }
 import ./helpers/card_setup { number_of, report_on, walk_in }
-import ./helpers/lending { Library, lend_all, library, loan_id, loans_on }
+import ./helpers/lending { Library, lend_all, library, loan_ended, loan_id, loans_on }
 import ./helpers/tabs { answers, scan }
 import ./loans
 import ./main { play }
 
 const button = "Lend it here instead: B001"
-const ended = "B001 wasn't lent. That loan has ended."
+const ended = "B001 wasn't lent. {loan_ended}"
 
 test "a refusal stays, but loses its name and its button, once a colleague returns the book"
     with scenarios, test_tabs {

@@ -8,7 +8,7 @@ import ./account
 import ./cards
 import ./desk
 import ./evidence
-import ./helpers/card_setup { brought, head_with_levels, number_of, walk_in }
+import ./helpers/card_setup { brought, head_with_levels, number_of, report_on, walk_in }
 import ./helpers/users { id_of, invited, joined, mailed_code, put_online }
 import ./holders
 import ./main { play }
@@ -315,8 +315,7 @@ test "a take-back happens whole or not at all, even if the server crashes or its
     same_call.send(taking)
     kill()
     start([])
-    expect head.send(Server.desk.card(number)).report.take_backs.size == 1
-      and not can_sign_in("typo")
+    expect report_on(head, number).take_backs.size == 1 and not can_sign_in("typo")
   })
 }
 
@@ -372,7 +371,7 @@ test "no run of mistakes keeps a card from its holder, or costs it anything" (
   play(() => {
     head = head_with_levels()
     number = walk_in(head, "Gogo", [brought("school", "Luhlaza"), brought("letter", "Ward 18")])
-    before = head.send(Server.desk.card(number)).report
+    before = report_on(head, number)
     first: List<Mistake> = if is_accepted { [:send, :accept] } else { [:send] }
     var trail = Trail {}
     for mistake in first + mistakes + [Mistake.undo] { trail.follow(head, number, mistake) }

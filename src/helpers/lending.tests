@@ -26,3 +26,5 @@ pub fn loan_id(staff: TestClient, number: Str, barcode: Str) -> Text {
   loans = report_on(staff, number).loans
   copy (loans.first_where(it => it.barcode == barcode) else panic("it isn't out")).id
 }
+
+pub const loan_ended = "That loan has ended."
