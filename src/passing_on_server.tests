@@ -1,4 +1,4 @@
-// Lending a book that's still out on another card.
+// Passing a book on, at the server: lending one that's still out on another card.
 import tasks
 import extra/data_table { Query }
 import server/scenarios { TestClient, anonymous, checkpoint, kill, start, stored_rows, wait }

@@ -1,4 +1,4 @@
-// The button on a refusal, "Lend it here instead".
+// Passing a book on, at the page: the button on a refusal, "Lend it here instead".
 import test_tabs { BrowserTab, css }
 import server/scenarios { kill, start, wait }
 import ./helpers/card_setup { number_of, own_card, report_on }
