@@ -2,8 +2,9 @@
 # Fills the built server with a large branch's cards and loans, and checks that the desk's list, which
 # works out every card afresh, is still right and still quick. It has to stay so if one card is very
 # thick, and so do a loan, a return and passing a book on.
-import datetime, http.client, json, os, re, subprocess, time, uuid
+import datetime, json, os, pathlib, re, time
 from concurrent.futures import ThreadPoolExecutor
+from built_server import LOG, LOGIN, Client, library, wait_until
 
 CARDS = int(os.environ.get("CARDS", 6000))  # slow/largest_library.sh has more.
 BOOKS = 2 * CARDS
@@ -11,8 +12,6 @@ CLERKS = 16
 THICK = 2000  # the most that a card holds
 MOST_BOOKS = 999  # the highest limit that a level can have
 TITLE = "é" * 200
-PORT = int(os.environ["PORT"])
-LOGIN = {"email": "head@example.com", "password": "a-long-enough-password"}
 
 # Every third card has each of these, which earn Basic, Community and Full.
 EVIDENCE = [
@@ -22,39 +21,8 @@ EVIDENCE = [
 ]
 
 
-class Clerk:
-    def __init__(self, cookie=""):
-        self.connection = http.client.HTTPConnection("127.0.0.1", PORT, timeout=60)
-        self.cookie = cookie
-
-    def call(self, export, is_refused=False, **arguments):
-        headers = {
-            "content-type": "application/json",
-            "origin": f"http://127.0.0.1:{PORT}",
-            "idempotency-key": str(uuid.uuid4()),
-            "cookie": self.cookie,
-        }
-        self.connection.request("POST", f"/_calls/{export}", json.dumps(arguments), headers)
-        reply = self.connection.getresponse()
-        body = reply.read()
-        assert reply.status == 400 if is_refused else reply.status < 300, (export, reply.status, body)
-        self.cookie = reply.getheader("set-cookie", self.cookie).split(";")[0]
-        return json.loads(body or "null")
-
-
-def sign_in():
-    for _ in range(300):
-        try:
-            head = Clerk()
-            head.call("account/sign_in", **LOGIN)
-            return head
-        except ConnectionRefusedError:
-            time.sleep(0.1)
-    raise SystemExit("the server didn't start")
-
-
 def issue_cards(cookie, first):
-    clerk = Clerk(cookie)
+    clerk = Client(cookie)
     expires = str(datetime.date.today() + datetime.timedelta(days=90))
     for n in range(first, CARDS, CLERKS):
         number = clerk.call("desk/issue", name=f"Member {n}")
@@ -66,7 +34,7 @@ def issue_cards(cookie, first):
 
 
 def thicken(cookie, number, first):
-    clerk = Clerk(cookie)
+    clerk = Client(cookie)
     for n in range(first, THICK, CLERKS):
         expires = str(datetime.date.today() + datetime.timedelta(days=2 + n))
         brought = {"kind_id": "identity", "source": f"Office {n}", "expires": expires}
@@ -76,7 +44,7 @@ def thicken(cookie, number, first):
 # An open screen asks again every two seconds.
 def call_quickly(cookie, export, within=2, **arguments):
     started = time.monotonic()
-    reply = Clerk(cookie).call(export, **arguments)
+    reply = Client(cookie).call(export, **arguments)
     seconds = time.monotonic() - started
     print(f"{export} took {seconds:.2f} s")
     assert seconds < within, f"{export} has to take under {within} s"
@@ -130,40 +98,27 @@ def check_passing_on(head, number):
 # A take-back reads every card too, to see whether any names the account.
 def check_a_take_back(head, number):
     head.call("holders/invite", number=number, email="typo@example.com")
-    Clerk().call("reset/set_password", code=mailed_code(), password=LOGIN["password"])
+    Client().call("reset/set_password", code=mailed_code(), password=LOGIN["password"])
     account_id = head.call("holders/account", number=number)["id"]
     call_quickly(head.cookie, "holders/take_back", number=number, account_id=account_id, reason="é" * 200)
 
 
 def mailed_code():
-    for _ in range(300):
-        with open("server.log") as log:
-            if link := re.search(r"/reset#([\w.-]+)", log.read()):
-                return link[1]
-        time.sleep(0.1)
-    raise SystemExit("no link was mailed")
+    return wait_until("a mailed link", lambda: re.search(r"/reset#([\w.-]+)", pathlib.Path(LOG).read_text()))[1]
 
 
-settings = {"ADMIN_EMAIL": LOGIN["email"], "ADMIN_PASSWORD": LOGIN["password"], "SMTP": "log"}
-with open("server.log", "w") as log:
-    server = subprocess.Popen([os.environ["PROGRAM"]], env=os.environ | settings, stdout=log, stderr=log)
-    try:
-        head = sign_in()
-        head.call("levels/start_from_suggestion")
-        thick = head.call("desk/issue", name="Thick")
-        with ThreadPoolExecutor(CLERKS) as clerks:
-            list(clerks.map(lambda first: issue_cards(head.cookie, first), range(CLERKS)))
-            check_the_desk(head.cookie)
-            list(clerks.map(lambda first: thicken(head.cookie, thick, first), range(CLERKS)))
-            check_the_desk(head.cookie)
+with library(SMTP="log") as head:
+    thick = head.call("desk/issue", name="Thick")
+    with ThreadPoolExecutor(CLERKS) as clerks:
+        list(clerks.map(lambda first: issue_cards(head.cookie, first), range(CLERKS)))
+        check_the_desk(head.cookie)
+        list(clerks.map(lambda first: thicken(head.cookie, thick, first), range(CLERKS)))
+        check_the_desk(head.cookie)
 
-        check_lending(head, thick)
-        check_passing_on(head, thick)
-        check_a_take_back(head, thick)
+    check_lending(head, thick)
+    check_passing_on(head, thick)
+    check_a_take_back(head, thick)
 
-        # It has to open too, or nobody could withdraw what's on it.
-        card = call_quickly(head.cookie, "desk/card", number=thick)
-        assert len(card["report"]["evidence"]) == THICK
-    finally:
-        server.terminate()
-        server.wait()
+    # It has to open too, or nobody could withdraw what's on it.
+    card = call_quickly(head.cookie, "desk/card", number=thick)
+    assert len(card["report"]["evidence"]) == THICK

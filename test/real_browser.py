@@ -1,21 +1,15 @@
 #!/usr/bin/env python3
 # Works at the desk in Chromium, for what a scene can't do: a double click that takes time, and a
 # line on which everything is slow.
-import contextlib, datetime, json, os, shutil, socket, subprocess, time, urllib.request, uuid
+import contextlib, datetime, json, os, shutil, subprocess, time
+from built_server import SITE, Client, library, wait_until
 
-PORT = int(os.environ["PORT"])
-SITE = f"http://127.0.0.1:{PORT}"
-LOGIN = {"email": "head@example.com", "password": "a-long-enough-password"}
 CHROMIUM = os.environ.get("CHROME_PATH") or shutil.which("chromium")
 
-cookies = urllib.request.HTTPCookieProcessor()
-colleague = urllib.request.build_opener(cookies, urllib.request.ProxyHandler({}))
 
-
+# A colleague's call. It has its own connection, since the server may close one that's left idle.
 def call(export, **arguments):
-    headers = {"content-type": "application/json", "origin": SITE, "idempotency-key": str(uuid.uuid4())}
-    request = urllib.request.Request(f"{SITE}/_calls/{export}", json.dumps(arguments).encode(), headers)
-    return json.loads(colleague.open(request, timeout=60).read() or "null")
+    return Client(head.cookie).call(export, **arguments)
 
 
 def card_with(name, books, kinds=()):
@@ -32,20 +26,8 @@ def books_on(number):
     return [loan["barcode"] for loan in call("desk/card", number=number)["report"]["loans"]]
 
 
-def wait_until(what, condition):
-    deadline = time.monotonic() + 60
-    while not condition():
-        assert time.monotonic() < deadline, f"waited in vain for {what}"
-        time.sleep(0.05)
-
-
-def is_serving():
-    with socket.socket() as probe:
-        return probe.connect_ex(("127.0.0.1", PORT)) == 0
-
-
 class Tab:
-    def __init__(self):
+    def __init__(self, cookie):
         # Chromium reads the DevTools protocol from descriptor 3, and writes it to 4.
         flags = "--headless --no-sandbox --disable-background-networking --user-data-dir=profile"
         command = f'exec "$0" {flags} --window-size=1280,900 --remote-debugging-pipe 3<&0 4>&1 >chromium.log 2>&1'
@@ -53,8 +35,8 @@ class Tab:
         self.session = {}
         target = self.send("Target.createTarget", url="about:blank")
         self.session = self.send("Target.attachToTarget", flatten=True, **target)
-        for cookie in cookies.cookiejar:
-            self.send("Network.setCookie", url=SITE, name=cookie.name, value=cookie.value)
+        name, value = cookie.split("=", 1)
+        self.send("Network.setCookie", url=SITE, name=name, value=value)
 
     def send(self, method, **params):
         self.browser.stdin.write(json.dumps({"id": 1, "method": method, "params": params} | self.session).encode() + b"\0")
@@ -173,18 +155,8 @@ if not CHROMIUM:
         skip.write("Chromium wasn't found")
     raise SystemExit
 
-settings = {"ADMIN_EMAIL": LOGIN["email"], "ADMIN_PASSWORD": LOGIN["password"]}
-with open("server.log", "w") as log:
-    server = subprocess.Popen([os.environ["PROGRAM"]], env=os.environ | settings, stdout=log, stderr=log)
-    try:
-        wait_until("the server", is_serving)
-        call("account/sign_in", **LOGIN)
-        call("levels/start_from_suggestion")
-        with contextlib.closing(Tab()) as tab:
-            scan_after_a_double_click(tab)
-            lend_behind_ten_returns(tab)
-            leave_before_the_answers(tab)
-            pile_up_refusals(tab)
-    finally:
-        server.terminate()
-        server.wait()
+with library() as head, contextlib.closing(Tab(head.cookie)) as tab:
+    scan_after_a_double_click(tab)
+    lend_behind_ten_returns(tab)
+    leave_before_the_answers(tab)
+    pile_up_refusals(tab)
