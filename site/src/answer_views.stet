@@ -1,6 +1,7 @@
 // Draws the answers about books.
 import ./answer_rules { Answer }
 import ./answers
+import ./barcode_field
 import ./loan_queue
 import ./loan_requests { Clash }
 import ./screens { Screen }
@@ -10,7 +11,7 @@ pub view AnswersBelowForm(screen: Screen, on.press: Clash) {
     class="answers below-form"
     role="log"
     // The second half of a double click on a button would take the focus from the next scan.
-    on.dblclick={Window.focus("barcode")}
+    on.dblclick={barcode_field.focus()}
   >
     for answer in answers.below_form(screen) {
       <AnswerBox answer={answer}>

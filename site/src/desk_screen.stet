@@ -6,10 +6,10 @@ import extra/data_table { FilterOption, Query }
 import widgets/dialog
 import ../../share/dates
 import ../../src/desk { Holder, Roll }
+import ./barcode_field { CatchScans }
 import ./layout { DialogButtons, Field, Shell }
 import ./level_parts { LevelBadge, books }
 import ./loan_forms { ReturnForm }
-import ./stray_scans { CatchScans }
 
 view DeskScreen(
   edit search: Text = "",

@@ -5,6 +5,7 @@ import ../../src/desk
 import ../../src/kinds
 import ./answer_views { AnswersBelowList }
 import ./answers
+import ./barcode_field { CatchScans }
 import ./card_summary { CardSummary }
 import ./evidence_forms { RecordDialog, WithdrawButton }
 import ./evidence_list { EvidenceList }
@@ -12,7 +13,6 @@ import ./holder_menu { HolderMenu }
 import ./layout { Shell }
 import ./loan_forms { LendForm, RenewButton, ReturnButton }
 import ./loan_list { LoanCount, LoanList }
-import ./stray_scans { CatchScans }
 import ./take_back_list { TakeBackList }
 
 view HolderScreen(number: Text) at "/desk/{number}" in Shell {

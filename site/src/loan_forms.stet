@@ -3,6 +3,7 @@
 import ../../src/cards { ShownLoan }
 import ./answer_views { AnswersBelowForm }
 import ./answers
+import ./barcode_field { BarcodeField }
 import ./follow_loans { FollowLoans }
 import ./layout { Field }
 import ./loan_queue
@@ -16,7 +17,7 @@ pub view LendForm(number: Text) {
   fn press(clash: Clash) {
     answers.clear_for_scan()
     @typed = ""
-    Window.focus("barcode")
+    barcode_field.focus()
     loan_queue.press(:card(number), :lend_instead(number, clash))
   }
 
@@ -27,7 +28,7 @@ pub view LendForm(number: Text) {
         loan_queue.scan(:card(number), form)
         @typed = ""
         form.reset()
-        Window.focus("barcode")
+        barcode_field.focus()
       }
     >
       <BarcodeField label="Barcode to lend" value={edit @typed} autofocus/>
@@ -39,7 +40,7 @@ pub view LendForm(number: Text) {
         on.keydown.enter={
           if @typed.is_blank() {
             event.prevent_default()
-            Window.focus("barcode")
+            barcode_field.focus()
           }
         }
       />
@@ -59,7 +60,7 @@ pub view ReturnForm() {
       on.submit={
         enter(form)
         form.reset()
-        Window.focus("barcode")
+        barcode_field.focus()
       }
     >
       <BarcodeField label="Barcode to return"/>
@@ -103,16 +104,4 @@ view LoanButton(label: Str, barcode: Str, screen: Screen, request: Request) {
   >
     {label}
   </button>
-}
-
-view BarcodeField(label: Str, ...input) {
-  <Field
-    label={label}
-    id="barcode"
-    name="scanned"
-    required
-    autocomplete="off"
-    spellcheck="false"
-    ...
-  />
 }

@@ -2,12 +2,12 @@
 import ../../src/cards
 import ./answer_views { AnswersBelowList }
 import ./answers
+import ./barcode_field { CatchScans }
 import ./card_summary { CardSummary }
 import ./evidence_list { EvidenceList }
 import ./layout { Shell }
 import ./loan_forms { RenewButton }
 import ./loan_list { LoanCount, LoanList }
-import ./stray_scans { CatchScans }
 import ./take_back_list { TakeBackList }
 
 view MyCardScreen() at "/" in Shell {

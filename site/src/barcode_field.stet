@@ -1,5 +1,24 @@
-// A scanner types wherever the focus is, and its closing Enter would press a button there.
+// The barcode field, and keeping the focus in it. A scanner types wherever the focus is, and its
+// closing Enter would press a button there.
 import browser
+import ./layout { Field }
+
+// A screen has one barcode field at most.
+const field_id = "barcode"
+
+pub view BarcodeField(label: Str, ...input) {
+  <Field
+    label={label}
+    id={field_id}
+    name="scanned"
+    required
+    autocomplete="off"
+    spellcheck="false"
+    ...
+  />
+}
+
+pub fn focus() { Window.focus(field_id) }
 
 // Each screen that lists or scans books draws this. A scan's first key takes the focus to the
 // barcode field. On one's own card, which has none, it just takes it off any button.
@@ -17,7 +36,7 @@ fn catch_key(event: KeyboardEvent) {
   focused = document.active_element else return
   if focused.closest(takes_keys) is not none { return }
 
-  if document.query_selector("input#barcode") is some(field) {
+  if document.get_element_by_id(field_id)?.as<HTMLInputElement>() is some(field) {
     field.focus()
     field.select()  // Half a barcode would be joined to this one.
   } else if focused.as<HTMLElement>() is some(control) {
