@@ -94,6 +94,23 @@ test "a double press on Renew counts once" with scenarios, test_tabs {
   })
 }
 
+test "a second press on Return counts for nothing while the first is waiting"
+    with scenarios, test_tabs {
+  play(() => {
+    Library { sam, gogo, .. } = library()
+    lend_all(sam, gogo, ["G1"])
+    tab = sam.open_tab("/desk/{gogo}")
+    tab.set_network(:late_request(3s))
+    for _ in 0..2 {
+      tab.click("Return G1")
+      wait(1s)
+    }
+
+    wait(5s)
+    expect answers(tab) == ["G1 is back from Gogo (card 100004), on time."]
+  })
+}
+
 // ## Any work at the desk, against a plain model that does each thing as it's asked for
 
 table Where | heading: Str {

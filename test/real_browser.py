@@ -67,12 +67,12 @@ class Tab:
             document.activeElement.id"""
         wait_until("the page's script", lambda: self.evaluate(probe) == "barcode")
 
-    def click(self, selector, times=1):
+    def click(self, selector, times=1, gap=0.15):
         box = self.evaluate(f"document.querySelector({json.dumps(selector)}).getBoundingClientRect().toJSON()")
         middle = {"x": box["x"] + box["width"] / 2, "y": box["y"] + box["height"] / 2}
         for count in range(1, times + 1):
             if count > 1:
-                time.sleep(0.15)
+                time.sleep(gap)
             for kind in ["mousePressed", "mouseReleased"]:
                 self.send("Input.dispatchMouseEvent", type=kind, button="left", clickCount=count, **middle)
 
@@ -104,6 +104,16 @@ def scan_after_a_double_click(tab):
     tab.scan("C1")
     wait_until("the scan", lambda: books_on(thandi) not in [["A1", "A2"], ["A2"]])
     assert books_on(thandi) == ["A2", "C1"], books_on(thandi)
+
+
+# The second half comes after the first has been answered, and the button has rested.
+def renew_by_a_slow_double_click(tab):
+    tab.visit(f"/desk/{card_with('Sipho', ['S1'])}")
+    tab.click("[aria-label='Renew S1']", times=2, gap=1)
+    tab.wait_for("S1 wasn't renewed.")
+    time.sleep(1)
+    sent = tab.evaluate("performance.getEntriesByType('resource').map(it => it.name)")
+    assert sum("/loans/renew" in address for address in sent) == 1, sent
 
 
 def lend_behind_ten_returns(tab):
@@ -157,6 +167,7 @@ if not CHROMIUM:
 
 with library() as head, contextlib.closing(Tab(head.cookie)) as tab:
     scan_after_a_double_click(tab)
+    renew_by_a_slow_double_click(tab)
     lend_behind_ten_returns(tab)
     leave_before_the_answers(tab)
     pile_up_refusals(tab)

@@ -2,11 +2,10 @@
 import ./answer_rules { Answer }
 import ./answers
 import ./barcode_field
-import ./loan_queue
-import ./loan_requests { Clash }
+import ./loan_buttons { LendInsteadButton }
 import ./screens { Screen }
 
-pub view AnswersBelowForm(screen: Screen, on.press: Clash) {
+pub view AnswersBelowForm(screen: Screen, on.lend_instead) {
   <div
     class="answers below-form"
     role="log"
@@ -16,15 +15,7 @@ pub view AnswersBelowForm(screen: Screen, on.press: Clash) {
     for answer in answers.below_form(screen) {
       <AnswerBox answer={answer}>
         if answer.news.offer() is some(clash) and screen is :card(number) {
-          <button
-            type="button"
-            class="small"
-            aria-label="Lend it here instead: {answer.book}"
-            aria-busy={loan_queue.is_waiting(:lend_instead(number, clash))}
-            on.click={on.press(clash)}
-          >
-            "Lend it here instead"
-          </button>
+          <LendInsteadButton number={number} clash={clash} on.press={on.lend_instead()}/>
         }
       </AnswerBox>
     }

@@ -11,7 +11,8 @@ import ./evidence_forms { RecordDialog, WithdrawButton }
 import ./evidence_list { EvidenceList }
 import ./holder_menu { HolderMenu }
 import ./layout { Shell }
-import ./loan_forms { LendForm, RenewButton, ReturnButton }
+import ./loan_buttons { RenewButton, ReturnButton }
+import ./loan_forms { LendForm }
 import ./loan_list { LoanCount, LoanList }
 import ./take_back_list { TakeBackList }
 

@@ -12,21 +12,18 @@ var waiting: List<(Screen, Request)> = []
 
 pub fn is_waiting(request: Request) -> Bool { @waiting.any(it => it.1 == request) }
 
+pub fn add(screen: Screen, request: Request) { @waiting.push((screen, request)) }
+
 // A screen stays in sight while the next one loads, but a scan is then meant for that one.
 pub fn scan(shown: Screen, scanned: Text, title: Title) {
   screen = if screens.opened is :desk | :card(_) { screens.opened } else { shown }
   answers.clear_for_scan()
   answers.clear_book(book_name(scanned))
   if screen is :card(number) {
-    @waiting.push((screen, :lend(number, scanned, if screen == shown { title } else { "" })))
+    add(screen, :lend(number, scanned, if screen == shown { title } else { "" }))
   } else {
-    @waiting.push((screen, :return_scanned(scanned)))
+    add(screen, :return_scanned(scanned))
   }
-}
-
-// A button takes no second press until its first has been answered.
-pub fn press(screen: Screen, request: Request) {
-  if not is_waiting(request) { @waiting.push((screen, request)) }
 }
 
 // An action that a form started would have Stet quote its barcode on the next screen, if it failed.

@@ -6,7 +6,7 @@ import ./barcode_field { CatchScans }
 import ./card_summary { CardSummary }
 import ./evidence_list { EvidenceList }
 import ./layout { Shell }
-import ./loan_forms { RenewButton }
+import ./loan_buttons { RenewButton }
 import ./loan_list { LoanCount, LoanList }
 import ./take_back_list { TakeBackList }
 
