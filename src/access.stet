@@ -185,10 +185,30 @@ pub fn card_to_change(db: State, tx: Tx, number: Str) -> Card {
   card
 }
 
-pub fn evidence_to_change(db: State, tx: Tx, number: Str, id: Int) -> Evidence {
-  claim before private_rows.read_as(_) { tx.role >= Role.staff.rank() }
+// Refuses whoever `card_to_change` would, for a change to the card's evidence or loans.
+pub fn check_may_change(db: State, tx: Tx, number: Str) {
+  claim succeeds == is_colleague(db, tx, number)
 
   _ = card_to_change(db, tx, number)
+}
+
+// For claims: whether the caller is on the staff, and this is someone else's card. It doesn't call
+// the functions above, so that it can't share a mistake with them.
+pub spec fn is_colleague(db: State, tx: Tx, number: Str) -> Bool {
+  tx.role >= Role.staff.rank()
+    and db.cards.row(number) is some(card)
+    and card.account_id != tx.user_id
+}
+
+pub fn evidence_to_change(db: State, tx: Tx, number: Str, id: Int) -> Evidence {
+  claim if succeeds {
+    db.evidence.row((number, id))?.owner == number
+      and identical(contents_of(db.evidence.row((number, id))), some(result))
+  }
+
+  claim before private_rows.read_as(_) { tx.role >= Role.staff.rank() }
+
+  check_may_change(db, tx, number)
   stored = db.evidence.get((number, id)) else fail calls.not_found("There's no such evidence.")
   stored.read(private_rows.read_as(number)) else panic("a row is kept under its owner")
 }

@@ -4,11 +4,10 @@ import time
 import unicode
 import server/backend { Now, Staff, Tx }
 import server/private_rows { Private }
-import ./access
+import ./access { is_colleague }
 import ./calendar
 import ./kinds
 import ./preview { Effect, effect_of }
-import ./roles { Role }
 import ./sources
 import ./state { Evidence, Kind, max_items, Reason, Stamp, State, Withdrawal }
 
@@ -19,19 +18,19 @@ pub data NewEvidence { kind_id: Text, source: SourceName, expires: time.Date? }
 export mutation record(_: Staff, edit db: State, edit tx: Tx, number: Text, brought: NewEvidence) {
   // The rules would be kept by a desk that refused everything, or that saved something else.
   claim succeeds
-    == (may_change_evidence(old db, old tx, number)
+    == (is_colleague(old db, old tx, number)
       and (old db).evidence.count_under(number) < 2_000
       and is_acceptable(old db, brought, calendar.today(tx.now)))
   spec key = (number, (old db).evidence.count_under(number) + 1)
   claim if succeeds {
     (old db).evidence.row(key) is none
-      and db.evidence.row(key) == Private(number, as_saved(brought, stamp(tx)))
+      and db.evidence.row(key) == Private(number, as_saved(brought, Stamp(tx)))
   }
 
   claim db.evidence.differs_only_at((old db).evidence, key)
 
-  _ = access.card_to_change(db, tx, number)
-  item = checked(db, number, brought, stamp(tx))
+  access.check_may_change(db, tx, number)
+  item = checked(db, number, brought, Stamp(tx))
   db.evidence.insert((number, db.evidence.count_under(number) + 1), Private(number, item))
 }
 
@@ -63,24 +62,18 @@ export mutation withdraw(
 ) {
   spec earlier = access.contents_of((old db).evidence.row((number, id)))
   claim succeeds
-    == (may_change_evidence(old db, old tx, number)
-      and earlier is some(item)
-      and item.withdrawal is none)
+    == (is_colleague(old db, old tx, number) and earlier is some(item) and item.withdrawal is none)
   claim if succeeds and earlier is some(item) {
     db.evidence.row((number, id))
-      == Private(number, Evidence { ..item, withdrawal: Withdrawal { stamp: stamp(tx), reason } })
+      == Private(number, Evidence { ..item, withdrawal: Withdrawal { stamp: Stamp(tx), reason } })
   }
 
   claim db.evidence.differs_only_at((old db).evidence, (number, id))
 
   var item = access.evidence_to_change(db, tx, number, id)
   if item.withdrawal is not none { fail calls.invalid("That has already been withdrawn.") }
-  item.withdrawal = Withdrawal { stamp: stamp(tx), reason }
+  item.withdrawal = Withdrawal { stamp: Stamp(tx), reason }
   db.evidence.put((number, id), Private(number, item))
-}
-
-pub fn stamp(tx: Tx) -> Stamp {
-  Stamp { account_id: tx.user_id, day: calendar.today(tx.now) }
 }
 
 fn checked(db: State, number: Str, brought: NewEvidence, recorded: Stamp) -> Evidence {
@@ -120,12 +113,6 @@ fn check_expiry(kind: Kind, expires: time.Date?, today: time.Date) {
 }
 
 // ## What the claims above mean
-
-spec fn may_change_evidence(db: State, tx: Tx, number: Str) -> Bool {
-  tx.role >= Role.staff.rank()
-    and db.cards.row(number) is some(card)
-    and card.account_id != tx.user_id
-}
 
 spec fn is_acceptable(db: State, brought: NewEvidence, today: time.Date) -> Bool {
   db.kinds.row(brought.kind_id) is some(kind)

@@ -8,7 +8,6 @@ import ./access { Folder }
 import ./account { PersonName }
 import ./account_mail
 import ./calendar
-import ./evidence
 import ./people
 import ./roles { Role }
 import ./state { Card, database, Reason, Stamp, State, TakeBack }
@@ -119,7 +118,7 @@ export mutation take_back(
   // The proofs can't see what the accounts library has done.
   if tx.members.get(account_id) is not none { panic("the account has been removed") }
   card.account_id = none
-  card.take_backs.push(TakeBack { stamp: evidence.stamp(tx), reason })
+  card.take_backs.push(TakeBack { stamp: Stamp(tx), reason })
   db.cards.put(number, card)
 }
 

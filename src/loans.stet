@@ -6,10 +6,9 @@ import server/private_rows { Private }
 import ../share/barcodes
 import ../share/dates
 import ../share/loan_codes { NamedLoan }
-import ./access { Folder }
+import ./access { Folder, is_colleague }
 import ./calendar
 import ./cards
-import ./roles { Role }
 import ./state { Loan, State }
 
 pub type Title = state.Title
@@ -55,7 +54,7 @@ export mutation lend(
     }
   }
 
-  _ = access.card_to_change(db, tx, number)
+  access.check_may_change(db, tx, number)
   barcode = barcode_in(scanned)
   if db.loans.has(barcode) {
     fail already_out(tx, access.borrowers_folder(db, tx, barcode), barcode, number)
@@ -148,7 +147,7 @@ export mutation lend_instead(
       }
   }
 
-  _ = access.card_to_change(db, tx, number)
+  access.check_may_change(db, tx, number)
   barcode = barcode_in(scanned)
   if fate_of(staff, db, number, barcode, loan_id) is :here(due) { fail already_here(due) }
 
@@ -301,13 +300,6 @@ fn due_from(today: time.Date) -> time.Date {
 }
 
 // ## What the claims above mean
-
-// Whether the caller is on the staff, and this is someone else's card.
-spec fn is_colleague(db: State, tx: Tx, number: Str) -> Bool {
-  tx.role >= Role.staff.rank()
-    and db.cards.row(number) is some(card)
-    and card.account_id != tx.user_id
-}
 
 spec fn is_shown(db: State, barcode: Str, loan_id: Str) -> Bool {
   access.contents_of(db.loans.row(barcode))?.id == loan_id

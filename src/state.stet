@@ -58,6 +58,10 @@ pub type Reason = Text
 // Who on the staff did something, and when.
 pub data Stamp { account_id: Text, day: time.Date }
 
+pub fn Stamp.new(tx: saved_state.Tx) -> Stamp {
+  Stamp { account_id: tx.user_id, day: calendar.today(tx.now) }
+}
+
 pub data Withdrawal { stamp: Stamp, reason: Reason }
 
 // Something that a person brought to the desk. It counts through the day that it `expires`.
