@@ -1,4 +1,4 @@
-// What the desk can change about a card, apart from its evidence.
+// What the desk can change about a card, apart from its evidence and its loans.
 import calls { CallError, Edit }
 import server/backend { After, Staff, Tx }
 import server/members

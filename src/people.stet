@@ -18,8 +18,8 @@ import ./roles
 import ./roles { Role }
 import ./state { Card, database, State }
 
-// If the role went to whoever joined first, a stranger could take over a new server. If no head
-// librarian can sign in, a new ADMIN_EMAIL adds another, who can then disable the old ones.
+// If the role went to whoever joined first, a stranger could take over a new server. Any new
+// ADMIN_EMAIL adds another head librarian, who can then disable the old ones.
 pub fn add_first_head_librarian() {
   members.add_admin_from_env_with(
     "ADMIN_EMAIL",

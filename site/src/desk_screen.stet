@@ -26,6 +26,8 @@ view DeskScreen(
     page_size: @page_size,
   }
 
+  // This can't use @query. An awaited query runs before its view is drawn, so its arguments can
+  // only use the view's parameters.
   live roll = await Server.desk.roll(Query {
     search: @search,
     filter: @filter,
