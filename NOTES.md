@@ -47,16 +47,16 @@ None.
 
 ### Cards and accounts
 - Staff can give a card from the desk an account, at an address that has no card and no invitation. Sending an invitation again, from Accounts, ends the old link and keeps its card and role. Withdrawing one, or disabling an account, leaves the card and its evidence for use at the desk.
-- To take a card back, however it got its account, a head librarian is shown the address and gives a reason of up to 200 characters. The account is closed at once, even if it's disabled: it's signed out, its password and links stop working, and its address is free.
+- To take a card back, however it got its account, a head librarian is shown the address and gives a reason of up to 200 characters. The account is closed at once, even if it's disabled: it's signed out, its password and links stop working, and its address is free. The card is then a desk card, and lists who took it back, the day and the reason.
 - A take-back is refused if the card has no account, or not the one that was shown, even at the same address. It's also refused if the account is staff or a head librarian, hasn't accepted its invitation, or has recorded or withdrawn evidence or taken a card back.
 
 ### Loans
 - A barcode is 1 to 32 characters from A–Z, 0–9 and hyphen, whatever its capitals and the white space around it. A loan may have a title of up to 200 characters.
 - A loan is refused if the book is out, and staff are told on which card. Otherwise it's refused if the card has today's limit out, or more.
-- A book is overdue once its due date ends, and still counts towards the limit. A renewal is refused, and isn't used up, if the date wouldn't be later or the card has more than its limit out. Only staff renew an overdue book.
+- A book is overdue once its due date ends, and still counts towards the limit. A renewal is refused, and none is used up, if both are gone, the date wouldn't be later or the card has more than its limit out. Only staff renew an overdue book.
 - Staff return a book, or clear a lost one, from its card's screen or by scanning it on Desk. They're told whose it was and whether it was late, or only that it isn't out.
 - A refusal for a book that's on another card offers "Lend it here instead", unless that card is the clerk's own. This ends the old loan, even on a card that's over its limit, and makes an ordinary new one with that scan's title, or none. Staff are told the due date, whose the book was and whether it was late. If it's refused, as on a full card, the offer stays while the old loan does.
-- Return, Renew and "Lend it here instead" are for the loan that was shown, even if it has been renewed since. They're refused once it has ended, even if the book is out again on the same card.
+- Return, Renew and "Lend it here instead" are for the loan that was shown, even if it has been renewed since. They're refused once it has ended, even if the book is out again on the same card. A member who tries to renew another's loan gets that same answer.
 - A card says how many books are out, and how many more it can borrow or how many must come back first. Its list, which is printed too, has the soonest due first, and then goes by barcode, a character at a time, so B10 comes before B2. My card counts any overdue books above the card.
 - The desk's list shows each card's books out, marks cards with overdue books, and can show only those. Its totals are for the whole library.
 
