@@ -73,7 +73,9 @@ export mutation withdraw(
   var item = access.evidence_to_change(db, tx, number, id)
   if item.withdrawal is not none { fail calls.invalid("That has already been withdrawn.") }
   item.withdrawal = Withdrawal { stamp: Stamp(tx), reason }
+  spec made = item
   db.evidence.put((number, id), Private(number, item))
+  prove identical(access.contents_of(db.evidence.row((number, id))), some(made))
 }
 
 fn checked(db: State, number: Str, brought: NewEvidence, recorded: Stamp) -> Evidence {
