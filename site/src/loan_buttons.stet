@@ -50,8 +50,8 @@ view RowButton(label: Str, barcode: Str, screen: Screen, request: Request) {
   </button>
 }
 
-// A press counts as a scan. It needs only the first guard, since it gives the focus away and its
-// answer takes its place.
+// A press counts as a scan. It has only the first guard, since the button goes once a press has
+// worked, and one that was refused does no harm twice.
 pub view LendInsteadButton(number: Text, clash: Clash, on.press) {
   live request = Request.lend_instead(number, clash)
 
