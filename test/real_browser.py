@@ -37,12 +37,16 @@ class Tab:
         self.session = self.send("Target.attachToTarget", flatten=True, **target)
         name, value = cookie.split("=", 1)
         self.send("Network.setCookie", url=SITE, name=name, value=value)
+        self.send("Page.enable")
 
     def send(self, method, **params):
         self.browser.stdin.write(json.dumps({"id": 1, "method": method, "params": params} | self.session).encode() + b"\0")
         self.browser.stdin.flush()
         while True:
             message = json.loads(b"".join(iter(lambda: self.browser.stdout.read(1).strip(b"\0"), b"")))
+
+            # Chromium asks before a page is left with a call unanswered, and would wait for ever.
+            assert message.get("method") != "Page.javascriptDialogOpening", message
             if "id" in message:
                 assert "result" in message, message
                 return message["result"]
@@ -104,6 +108,7 @@ def scan_after_a_double_click(tab):
     tab.scan("C1")
     wait_until("the scan", lambda: books_on(thandi) not in [["A1", "A2"], ["A2"]])
     assert books_on(thandi) == ["A2", "C1"], books_on(thandi)
+    tab.wait_for("C1 is lent")
 
 
 # The second half comes after the first has been answered, and the button has rested.
