@@ -30,11 +30,11 @@ class Client:
 
 
 # Returns what `condition` gave.
-def wait_until(what, condition):
+def wait_until(what, condition, pause=0.05):
     deadline = time.monotonic() + 60
     while not (result := condition()):
         assert time.monotonic() < deadline, f"waited in vain for {what}"
-        time.sleep(0.05)
+        time.sleep(pause)
     return result
 
 

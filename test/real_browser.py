@@ -66,10 +66,11 @@ class Tab:
         wait_until(address, lambda: self.evaluate("document.readyState + location.pathname") == "complete" + address)
 
         # The server draws the first screen, and its script is running once a key moves the focus.
+        # If a key comes too soon, Stet may drop those that follow until a pause of two seconds.
         probe = """document.activeElement.blur();
             document.body.dispatchEvent(new KeyboardEvent("keydown", {key: "x"}));
             document.activeElement.id"""
-        wait_until("the page's script", lambda: self.evaluate(probe) == "barcode")
+        wait_until("the page's script", lambda: self.evaluate(probe) == "barcode", pause=2.5)
 
     def click(self, selector, times=1, gap=0.15):
         box = self.evaluate(f"document.querySelector({json.dumps(selector)}).getBoundingClientRect().toJSON()")
